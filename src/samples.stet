@@ -1,0 +1,51 @@
+// Turns a sensor's readings into level samples, and holds them in columns for the vector loops.
+
+// One row of a log. The field's axes are the yacht's: x ahead, y to starboard and z down. Pitch is
+// positive with the bow up, and roll with the starboard side down, both in degrees.
+pub data Reading { x: F64, y: F64, z: F64, pitch: F64, roll: F64 }
+
+// The horizontal field, with x ahead and y to port. The compass heading is then the usual angle of
+// the point (x, y). The tilt is in degrees.
+pub data Sample { x: F64, y: F64, tilt: F64 }
+
+// Rotates the field back to the horizontal. In Cape Town it's over twice as strong vertically as
+// horizontally, so without this each degree of heel would turn the heading by two or more.
+pub fn Reading.level(self) -> Sample {
+  pitch = @pitch.to_radians()
+  roll = @roll.to_radians()
+  down = @y * roll.sin() + @z * roll.cos()
+  Sample {
+    x: @x * pitch.cos() + down * pitch.sin(),
+    y: @z * roll.sin() - @y * roll.cos(),
+    tilt: (@pitch * @pitch + @roll * @roll).sqrt(),
+  }
+}
+
+// A field of zero, which some sensors log when they drop out, points nowhere.
+pub inline fn Sample.is_usable(self, max_tilt: F64) -> Bool {
+  claim result == (@tilt <= max_tilt and not (@x == 0.0 and @y == 0.0))
+
+  (@tilt <= max_tilt) & ((@x != 0.0) | (@y != 0.0))
+}
+
+pub type Batch {
+  pub readonly xs: List<F64> = [],
+  pub readonly ys: List<F64> = [],
+  pub readonly tilts: List<F64> = [],
+} where ys.size == xs.size and tilts.size == xs.size
+
+pub fn Batch.of(samples: [Sample]) -> Batch {
+  Batch {
+    xs: samples.map(sample => sample.x),
+    ys: samples.map(sample => sample.y),
+    tilts: samples.map(sample => sample.tilt),
+  }
+}
+
+pub inline fn Batch.size(self) -> Size { @xs.size }
+
+pub inline fn Batch.at(self, index: Int) -> Sample {
+  require 0 <= index < @xs.size
+
+  Sample { x: @xs[index], y: @ys[index], tilt: @tilts[index] }
+}
