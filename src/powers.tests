@@ -1,0 +1,49 @@
+import random
+
+fn powers_of(drawn: [Sample]) -> Powers {
+  var powers = Powers.empty()
+  powers.add(Batch.of(drawn), 10.0)
+  powers
+}
+
+fn plain_sum(drawn: [Sample], x_power: Int, y_power: Int) -> F64 {
+  var total = 0.0
+  for sample in drawn {
+    if sample.tilt > 10.0 or (sample.x == 0.0 and sample.y == 0.0) { continue }
+    total += sample.x.powi(x_power) * sample.y.powi(y_power)
+  }
+
+  total
+}
+
+// Small whole numbers add up without rounding, so the order of the additions can't matter.
+test "each sum matches a plain loop's, however the samples are split" (
+  points: List<(i8, i8, Bool)>,
+  split: u8,
+) {
+  drawn = points.map(((x, y, is_level)) => Sample {
+    x: F64(x),
+    y: F64(y),
+    tilt: if is_level { 10.0 } else { 10.5 },
+  })
+
+  at = Int(split) % (drawn.size + 1)
+  var powers = powers_of(drawn[..at])
+  powers.add(Batch.of(drawn[at..]), 10.0)
+  for x_power in 0..=4 {
+    for y_power in 0..=4 - x_power {
+      expect powers.sum(x_power, y_power) == plain_sum(drawn, x_power, y_power)
+    }
+  }
+}
+
+test "a wild sample over the tilt limit adds nothing, in any lane" {
+  var rng = random.new(1)
+  var drawn = List.filled_by(11, _ => Sample { x: rng.normal(), y: rng.normal(), tilt: 1.0 })
+  at = each(0..11)
+  drawn[at] = Sample { x: 0.0, y: 0.0, tilt: 0.0 }
+  without = powers_of(drawn)
+  drawn[at] = Sample { x: 1e300, y: -1e300, tilt: 11.0 }
+  expect powers_of(drawn) == without
+  expect without.sum(0, 0) == 10.0
+}
