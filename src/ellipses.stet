@@ -145,6 +145,29 @@ pub fn Ellipse.radii_to(self, point: Point) -> F64 {
   corrected.x.hypot(corrected.y)
 }
 
+// If it doesn't, the iron outweighs the earth's field, and the compass can't show some headings.
+pub fn Ellipse.surrounds_origin(self) -> Bool { @radii_to(Point { x: 0.0, y: 0.0 }) < 1.0 }
+
+pub fn Ellipse.compass_heading(self, magnetic: F64) -> F64 {
+  @from_circle(Point.at(magnetic)).degrees()
+}
+
+// Follows the ray at this compass heading from the origin out to the curve. It's still a ray after
+// `to_circle`, where finding that point is a quadratic equation.
+pub fn Ellipse.magnetic_heading(self, compass: F64) -> F64 {
+  require @surrounds_origin()
+
+  (a, b, c) = @rounding_matrix()
+  ray = Point.at(compass)
+  (dx, dy) = (a * ray.x + b * ray.y, b * ray.x + c * ray.y)
+  start = @to_circle(Point { x: 0.0, y: 0.0 })
+  from_center = start.x.hypot(start.y)
+  along = start.x * dx + start.y * dy
+  squared = dx * dx + dy * dy
+  reach = ((along * along + squared * (1.0 - from_center * from_center)).sqrt() - along) / squared
+  Point { x: start.x + reach * dx, y: start.y + reach * dy }.degrees()
+}
+
 // Returns the point of the unit circle that's at this heading.
 pub fn Point.at(degrees: F64) -> Point {
   Point { x: degrees.to_radians().cos(), y: degrees.to_radians().sin() }

@@ -1,0 +1,70 @@
+// Decides whether a swing earns a correction card, and works the card out.
+import ./directions { Direction }
+import ./ellipses { Ellipse, Fit }
+import ./headings { Heading, Turn }
+import ./swings { Swing }
+
+// `max_scatter` is a share of the ellipse's radius.
+pub data Standard { min_samples: Int, max_scatter: F64 }
+
+// A sample that's further outside the ellipse than this many times `max_scatter` isn't just noise.
+const spike_factor = 5.0
+
+pub type Refusal = lacks_coverage | not_an_ellipse | scattered(F64) | spike | overpowered
+
+// Only `issue` can make one.
+pub type Card { pub readonly fit: Fit }
+
+pub fn issue(swing: Swing, standard: Standard) -> Card {
+  claim if succeeds {
+    every count in swing.counts { count >= standard.min_samples }
+  }
+
+  claim if succeeds {
+    ellipses.fit(swing.powers) is some(fit) and identical(result.fit, fit)
+  }
+
+  claim if succeeds { result.fit.scatter <= standard.max_scatter }
+
+  // A swing that has covered every direction is never sent around again.
+  claim if fails :lacks_coverage {
+    any count in swing.counts { count < standard.min_samples }
+  }
+
+  if swing.counts.any(count => count < standard.min_samples) { fail Refusal.lacks_coverage }
+  fit = ellipses.fit(swing.powers) else fail Refusal.not_an_ellipse
+  spike_radii = 1.0 + spike_factor * standard.max_scatter
+  if swing.strongest is some(strongest) and fit.ellipse.radii_to(strongest.point) > spike_radii {
+    fail Refusal.spike
+  }
+
+  if not (fit.scatter <= standard.max_scatter) { fail Refusal.scattered(fit.scatter) }
+  if not fit.ellipse.surrounds_origin() { fail Refusal.overpowered }
+  Card { fit }
+}
+
+// Whether the gaps in a swing may be headings that the compass can't show at all. This is only a
+// hint, since a short arc can be fitted by the wrong ellipse.
+pub fn seems_overpowered(swing: Swing, standard: Standard) -> Bool {
+  ellipses.fit(swing.powers) is some(fit)
+    and fit.scatter <= standard.max_scatter
+    and not fit.ellipse.surrounds_origin()
+}
+
+// A card has a line for the start of each direction.
+pub fn heading_of(line: Direction) -> Heading { Heading(line * directions.degrees_each) }
+
+// Returns what to add to this compass heading to get the magnetic heading.
+pub fn Card.correction(self, compass: Heading) -> Turn {
+  magnetic = @fit.ellipse.magnetic_heading(F64(compass.degrees))
+  headings.shortest_turn(nearest(10.0 * magnetic) - 10 * compass.degrees)
+}
+
+// Returns the compass heading that puts the yacht on this magnetic heading.
+pub fn Card.steer(self, magnetic: Heading) -> Heading {
+  Heading(nearest(@fit.ellipse.compass_heading(F64(magnetic.degrees))))
+}
+
+fn nearest(angle: F64) -> Int {
+  angle.round().to_int() else panic("every point of an ellipse has an angle")
+}

@@ -1,0 +1,89 @@
+import random
+import ./samples { Batch, Sample }
+import ./yachts { Iron, Yacht }
+
+const usual = Standard { min_samples: 5, max_scatter: 0.1 }
+
+fn swing_of(drawn: [Sample]) -> Swing {
+  var swing = Swing(10.0)
+  swing.add(Batch.of(drawn), index => "sample {index}")
+  swing
+}
+
+fn card_of(drawn: [Sample]) -> Card { issue(swing_of(drawn), usual) }
+
+fn shown_on(yacht: Yacht, magnetic: F64) -> F64 {
+  sample = yacht.sample(magnetic)
+  sample.y.atan2(sample.x).to_degrees()
+}
+
+fn degrees_apart(a: F64, b: F64) -> F64 { ((a - b + 180.0).floor_mod(360.0) - 180.0).abs() }
+
+fn with_noise(drawn: [Sample], noise: F64) -> List<Sample> {
+  var rng = random.new(3)
+  drawn.map(s => Sample { ..s, x: s.x + noise * rng.normal(), y: s.y + noise * rng.normal() })
+}
+
+test "steering by the card gives the heading that was wanted" (iron: Iron) {
+  yacht = iron.yacht()
+  card = card_of(yacht.turn(0, 720))  // Strong iron leaves some directions few samples per circle.
+  for line in 0..directions.count {
+    heading = heading_of(line)
+    degrees = F64(heading.degrees)
+    expect degrees_apart(F64(card.steer(heading).degrees), shown_on(yacht, degrees)) <= 0.500001
+
+    // The true magnetic heading is within half a tenth of the corrected one.
+    magnetic = degrees + F64(card.correction(heading)) / 10.0
+    expect (degrees - shown_on(yacht, magnetic - 0.050001)).floor_mod(360.0) < 1.0
+    expect (shown_on(yacht, magnetic + 0.050001) - degrees).floor_mod(360.0) < 1.0
+  }
+}
+
+// Worked by hand: asin(0.2) is 11.54°, and atan(0.2) is 11.31°.
+test "a magnet ahead of the sensor makes it read low on easterly headings" {
+  card = card_of(Yacht { offset_x: 2.0 }.turn())
+  expect [0, 90, 180, 270].map(degrees => card.correction(Heading(degrees))) == [0, 115, 0, -115]
+  expect [90, 270].map(degrees => card.steer(Heading(degrees)).degrees) == [79, 281]
+}
+
+test "one sample too few in any direction withholds the card" {
+  start = 15 * each(0..24)
+  expect card_of(Yacht {}.turn(start + 10, start + 360)).correction(Heading(start)) == 0
+  expect card_of(Yacht {}.turn(start + 11, start + 360)) fails :lacks_coverage
+}
+
+test "tilted samples give no coverage" {
+  tilted = Yacht {}.turn(0, 15).map(sample => Sample { ..sample, tilt: 10.1 })
+  expect card_of(tilted + Yacht {}.turn(15, 360)) fails :lacks_coverage
+}
+
+test "a yacht that never turned gets no card" {
+  drawn = with_noise(List.filled(2000, Yacht {}.sample(100.0)), 0.3)
+  expect card_of(drawn) fails :lacks_coverage
+  expect not seems_overpowered(swing_of(drawn), usual)
+}
+
+test "readings that cover every direction but aren't an ellipse get no card" {
+  var two_lines = List<Sample>()
+  for x in -100..=100 {
+    for y in [-1.0, 1.0] { two_lines.push(Sample { x: F64(x) / 20.0, y, tilt: 0.0 }) }
+  }
+
+  expect card_of(two_lines) fails :not_an_ellipse
+  rings = Yacht {}.turn() + Yacht {}.turn().map(s => Sample { ..s, x: s.x * 0.7, y: s.y * 0.7 })
+  expect card_of(rings) fails :scattered(_)
+}
+
+test "a spike of any size withholds the card" {
+  spike = Sample { x: each(20.0, 50.0, 1e3, 1e6, 1e29), y: 3.0, tilt: 0.0 }
+  expect card_of(Yacht {}.turn(0, 1080) + [spike]) fails _
+}
+
+test "iron that outweighs the earth's field gets no card" {
+  swing = swing_of(Yacht { offset_x: 14.0 }.turn())
+  expect issue(swing, usual) fails :lacks_coverage
+  expect seems_overpowered(swing, usual)
+
+  // Noise can reach the directions that the ellipse itself just misses.
+  expect card_of(with_noise(Yacht { offset_x: 10.2 }.turn(0, 36_000), 0.6)) fails :overpowered
+}
