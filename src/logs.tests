@@ -1,0 +1,63 @@
+import ./ellipses { Point }
+
+// Drops the line endings, as `io.Reader.each_line` does.
+fn parse(log: [u8]) -> Swing {
+  var swing = Swing(10.0), parser = Parser("log")
+  for line in log.split('\n') {
+    parser.add_line(line.strip_suffix("\r") else line, edit swing)
+  }
+
+  parser.end(edit swing)
+  swing
+}
+
+fn problem_in(log: [u8]) -> Text {
+  _ = parse(log) catch bad { return bad.message }
+  "none"
+}
+
+const header = "x,y,z,pitch,roll\n"
+
+test "columns are found by name, and others are ignored" {
+  swing = parse("\"Roll\", note, Z, y, x, pitch\r\n\r\n0,\"wake, to port\", -23, -4e0, +3.0, 0\r\n")
+  expect swing.samples_read == 1
+  expect swing.strongest?.point == Point { x: 3.0, y: 4.0 }
+  expect swing.strongest?.place == "log, line 3"
+}
+
+test "no sample is lost between batches" {
+  size = each(0, 1, batch_size - 1, batch_size, batch_size + 1, 2 * batch_size)
+  swing = parse(header + "10,-1,0,0,0\n".repeat(size) + "-11,1,0,0,0")
+  expect swing.counts[0] == size and swing.counts[12] == 1
+  expect swing.strongest?.place == "log, line {size + 2}"
+}
+
+test "a bad header is refused" {
+  expect problem_in("\n\n") == "log: the log is empty"
+  expect problem_in("x,y,z,pitch\n")
+    == "log, line 1: the header has no roll column. It needs x, y, z, pitch and roll"
+  expect problem_in("x,y,z,pitch,roll,X\n") == "log, line 1: the header has more than one x column"
+}
+
+test "a bad row is refused, with its line" {
+  expect problem_in(header + "1,2,3,4,5\n1,2,3") == "log, line 3: expected 5 cells, but found 3"
+  expect problem_in(header + "1,2,3,4,5,6") == "log, line 2: expected 5 cells, but found 6"
+  expect problem_in(header + "1,{each("", "NaN", "inf", "2e30", "1e999", "1 2")},3,4,5")
+    == "log, line 2: y must be a number from -1e30 to 1e30"
+  expect problem_in(header + "1,2,3,-90.5,5")
+    == "log, line 2: pitch must be a number from -90 to 90"
+  expect problem_in(header + "1,2,3,4,359") == "log, line 2: roll must be a number from -180 to 180"
+  expect problem_in(header + "1,2,3,4,\"5\n1,2,3,4,5").starts_with("log, line 2: ")
+}
+
+test "a damaged log is read or refused, and never panics" (position: u16, new_byte: u8?) {
+  var log = concat([header, "1.5,-2,\"3\",4e0,5\r\n\n6,7,8,9,10\n"])
+  index = Int(position) % log.size
+  if new_byte is some(byte) { log[index] = byte } else { log.truncate(index) }
+  swing = parse(log) catch bad {
+    expect bad.message.starts_with("log")
+    return
+  }
+
+  expect swing.samples_read <= 2
+}
