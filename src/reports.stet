@@ -1,0 +1,119 @@
+// Words what the crew reads.
+import unicode
+import ./arcs { Arc }
+import ./cards { Card, Refusal, Standard }
+import ./directions
+import ./headings
+import ./swings { Swing }
+
+pub data Report { text: Text, is_issued: Bool }
+
+pub fn card_report(swing: Swing, standard: Standard) -> Report {
+  summary = "{samples_line(swing)}\n{coverage_table(swing, standard)}\n"
+  card = cards.issue(swing, standard) catch refusal {
+    reason = refusal_text(refusal, swing, standard)
+    return Report { text: "{summary}NO CARD: {reason}", is_issued: false }
+  }
+
+  Report { text: "{summary}{fit_line(card)}\n{card_text(card)}", is_issued: true }
+}
+
+fn samples_line(swing: Swing) -> Text {
+  used = swing.samples_used()
+  "Samples: {used} used, {swing.samples_read - used} left out "
+    + "(tilted over {swing.max_tilt} degrees, or no field)\n"
+}
+
+// Each quadrant has a column.
+fn coverage_table(swing: Swing, standard: Standard) -> Text {
+  per_quadrant = directions.count / 4
+  width = swing.counts.map(count => "{count}".size).max() else 0
+  var text = "Samples by compass heading (each arc needs {standard.min_samples}):\n"
+  for row in 0..per_quadrant {
+    var line = ""
+    for quadrant in 0..4 {
+      direction = quadrant * per_quadrant + row
+      count = swing.counts[direction]
+      arc = arc_text(Arc { first: direction, last: direction })
+      line.add(
+        "  {arc}  {"{count}".pad_start(width)}{if count < standard.min_samples { " !" } else { "  " }}"
+      )
+    }
+
+    text.add("{line.trim_end()}\n")
+  }
+
+  text
+}
+
+fn arc_text(arc: Arc) -> Text { "{arc.start().figures()}-{arc.end().figures()}" }
+
+fn fit_line(card: Card) -> Text {
+  ellipse = card.fit.ellipse
+  (longest, shortest) = ellipse.radii()
+  offset = ellipse.center.x.hypot(ellipse.center.y) / (longest * shortest).sqrt()
+  "Ellipse: {percent(offset)} off center, {percent(longest / shortest - 1.0)} out of round, "
+    + "{percent(card.fit.scatter)} scatter\n"
+}
+
+fn percent(share: F64) -> Text { "{(100.0 * share).to_fixed(1)}%" }
+
+fn card_text(card: Card) -> Text {
+  var rows: List<List<Text>> = [
+    ["Compass reads", "Correction", "Magnetic", "|", "For magnetic", "Steer"],
+  ]
+  for line in 0..directions.count {
+    heading = cards.heading_of(line)
+    correction = card.correction(heading)
+    rows.push([
+      heading.figures(),
+      headings.signed_text(correction),
+      heading.after(correction).figures(),
+      "|",
+      heading.figures(),
+      card.steer(heading).figures(),
+    ])
+  }
+
+  "CORRECTION CARD\n{right_aligned(rows)}\n"
+    + "Magnetic = compass + correction, so + is easterly deviation and - is westerly.\n"
+    + "Circling can't show a sensor that's askew to the keel. Check one known bearing.\n"
+}
+
+fn right_aligned(rows: [List<Text>]) -> Text {
+  unicode.format_table(rows, List.filled(rows[0].size, unicode.Align.right))
+}
+
+fn refusal_text(refusal: Refusal, swing: Swing, standard: Standard) -> Text {
+  match refusal {
+    :lacks_coverage => arcs_text(swing, standard)
+    :not_an_ellipse => "the readings don't lie on an ellipse.\n{repeat_advice}{spike_hint(swing)}"
+    :scattered(scatter) =>
+      "the readings scatter by {percent(scatter)} around the ellipse, and the limit is "
+        + "{percent(standard.max_scatter)}.\n{repeat_advice}{spike_hint(swing)}"
+    :spike => "a reading is far outside the ellipse.\n{spike_hint(swing)}"
+    :overpowered =>
+      "the yacht's iron outweighs the earth's field.\nMove the sensor, and swing again.\n"
+  }
+}
+
+const repeat_advice =
+  "Repeat the whole swing in calm water, away from steel, and switch nothing on or off.\n"
+
+fn spike_hint(swing: Swing) -> Text {
+  strongest = swing.strongest else return ""
+  "If the strongest reading is a glitch, delete it: {strongest.place}\n"
+}
+
+fn arcs_text(swing: Swing, standard: Standard) -> Text {
+  var text = "some directions have too few samples.\n"
+    + "Repeat these arcs, slowly and level, by the compass as it reads now:\n"
+  for arc in arcs.to_repeat(swing.counts, standard.min_samples) { text.add("  {arc_text(arc)}\n") }
+  text.add("Then give the new log along with the old.\n")
+  if cards.seems_overpowered(swing, standard) {
+    text.add("If the yacht did turn full circles, its iron outweighs the earth's field, so the\n")
+    text.add("compass can't show those headings. Move the sensor, and swing again.\n")
+  }
+
+  text
+}
