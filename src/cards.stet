@@ -65,6 +65,24 @@ pub fn Card.steer(self, magnetic: Heading) -> Heading {
   Heading(nearest(@fit.ellipse.compass_heading(F64(magnetic.degrees))))
 }
 
+// Returns how much the correction for this compass heading changes when the equipment is switched
+// on.
+pub fn change(off: Card, on: Card, compass: Heading) -> Turn {
+  headings.shortest_turn(on.correction(compass) - off.correction(compass))
+}
+
+// Returns the line whose correction changes most, or the first of them in a tie.
+pub fn most_changed_line(off: Card, on: Card) -> Direction {
+  var worst: Direction = 0
+  for line in 1..directions.count {
+    if change(off, on, heading_of(line)).abs() > change(off, on, heading_of(worst)).abs() {
+      worst = line
+    }
+  }
+
+  worst
+}
+
 fn nearest(angle: F64) -> Int {
   angle.round().to_int() else panic("every point of an ellipse has an angle")
 }

@@ -19,6 +19,12 @@ data Options {
 
 type Command =
   | card(logs: Logs)  // print the card for one swing, or the arcs to repeat
+  | compare(Runs)     // compare swings with equipment off and on
+
+data Runs {
+  off: Logs,  // a log with the equipment off
+  on: Logs,   // a log with the equipment on
+}
 
 type Tilt = F64 where 0.0 <= it <= 90.0, "must be from 0 to 90"
 type SampleCount = Int where it >= 1, "must be at least 1"
@@ -31,6 +37,8 @@ Options is cli.Cli {
   max_scatter as "--max-scatter PERCENT",
   command as "COMMAND"
 }
+
+Runs is cli.Cli { off as "--off LOG", on as "--on LOG" }
 
 fn read_swing(files: [cli.FileOrDash], max_tilt: F64) -> Swing {
   var swing = Swing(max_tilt)
@@ -48,6 +56,10 @@ fn run(options: Options) -> Report {
   standard = Standard { min_samples: options.min_samples, max_scatter: options.max_scatter / 100.0 }
   match options.command {
     :card(files) => reports.card_report(read_swing(files, options.max_tilt), standard)
+    :compare(runs) => {
+      off = read_swing(runs.off, options.max_tilt)
+      reports.comparison_report(off, read_swing(runs.on, options.max_tilt), standard)
+    }
   }
 }
 

@@ -2,10 +2,12 @@
 import server/scenarios { CommandResult, run_command, write_file }
 
 const radar_off: [u8] = embed "../samples/radar-off.csv"
+const radar_on: [u8] = embed "../samples/radar-on.csv"
 const wake: [u8] = embed "../samples/wake.csv"
 const repeat: [u8] = embed "../samples/repeat.csv"
 const card_text: [u8] = embed "../test/expected/card.txt"
 const gaps_text: [u8] = embed "../test/expected/gaps.txt"
+const comparison_text: [u8] = embed "../test/expected/comparison.txt"
 
 const header = "x,y,z,pitch,roll\n"
 
@@ -13,7 +15,7 @@ fn with_tool(scene: fn()) {
   scenarios.run(
     main,
     autostart: false,
-    files: [("off", radar_off), ("wake", wake), ("repeat", repeat)],
+    files: [("off", radar_off), ("on", radar_on), ("wake", wake), ("repeat", repeat)],
     scene,
   )
 }
@@ -73,6 +75,27 @@ test "each other refusal says what to do" with scenarios {
     expect refusal("card off -", "{header}4000,4000,0,0,0\n")
       .starts_with("the readings don't lie on an ellipse.\nRepeat the whole swing")
     expect refusal("card -", circle_log(14.0)).contains("its iron outweighs the earth's field")
+  })
+}
+
+test "a comparison says whether the equipment needs its own card" with scenarios {
+  with_tool(() => {
+    expect run_command("compare --off off --on on")
+      == CommandResult { stdout: comparison_text.utf8_lossy() }
+    expect run_command("compare --off off --on wake --on repeat").stdout
+      .ends_with("One card will do for both.\n")
+  })
+}
+
+test "there's no comparison unless both swings earn a card" with scenarios {
+  with_tool(() => {
+    for runs in ["--off wake --on on", "--off off --on wake"] {
+      reason = refusal("compare {runs}")
+      expect reason.contains("\n  195-254\n") and not reason.contains("Correction")
+      expect reason.ends_with("NO COMPARISON: both swings need a card.\n")
+    }
+
+    expect run_command("compare --off off").exit_code == 2
   })
 }
 

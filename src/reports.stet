@@ -6,6 +6,9 @@ import ./directions
 import ./headings
 import ./swings { Swing }
 
+// In tenths of a degree. Nobody can steer more closely than this.
+const negligible_change = 10
+
 pub data Report { text: Text, is_issued: Bool }
 
 pub fn card_report(swing: Swing, standard: Standard) -> Report {
@@ -16,6 +19,53 @@ pub fn card_report(swing: Swing, standard: Standard) -> Report {
   }
 
   Report { text: "{summary}{fit_line(card)}\n{card_text(card)}", is_issued: true }
+}
+
+// Compares two swings only if each earns a card. It reports on both either way, so that the crew
+// can repeat all that's needed in one go.
+pub fn comparison_report(off: Swing, on: Swing, standard: Standard) -> Report {
+  var text = ""
+  off_card = add_section(edit text, "EQUIPMENT OFF", off, standard)
+  on_card = add_section(edit text, "EQUIPMENT ON", on, standard)
+  (some(before), some(after)) = (off_card, on_card)
+    else return Report { text: "{text}NO COMPARISON: both swings need a card.\n", is_issued: false }
+
+  Report { text: "{text}{comparison_text(before, after)}", is_issued: true }
+}
+
+fn add_section(edit text: Text, title: Str, swing: Swing, standard: Standard) -> Card? {
+  text.add("{title}\n{samples_line(swing)}")
+  card = cards.issue(swing, standard) catch refusal {
+    text.add("NO CARD: {refusal_text(refusal, swing, standard)}\n")
+    return none
+  }
+
+  text.add("{fit_line(card)}\n")
+  card
+}
+
+fn comparison_text(off: Card, on: Card) -> Text {
+  var rows: List<List<Text>> = [["Compass reads", "Correction off", "Correction on", "Change"]]
+  for line in 0..directions.count {
+    heading = cards.heading_of(line)
+    rows.push([
+      heading.figures(),
+      headings.signed_text(off.correction(heading)),
+      headings.signed_text(on.correction(heading)),
+      headings.signed_text(cards.change(off, on, heading)),
+    ])
+  }
+
+  worst = cards.heading_of(cards.most_changed_line(off, on))
+  change = cards.change(off, on, worst)
+  advice = if change.abs() <= negligible_change {
+    "One card will do for both."
+  } else {
+    "Keep a card for each."
+  }
+
+  "COMPARISON\n{right_aligned(rows)}\n"
+    + "The largest change is {headings.signed_text(change)} degrees, at {worst.figures()}. {advice}\n"
 }
 
 fn samples_line(swing: Swing) -> Text {
