@@ -40,11 +40,31 @@ Options is cli.Cli {
 
 Runs is cli.Cli { off as "--off LOG", on as "--on LOG" }
 
+fn name_of(file: cli.FileOrDash) -> Text {
+  if file.path() is none { "standard input" } else { printf.replace_control_chars(file.text()) }
+}
+
+// A log that's given twice would double its coverage, or be compared with itself.
+fn refuse_repeats(files: [cli.FileOrDash]) {
+  for at, file in files {
+    for earlier in files[..at] {
+      is_same = match (file.path(), earlier.path()) {
+        (some(first), some(second)) => io.is_same_file(first, second)
+        (none, none) => true
+        else => false
+      }
+
+      if is_same {
+        fail BadLog { message: "{name_of(file)}: the log is given twice" }
+      }
+    }
+  }
+}
+
 fn read_swing(files: [cli.FileOrDash], max_tilt: F64) -> Swing {
   var swing = Swing(max_tilt)
   for file in files {
-    name = if file.path() is none { "standard input" } else { file.text() }
-    var parser = Parser(printf.replace_control_chars(name))
+    var parser = Parser(name_of(file))
     io.reader_or_stdin(file.path()).each_line(line => parser.add_line(line, edit swing))
     parser.end(edit swing)
   }
@@ -55,8 +75,12 @@ fn read_swing(files: [cli.FileOrDash], max_tilt: F64) -> Swing {
 fn run(options: Options) -> Report {
   standard = Standard { min_samples: options.min_samples, max_scatter: options.max_scatter / 100.0 }
   match options.command {
-    :card(files) => reports.card_report(read_swing(files, options.max_tilt), standard)
+    :card(files) => {
+      refuse_repeats(files)
+      reports.card_report(read_swing(files, options.max_tilt), standard)
+    }
     :compare(runs) => {
+      refuse_repeats(runs.off + runs.on)
       off = read_swing(runs.off, options.max_tilt)
       reports.comparison_report(off, read_swing(runs.on, options.max_tilt), standard)
     }

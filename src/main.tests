@@ -116,3 +116,12 @@ test "bad input exits with 2, and prints no report" with scenarios {
     expect run_command("card").exit_code == 2
   })
 }
+
+test "a log can't be given twice" with scenarios {
+  with_tool(() => {
+    twice = CommandResult { exit_code: 2, stderr: "swing: ./off: the log is given twice\n" }
+    expect run_command("card off wake ./off") == twice
+    expect run_command("compare --off off --on ./off") == twice
+    expect run_command("card - -").stderr == "swing: standard input: the log is given twice\n"
+  })
+}
