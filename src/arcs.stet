@@ -17,12 +17,24 @@ pub fn Arc.start(self) -> Heading { Heading(@first * directions.degrees_each) }
 pub fn Arc.end(self) -> Heading { Heading((@last + 1) * directions.degrees_each - 1) }
 
 pub fn to_repeat(counts: Counts, min_samples: Int) -> List<Arc> {
-  tested claim every direction in 0..directions.count {
+  claim every direction in 0..directions.count {
     result.any(arc => arc.has(direction)) == (counts[direction] < min_samples)
   }
 
   var arcs = List<Arc>()
   for direction in 0..directions.count {
+    invariant every arc in arcs { arc.first <= arc.last < direction }
+    invariant every at in 1..arcs.size { arcs[0].last < arcs[at].first }
+    invariant every arc in arcs {
+      every inside in arc.first..=arc.last { counts[inside] < min_samples }
+    }
+
+    invariant every done in 0..direction {
+      if counts[done] < min_samples {
+        any arc in arcs { arc.first <= done <= arc.last }
+      }
+    }
+
     if counts[direction] >= min_samples { continue }
     if edit arcs.last() is some(arc) and arc.last == direction - 1 {
       arc.last = direction

@@ -33,9 +33,31 @@ fn plain_direction(x: F64, y: F64) -> Direction {
   first
 }
 
+spec fn is_counted(batch: Batch, index: Int, max_tilt: F64, wanted: Int) -> Bool {
+  0 <= index < batch.xs.size
+    and batch.tilts[index] <= max_tilt
+    and not (batch.xs[index] == 0.0 and batch.ys[index] == 0.0)
+    and plain_direction(batch.xs[index], batch.ys[index]) == wanted
+}
+
+// How many of the first `size` samples are within the tilt limit and point in the wanted direction.
+pub spec fn samples_toward(batch: Batch, size: Int, max_tilt: F64, wanted: Int) -> Int {
+  if size <= 0 { return 0 }
+  samples_toward(batch, size - 1, max_tilt, wanted)
+    + Int(is_counted(batch, size - 1, max_tilt, wanted))
+}
+
 fn plain_counts(batch: Batch, max_tilt: F64) -> Counts {
+  claim every wanted in 0..count {
+    result[wanted] == samples_toward(batch, batch.size(), max_tilt, wanted)
+  }
+
   var counts = [0; count]
   for index in 0..batch.size() {
+    invariant every wanted in 0..count {
+      counts[wanted] == samples_toward(batch, index, max_tilt, wanted)
+    }
+
     sample = batch.at(index)
     if sample.is_usable(max_tilt) { counts[plain_direction(sample.x, sample.y)] += 1 }
   }
@@ -45,6 +67,8 @@ fn plain_counts(batch: Batch, max_tilt: F64) -> Counts {
 
 // This only chooses between values, so that it can run in every lane of a vector at once.
 inline fn direction(x: F64, y: F64) -> Direction {
+  claim result == plain_direction(x, y)
+
   is_first = (x > 0.0) & (y >= 0.0)
   is_second = (x <= 0.0) & (y > 0.0)
   is_third = (x < 0.0) & (y <= 0.0)
@@ -60,8 +84,26 @@ inline fn direction(x: F64, y: F64) -> Direction {
   first + passed
 }
 
+spec fn are_labels_of(labels: [u8], batch: Batch, max_tilt: F64) -> Bool {
+  labels.size == batch.xs.size and every index in 0..labels.size {
+    every wanted in 0..count {
+      (labels[index] == wanted) == is_counted(batch, index, max_tilt, wanted)
+    }
+  }
+}
+
+proof fn labels_add_up(labels: [u8], batch: Batch, size: Int, max_tilt: F64, wanted: Direction) {
+  require are_labels_of(labels, batch, max_tilt), 0 <= size <= labels.size
+  claim labels[..size].count(label => label == u8(wanted))
+    == samples_toward(batch, size, max_tilt, wanted)
+
+  if size > 0 { labels_add_up(labels, batch, size - 1, max_tilt, wanted) }
+}
+
 // Gives each sample a byte, which is its direction, or `count` if it isn't usable.
 simd fn labels_of(batch: Batch, max_tilt: F64) -> List<u8> {
+  claim are_labels_of(result, batch, max_tilt)
+
   var labels = List.filled(batch.size(), u8(0))
   for index in 0..batch.size() {
     sample = batch.at(index)
@@ -75,10 +117,21 @@ simd fn labels_of(batch: Batch, max_tilt: F64) -> List<u8> {
 // A vector can't add to a different counter from each lane. So this makes a pass over the labels
 // for each direction, which compares 32 at a time.
 pub simd fn counts(batch: Batch, max_tilt: F64) -> Counts {
-  tested claim same as plain_counts
+  claim same as plain_counts
+  claim every wanted in 0..count {
+    result[wanted] == samples_toward(batch, batch.size(), max_tilt, wanted)
+  }
 
   labels = labels_of(batch, max_tilt)
   var totals = [0; count]
-  for wanted in 0..count { totals[wanted] = labels.count(label => label == u8(wanted)) }
+  for wanted in 0..count {
+    invariant every done in 0..wanted {
+      totals[done] == samples_toward(batch, batch.size(), max_tilt, done)
+    }
+
+    proof labels_add_up(labels, batch, labels.size, max_tilt, wanted)
+    totals[wanted] = labels.count(label => label == u8(wanted))
+  }
+
   totals
 }
