@@ -15,6 +15,12 @@ pub type Refusal = lacks_coverage | not_an_ellipse | scattered(F64) | spike | ov
 // Only `issue` can make one.
 pub type Card { pub readonly fit: Fit }
 
+// What every report needs of a swing before it gives any correction.
+pub spec fn is_complete(swing: Swing, standard: Standard) -> Bool {
+  (every count in swing.counts { count >= standard.min_samples })
+    and ellipses.fit(swing.powers) is not none
+}
+
 pub fn issue(swing: Swing, standard: Standard) -> Card {
   claim if succeeds {
     every count in swing.counts { count >= standard.min_samples }

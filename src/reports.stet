@@ -12,6 +12,9 @@ const negligible_change = 10
 pub data Report { text: Text, is_issued: Bool }
 
 pub fn card_report(swing: Swing, standard: Standard) -> Report {
+  claim if result.is_issued { cards.is_complete(swing, standard) }
+  claim if not result.is_issued { card_text never called }
+
   summary = "{samples_line(swing)}\n{coverage_table(swing, standard)}\n"
   card = cards.issue(swing, standard) catch refusal {
     reason = refusal_text(refusal, swing, standard)
@@ -24,6 +27,12 @@ pub fn card_report(swing: Swing, standard: Standard) -> Report {
 // Compares two swings only if each earns a card. It reports on both either way, so that the crew
 // can repeat all that's needed in one go.
 pub fn comparison_report(off: Swing, on: Swing, standard: Standard) -> Report {
+  claim if result.is_issued {
+    cards.is_complete(off, standard) and cards.is_complete(on, standard)
+  }
+
+  claim if not result.is_issued { comparison_text never called }
+
   var text = ""
   off_card = add_section(edit text, "EQUIPMENT OFF", off, standard)
   on_card = add_section(edit text, "EQUIPMENT ON", on, standard)

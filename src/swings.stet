@@ -22,6 +22,12 @@ pub fn Swing.samples_used(self) -> Int { @counts.sum() }
 
 // `place_of` says where the sample at an index of the batch was logged.
 pub fn Swing.add(edit self, batch: Batch, place_of: fn(Int) -> Text) {
+  claim every direction in 0..directions.count {
+    @counts[direction]
+      == (old @counts)[direction]
+        + directions.samples_toward(batch, batch.size(), old @max_tilt, direction)
+  }
+
   counts = directions.counts(batch, @max_tilt)
   for direction, count in counts { @counts[direction] += count }
   @powers.add(batch, @max_tilt)
