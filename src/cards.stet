@@ -10,6 +10,9 @@ pub data Standard { min_samples: Int, max_scatter: F64 }
 // A sample that's further outside the ellipse than this many times `max_scatter` isn't just noise.
 const spike_factor = 5.0
 
+// The weakest field on any heading has to be this many times the scatter.
+const noise_margin = 3.0
+
 pub type Refusal = lacks_coverage | not_an_ellipse | scattered(F64) | spike | overpowered
 
 // Only `issue` can make one.
@@ -18,7 +21,7 @@ pub type Card { pub readonly fit: Fit }
 // What every report needs of a swing before it gives any correction.
 pub spec fn is_complete(swing: Swing, standard: Standard) -> Bool {
   (every count in swing.counts { count >= standard.min_samples })
-    and ellipses.fit(swing.powers) is not none
+    and ellipses.fit(swing.powers()) is not none
 }
 
 pub fn issue(swing: Swing, standard: Standard) -> Card {
@@ -27,7 +30,7 @@ pub fn issue(swing: Swing, standard: Standard) -> Card {
   }
 
   claim if succeeds {
-    ellipses.fit(swing.powers) is some(fit) and identical(result.fit, fit)
+    ellipses.fit(swing.powers()) is some(fit) and identical(result.fit, fit)
   }
 
   claim if succeeds { result.fit.scatter <= standard.max_scatter }
@@ -38,23 +41,28 @@ pub fn issue(swing: Swing, standard: Standard) -> Card {
   }
 
   if swing.counts.any(count => count < standard.min_samples) { fail Refusal.lacks_coverage }
-  fit = ellipses.fit(swing.powers) else fail Refusal.not_an_ellipse
+  fit = ellipses.fit(swing.powers()) else fail Refusal.not_an_ellipse
   spike_radii = 1.0 + spike_factor * standard.max_scatter
   if swing.strongest is some(strongest) and fit.ellipse.radii_to(strongest.point) > spike_radii {
     fail Refusal.spike
   }
 
   if not (fit.scatter <= standard.max_scatter) { fail Refusal.scattered(fit.scatter) }
-  if not fit.ellipse.surrounds_origin() { fail Refusal.overpowered }
+  if is_overpowered(fit) { fail Refusal.overpowered }
   Card { fit }
+}
+
+// Whether the iron cancels the earth's field on some heading, or leaves no more of it than noise.
+fn is_overpowered(fit: Fit) -> Bool {
+  not (fit.ellipse.radii_to_origin() < 1.0 - noise_margin * fit.scatter)
 }
 
 // Whether the gaps in a swing may be headings that the compass can't show at all. This is only a
 // hint, since a short arc can be fitted by the wrong ellipse.
 pub fn seems_overpowered(swing: Swing, standard: Standard) -> Bool {
-  ellipses.fit(swing.powers) is some(fit)
+  ellipses.fit(swing.powers()) is some(fit)
     and fit.scatter <= standard.max_scatter
-    and not fit.ellipse.surrounds_origin()
+    and is_overpowered(fit)
 }
 
 // A card has a line for the start of each direction.

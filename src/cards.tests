@@ -46,6 +46,14 @@ test "a magnet ahead of the sensor makes it read low on easterly headings" {
   expect [90, 270].map(degrees => card.steer(Heading(degrees)).degrees) == [79, 281]
 }
 
+test "a logger that was left running on one heading doesn't bend the card" {
+  yacht = Yacht { offset_x: 1.3, stretch: 0.06 }
+  perfect = card_of(yacht.turn())
+  idle = List.filled(30_000, yacht.sample(each(100.0, 180.0)))
+  card = card_of(with_noise(yacht.turn(0, 1080) + idle, 0.3))
+  for line in 0..directions.count { expect change(perfect, card, heading_of(line)).abs() <= 3 }
+}
+
 test "one sample too few in any direction withholds the card" {
   start = 15 * each(0..24)
   expect card_of(Yacht {}.turn(start + 10, start + 360)).correction(Heading(start)) == 0

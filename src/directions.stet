@@ -114,24 +114,27 @@ simd fn labels_of(batch: Batch, max_tilt: F64) -> List<u8> {
   labels
 }
 
+pub data Tally { labels: List<u8>, counts: Counts }
+
 // A vector can't add to a different counter from each lane. So this makes a pass over the labels
 // for each direction, which compares 32 at a time.
-pub simd fn counts(batch: Batch, max_tilt: F64) -> Counts {
-  claim same as plain_counts
+pub simd fn tally(batch: Batch, max_tilt: F64) -> Tally {
+  claim result.counts == plain_counts(batch, max_tilt)
+  claim are_labels_of(result.labels, batch, max_tilt)
   claim every wanted in 0..count {
-    result[wanted] == samples_toward(batch, batch.size(), max_tilt, wanted)
+    result.counts[wanted] == samples_toward(batch, batch.size(), max_tilt, wanted)
   }
 
   labels = labels_of(batch, max_tilt)
-  var totals = [0; count]
+  var counts = [0; count]
   for wanted in 0..count {
     invariant every done in 0..wanted {
-      totals[done] == samples_toward(batch, batch.size(), max_tilt, done)
+      counts[done] == samples_toward(batch, batch.size(), max_tilt, done)
     }
 
     proof labels_add_up(labels, batch, labels.size, max_tilt, wanted)
-    totals[wanted] = labels.count(label => label == u8(wanted))
+    counts[wanted] = labels.count(label => label == u8(wanted))
   }
 
-  totals
+  Tally { labels, counts }
 }

@@ -5,6 +5,8 @@ fn sample_at(degrees: F64, tilt: F64) -> Sample {
   Sample { x: 10.0 * degrees.to_radians().cos(), y: 10.0 * degrees.to_radians().sin(), tilt }
 }
 
+fn counts(batch: Batch, max_tilt: F64) -> Counts { tally(batch, max_tilt).counts }
+
 fn only(wanted: Direction) -> Counts {
   var totals = [0; count]
   totals[wanted] = 1

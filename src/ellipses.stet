@@ -145,8 +145,8 @@ pub fn Ellipse.radii_to(self, point: Point) -> F64 {
   corrected.x.hypot(corrected.y)
 }
 
-// If it doesn't, the iron outweighs the earth's field, and the compass can't show some headings.
-pub fn Ellipse.surrounds_origin(self) -> Bool { @radii_to(Point { x: 0.0, y: 0.0 }) < 1.0 }
+// At 1 or more, the iron outweighs the earth's field, and the compass can't show some headings.
+pub fn Ellipse.radii_to_origin(self) -> F64 { @radii_to(Point { x: 0.0, y: 0.0 }) }
 
 pub fn Ellipse.compass_heading(self, magnetic: F64) -> F64 {
   @from_circle(Point.at(magnetic)).degrees()
@@ -155,7 +155,7 @@ pub fn Ellipse.compass_heading(self, magnetic: F64) -> F64 {
 // Follows the ray at this compass heading from the origin out to the curve. It's still a ray after
 // `to_circle`, where finding that point is a quadratic equation.
 pub fn Ellipse.magnetic_heading(self, compass: F64) -> F64 {
-  require @surrounds_origin()
+  require @radii_to_origin() < 1.0
 
   (a, b, c) = @rounding_matrix()
   ray = Point.at(compass)

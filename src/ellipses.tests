@@ -4,7 +4,7 @@ import ./yachts { Iron, Yacht }
 
 fn fit_of(drawn: [Sample]) -> Fit? {
   var sums = Powers.empty()
-  sums.add(Batch.of(drawn), 10.0)
+  sums.add(Batch.of(drawn), List.filled(drawn.size, u8(0)), 0)
   fit(sums)
 }
 

@@ -1,4 +1,4 @@
-// Sums the products x^i y^j over the usable samples, up to the fourth degree. These 15 numbers are
+// Sums the products x^i y^j over some samples, up to the fourth degree. These 15 numbers are
 // all that the fit needs, so a log of any length is read in constant memory.
 import ./samples { Batch, Sample }
 
@@ -17,18 +17,29 @@ pub fn Powers.sum(self, x_power: Int, y_power: Int) -> F64 {
   @sums[degree * (degree + 1) / 2 + y_power]
 }
 
+// Joins groups of samples so that each group weighs 1, however many samples it has.
+pub fn Powers.balanced(groups: [Powers]) -> Powers {
+  var joined = Powers {}
+  for group in groups {
+    size = group.sum(0, 0)
+    if size == 0.0 { continue }
+    for term in 0..term_count { joined.sums[term] += group.sums[term] / size }
+  }
+
+  joined
+}
+
 // One number for each of the samples that are worked on side by side.
 type Row = [F64; lanes]
 
-// A sample that isn't usable is replaced by zeros, so that its lane adds nothing and doesn't
+// A sample that isn't chosen is replaced by zeros, so that its lane adds nothing and doesn't
 // branch.
-inline fn add_row(edit totals: [Row; term_count], max_tilt: F64, sample_in: fn(Int) -> Sample) {
+inline fn add_row(edit totals: [Row; term_count], sample_in: fn(Int) -> (Sample, Bool)) {
   for lane in 0..lanes {
-    sample = sample_in(lane)
-    is_usable = sample.is_usable(max_tilt)
-    one = if is_usable { 1.0 } else { 0.0 }
-    x = if is_usable { sample.x } else { 0.0 }
-    y = if is_usable { sample.y } else { 0.0 }
+    (sample, is_chosen) = sample_in(lane)
+    one = if is_chosen { 1.0 } else { 0.0 }
+    x = if is_chosen { sample.x } else { 0.0 }
+    y = if is_chosen { sample.y } else { 0.0 }
     (xx, xy, yy) = (x * x, x * y, y * y)
 
     totals[0][lane] += one
@@ -49,16 +60,22 @@ inline fn add_row(edit totals: [Row; term_count], max_tilt: F64, sample_in: fn(I
   }
 }
 
-pub simd fn Powers.add(edit self, batch: Batch, max_tilt: F64) {
+// Adds the samples that have the wanted label.
+pub simd fn Powers.add(edit self, batch: Batch, labels: [u8], wanted: u8) {
+  require labels.size == batch.size()
+
   var totals = [[0.0; lanes]; term_count], at: Size = 0
   while at + lanes <= batch.size() {
-    add_row(edit totals, max_tilt, lane => batch.at(at + lane))
+    add_row(edit totals, lane => (batch.at(at + lane), Int(labels[at + lane]) == Int(wanted)))
     at += lanes
   }
 
-  var last = [Sample { x: 0.0, y: 0.0, tilt: 0.0 }; lanes]
-  for index in at..batch.size() { last[index - at] = batch.at(index) }
-  add_row(edit totals, max_tilt, lane => last[lane])
+  var last = [(Sample { x: 0.0, y: 0.0, tilt: 0.0 }, false); lanes]
+  for index in at..batch.size() {
+    last[index - at] = (batch.at(index), labels[index] == wanted)
+  }
+
+  add_row(edit totals, lane => last[lane])
 
   for term in 0..term_count {
     row = totals[term]

@@ -1,9 +1,16 @@
 import random
+import ./directions
 
 fn powers_of(drawn: [Sample]) -> Powers {
   var powers = Powers.empty()
-  powers.add(Batch.of(drawn), 10.0)
+  powers.add_usable(drawn)
   powers
+}
+
+fn Powers.add_usable(edit self, drawn: [Sample]) {
+  batch = Batch.of(drawn)
+  labels = directions.tally(batch, 10.0).labels
+  for direction in 0..directions.count { @add(batch, labels, u8(direction)) }
 }
 
 fn plain_sum(drawn: [Sample], x_power: Int, y_power: Int) -> F64 {
@@ -29,7 +36,7 @@ test "each sum matches a plain loop's, however the samples are split" (
 
   at = Int(split) % (drawn.size + 1)
   var powers = powers_of(drawn[..at])
-  powers.add(Batch.of(drawn[at..]), 10.0)
+  powers.add_usable(drawn[at..])
   for x_power in 0..=4 {
     for y_power in 0..=4 - x_power {
       expect powers.sum(x_power, y_power) == plain_sum(drawn, x_power, y_power)
@@ -46,4 +53,11 @@ test "a wild sample over the tilt limit adds nothing, in any lane" {
   drawn[at] = Sample { x: 1e300, y: -1e300, tilt: 11.0 }
   expect powers_of(drawn) == without
   expect without.sum(0, 0) == 10.0
+}
+
+test "balanced groups count equally, and an empty one not at all" {
+  crowd = powers_of(List.filled(50, Sample { x: 2.0, y: 1.0, tilt: 0.0 }))
+  single = powers_of([Sample { x: -1.0, y: 3.0, tilt: 0.0 }])
+  joined = Powers.balanced([crowd, Powers.empty(), single])
+  expect joined.sum(0, 0) == 2.0 and joined.sum(3, 1) == 8.0 - 3.0
 }

@@ -151,8 +151,7 @@ fn refusal_text(refusal: Refusal, swing: Swing, standard: Standard) -> Text {
       "the readings scatter by {percent(scatter)} around the ellipse, and the limit is "
         + "{percent(standard.max_scatter)}.\n{repeat_advice}{spike_hint(swing)}"
     :spike => "a reading is far outside the ellipse.\n{spike_hint(swing)}"
-    :overpowered =>
-      "the yacht's iron outweighs the earth's field.\nMove the sensor, and swing again.\n"
+    :overpowered => "the yacht's iron cancels the earth's field on some headings.\nMove the sensor, and swing again.\n"
   }
 }
 

@@ -8,8 +8,8 @@ pub type Swing {
   pub readonly max_tilt: F64,
   pub readonly samples_read: Int = 0,
   pub readonly counts: Counts = [0; directions.count],
-  pub readonly powers: Powers = Powers.empty(),
   pub readonly strongest: Strongest? = none,
+  powers_by_direction: [Powers; directions.count] = [Powers.empty(); directions.count],
 }
 
 // The usable sample with the strongest field, and where it was logged. One spike can drag the whole
@@ -20,6 +20,10 @@ pub fn Swing.new(max_tilt: F64) -> Swing { Swing { max_tilt } }
 
 pub fn Swing.samples_used(self) -> Int { @counts.sum() }
 
+// Each direction has the same weight in the fit. Otherwise a logger that was left running on one
+// heading would bend the ellipse toward the noise there, by several degrees.
+pub fn Swing.powers(self) -> Powers { Powers.balanced(@powers_by_direction) }
+
 // `place_of` says where the sample at an index of the batch was logged.
 pub fn Swing.add(edit self, batch: Batch, place_of: fn(Int) -> Text) {
   claim every direction in 0..directions.count {
@@ -28,9 +32,14 @@ pub fn Swing.add(edit self, batch: Batch, place_of: fn(Int) -> Text) {
         + directions.samples_toward(batch, batch.size(), old @max_tilt, direction)
   }
 
-  counts = directions.counts(batch, @max_tilt)
-  for direction, count in counts { @counts[direction] += count }
-  @powers.add(batch, @max_tilt)
+  tally = directions.tally(batch, @max_tilt)
+  for direction, count in tally.counts {
+    @counts[direction] += count
+    if count > 0 {
+      @powers_by_direction[direction].add(batch, tally.labels, u8(direction))
+    }
+  }
+
   @samples_read += batch.size()
 
   if @find_stronger(batch) is some(index) {

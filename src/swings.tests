@@ -10,6 +10,7 @@ test "a swing adds up its batches, and keeps the strongest usable sample" {
 
   expect swing.samples_read == 362 and swing.samples_used() == 361
   expect swing.counts[0] == 16 and swing.counts[1..].all(count => count == 15)
-  expect swing.powers.sum(0, 0) == 361.0
+  expect swing.powers_by_direction.map(group => group.sum(0, 0))
+    == swing.counts.map(count => F64(count))
   expect swing.strongest == Strongest { point: Point { x: 12.0, y: 1.0 }, place: "second 1" }
 }

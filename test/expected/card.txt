@@ -32,8 +32,8 @@ Compass reads  Correction  Magnetic  |  For magnetic  Steer
           255        -5.9       249  |           255    262
           270        -9.0       261  |           270    281
           285       -11.4       274  |           285    297
-          300       -12.6       287  |           300    312
-          315       -12.2       303  |           315    326
+          300       -12.5       288  |           300    312
+          315       -12.1       303  |           315    326
           330       -10.1       320  |           330    338
           345        -6.6       338  |           345    350
 

@@ -14,7 +14,7 @@ Compass reads  Correction off  Correction on  Change
           045            +5.7           +9.8    +4.1
           060            +6.3          +10.4    +4.1
           075            +6.1          +10.0    +3.9
-          090            +5.6           +9.1    +3.5
+          090            +5.6           +9.0    +3.4
           105            +5.1           +7.9    +2.8
           120            +4.9           +6.9    +2.0
           135            +5.2           +6.1    +0.9
@@ -28,8 +28,8 @@ Compass reads  Correction off  Correction on  Change
           255            -5.9           -9.7    -3.8
           270            -9.0          -12.4    -3.4
           285           -11.4          -14.2    -2.8
-          300           -12.6          -14.5    -1.9
-          315           -12.2          -13.0    -0.8
+          300           -12.5          -14.5    -2.0
+          315           -12.1          -13.0    -0.9
           330           -10.1           -9.8    +0.3
           345            -6.6           -5.1    +1.5
 
