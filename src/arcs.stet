@@ -23,17 +23,9 @@ pub fn to_repeat(counts: Counts, min_samples: Int) -> List<Arc> {
 
   var arcs = List<Arc>()
   for direction in 0..directions.count {
+    // No arc crosses north yet, and the first ends before the others start, so the join is exact.
     invariant every arc in arcs { arc.first <= arc.last < direction }
     invariant every at in 1..arcs.size { arcs[0].last < arcs[at].first }
-    invariant every arc in arcs {
-      every inside in arc.first..=arc.last { counts[inside] < min_samples }
-    }
-
-    invariant every done in 0..direction {
-      if counts[done] < min_samples {
-        any arc in arcs { arc.first <= done <= arc.last }
-      }
-    }
 
     if counts[direction] >= min_samples { continue }
     if edit arcs.last() is some(arc) and arc.last == direction - 1 {

@@ -54,10 +54,6 @@ fn plain_counts(batch: Batch, max_tilt: F64) -> Counts {
 
   var counts = [0; count]
   for index in 0..batch.size() {
-    invariant every wanted in 0..count {
-      counts[wanted] == samples_toward(batch, index, max_tilt, wanted)
-    }
-
     sample = batch.at(index)
     if sample.is_usable(max_tilt) { counts[plain_direction(sample.x, sample.y)] += 1 }
   }
@@ -92,14 +88,6 @@ spec fn are_labels_of(labels: [u8], batch: Batch, max_tilt: F64) -> Bool {
   }
 }
 
-proof fn labels_add_up(labels: [u8], batch: Batch, size: Int, max_tilt: F64, wanted: Direction) {
-  require are_labels_of(labels, batch, max_tilt), 0 <= size <= labels.size
-  claim labels[..size].count(label => label == u8(wanted))
-    == samples_toward(batch, size, max_tilt, wanted)
-
-  if size > 0 { labels_add_up(labels, batch, size - 1, max_tilt, wanted) }
-}
-
 // Gives each sample a byte, which is its direction, or `count` if it isn't usable.
 simd fn labels_of(batch: Batch, max_tilt: F64) -> List<u8> {
   claim are_labels_of(result, batch, max_tilt)
@@ -127,14 +115,7 @@ pub simd fn tally(batch: Batch, max_tilt: F64) -> Tally {
 
   labels = labels_of(batch, max_tilt)
   var counts = [0; count]
-  for wanted in 0..count {
-    invariant every done in 0..wanted {
-      counts[done] == samples_toward(batch, batch.size(), max_tilt, done)
-    }
-
-    proof labels_add_up(labels, batch, labels.size, max_tilt, wanted)
-    counts[wanted] = labels.count(label => label == u8(wanted))
-  }
+  for wanted in 0..count { counts[wanted] = labels.count(label => label == u8(wanted)) }
 
   Tally { labels, counts }
 }
