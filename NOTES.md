@@ -16,3 +16,21 @@
 5. Every printed heading is from 0 through 359.
 6. We're told to repeat every direction that lacks coverage, and no other.
 7. Steering by the card puts the yacht on the magnetic heading that we wanted.
+
+## Other rules
+- Directions and arcs are in the compass's uncorrected headings, which is what the helm can steer by.
+  A sample on an edge belongs to the direction that starts there.
+- A sample that's exactly at the tilt limit is used. One with no horizontal field is left out.
+- Each direction has the same weight in the fit, however long the yacht stayed on it.
+- A curve that's over 20 times as long as it's wide doesn't count as an ellipse.
+- There's no card if the scatter is over `--max-scatter`.
+- There's no card if the strongest reading is outside the ellipse by over five times `--max-scatter`.
+  The report gives its line. No reading is dropped as a glitch without the crew's say.
+- There's no card if the iron cancels the earth's field on some heading, or leaves less of it than
+  three times the scatter.
+- If a swing has gaps, the report gives those, and leaves any fault in the fit until they're filled.
+- A comparison needs a card for both swings. It says that one card will do if no correction changes
+  by more than 1.0°.
+- A bad row stops the run, and the message gives its line. A field has to be within ±1e30, pitch
+  within ±90 and roll within ±180. Blank lines are skipped, and column names ignore case.
+- The same file can't be given twice in one command.
