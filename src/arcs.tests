@@ -1,5 +1,3 @@
-import arrays
-
 fn arcs_without(thin: [Int]) -> Text {
   var counts = [10; directions.count]
   for direction in thin { counts[direction] = 9 }
@@ -14,7 +12,12 @@ expect arcs_without([0, 1, 12, 23]) == "345-029 180-194"
 expect arcs_without(List.filled_by(24, direction => direction)) == "000-359"
 
 test "each thin direction is in one arc, and no two arcs touch" (is_thin: [Bool; 24]) {
-  arcs = to_repeat(arrays.map(is_thin, thin => if thin { 0 } else { 1 }), 1)
+  var counts = [1; directions.count]
+  for direction, thin in is_thin {
+    if thin { counts[direction] = 0 }
+  }
+
+  arcs = to_repeat(counts, 1)
   for direction in 0..24 {
     expect arcs.count(arc => arc.has(direction)) == Int(is_thin[direction])
   }

@@ -94,9 +94,8 @@ fn coverage_table(swing: Swing, standard: Standard) -> Text {
       direction = quadrant * per_quadrant + row
       count = swing.counts[direction]
       arc = arc_text(Arc { first: direction, last: direction })
-      line.add(
-        "  {arc}  {"{count}".pad_start(width)}{if count < standard.min_samples { " !" } else { "  " }}"
-      )
+      mark = if count < standard.min_samples { "!" } else { " " }
+      line.add("  {arc}  {"{count}".pad_start(width)} {mark}")
     }
 
     text.add("{line.trim_end()}\n")
@@ -151,7 +150,8 @@ fn refusal_text(refusal: Refusal, swing: Swing, standard: Standard) -> Text {
       "the readings scatter by {percent(scatter)} around the ellipse, and the limit is "
         + "{percent(standard.max_scatter)}.\n{repeat_advice}{spike_hint(swing)}"
     :spike => "a reading is far outside the ellipse.\n{spike_hint(swing)}"
-    :overpowered => "the yacht's iron cancels the earth's field on some headings.\nMove the sensor, and swing again.\n"
+    :overpowered => "the yacht's iron cancels the earth's field on some headings.\n"
+      + "Move the sensor, and swing again.\n"
   }
 }
 
