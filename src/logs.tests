@@ -1,10 +1,13 @@
+import random
 import ./ellipses { Point }
+import ./loggers
+import ./plain { Outcome }
 
 // Drops the line endings, as `io.Reader.each_line` does.
 fn parse(log: [u8]) -> Swing {
   var swing = Swing(10.0), parser = Parser("log")
-  for line in log.split('\n') {
-    parser.add_line(line.strip_suffix("\r") else line, edit swing)
+  for line in (log.strip_prefix("\u{feff}") else log).split_inclusive('\n') {
+    parser.add_line(line.strip_suffix("\r\n") else line.strip_suffix("\n") else line, edit swing)
   }
 
   parser.end(edit swing)
@@ -60,4 +63,31 @@ test "a damaged log is read or refused, and never panics" (position: u16, new_by
   }
 
   expect swing.samples_read <= 2
+}
+
+fn outcome_of(log: [u8]) -> Outcome {
+  plain.outcome_of(parse(log) catch bad { return :refused(bad.message) })
+}
+
+const real_logs = embed "../samples/"
+
+test "the sample logs give the plain version's totals" {
+  for (name, log) in real_logs {
+    if name.ends_with(".csv") { expect outcome_of(log) == plain.read([("log", log)], 10.0) }
+  }
+}
+
+test "a generated log gives the plain version's totals" (seed: u32) {
+  var rng = random.new(seed)
+  log = loggers.log(edit rng, rng.below([40, 2500][rng.below(2)]))
+  expected = plain.read([("log", log)], 10.0)
+  expect expected is :read(_)
+  expect outcome_of(log) == expected
+}
+
+test "a damaged log gives the plain version's totals or message" (seed: u32) {
+  var rng = random.new(seed)
+  var log = loggers.log(edit rng, rng.below(100))
+  loggers.damage(edit rng, edit log)
+  expect outcome_of(log) == plain.read([("log", log)], 10.0)
 }
