@@ -44,10 +44,17 @@ fn name_of(file: cli.FileOrDash) -> Text {
   if file.path() is none { "standard input" } else { printf.replace_control_chars(file.text()) }
 }
 
+// This only saves asking about each pair of files, so `refuse_repeats` reports any failure.
+fn stat_of(file: cli.FileOrDash) -> io.Stat? {
+  io.stat(try file.path()) catch _ { none }
+}
+
 // A log that's given twice would double its coverage, or be compared with itself.
 fn refuse_repeats(files: [cli.FileOrDash]) {
+  stats = files.map(file => stat_of(file))
   for at, file in files {
-    for earlier in files[..at] {
+    for earlier_at, earlier in files[..at] {
+      if (stats[at], stats[earlier_at]) is (some(a), some(b)) and not a.is_same_file(b) { continue }
       is_same = match (file.path(), earlier.path()) {
         (some(first), some(second)) => io.is_same_file(first, second)
         (none, none) => true
