@@ -1,12 +1,13 @@
 import random
-import ./samples { Batch, Sample }
+import ./batches { Batch }
+import ./samples { Sample }
 import ./yachts { Iron, Yacht }
 
 const usual = Standard { min_samples: 5, max_scatter: 0.1 }
 
 fn swing_of(drawn: [Sample]) -> Swing {
   var swing = Swing(10.0)
-  swing.add(Batch.of(drawn), index => "sample {index}")
+  swing.add(Batch.of(drawn, 10.0), index => "sample {index}")
   swing
 }
 

@@ -1,7 +1,7 @@
 // Counts the usable samples in each direction that the compass shows. The angles are taken about
 // the origin and not about a fitted center, because a yacht that never turned leaves a blob of
 // noise, which surrounds its own center perfectly well.
-import ./samples { Batch }
+import ./samples { Sample }
 
 pub const count = 24
 pub const degrees_each = 15
@@ -33,37 +33,16 @@ fn plain_direction(x: F64, y: F64) -> Direction {
   first
 }
 
-spec fn is_counted(batch: Batch, index: Int, max_tilt: F64, wanted: Int) -> Bool {
-  0 <= index < batch.xs.size
-    and batch.tilts[index] <= max_tilt
-    and not (batch.xs[index] == 0.0 and batch.ys[index] == 0.0)
-    and plain_direction(batch.xs[index], batch.ys[index]) == wanted
-}
-
-// How many of the first `size` samples are within the tilt limit and point in the wanted direction.
-pub spec fn samples_toward(batch: Batch, size: Int, max_tilt: F64, wanted: Int) -> Int {
-  if size <= 0 { return 0 }
-  samples_toward(batch, size - 1, max_tilt, wanted)
-    + Int(is_counted(batch, size - 1, max_tilt, wanted))
-}
-
-fn plain_counts(batch: Batch, max_tilt: F64) -> Counts {
-  claim every wanted in 0..count {
-    result[wanted] == samples_toward(batch, batch.size(), max_tilt, wanted)
-  }
-
-  var counts = [0; count]
-  for index in 0..batch.size() {
-    sample = batch.at(index)
-    if sample.is_usable(max_tilt) { counts[plain_direction(sample.x, sample.y)] += 1 }
-  }
-
-  counts
+// Whether a sample is within the tilt limit, and points in the wanted direction.
+pub spec fn is_counted(sample: Sample, max_tilt: F64, wanted: Int) -> Bool {
+  sample.tilt <= max_tilt
+    and not (sample.x == 0.0 and sample.y == 0.0)
+    and plain_direction(sample.x, sample.y) == wanted
 }
 
 // This only chooses between values, so that it can run in every lane of a vector at once.
 inline fn direction(x: F64, y: F64) -> Direction {
-  claim result == plain_direction(x, y)
+  tested claim result == plain_direction(x, y)
 
   is_first = (x > 0.0) & (y >= 0.0)
   is_second = (x <= 0.0) & (y > 0.0)
@@ -80,42 +59,42 @@ inline fn direction(x: F64, y: F64) -> Direction {
   first + passed
 }
 
-spec fn are_labels_of(labels: [u8], batch: Batch, max_tilt: F64) -> Bool {
-  labels.size == batch.xs.size and every index in 0..labels.size {
-    every wanted in 0..count {
-      (labels[index] == wanted) == is_counted(batch, index, max_tilt, wanted)
-    }
-  }
-}
+// A sample's direction, or `left_out` if it isn't usable.
+pub type Label = Int where 0 <= it <= count
+pub const left_out = count
 
-// Gives each sample a byte, which is its direction, or `count` if it isn't usable.
-simd fn labels_of(batch: Batch, max_tilt: F64) -> List<u8> {
-  claim are_labels_of(result, batch, max_tilt)
-
-  var labels = List.filled(batch.size(), u8(0))
-  for index in 0..batch.size() {
-    sample = batch.at(index)
-    found = direction(sample.x, sample.y)
-    labels[index] = u8(if sample.is_usable(max_tilt) { found } else { count })
+pub inline fn label(sample: Sample, max_tilt: F64) -> Label {
+  tested claim every wanted in 0..count {
+    (result == wanted) == is_counted(sample, max_tilt, wanted)
   }
 
-  labels
+  found = direction(sample.x, sample.y)
+  if sample.is_usable(max_tilt) { found } else { left_out }
 }
 
-pub data Tally { labels: List<u8>, counts: Counts }
+// The plain count, of how many of the first `size` labels are the wanted direction.
+pub spec fn samples_toward(labels: [u8], size: Int, wanted: Int) -> Int {
+  if size <= 0 { return 0 }
+  samples_toward(labels, size - 1, wanted) + Int(size <= labels.size and labels[size - 1] == wanted)
+}
 
 // A vector can't add to a different counter from each lane. So this makes a pass over the labels
-// for each direction, which compares 32 at a time.
-pub simd fn tally(batch: Batch, max_tilt: F64) -> Tally {
-  claim result.counts == plain_counts(batch, max_tilt)
-  claim are_labels_of(result.labels, batch, max_tilt)
-  claim every wanted in 0..count {
-    result.counts[wanted] == samples_toward(batch, batch.size(), max_tilt, wanted)
+// for each direction, which compares 32 at a time. A yacht turns slowly, so most need no pass.
+pub simd fn tally(labels: [u8]) -> Counts {
+  tested claim every wanted in 0..count {
+    result[wanted] == samples_toward(labels, labels.size, wanted)
   }
 
-  labels = labels_of(batch, max_tilt)
-  var counts = [0; count]
-  for wanted in 0..count { counts[wanted] = labels.count(label => label == u8(wanted)) }
+  var lowest: u8 = count, highest: u8 = 0
+  for found in labels {
+    lowest = min(lowest, found)
+    highest = max(highest, if found < count { found } else { 0 })
+  }
 
-  Tally { labels, counts }
+  var counts = [0; count]
+  for wanted in Int(lowest)..=Int(highest) {
+    counts[wanted] = labels.count(found => found == u8(wanted))
+  }
+
+  counts
 }

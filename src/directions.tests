@@ -1,11 +1,21 @@
 import random
-import ./samples { Sample }
 
 fn sample_at(degrees: F64, tilt: F64) -> Sample {
   Sample { x: 10.0 * degrees.to_radians().cos(), y: 10.0 * degrees.to_radians().sin(), tilt }
 }
 
-fn counts(batch: Batch, max_tilt: F64) -> Counts { tally(batch, max_tilt).counts }
+fn counts(drawn: [Sample], max_tilt: F64) -> Counts {
+  tally(drawn.map(sample => u8(label(sample, max_tilt))))
+}
+
+fn plain_counts(drawn: [Sample], max_tilt: F64) -> Counts {
+  var totals = [0; count]
+  for sample in drawn {
+    if sample.is_usable(max_tilt) { totals[plain_direction(sample.x, sample.y)] += 1 }
+  }
+
+  totals
+}
 
 fn only(wanted: Direction) -> Counts {
   var totals = [0; count]
@@ -16,7 +26,7 @@ fn only(wanted: Direction) -> Counts {
 test "each direction reaches from its own edge to the next one's" {
   wanted = each(0..count)
   degrees = F64(wanted * degrees_each) + each(1e-9, 7.5, 15.0 - 1e-9)
-  expect counts(Batch.of([sample_at(degrees, 0.0)]), 10.0) == only(wanted)
+  expect counts([sample_at(degrees, 0.0)], 10.0) == only(wanted)
 }
 
 test "a point on an edge belongs to the direction that starts there" {
@@ -32,21 +42,17 @@ test "a point on an edge belongs to the direction that starts there" {
     (1.0, -1.0),
   ]
   for eighth, (x, y) in edges {
-    expect counts(Batch.of([Sample { x, y, tilt: 0.0 }]), 10.0) == only(3 * eighth)
+    expect counts([Sample { x, y, tilt: 0.0 }], 10.0) == only(3 * eighth)
   }
 }
 
 test "only a sample within the tilt limit that points somewhere is counted" {
-  batch = Batch.of([
-    sample_at(20.0, 10.0),
-    sample_at(50.0, 10.000001),
-    Sample { x: 0.0, y: -0.0, tilt: 0.0 },
-  ])
-  expect counts(batch, 10.0) == only(1)
+  drawn = [sample_at(20.0, 10.0), sample_at(50.0, 10.000001), Sample { x: 0.0, y: -0.0, tilt: 0.0 }]
+  expect counts(drawn, 10.0) == only(1)
 }
 
 test "a long stay on one heading overflows no lane" {
-  expect counts(Batch.of(List.filled(9001, sample_at(350.0, 0.0))), 10.0)[23] == 9001
+  expect counts(List.filled(9001, sample_at(350.0, 0.0)), 10.0)[23] == 9001
 }
 
 test "the counts match the plain version's, and the angles that were drawn" (seed: u32, size: u8) {
@@ -58,6 +64,6 @@ test "the counts match the plain version's, and the angles that were drawn" (see
     if tilt <= 10 { expected[degree / 15] += 1 }
   }
 
-  expect counts(Batch.of(drawn), 10.0) == expected
-  expect plain_counts(Batch.of(drawn), 10.0) == expected
+  expect counts(drawn, 10.0) == expected
+  expect plain_counts(drawn, 10.0) == expected
 }

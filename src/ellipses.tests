@@ -1,11 +1,12 @@
 import random
-import ./samples { Batch, Sample }
+import ./powers { Adder }
+import ./samples { Sample }
 import ./yachts { Iron, Yacht }
 
 fn fit_of(drawn: [Sample]) -> Fit? {
-  var sums = Powers.empty()
-  sums.add(Batch.of(drawn), List.filled(drawn.size, u8(0)), 0)
-  fit(sums)
+  var adder = Adder()
+  adder.add(drawn.map(s => s.x), drawn.map(s => s.y), List.filled(drawn.size, u8(0)), 0, 0)
+  fit(adder.powers())
 }
 
 fn curve(point_at: fn(F64) -> (F64, F64)) -> List<Sample> {

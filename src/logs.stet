@@ -1,6 +1,7 @@
 // Reads a CSV log a line at a time, and adds its samples to a swing in batches.
 import csv
-import ./samples { Batch, Reading, Sample }
+import ./batches { Batch }
+import ./samples { Reading }
 import ./swings { Swing }
 
 // Three columns of this many samples fit in a processor's first cache.
@@ -27,11 +28,13 @@ pub unique type Parser {
   name: Text,
   rows: csv.LineReader,
   layout: Layout? = none,
-  pending: List<Sample> = [],
+  pending: Batch,
   pending_lines: List<Int> = [],
 }
 
-pub fn Parser.new(name: Str) -> Parser { Parser { name, rows: csv.line_reader(',') } }
+pub fn Parser.new(name: Str, max_tilt: F64) -> Parser {
+  Parser { name, rows: csv.line_reader(','), pending: Batch(max_tilt) }
+}
 
 pub fn Parser.add_line(edit self, line: [u8], edit swing: Swing) {
   @handle(@rows.add_line(line))
@@ -42,6 +45,7 @@ pub fn Parser.end(edit self, edit swing: Swing) {
   @handle(@rows.end())
   if @layout is none { fail BadLog { message: "{@name}: the log is empty" } }
   @flush(edit swing)
+  swing.end_block()
 }
 
 fn Parser.handle(edit self, parsed: csv.LineResult) {
@@ -92,7 +96,7 @@ fn Parser.number(self, layout: Layout, column: Column) -> F64 {
 }
 
 fn Parser.flush(edit self, edit swing: Swing) {
-  swing.add(Batch.of(@pending), index => place(@name, @pending_lines[index]))
+  swing.add(@pending, index => place(@name, @pending_lines[index]))
   @pending.clear()
   @pending_lines.clear()
 }

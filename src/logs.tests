@@ -5,7 +5,7 @@ import ./plain { Outcome }
 
 // Drops the line endings, as `io.Reader.each_line` does.
 fn parse(log: [u8]) -> Swing {
-  var swing = Swing(10.0), parser = Parser("log")
+  var swing = Swing(10.0), parser = Parser("log", 10.0)
   for line in (log.strip_prefix("\u{feff}") else log).split_inclusive('\n') {
     parser.add_line(line.strip_suffix("\r\n") else line.strip_suffix("\n") else line, edit swing)
   }

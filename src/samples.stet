@@ -1,4 +1,4 @@
-// Turns a sensor's readings into level samples, and holds them in columns for the vector loops.
+// Turns a sensor's readings into level samples.
 
 // One row of a log. The field's axes are the yacht's: x ahead, y to starboard and z down. Pitch is
 // positive with the bow up, and roll with the starboard side down, both in degrees.
@@ -26,26 +26,4 @@ pub inline fn Sample.is_usable(self, max_tilt: F64) -> Bool {
   claim result == (@tilt <= max_tilt and not (@x == 0.0 and @y == 0.0))
 
   (@tilt <= max_tilt) & ((@x != 0.0) | (@y != 0.0))
-}
-
-pub type Batch {
-  pub readonly xs: List<F64> = [],
-  pub readonly ys: List<F64> = [],
-  pub readonly tilts: List<F64> = [],
-} where ys.size == xs.size and tilts.size == xs.size
-
-pub fn Batch.of(samples: [Sample]) -> Batch {
-  Batch {
-    xs: samples.map(sample => sample.x),
-    ys: samples.map(sample => sample.y),
-    tilts: samples.map(sample => sample.tilt),
-  }
-}
-
-pub inline fn Batch.size(self) -> Size { @xs.size }
-
-pub inline fn Batch.at(self, index: Int) -> Sample {
-  require 0 <= index < @xs.size
-
-  Sample { x: @xs[index], y: @ys[index], tilt: @tilts[index] }
 }

@@ -1,16 +1,22 @@
 // All that's kept of one swing, which may have been recorded in several logs.
+import ./batches { Batch }
 import ./directions { Counts }
 import ./ellipses { Point }
-import ./powers { Powers }
-import ./samples { Batch }
+import ./powers { Adder, Powers }
+
+// The sums are settled after each block of this many samples of a log, which keeps rounding small.
+const block_size = 1024
 
 pub type Swing {
   pub readonly max_tilt: F64,
   pub readonly samples_read: Int = 0,
   pub readonly counts: Counts = [0; directions.count],
   pub readonly strongest: Strongest? = none,
-  powers_by_direction: [Powers; directions.count] = [Powers.empty(); directions.count],
+  adders: [Adder; directions.count] = [Adder(); directions.count],
+  in_block: InBlock = 0,
 }
+
+type InBlock = Int where 0 <= it < block_size
 
 // The usable sample with the strongest field, and where it was logged. One spike can drag the whole
 // fit toward it.
@@ -22,41 +28,51 @@ pub fn Swing.samples_used(self) -> Int { @counts.sum() }
 
 // Each direction has the same weight in the fit. Otherwise a logger that was left running on one
 // heading would bend the ellipse toward the noise there, by several degrees.
-pub fn Swing.powers(self) -> Powers { Powers.balanced(@powers_by_direction) }
+pub fn Swing.powers(self) -> Powers { Powers.balanced(@adders.map(adder => adder.powers())) }
 
 // `place_of` says where the sample at an index of the batch was logged.
 pub fn Swing.add(edit self, batch: Batch, place_of: fn(Int) -> Text) {
-  claim every direction in 0..directions.count {
+  require batch.max_tilt == @max_tilt
+  tested claim every direction in 0..directions.count {
     @counts[direction]
-      == (old @counts)[direction]
-        + directions.samples_toward(batch, batch.size(), old @max_tilt, direction)
+      == (old @counts)[direction] + directions.samples_toward(batch.labels, batch.size, direction)
   }
 
-  tally = directions.tally(batch, @max_tilt)
-  for direction, count in tally.counts {
-    @counts[direction] += count
-    if count > 0 {
-      @powers_by_direction[direction].add(batch, tally.labels, u8(direction))
-    }
+  var at: Size = 0
+  while at < batch.size {
+    end = min(at + block_size - @in_block, batch.size)
+    @add_to_block(batch.xs[at..end], batch.ys[at..end], batch.labels[at..end])
+    at = end
   }
 
-  @samples_read += batch.size()
-
-  if @find_stronger(batch) is some(index) {
-    sample = batch.at(index)
-    @strongest = Strongest { point: Point { x: sample.x, y: sample.y }, place: place_of(index) }
+  if batch.peak > @record() {
+    index = batch.find_peak() else panic("a batch's peak is one of its samples'")
+    point = Point { x: batch.xs[index], y: batch.ys[index] }
+    @strongest = Strongest { point, place: place_of(index) }
   }
 }
 
-// Finds the batch's strongest usable sample, if it beats all those before it.
-fn Swing.find_stronger(self, batch: Batch) -> Int? {
-  var found: Int? = none, record = 0.0
-  if @strongest is some(Strongest { point, .. }) { record = point.x * point.x + point.y * point.y }
-  for index in 0..batch.size() {
-    sample = batch.at(index)
-    squared = sample.x * sample.x + sample.y * sample.y
-    if squared > record and sample.is_usable(@max_tilt) { (found, record) = (index, squared) }
+fn Swing.add_to_block(edit self, xs: [F64], ys: [F64], labels: [u8]) {
+  require xs.size == labels.size, ys.size == labels.size, @in_block + labels.size <= block_size
+
+  for direction, count in directions.tally(labels) {
+    @counts[direction] += count
+    if count > 0 {
+      @adders[direction].add(xs, ys, labels, u8(direction), @in_block)
+    }
   }
 
-  found
+  @samples_read += labels.size
+  if @in_block + labels.size == block_size { @end_block() } else { @in_block += labels.size }
+}
+
+// The end of a log ends a block too.
+pub fn Swing.end_block(edit self) {
+  for edit adder in @adders { adder.settle() }
+  @in_block = 0
+}
+
+fn Swing.record(self) -> F64 {
+  Strongest { point, .. } = @strongest else return 0.0
+  batches.strength(point.x, point.y)
 }

@@ -1,0 +1,58 @@
+// Holds level samples in columns, for the vector loops, on their way from a log to a swing.
+import ./directions
+import ./samples { Sample }
+
+// Each sample is labeled as it's added, so its tilt needn't be kept. The columns keep their length
+// when the batch is cleared, and only the first `size` of each count.
+pub type Batch {
+  pub readonly max_tilt: F64,
+  pub readonly size: Size = 0,
+  pub readonly xs: List<F64> = [],
+  pub readonly ys: List<F64> = [],
+  pub readonly labels: List<u8> = [],
+  pub readonly peak: F64 = 0.0,  // The greatest `strength` of a usable sample
+} where ys.size == xs.size and labels.size == xs.size and size <= xs.size
+
+pub fn Batch.new(max_tilt: F64) -> Batch { Batch { max_tilt } }
+
+pub fn Batch.of(samples: [Sample], max_tilt: F64) -> Batch {
+  var batch = Batch(max_tilt)
+  for sample in samples { batch.push(sample) }
+  batch
+}
+
+pub fn Batch.clear(edit self) { (@size, @peak) = (0, 0.0) }
+
+pub fn Batch.push(edit self, sample: Sample) {
+  tested claim @size == old @size + 1 and @labels[..old @size] == (old @labels)[..old @size]
+  tested claim every wanted in 0..directions.count {
+    (@labels[old @size] == wanted) == directions.is_counted(sample, old @max_tilt, wanted)
+  }
+
+  @make_room(1)
+  label = directions.label(sample, @max_tilt)
+  (@xs[@size], @ys[@size], @labels[@size]) = (sample.x, sample.y, u8(label))
+  @size += 1
+  if label != directions.left_out { @peak = max(@peak, strength(sample.x, sample.y)) }
+}
+
+inline fn Batch.make_room(edit self, more: Size) {
+  if @size + more <= @xs.size { return }
+  @xs.grow_to(@size + more, 0.0)
+  @ys.grow_to(@size + more, 0.0)
+  @labels.grow_to(@size + more, 0)
+}
+
+// The square of the field's size
+pub inline fn strength(x: F64, y: F64) -> F64 { x * x + y * y }
+
+// Finds the first usable sample that's as strong as the peak.
+pub fn Batch.find_peak(self) -> Int? {
+  for index in 0..@size {
+    if strength(@xs[index], @ys[index]) == @peak and @labels[index] != directions.left_out {
+      return index
+    }
+  }
+
+  none
+}
