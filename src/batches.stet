@@ -1,6 +1,7 @@
 // Holds level samples in columns, for the vector loops, on their way from a log to a swing.
+import ./decimals { Digits, Places }
 import ./directions
-import ./samples { Sample }
+import ./samples { Sample, strength }
 
 // Each sample is labeled as it's added, so its tilt needn't be kept. The columns keep their length
 // when the batch is cleared, and only the first `size` of each count.
@@ -36,15 +37,31 @@ pub fn Batch.push(edit self, sample: Sample) {
   if label != directions.left_out { @peak = max(@peak, strength(sample.x, sample.y)) }
 }
 
+// Adds the first `count` rows. It blanks the rest of their last group, so `rows` needs room for
+// that.
+pub fn Batch.push_digits(edit self, edit rows: [Digits], count: Size, places: Places) {
+  padded = count.round_up(decimals.group_size)
+  rows[count..padded].fill([0; 8])
+  @make_room(padded)
+  (from, to) = (@size, @size + padded)
+  peak = decimals.level(
+    rows[..padded],
+    places,
+    @max_tilt,
+    edit @xs[from..to],
+    edit @ys[from..to],
+    edit @labels[from..to],
+  )
+  @size += count
+  @peak = max(@peak, peak)
+}
+
 inline fn Batch.make_room(edit self, more: Size) {
   if @size + more <= @xs.size { return }
   @xs.grow_to(@size + more, 0.0)
   @ys.grow_to(@size + more, 0.0)
   @labels.grow_to(@size + more, 0)
 }
-
-// The square of the field's size
-pub inline fn strength(x: F64, y: F64) -> F64 { x * x + y * y }
 
 // Finds the first usable sample that's as strong as the peak.
 pub fn Batch.find_peak(self) -> Int? {

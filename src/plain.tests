@@ -60,6 +60,16 @@ pub fn read(logs: [(Text, List<u8>)], max_tilt: F64) -> Outcome {
   :read(totals)
 }
 
+fn level(reading: Reading) -> Sample {
+  (pitch, roll) = (reading.pitch.to_radians(), reading.roll.to_radians())
+  down = reading.y * roll.sin() + reading.z * roll.cos()
+  Sample {
+    x: reading.x * pitch.cos() + down * pitch.sin(),
+    y: reading.z * roll.sin() - reading.y * roll.cos(),
+    tilt: (reading.pitch * reading.pitch + reading.roll * reading.roll).sqrt(),
+  }
+}
+
 fn products(x: F64, y: F64) -> List<F64> {
   (xx, xy, yy) = (x * x, x * y, y * y)
   low: List<F64> = [1.0, x, y, xx, xy, yy]
@@ -99,7 +109,7 @@ fn rows_of(name: Str, log: [u8]) -> List<(Sample, Int)> {
         fail Refusal { message: refuse + e.message }
       }
 
-      rows.push((reading.level(), reader.line))
+      rows.push((level(reading), reader.line))
     }
   }
 

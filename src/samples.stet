@@ -13,13 +13,26 @@ pub data Sample { x: F64, y: F64, tilt: F64 }
 pub fn Reading.level(self) -> Sample {
   pitch = @pitch.to_radians()
   roll = @roll.to_radians()
-  down = @y * roll.sin() + @z * roll.cos()
+  @level_with(pitch.sin(), pitch.cos(), roll.sin(), roll.cos())
+}
+
+pub inline fn Reading.level_with(
+  self,
+  sin_pitch: F64,
+  cos_pitch: F64,
+  sin_roll: F64,
+  cos_roll: F64,
+) -> Sample {
+  down = @y * sin_roll + @z * cos_roll
   Sample {
-    x: @x * pitch.cos() + down * pitch.sin(),
-    y: @z * roll.sin() - @y * roll.cos(),
+    x: @x * cos_pitch + down * sin_pitch,
+    y: @z * sin_roll - @y * cos_roll,
     tilt: (@pitch * @pitch + @roll * @roll).sqrt(),
   }
 }
+
+// The square of a level field's size
+pub inline fn strength(x: F64, y: F64) -> F64 { x * x + y * y }
 
 // A field of zero, which some sensors log when they drop out, points nowhere.
 pub inline fn Sample.is_usable(self, max_tilt: F64) -> Bool {

@@ -3,6 +3,7 @@ import ./batches { Batch }
 import ./directions { Counts }
 import ./ellipses { Point }
 import ./powers { Adder, Powers }
+import ./samples
 
 // The sums are settled after each block of this many samples of a log, which keeps rounding small.
 const block_size = 1024
@@ -74,5 +75,5 @@ pub fn Swing.end_block(edit self) {
 
 fn Swing.record(self) -> F64 {
   Strongest { point, .. } = @strongest else return 0.0
-  batches.strength(point.x, point.y)
+  samples.strength(point.x, point.y)
 }
