@@ -1,28 +1,14 @@
 // Reads a CSV log a line at a time, and adds its samples to a swing in batches.
 import csv
 import ./batches { Batch }
-import ./samples { Reading }
+import ./layouts { Layout }
 import ./swings { Swing }
 
 // Three columns of this many samples fit in a processor's first cache.
 const batch_size = 1024
 
-// No unit needs more, and the fit's products of fourth powers stay finite.
-const max_field = 1e30
-
-table Column | limit: F64 | range: Str {
-  x          | max_field  | "-1e30 to 1e30"
-  y          | max_field  | "-1e30 to 1e30"
-  z          | max_field  | "-1e30 to 1e30"
-  pitch      | 90.0       | "-90 to 90"
-  roll       | 180.0      | "-180 to 180"
-}
-
 // The message says where the log is wrong, and how.
 pub data BadLog { message: Text }
-
-// Where each Column is in a row, and how many cells a row has.
-data Layout { positions: [Size; 5], width: Size }
 
 pub unique type Parser {
   name: Text,
@@ -53,46 +39,13 @@ fn Parser.handle(edit self, parsed: csv.LineResult) {
     :need_input => {}
     :invalid(kind) => fail @problem("{kind.message()}")
     :row => if @layout is some(layout) {
-      @pending.push(@reading(layout).level())
+      reading = layout.reading(@rows.row) catch bad { fail @problem(bad.message) }
+      @pending.push(reading.level())
       @pending_lines.push(@rows.line)
     } else {
-      @layout = @header()
+      @layout = Layout.of(@rows.row) catch bad { fail @problem(bad.message) }
     }
   }
-}
-
-fn Parser.header(self) -> Layout {
-  names = @rows.row.map(cell => cell.trim().lower_ascii())
-  var positions: [Size; 5] = [0; 5]
-  for column in Column.all {
-    positions[Int(column)] = names.find_where(name => name == column.name)
-      else fail @problem("the header has no {column.name} column. It needs x, y, z, pitch and roll")
-    if names.count(name => name == column.name) > 1 {
-      fail @problem("the header has more than one {column.name} column")
-    }
-  }
-
-  Layout { positions, width: names.size }
-}
-
-fn Parser.reading(self, layout: Layout) -> Reading {
-  if @rows.row.size != layout.width {
-    fail @problem("expected {layout.width} cells, but found {@rows.row.size}")
-  }
-
-  Reading {
-    x: @number(layout, :x),
-    y: @number(layout, :y),
-    z: @number(layout, :z),
-    pitch: @number(layout, :pitch),
-    roll: @number(layout, :roll),
-  }
-}
-
-fn Parser.number(self, layout: Layout, column: Column) -> F64 {
-  cell = @rows.row[layout.positions[Int(column)]]
-  if cell.trim().to_float() is some(number) and number.abs() <= column.limit { return number }
-  fail @problem("{column.name} must be a number from {column.range}")
 }
 
 fn Parser.flush(edit self, edit swing: Swing) {

@@ -1,0 +1,215 @@
+// Reads a whole row with a few vector instructions. A logger's rows come in few shapes, such as
+// `99.99,99.99,-9.99,-99.99,9.9,-9.9`, so each shape is worked out once, and then looked up by
+// where the row's punctuation is. The lookup only proposes a shape, and every byte is checked
+// against it.
+import hint
+import masks
+import ./decimals { Digits, Places }
+import ./layouts { Column, Layout }
+
+// The longest row that can have a shape, with its line ending
+pub const window_size = 64
+type Window = [u8; window_size]
+
+// A row fits if each byte is from `low` through `low + span`. With `low` taken away, a digit is its
+// value and punctuation is 0. `order` then lines up the 32 digits of the row's `Digits`, and
+// `weights` joins them in pairs and gives them their signs.
+data Shape {
+  low: Window = [0; window_size],
+  span: Window = [255; window_size],
+  order: [u8; 32],
+  weights: [i8; 32] = [0; 32],
+}
+
+inline fn Shape.fits(self, window: Window) -> Bool {
+  masks.bitmask_x64(k => window[k] -% @low[k] > @span[k]) == 0
+}
+
+inline fn Shape.digits(self, window: Window) -> Digits {
+  var values: Window = [0; window_size], ordered: Window = [0; window_size]
+  for k in 0..window_size { values[k] = window[k] -% @low[k] }
+  for k in 0..window_size { ordered[k] = values[Int(@order[k % 32] & 63)] }
+
+  // No pair is over 99. The clamp is only there because the one instruction for this has it.
+  var pairs = [i16(0); 16], row: Digits = [0; 8]
+  for k in 0..16 {
+    tens = i32(ordered[2 * k]) * i32(@weights[2 * k])
+    pairs[k] =
+      i16((tens + i32(ordered[2 * k + 1]) * i32(@weights[2 * k + 1])).clamp(-32_768, 32_767))
+  }
+
+  for k in 0..8 { row[k] = 100 * i32(pairs[2 * k]) + i32(pairs[2 * k + 1]) }
+  row
+}
+
+const plain_text = ascii_set_where(c => c is ' '..='~' and c != '"')
+const space = ascii_set(" ")
+const digit = ascii_set("0123456789")
+
+// Returns none unless every row of this shape is valid, and its numbers fit in `Digits`.
+fn Shape.of(line: [u8], layout: Layout, places: Places) -> Shape? {
+  require 0 < line.size <= window_size
+
+  var shape = Shape { order: [u8(line.size - 1); 32] }, position = 0, start: Size = 0
+  shape.low[..line.size].copy_from(line)
+  shape.span[..line.size].fill(0)
+  for cell in (try (line.strip_suffix("\r\n") else line.strip_suffix("\n"))).split(',') {
+    quotes = Int(cell.size >= 2 and cell[0] == '"' and cell[cell.size - 1] == '"')
+    (at, content) = (start + quotes, cell[quotes..cell.size - quotes])
+    if layout.column_at(position) is some(column) {
+      if not shape.allow_number(at, content, column, places) { return none }
+    } else {
+      if content.skip(0, plain_text) < content.size { return none }
+      for index, byte in content {
+        if byte >= '0' { shape.allow(at + index, '0', '~') }
+      }
+    }
+
+    position += 1
+    start += cell.size + 1
+  }
+
+  if position == layout.width { shape } else { none }
+}
+
+fn Shape.allow(edit self, at: Int, low: u8, high: u8) { (@low[at], @span[at]) = (low, high - low) }
+
+// `cell` is at `at` in its row. Returns false unless it's a plain decimal that's short enough.
+fn Shape.allow_number(edit self, at: Size, cell: [u8], column: Column, places: Places) -> Bool {
+  sign_at = cell.skip(0, space)
+  whole_at = sign_at + Int(cell.get(sign_at) is some('-' | '+'))
+  point_at = cell.skip(whole_at, digit)
+  fraction_at = point_at + Int(cell.get(point_at) == '.')
+  end = cell.skip(fraction_at, digit)
+  (whole, fraction) = (point_at - whole_at, end - fraction_at)
+  if whole + fraction == 0 or cell.skip(end, space) < cell.size { return false }
+
+  (first, width, room) = match column {
+    :x | :y | :z => (8 * Int(column), 8, places)
+    :pitch => (24, 4, decimals.angle_places)
+    :roll => (28, 4, decimals.angle_places)
+  }
+
+  if fraction > room or whole > width - room { return false }
+  sign: i8 = if cell[sign_at] == '-' { -1 } else { 1 }
+  for k in first..first + width {
+    @weights[k] = if k % 2 == 0 { 10 * sign } else { sign }
+  }
+
+  for index in 0..whole + fraction {
+    from = at + if index < whole { whole_at + index } else { fraction_at + index - whole }
+    @order[first + width - room - whole + index] = u8(from)
+    @allow(from, '0', '9')
+  }
+
+  // This is the only column whose limit is within its digits' reach.
+  if column is :pitch and whole == 2 { @allow(at + whole_at, '0', '8') }
+  true
+}
+
+const slot_bits = 13
+const slot_count = 1 << slot_bits
+const max_shapes = slot_count / 2
+const empty: u16 = 0xffff
+
+// A shape that can't have one of this many slots is left to the caller's slower way.
+const max_probes = 16
+
+pub type Shapes {
+  pub readonly layout: Layout,
+  pub readonly places: Places = 3,
+  known: List<Shape> = [],
+  slots: [u16; slot_count] = [empty; slot_count],  // Each is `empty`, or an index in `known`.
+}
+
+pub fn Shapes.new(layout: Layout) -> Shapes { Shapes { layout } }
+
+// Returns the slot to try at each probe, for a row of `size` bytes. The first slot depends only on
+// where the punctuation is. The rest depend on the signs too, for logs that write + or pad with
+// spaces.
+inline fn slot_of(window: Window, size: Int, probe: Int) -> Int {
+  var key = masks.bitmask_x64(k => window[k] < '0')
+  if probe > 0 { key +%= masks.bitmask_x64(k => window[k] == '-') *% 5 }
+  hash = (key <<% (-size & 63)) *% 0x9e37_79b9_7f4a_7c15
+  (Int(hash >> (64 - slot_bits)) + probe) % slot_count
+}
+
+inline fn window_at(text: [u8], at: Size) -> Window {
+  require at + window_size <= text.size
+
+  var window: Window = [0; window_size]
+  for k in 0..window_size { window[k] = text[at + k] }
+  window
+}
+
+// Decodes the lines that begin at `starts`, whose last item is where the last line ends. It stops
+// at a line whose shape it doesn't know, or that has no whole window, and returns how many came
+// before.
+pub simd fn Shapes.decode(self, text: [u8], starts: [u16], edit rows: [Digits]) -> Size {
+  require starts.size == rows.size + 1
+
+  for index in 0..rows.size {
+    at = Int(starts[index])
+    if at + window_size > text.size { return index }
+    window = window_at(text, at)
+    size = Int(starts[index + 1]) - at
+    first = @known.get(Int(@slots[slot_of(window, size, 0)])) else return index
+    if first.fits(window) {
+      rows[index] = first.digits(window)
+    } else {
+      hint.cold_path()
+      found = @search(window, size) else return index
+      rows[index] = @known[found].digits(window)
+    }
+  }
+
+  rows.size
+}
+
+inline fn Shapes.search(self, window: Window, size: Int) -> Int? {
+  for probe in 1..max_probes {
+    found = Int(@slots[slot_of(window, size, probe)])
+    if (try @known.get(found)).fits(window) { return found }
+  }
+
+  none
+}
+
+// Learns the shape of the line that takes the first `size` bytes of `text`. If this returns true,
+// `decode` takes that line, though `places` may have changed.
+pub fn Shapes.learn(edit self, text: [u8], size: Size) -> Bool {
+  if not (0 < size <= window_size <= text.size) { return false }
+  window = window_at(text, 0)
+  places = Places.of(max(@places, field_places(text[..size], @layout))) else return false
+  shape = Shape.of(text[..size], @layout, places) else return false
+  if not shape.fits(window) { return false }
+  if places != @places or @known.size == max_shapes {
+    @places = places
+    @known.clear()
+    @slots.fill(empty)
+  }
+
+  for probe in 0..max_probes {
+    edit slot = @slots[slot_of(window, size, probe)]
+    if slot != empty { continue }
+    slot = u16(@known.size)
+    @known.push(shape)
+    return true
+  }
+
+  false
+}
+
+// The most decimals that x, y or z has in this line
+fn field_places(line: [u8], layout: Layout) -> Int {
+  var most = 0, position = 0
+  for cell in line.split(',') {
+    if layout.column_at(position) is some(:x | :y | :z) and cell.cut('.') is (_, some(fraction)) {
+      most = max(most, fraction.skip(0, digit))
+    }
+
+    position += 1
+  }
+
+  most
+}
