@@ -12,7 +12,11 @@ pub type Batch {
   pub readonly ys: List<F64> = [],
   pub readonly labels: List<u8> = [],
   pub readonly peak: F64 = 0.0,  // The greatest `strength` of a usable sample
+  skipped: List<Skipped> = [],
 } where ys.size == xs.size and labels.size == xs.size and size <= xs.size
+
+// In all, this many lines with no sample come before the sample at this index.
+data Skipped { index: Size, lines: Int }
 
 pub fn Batch.new(max_tilt: F64) -> Batch { Batch { max_tilt } }
 
@@ -22,7 +26,26 @@ pub fn Batch.of(samples: [Sample], max_tilt: F64) -> Batch {
   batch
 }
 
-pub fn Batch.clear(edit self) { (@size, @peak) = (0, 0.0) }
+pub fn Batch.clear(edit self) {
+  (@size, @peak) = (0, 0.0)
+  @skipped.clear()
+}
+
+// Notes lines that have no sample of their own, such as blank ones.
+pub fn Batch.skip_lines(edit self, lines: Int) {
+  if edit @skipped.last() is some(last) and last.index == @size {
+    last.lines += lines
+  } else if lines > 0 {
+    @skipped.push(Skipped { index: @size, lines: @line_count() - @size + lines })
+  }
+}
+
+pub fn Batch.line_count(self) -> Int { @size + (@skipped.last()?.lines else 0) }
+
+// The batch's first line is 1.
+pub fn Batch.line_of(self, index: Int) -> Int {
+  index + 1 + (@skipped.last_where(skipped => skipped.index <= index)?.lines else 0)
+}
 
 pub fn Batch.push(edit self, sample: Sample) {
   tested claim @size == old @size + 1 and @labels[..old @size] == (old @labels)[..old @size]

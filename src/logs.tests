@@ -1,21 +1,20 @@
 import random
+import system { FakeDisk }
 import ./ellipses { Point }
 import ./loggers
 import ./plain { Outcome }
 
-// Drops the line endings, as `io.Reader.each_line` does.
-fn parse(log: [u8]) -> Swing {
-  var swing = Swing(10.0), parser = Parser("log", 10.0)
-  for line in (log.strip_prefix("\u{feff}") else log).split_inclusive('\n') {
-    parser.add_line(line.strip_suffix("\r\n") else line.strip_suffix("\n") else line, edit swing)
-  }
+with Fs, Disk, FileInfo, FileControl = FakeDisk.new()
 
-  parser.end(edit swing)
+fn parse(log: [u8]) -> Swing {
+  Fs.files["log"] = copy log
+  var swing = Swing(10.0), parser = Parser("log", 10.0), input = io.reader("log")
+  parser.read(edit input, edit swing)
   swing
 }
 
 fn problem_in(log: [u8]) -> Text {
-  _ = parse(log) catch bad { return bad.message }
+  _ = parse(log) catch BadLog(bad) { return bad.message }
   "none"
 }
 
@@ -57,7 +56,7 @@ test "a damaged log is read or refused, and never panics" (position: u16, new_by
   var log = concat([header, "1.5,-2,\"3\",4e0,5\r\n\n6,7,8,9,10\n"])
   index = Int(position) % log.size
   if new_byte is some(byte) { log[index] = byte } else { log.truncate(index) }
-  swing = parse(log) catch bad {
+  swing = parse(log) catch BadLog(bad) {
     expect bad.message.starts_with("log")
     return
   }
@@ -66,7 +65,7 @@ test "a damaged log is read or refused, and never panics" (position: u16, new_by
 }
 
 fn outcome_of(log: [u8]) -> Outcome {
-  plain.outcome_of(parse(log) catch bad { return :refused(bad.message) })
+  plain.outcome_of(parse(log) catch BadLog(bad) { return :refused(bad.message) })
 }
 
 const real_logs = embed "../samples/"

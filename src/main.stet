@@ -71,9 +71,8 @@ fn refuse_repeats(files: [cli.FileOrDash]) {
 fn read_swing(files: [cli.FileOrDash], max_tilt: F64) -> Swing {
   var swing = Swing(max_tilt)
   for file in files {
-    var parser = Parser(name_of(file), max_tilt)
-    io.reader_or_stdin(file.path()).each_line(line => parser.add_line(line, edit swing))
-    parser.end(edit swing)
+    var parser = Parser(name_of(file), max_tilt), input = io.reader_or_stdin(file.path())
+    parser.read(edit input, edit swing)
   }
 
   swing
