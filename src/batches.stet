@@ -1,5 +1,5 @@
 // Holds level samples in columns, for the vector loops, on their way from a log to a swing.
-import ./decimals { Digits, Places }
+import ./decimals { Places, Stage }
 import ./directions
 import ./samples { Sample, strength }
 
@@ -60,21 +60,13 @@ pub fn Batch.push(edit self, sample: Sample) {
   if label != directions.left_out { @peak = max(@peak, strength(sample.x, sample.y)) }
 }
 
-// Adds the first `count` rows. It blanks the rest of their last group, so `rows` needs room for
-// that.
-pub fn Batch.push_digits(edit self, edit rows: [Digits], count: Size, places: Places) {
+// Adds the first `count` of the stage's rows.
+pub fn Batch.push_rows(edit self, edit stage: Stage, count: Size, places: Places) {
+  stage.transpose(count)
   padded = count.round_up(decimals.group_size)
-  rows[count..padded].fill([0; 8])
   @make_room(padded)
-  (from, to) = (@size, @size + padded)
-  peak = decimals.level(
-    rows[..padded],
-    places,
-    @max_tilt,
-    edit @xs[from..to],
-    edit @ys[from..to],
-    edit @labels[from..to],
-  )
+  (at, end) = (@size, @size + padded)
+  peak = stage.level(places, @max_tilt, edit @xs[at..end], edit @ys[at..end], edit @labels[at..end])
   @size += count
   @peak = max(@peak, peak)
 }

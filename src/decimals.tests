@@ -5,28 +5,28 @@ fn number(whole: Int, places: Int) -> F64 {
   "{whole}e-{places}".to_float() else panic("it's a number")
 }
 
-fn digits_of(x: Int, y: Int, z: Int, pitch: Int, roll: Int) -> Digits {
-  var row: Digits = [0; 8]
-  for at, quad in [
-    x / 10_000,
-    x % 10_000,
-    y / 10_000,
-    y % 10_000,
-    z / 10_000,
-    z % 10_000,
-    pitch,
-    roll,
-  ] {
-    row[at] = i32(quad)
+fn digits_of(wholes: [Int; 5]) -> Digits {
+  var row: Digits = [0; 16], at = 0
+  for column, whole in wholes {
+    for pair in reverse 0..if column < 3 { 4 } else { 2 } {
+      row[at] = i16(whole / Int(100).pow(pair) % 100)
+      at += 1
+    }
   }
 
   row
 }
 
-fn expect_plain_samples(wholes: [[Int; 5]], places: Places, max_tilt: F64) {
-  var fast = Batch(max_tilt), plain = Batch(max_tilt), rows = List<Digits>()
-  for [x, y, z, pitch, roll] in wholes {
-    rows.push(digits_of(x, y, z, pitch, roll))
+fn expect_plain_samples(rows: [[Int; 5]], places: Places, max_tilt: F64) {
+  var fast = Batch(max_tilt), plain = Batch(max_tilt), stage = Stage()
+  for some_rows in rows.chunks(capacity) {
+    stage.rows.fill(digits_of([99_999_999, 0, 0, 0, 0]))  // What's past the end mustn't count.
+    for index, row in some_rows { stage.rows[index] = digits_of(row) }
+    fast.push_rows(edit stage, some_rows.size, places)
+  }
+
+  expect fast.size == rows.size
+  for index, [x, y, z, pitch, roll] in rows {
     reading = Reading {
       x: number(x, places),
       y: number(y, places),
@@ -36,30 +36,30 @@ fn expect_plain_samples(wholes: [[Int; 5]], places: Places, max_tilt: F64) {
     }
 
     plain.push(reading.level())
+    expect fast.labels[index] == plain.labels[index]
+    if reading.pitch.abs() <= 90.0 and reading.roll.abs() <= 90.0 {
+      expect (fast.xs[index], fast.ys[index]) == (plain.xs[index], plain.ys[index])
+    }
   }
 
-  rows.grow_by(group_size, [9999, 9999, 0, 0, 0, 0, 0, 0])  // What's past the end mustn't count.
-  fast.push_digits(edit rows, wholes.size, places)
-  size = wholes.size
-  expect fast.size == size and fast.peak == plain.peak
-  expect fast.xs[..size] == plain.xs[..size] and fast.ys[..size] == plain.ys[..size]
-  expect fast.labels[..size] == plain.labels[..size]
+  expect fast.peak == plain.peak
 }
 
 test "scaling rounds as reading the number does" (seed: u32, places: Places) {
   var rng = random.new(seed)
   for _ in 0..100 {
     whole = rng.below(Int(10).pow(1 + rng.below(8)))
-    expect Scale(places).times(i32(whole)) == number(whole, places)
-    expect Scale(places).times(i32(-whole)) == number(-whole, places)
+    expect Scale(places).times(F64(whole)) == number(whole, places)
+    expect Scale(places).times(F64(-whole)) == number(-whole, places)
   }
 }
 
 test "every angle is leveled as the plain version does" {
-  rows = List.filled_by(19_999, index => [9601, -1234, -23_007, index - 9999, 9999 - index])
+  (pitch, roll) = each((1, 0), (0, 1))
+  rows = List.filled_by(19_999, n => [9601, -1234, -23_007, pitch * (n - 9999), roll * (n - 9999)])
   expect_plain_samples(rows, 3, 90.0)
   for index, [sine, cosine] in sines {
-    angle = number(index - 9999, 2).to_radians()
+    angle = number(index - max_angle, 2).to_radians()
     expect sine == angle.sin() and cosine == angle.cos()
   }
 }

@@ -48,8 +48,8 @@ inline fn direction(x: F64, y: F64) -> Direction {
   is_second = (x <= 0.0) & (y > 0.0)
   is_third = (x < 0.0) & (y <= 0.0)
   first = if is_first { 0 } else if is_second { 6 } else if is_third { 12 } else { 18 }
-  along = if is_first { x } else if is_second { y } else if is_third { -x } else { -y }
-  across = if is_first { y } else if is_second { -x } else if is_third { -y } else { x }
+  along = if is_first | is_third { x.abs() } else { y.abs() }
+  across = if is_first | is_third { y.abs() } else { x.abs() }
 
   var passed = 0
   for step in 0..5 {

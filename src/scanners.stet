@@ -3,22 +3,20 @@
 import csv
 import masks
 import ./batches { Batch }
-import ./decimals { Digits }
+import ./decimals { Stage }
 import ./layouts { Layout }
 import ./shapes { Shapes }
 
 // Each stage works through about this many lines at a time, so that they stay in the first cache.
-const stage_lines = 256
-
-// The last 64 bytes of a stage could all be line ends.
-const max_stage_lines = stage_lines + 64
+// The last 64 bytes could all be line ends, which there has to be room for.
+const stage_lines = decimals.capacity - 64
 const max_stage_bytes = 0xff00
 
 pub unique type Scanner {
   shapes: Shapes,
   cells: csv.LineReader = csv.line_reader(','),
-  starts: [u16; max_stage_lines + 1] = [0; max_stage_lines + 1],
-  rows: [Digits; max_stage_lines] = [[0; 8]; max_stage_lines],
+  starts: [u16; decimals.capacity + 1] = [0; decimals.capacity + 1],
+  stage: Stage = Stage(),
 }
 
 pub fn Scanner.new(layout: Layout) -> Scanner { Scanner { shapes: Shapes(layout) } }
@@ -41,11 +39,11 @@ pub fn Scanner.scan(edit self, text: [u8], size: Size, edit batch: Batch) -> Siz
 }
 
 // Puts where each line ends in `starts`, after a first 0, and returns how many it found.
-simd fn find_starts(text: [u8], edit starts: [u16; max_stage_lines + 1]) -> Size {
+simd fn find_starts(text: [u8], edit starts: [u16; decimals.capacity + 1]) -> Size {
   require text.size <= max_stage_bytes
 
   var at: Size = 0, count: Size = 0
-  while at + 64 <= text.size and count <= stage_lines {
+  while at + 64 <= text.size and count + 2 <= stage_lines {
     var ends = masks.bitmask_x64(k => text[at + k] == '\n')
     next_count = count + ends.count_ones()
 
@@ -65,7 +63,7 @@ simd fn find_starts(text: [u8], edit starts: [u16; max_stage_lines + 1]) -> Size
     (at, count) = (at + 64, next_count)
   }
 
-  while at < text.size and count <= stage_lines {
+  while at < text.size and count + 2 <= stage_lines {
     at += 1
     if text[at - 1] == '\n' {
       count += 1
@@ -80,14 +78,15 @@ simd fn find_starts(text: [u8], edit starts: [u16; max_stage_lines + 1]) -> Size
 fn Scanner.take_lines(edit self, text: [u8], count: Size, edit batch: Batch) -> Size {
   var taken: Size = 0, slow_run = 1
   loop {
-    decoded = @shapes.decode(text, @starts[taken..=count], edit @rows[..count - taken])
+    places = @shapes.places
+    (decoded, is_stuck) = @decode(text, taken, count)
     if decoded > 0 {
-      batch.push_digits(edit @rows, decoded, @shapes.places)
+      batch.push_rows(edit @stage, decoded, places)
       (taken, slow_run) = (taken + decoded, 1)
     }
 
     if taken == count { return count }
-    if @shapes.learn(text[@starts[taken]..], @starts[taken + 1] - @starts[taken]) { continue }
+    if not is_stuck { continue }
 
     // While lines have no shape, try for one less and less often.
     for _ in 0..min(slow_run, count - taken) {
@@ -95,7 +94,20 @@ fn Scanner.take_lines(edit self, text: [u8], count: Size, edit batch: Batch) -> 
       taken += 1
     }
 
-    slow_run = min(4 * slow_run, max_stage_lines)
+    slow_run = min(4 * slow_run, decimals.capacity)
+  }
+}
+
+// Decodes lines into `rows`, and learns their shapes as it goes. Returns how many it did, and
+// whether the next has no shape. It also stops if the decimal point moves.
+fn Scanner.decode(edit self, text: [u8], first: Size, end: Size) -> (Size, Bool) {
+  places = @shapes.places
+  var line = first
+  loop {
+    line += @shapes.decode(text, @starts[line..=end], edit @stage.rows[line - first..end - first])
+    if line == end { return (line - first, false) }
+    is_learned = @shapes.learn(text[@starts[line]..], @starts[line + 1] - @starts[line])
+    if not is_learned or @shapes.places != places { return (line - first, not is_learned) }
   }
 }
 

@@ -8,7 +8,7 @@ fn scan(text: [u8]) -> (Int, Int, Int) {
 }
 
 test "it takes every whole line, with or without a shape" {
-  size = each(0, 1, 4, stage_lines, 3 * max_stage_lines)
+  size = each(0, 1, 4, stage_lines, 3 * decimals.capacity)
   lines = row.repeat(size) + "1e1,0,0,0,0,\"a, b\"\r\n" + "\n".repeat(size) + row.repeat(size)
   expect scan(lines + "10.5,-1,0,0,0,") == (lines.size, 2 * size + 1, 3 * size + 1)
 }

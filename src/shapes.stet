@@ -2,12 +2,11 @@
 // `99.99,99.99,-9.99,-99.99,9.9,-9.9`, so each shape is worked out once, and then looked up by
 // where the row's punctuation is. The lookup only proposes a shape, and every byte is checked
 // against it.
-import hint
 import masks
 import ./decimals { Digits, Places }
 import ./layouts { Column, Layout }
 
-// The longest row that can have a shape, with its line ending
+// A row can only have a shape if it's shorter than this, with its line ending.
 pub const window_size = 64
 type Window = [u8; window_size]
 
@@ -31,15 +30,14 @@ inline fn Shape.digits(self, window: Window) -> Digits {
   for k in 0..window_size { ordered[k] = values[Int(@order[k % 32] & 63)] }
 
   // No pair is over 99. The clamp is only there because the one instruction for this has it.
-  var pairs = [i16(0); 16], row: Digits = [0; 8]
+  var pairs: Digits = [0; 16]
   for k in 0..16 {
     tens = i32(ordered[2 * k]) * i32(@weights[2 * k])
-    pairs[k] =
-      i16((tens + i32(ordered[2 * k + 1]) * i32(@weights[2 * k + 1])).clamp(-32_768, 32_767))
+    ones = i32(ordered[2 * k + 1]) * i32(@weights[2 * k + 1])
+    pairs[k] = i16((tens + ones).clamp(-32_768, 32_767))
   }
 
-  for k in 0..8 { row[k] = 100 * i32(pairs[2 * k]) + i32(pairs[2 * k + 1]) }
-  row
+  pairs
 }
 
 const plain_text = ascii_set_where(c => c is ' '..='~' and c != '"')
@@ -108,31 +106,31 @@ fn Shape.allow_number(edit self, at: Size, cell: [u8], column: Column, places: P
 }
 
 const slot_bits = 13
-const slot_count = 1 << slot_bits
-const max_shapes = slot_count / 2
-const empty: u16 = 0xffff
-
-// A shape that can't have one of this many slots is left to the caller's slower way.
-const max_probes = 16
+const max_shapes = 1 << slot_bits
+const no_shape: u16 = 0xffff
 
 pub type Shapes {
   pub readonly layout: Layout,
   pub readonly places: Places = 3,
   known: List<Shape> = [],
-  slots: [u16; slot_count] = [empty; slot_count],  // Each is `empty`, or an index in `known`.
+
+  // Both of these hold indexes in `known`. `decode` only looks at `guesses`, which has the latest
+  // shape for each hash of a row's punctuation. The keys of `by_marks` also have the minus signs,
+  // to tell them from a + or a space.
+  guesses: [u16; 1 << slot_bits] = [no_shape; 1 << slot_bits],
+  by_marks: Map<(u64, u64), u16> = Map(),
 }
 
 pub fn Shapes.new(layout: Layout) -> Shapes { Shapes { layout } }
 
-// Returns the slot to try at each probe, for a row of `size` bytes. The first slot depends only on
-// where the punctuation is. The rest depend on the signs too, for logs that write + or pad with
-// spaces.
-inline fn slot_of(window: Window, size: Int, probe: Int) -> Int {
-  var key = masks.bitmask_x64(k => window[k] < '0')
-  if probe > 0 { key +%= masks.bitmask_x64(k => window[k] == '-') *% 5 }
-  hash = (key <<% (-size & 63)) *% 0x9e37_79b9_7f4a_7c15
-  (Int(hash >> (64 - slot_bits)) + probe) % slot_count
+// Returns a bit for each of the first `size` bytes that passes the test.
+inline fn marks(window: Window, size: Int, is_marked: fn(u8) -> Bool) -> u64 {
+  masks.bitmask_x64(k => is_marked(window[k])) & ((u64(1) << (size & 63)) - 1)
 }
+
+inline fn punctuation(window: Window, size: Int) -> u64 { marks(window, size, byte => byte < '0') }
+
+inline fn slot_of(key: u64) -> Int { Int((key *% 0xd6e8_feb8_6659_fd93) >> (64 - slot_bits)) }
 
 inline fn window_at(text: [u8], at: Size) -> Window {
   require at + window_size <= text.size
@@ -152,52 +150,34 @@ pub simd fn Shapes.decode(self, text: [u8], starts: [u16], edit rows: [Digits]) 
     at = Int(starts[index])
     if at + window_size > text.size { return index }
     window = window_at(text, at)
-    size = Int(starts[index + 1]) - at
-    first = @known.get(Int(@slots[slot_of(window, size, 0)])) else return index
-    if first.fits(window) {
-      rows[index] = first.digits(window)
-    } else {
-      hint.cold_path()
-      found = @search(window, size) else return index
-      rows[index] = @known[found].digits(window)
-    }
+    slot = slot_of(punctuation(window, Int(starts[index + 1]) - at))
+    shape = @known.get(Int(@guesses[slot])) else return index
+    if not shape.fits(window) { return index }
+    rows[index] = shape.digits(window)
   }
 
   rows.size
 }
 
-inline fn Shapes.search(self, window: Window, size: Int) -> Int? {
-  for probe in 1..max_probes {
-    found = Int(@slots[slot_of(window, size, probe)])
-    if (try @known.get(found)).fits(window) { return found }
-  }
-
-  none
-}
-
 // Learns the shape of the line that takes the first `size` bytes of `text`. If this returns true,
 // `decode` takes that line, though `places` may have changed.
-pub fn Shapes.learn(edit self, text: [u8], size: Size) -> Bool {
-  if not (0 < size <= window_size <= text.size) { return false }
+pub simd fn Shapes.learn(edit self, text: [u8], size: Size) -> Bool {
+  if not (0 < size < window_size <= text.size) { return false }
   window = window_at(text, 0)
-  places = Places.of(max(@places, field_places(text[..size], @layout))) else return false
-  shape = Shape.of(text[..size], @layout, places) else return false
-  if not shape.fits(window) { return false }
-  if places != @places or @known.size == max_shapes {
-    @places = places
-    @known.clear()
-    @slots.fill(empty)
-  }
-
-  for probe in 0..max_probes {
-    edit slot = @slots[slot_of(window, size, probe)]
-    if slot != empty { continue }
-    slot = u16(@known.size)
-    @known.push(shape)
+  key = (punctuation(window, size), marks(window, size, byte => byte == '-'))
+  if @by_marks.get(key) is some(index) and @known[index].fits(window) {
+    @guesses[slot_of(key.0)] = index
     return true
   }
 
-  false
+  places = Places.of(max(@places, field_places(text[..size], @layout))) else return false
+  shape = Shape.of(text[..size], @layout, places) else return false
+  if not shape.fits(window) { return false }
+  if places != @places or @known.size == max_shapes { self = Shapes { layout: @layout, places } }
+  @guesses[slot_of(key.0)] = u16(@known.size)
+  @by_marks[key] = u16(@known.size)
+  @known.push(shape)
+  true
 }
 
 // The most decimals that x, y or z has in this line

@@ -5,12 +5,19 @@ const usual = Layout { positions: [1, 2, 3, 4, 5], width: 6 }
 
 fn padded(line: [u8]) -> List<u8> { concat([line, "9".repeat(window_size)]) }
 
-fn Shapes.known_digits(self, line: [u8]) -> Digits? {
-  var rows: [Digits; 1] = [[0; 8]]
-  if @decode(padded(line), [0, u16(line.size)], edit rows) == 1 { rows[0] } else { none }
+// Returns x, y, z, pitch and roll, without their points.
+fn Shapes.known_digits(self, line: [u8]) -> [Int; 5]? {
+  var rows: [Digits; 1] = [[0; 16]], wholes = [0; 5]
+  if @decode(padded(line), [0, u16(line.size)], edit rows) == 0 { return none }
+  for at, pair in rows[0] {
+    edit whole = wholes[if at < 14 { at / 4 } else { 4 }]
+    whole = 100 * whole + pair
+  }
+
+  wholes
 }
 
-fn Shapes.learned_digits(edit self, line: [u8]) -> Digits? {
+fn Shapes.learned_digits(edit self, line: [u8]) -> [Int; 5]? {
   if @known_digits(line) is some(row) { return row }
   if not @learn(padded(line), line.size) { return none }
   @known_digits(line) else panic("a shape that was just learned is found")
@@ -19,23 +26,23 @@ fn Shapes.learned_digits(edit self, line: [u8]) -> Digits? {
 test "a shape reads every row like the one that it was learned from" {
   var shapes = Shapes(usual)
   expect shapes.learned_digits("1.50,11.63,-0.245,-22.9,2.0,-14.85\n")
-    == [1, 1630, 0, -245, -2, -2900, 200, -1485]
+    == [11_630, -245, -22_900, 200, -1485]
   expect shapes.known_digits("9.99,90.01,-9.000,-10.1,0.1,-99.99\n")
-    == [9, 10, 0, -9000, -1, -100, 10, -9999]
+    == [90_010, -9000, -10_100, 10, -9999]
   expect shapes.known_digits("9.99,90.01,+9.000,-10.1,0.1,-99.99\n") is none
 }
 
 test "columns may be in any order, quoted or padded" {
   var shapes = Shapes(Layout { positions: [5, 3, 1, 4, 0], width: 6 })
   expect shapes.learned_digits("+.5,\" -7 \",\"T10:00 ok\",  12345.,-89,0\r\n")
-    == [0, 0, 1234, 5000, 0, -7000, -8900, 50]
+    == [0, 12_345_000, -7000, -8900, 50]
 }
 
 test "a log with more decimals moves the point" {
   var shapes = Shapes(usual)
-  expect shapes.learned_digits("0,1,2,3,4,5\n") == [0, 1000, 0, 2000, 0, 3000, 400, 500]
-  expect shapes.learned_digits("0,0.12345,2,3,4,5\n") == [1, 2345, 20, 0, 30, 0, 400, 500]
-  expect shapes.learned_digits("0,1,2,3,4,5\n") == [10, 0, 20, 0, 30, 0, 400, 500]
+  expect shapes.learned_digits("0,1,2,3,4,5\n") == [1000, 2000, 3000, 400, 500]
+  expect shapes.learned_digits("0,0.12345,2,3,4,5\n") == [12_345, 200_000, 300_000, 400, 500]
+  expect shapes.learned_digits("0,1,2,3,4,5\n") == [100_000, 200_000, 300_000, 400, 500]
   expect shapes.places == 5
 }
 
@@ -74,35 +81,23 @@ test "a row with any one byte changed is read as the plain reader does, or not a
     reading = usual.reading(cells[0])
     expect cells.size == 1
     unit = F64(Int(10).pow(shapes.places))
-    expect [0, 2, 4].map(k => F64(10_000 * row[k] + row[k + 1]) / unit)
-      == [reading.x, reading.y, reading.z]
-    expect (F64(row[6]) / 100.0, F64(row[7]) / 100.0) == (reading.pitch, reading.roll)
+    expect row[..3].map(whole => F64(whole) / unit) == [reading.x, reading.y, reading.z]
+    expect (F64(row[3]) / 100.0, F64(row[4]) / 100.0) == (reading.pitch, reading.roll)
   }
 }
 
 test "a log with more shapes than the table holds is still read" {
-  var shapes = Shapes(usual), rng = random.new(1), missed = 0
-  for _ in 0..2 * max_shapes {
+  var shapes = Shapes(usual), rng = random.new(1)
+  for _ in 0..max_shapes + 1000 {
     cells = List.filled_by(
       5,
       _ => ["", " ", "-", "+"][rng.below(4)] + ["1", "1.", "1.0", "01"][rng.below(4)],
     )
-    signs = cells.map(cell => if cell.starts_with("-") { i32(-1) } else { i32(1) })
-    if shapes.learned_digits("0,{cells.join(",")}\n") is some(row) {
-      expect row == [
-        0,
-        1000 * signs[0],
-        0,
-        1000 * signs[1],
-        0,
-        1000 * signs[2],
-        100 * signs[3],
-        100 * signs[4],
-      ]
-    } else {
-      missed += 1
-    }
+    signs = cells.map(cell => if cell.starts_with("-") { -1 } else { 1 })
+    [x, y, z, pitch, roll] = signs else panic("there are five")
+    expect shapes.learned_digits("0,{cells.join(",")}\n")
+      == [1000 * x, 1000 * y, 1000 * z, 100 * pitch, 100 * roll]
   }
 
-  expect shapes.known.size <= max_shapes and missed < max_shapes / 10
+  expect shapes.known.size <= max_shapes
 }
