@@ -19,7 +19,7 @@ pub data BadLog { message: Text }
 pub unique type Parser {
   name: Text,
   rows: csv.LineReader = csv.line_reader(','),
-  scanner: Scanner? = none,  // There's one once the header has been read.
+  layout: Layout? = none,
   pending: Batch,
   lines_before_pending: Int = 0,
   lines_in_row: Int = 0,
@@ -28,10 +28,34 @@ pub unique type Parser {
 
 pub fn Parser.new(name: Str, max_tilt: F64) -> Parser { Parser { name, pending: Batch(max_tilt) } }
 
+pub fn Parser.line_count(self) -> Int { @lines_before_pending + @pending.line_count() }
+
+// Reads to the end of the header, unless that has been done.
+pub fn Parser.read_header(edit self, edit input: io.Reader) -> Layout {
+  loop {
+    if @layout is some(layout) { return layout }
+    @add_line(input.read_line() else break)
+  }
+
+  @handle(@rows.end())
+  fail BadLog { message: "{@name}: the log is empty" }
+}
+
+// Counts lines just after the header that were read some other way.
+pub fn Parser.skip_lines(edit self, lines: Int) {
+  @lines_before_pending += lines
+  @scanned_lines += lines
+}
+
 // Reads to the end of the log.
 pub fn Parser.read(edit self, edit input: io.Reader, edit swing: Swing) {
+  var scanner = Scanner(@read_header(edit input))
   while input.fill(1) > 0 {
-    input.skip(@scan(input.buffered()))
+    if not @rows.is_mid_row() {
+      lines_before = @pending.line_count()
+      input.skip(scanner.scan(input.buffered(), input.buffered().size, edit @pending))
+      @scanned_lines += @pending.line_count() - lines_before
+    }
 
     // If that took every whole line, the next is only cut off by the end of the buffer.
     for _ in 0..if input.buffered().has('\n') { slow_lines } else { 1 } {
@@ -42,19 +66,8 @@ pub fn Parser.read(edit self, edit input: io.Reader, edit swing: Swing) {
   }
 
   @handle(@rows.end())
-  if @scanner is none { fail BadLog { message: "{@name}: the log is empty" } }
   @flush(edit swing)
   swing.end_block()
-}
-
-// Returns how many bytes the scanner took.
-fn Parser.scan(edit self, text: [u8]) -> Size {
-  if @rows.is_mid_row() { return 0 }
-  edit scanner = @scanner else return 0
-  lines_before = @pending.line_count()
-  size = scanner.scan(text, text.size, edit @pending)
-  @scanned_lines += @pending.line_count() - lines_before
-  size
 }
 
 fn Parser.add_line(edit self, line: [u8]) {
@@ -70,11 +83,11 @@ fn Parser.handle(edit self, parsed: csv.LineResult) {
   match parsed {
     :need_input => {}
     :invalid(kind) => fail @problem("{kind.message()}")
-    :row => if @scanner is some(scanner) {
-      reading = scanner.layout().reading(@rows.row) catch bad { fail @problem(bad.message) }
+    :row => if @layout is some(layout) {
+      reading = layout.reading(@rows.row) catch bad { fail @problem(bad.message) }
       @pending.push(reading.level())
     } else {
-      @scanner = Scanner(Layout.of(@rows.row) catch bad { fail @problem(bad.message) })
+      @layout = Layout.of(@rows.row) catch bad { fail @problem(bad.message) }
     }
   }
 }
@@ -89,4 +102,4 @@ fn Parser.problem(self, message: Str) -> BadLog {
   BadLog { message: "{place(@name, @scanned_lines + @rows.line)}: {message}" }
 }
 
-fn place(name: Str, line: Int) -> Text { "{name}, line {line}" }
+pub fn place(name: Str, line: Int) -> Text { "{name}, line {line}" }

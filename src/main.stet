@@ -4,8 +4,9 @@ import io
 import printf
 import system
 import ./cards { Standard }
-import ./logs { BadLog, Parser }
+import ./logs { BadLog }
 import ./reports { Report }
+import ./sources { Source }
 import ./swings { Swing }
 
 // Works out a compass correction card from readings that were logged while a yacht turned in
@@ -69,13 +70,7 @@ fn refuse_repeats(files: [cli.FileOrDash]) {
 }
 
 fn read_swing(files: [cli.FileOrDash], max_tilt: F64) -> Swing {
-  var swing = Swing(max_tilt)
-  for file in files {
-    var parser = Parser(name_of(file), max_tilt), input = io.reader_or_stdin(file.path())
-    parser.read(edit input, edit swing)
-  }
-
-  swing
+  sources.read_swing(files.map(file => Source { name: name_of(file), path: file.path() }), max_tilt)
 }
 
 fn run(options: Options) -> Report {

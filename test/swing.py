@@ -20,6 +20,11 @@ def card(log):
     return subprocess.check_output([os.environ["PROGRAM"], "card", "-"], input=log, text=True)
 
 
+def card_of_files(names, cores="4", stdin=None):
+    return subprocess.run([os.environ["PROGRAM"], "card", *names], stdin=stdin, text=True,
+                          capture_output=True, env={**os.environ, "STET_CORES": cores})
+
+
 def plain_counts(log):
     counts = [0] * 24
     for line in log.splitlines()[1:]:
@@ -62,3 +67,26 @@ header, rows = log.split("\n", 1)
 report = card(f"{header}\n{rows * 28}")
 assert printed_counts(report) == [28 * count for count in counts], report
 check_card(report)
+
+# A file is read in pieces on every core, which mustn't change the report. Nor must a row that
+# spans two lines, which the pieces can't take, or a different number of cores.
+first, rest = rows.split(",", 1)
+for body in [rows * 28, f'{rows * 14}"{first}\n",{rest}{rows * 13}']:
+    with open("long.csv", "w") as file:
+        file.write(f"{header}\n{body}")
+    for cores in ["1", "3", "8"]:
+        assert card_of_files(["long.csv"], cores).stdout == report, cores
+with open("long.csv") as file:
+    assert card_of_files(["-"], stdin=file).stdout == report
+
+# Many files share the cores, and a bad row is still found by its line.
+names = [f"{number}.csv" for number in range(20)]
+for name in names:
+    with open(name, "w") as file:
+        file.write(log)
+assert printed_counts(card_of_files(names).stdout) == [20 * count for count in counts]
+with open("17.csv", "a") as file:
+    file.write(f"0,1,2,3,91,5\n{rows}")
+refusal = card_of_files(names)
+assert (refusal.returncode, refusal.stdout) == (2, "")
+assert refusal.stderr == "swing: 17.csv, line 180005: pitch must be a number from -90 to 90\n"

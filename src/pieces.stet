@@ -1,0 +1,182 @@
+// Reads long logs on several cores. Each core scans a piece of a file as if it began between two
+// rows. A ledger adds the pieces to the swing in order, and only if each starts just where the last
+// one ended. So the swing is the same as if one core had read it, and at the first line that a
+// scanner refuses, the rest of that log can be left to its parser.
+import cores
+import io
+import tasks
+import ./batches { Batch }
+import ./layouts { Layout }
+import ./logs
+import ./scanners { Scanner }
+import ./swings { Swing }
+
+// A piece has the lines that start in it, so this much more is read, to find the end of its last.
+const overlap = 1024
+
+// The rows of a log, which are from byte `start` of its file up to `end`.
+pub data Body { name: Text, layout: Layout, lines_before: Int, start: Size, end: Size }
+
+// How far the pieces got. The logs before `log` are finished, and of that one, the `lines` rows or
+// blank lines before byte `at` were added.
+pub data Progress { log: Size, at: Size, lines: Int }
+
+pub type PieceSize = Int where 1 <= it <= 1 << 30
+
+// A log's pieces start at multiples of their size, which are quicker to read.
+data Piece { number: Size, log: Size, start: Size }
+
+// The batch has the lines from byte `start` up to `end`. There's no `start` if none was found.
+data Scanned { piece: Piece, start: Size?, end: Size, batch: Batch }
+
+type Turn = scan(Piece, Batch) | wait | finish
+
+locked type Ledger {
+  bodies: List<Body>,
+  piece_size: PieceSize,
+  max_ahead: Size,  // This limits the memory that's used while one core is held up.
+  has_room: tasks.Notify,
+  swing: Swing,
+  progress: Progress,
+  next: Piece,
+  added: Size = 0,
+  is_stopped: Bool = false,
+  early: List<Scanned> = [],
+  spare_batches: List<Batch> = [],
+}
+
+locked port Dealer = Ledger { trade, is_full, outcome }
+
+fn Ledger.new(
+  bodies: [Body],
+  piece_size: PieceSize,
+  core_count: Size,
+  take swing: Swing,
+) -> Ledger {
+  Ledger {
+    bodies,
+    piece_size,
+    max_ahead: 2 * core_count,
+    has_room: tasks.Notify.new(),
+    swing,
+    progress: start_of(bodies, 0),
+    next: first_piece(bodies, 0, 0, piece_size),
+  }
+}
+
+fn Ledger.outcome(self) -> (Swing, Progress) { (@swing, @progress) }
+
+fn Ledger.is_full(self) -> Bool { @next.number - @added >= @max_ahead and not @is_stopped }
+
+// Takes the piece that a core has scanned, if any, and says what it should do next.
+fn Ledger.trade(edit self, take scanned: Scanned?) -> Turn {
+  if take scanned is some(done) {
+    was_full = @is_full()
+    @early.push(done)
+    while @early.find_where(found => found.piece.number == @added) is some(index) {
+      @add(@early.swap_remove(index))
+    }
+
+    if was_full { @has_room.wake_all() }
+  }
+
+  if @is_stopped or @next.log == @bodies.size { return :finish }
+  if @is_full() { return :wait }
+  piece = copy @next
+  @next = if piece.start + @piece_size < @bodies[piece.log].end {
+    Piece { number: piece.number + 1, log: piece.log, start: piece.start + @piece_size }
+  } else {
+    first_piece(@bodies, piece.log + 1, piece.number + 1, @piece_size)
+  }
+
+  :scan(piece, @spare_batches.pop() else Batch(@swing.max_tilt))
+}
+
+fn Ledger.add(edit self, take scanned: Scanned) {
+  Scanned { piece, start, end, batch } = take scanned
+  @added += 1
+  if piece.log != @progress.log or start != @progress.at { @is_stopped = true }
+  if @is_stopped { return }
+
+  body = @bodies[piece.log]
+  lines_before = body.lines_before + @progress.lines
+  @swing.add(batch, index => logs.place(body.name, lines_before + batch.line_of(index)))
+  @progress = Progress { log: piece.log, at: end, lines: @progress.lines + batch.line_count() }
+  if end == body.end and piece.start + @piece_size >= body.end {
+    @swing.end_block()
+    @progress = start_of(@bodies, piece.log + 1)
+  }
+
+  // The batch that was added first is the caller's own, which is still in its cache.
+  @spare_batches.insert(0, batch)
+}
+
+fn start_of(bodies: [Body], log: Size) -> Progress {
+  Progress { log, at: bodies.get(log)?.start else 0, lines: 0 }
+}
+
+// This is the piece that has the header's last byte.
+fn first_piece(bodies: [Body], log: Size, number: Size, piece_size: PieceSize) -> Piece {
+  Piece { number, log, start: max(start_of(bodies, log).at - 1, 0) / piece_size * piece_size }
+}
+
+// Adds as much of the logs to the swing as it can. `files` has the file for each body.
+pub fn read(
+  files: [io.File],
+  bodies: [Body],
+  core_count: Int,
+  piece_size: PieceSize,
+  edit swing: Swing,
+) -> Progress {
+  require files.size == bodies.size, 1 <= core_count <= 256
+
+  ledger = Ledger(bodies, piece_size, core_count, swing)
+  has_room = ledger.has_room
+  with Dealer = take ledger {
+    cores.each(core_count, _ => {
+      var worker = Worker(piece_size), scanned: Scanned? = none
+      loop {
+        match take Dealer.trade(scanned.take()) {
+          :scan(piece, batch) =>
+            scanned = worker.scan(files[piece.log], bodies[piece.log], piece, batch)
+          :wait => _ = has_room.wait_until(() => not Dealer.is_full())
+          :finish => break
+        }
+      }
+    })
+
+    (total, progress) = Dealer.outcome()
+    swing = total
+    progress
+  }
+}
+
+// What a core keeps from one piece to the next
+unique type Worker { buffer: List<u8>, scanner: Scanner? = none }
+
+fn Worker.new(piece_size: PieceSize) -> Worker {
+  Worker { buffer: List.filled(piece_size + overlap, 0) }
+}
+
+fn Worker.scan(edit self, file: io.File, body: Body, piece: Piece, take batch: Batch) -> Scanned {
+  var scanned = Scanned { piece, start: none, end: 0, batch }
+  scanned.batch.clear()
+
+  // If the read fails or falls short, the parser will try again from here, and report it.
+  wanted = min(@buffer.size, body.end - piece.start)
+  got = file.read_at(piece.start, edit @buffer[..wanted]) catch _ { return scanned }
+  text = @buffer[..got]
+  first = line_after(text, max(body.start - 1 - piece.start, 0)) else return scanned
+  end = line_after(text, @buffer.size - overlap) else text.size
+
+  if @scanner?.layout() != body.layout { @scanner = Scanner(body.layout) }
+  edit scanner = @scanner else panic("there's one for this layout")
+  scanned.start = piece.start + first
+  scanned.end = piece.start + first + scanner.scan(text[first..], end - first, edit scanned.batch)
+  scanned
+}
+
+// Returns where the next line starts, after the first line feed at `from` or later.
+fn line_after(text: [u8], from: Int) -> Size? {
+  from + 1 + (try (try text.slice(from, text.size)).find('\n'))
+}

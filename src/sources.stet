@@ -1,0 +1,103 @@
+// Opens the logs of a swing, and reads them in order, on several cores if they're long enough.
+import cores
+import io
+import ./logs { Parser }
+import ./pieces { Body, PieceSize }
+import ./swings { Swing }
+
+// There's no path for standard input.
+pub data Source { name: Text, path: Path? }
+
+// One core at a time adds up the sums, which is over an eighth of the work.
+const max_cores = 8
+
+// Starting a core takes about as long as scanning this many pieces.
+const pieces_per_core = 4
+
+// This many files share one start of the cores.
+const max_open_files = 16
+
+// Regular files whose headers have been read, and that are waiting for the cores.
+unique type Queue { files: List<io.File> = [], bodies: List<Body> = [], logs: List<Log> = [] }
+unique type Log { parser: Parser, input: io.Reader }
+
+pub fn read_swing(sources: [Source], max_tilt: F64, piece_size: PieceSize = 128 * 1024) -> Swing {
+  var swing = Swing(max_tilt), queue = Queue {}
+  for source in sources {
+    if queue.files.size == max_open_files { queue.read(edit swing, piece_size) }
+    if queue.try_to_add(source, max_tilt) { continue }
+    queue.read(edit swing, piece_size)
+
+    redirected = if source.path is none { io.open_stdin() } else { none }
+    if take redirected is some(file) {
+      if is_regular(file.stat()) {
+        queue.add(source.name, file, max_tilt)
+      } else {
+        read_alone(source.name, file.into_reader(), edit swing)
+      }
+    } else {
+      read_alone(source.name, io.reader_or_stdin(source.path), edit swing)
+    }
+  }
+
+  queue.read(edit swing, piece_size)
+  swing
+}
+
+fn read_alone(name: Str, take input: io.Reader, edit swing: Swing) {
+  var parser = Parser(name, swing.max_tilt)
+  parser.read(edit input, edit swing)
+}
+
+// Some files that the system makes up, as in /proc, claim to be empty.
+fn is_regular(stat: io.Stat) -> Bool { stat.kind is :file and stat.size > 0 }
+
+// A pipe mustn't be opened twice or ahead of its turn, so this only opens a regular file. It drops
+// any failure, which is met again once the logs before this one have been read.
+fn Queue.try_to_add(edit self, source: Source, max_tilt: F64) -> Bool {
+  path = source.path else return false
+  {
+    if not (io.stat(path) is some(stat) and is_regular(stat)) { return false }
+    @add(source.name, io.open(path), max_tilt)
+    true
+  } catch _ {
+    false
+  }
+}
+
+fn Queue.add(edit self, name: Str, take file: io.File, max_tilt: F64) {
+  var parser = Parser(name, max_tilt), input = file.reader()
+  layout = parser.read_header(edit input)
+  (start, end) = (input.position(), input.size() else fail file.error(:changed))
+  @bodies.push(Body { name, layout, lines_before: parser.line_count(), start, end })
+  @files.push(file)
+  @logs.push(Log { parser, input })
+}
+
+// Reads the rest of each log, and empties the queue.
+fn Queue.read(edit self, edit swing: Swing, piece_size: PieceSize) {
+  var next: Size = 0
+  while next < @logs.size {
+    bytes = @bodies[next..].sum(body => body.end - body.start)
+    core_count = min(bytes / (pieces_per_core * piece_size), max_cores)
+    if core_count > 0 {
+      progress = pieces.read(
+        @files[next..],
+        @bodies[next..],
+        min(core_count, cores.count()),
+        piece_size,
+        edit swing,
+      )
+      next += progress.log
+      edit unfinished = @logs.get(next) else break
+      unfinished.parser.skip_lines(progress.lines)
+      _ = unfinished.input.seek(progress.at)
+    }
+
+    edit log = @logs[next]
+    log.parser.read(edit log.input, edit swing)
+    next += 1
+  }
+
+  self = Queue {}
+}
