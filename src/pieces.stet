@@ -24,20 +24,40 @@ pub data Progress { log: Size, at: Size, lines: Int }
 pub type PieceSize = Int where 1 <= it <= 1 << 30
 
 // A log's pieces start at multiples of their size, which are quicker to read.
-data Piece { number: Size, log: Size, start: Size }
+data Piece { number: Size, log: Size, start: Size, end: Size }
 
 // The batch has the lines from byte `start` up to `end`. There's no `start` if none was found.
 data Scanned { piece: Piece, start: Size?, end: Size, batch: Batch }
 
-type Turn = scan(Piece, Batch) | wait | finish
+// The pieces that have been added so far
+type Ledger { swing: Swing, progress: Progress, is_stopped: Bool = false }
 
-locked type Ledger {
+fn Ledger.add(edit self, scanned: Scanned, bodies: [Body]) {
+  Scanned { piece, start, end, batch } = scanned
+  if piece.log != @progress.log or start != @progress.at { @is_stopped = true }
+  if @is_stopped { return }
+
+  body = bodies[piece.log]
+  lines_before = body.lines_before + @progress.lines
+  @swing.add(batch, index => logs.place(body.name, lines_before + batch.line_of(index)))
+  @progress = Progress { log: piece.log, at: end, lines: @progress.lines + batch.line_count() }
+  if end == body.end and piece.end >= body.end {
+    @swing.end_block()
+    @progress = start_of(bodies, piece.log + 1)
+  }
+}
+
+// The ledger is lent to one core at a time, so that the others needn't wait for the lock.
+type Job = scan(Piece, Batch) | add(Box<Ledger>, Scanned) | wait | finish
+type Done = nothing | scanned(Scanned) | added(Box<Ledger>, Batch)
+
+locked type Jobs {
   bodies: List<Body>,
   piece_size: PieceSize,
+  max_tilt: F64,
   max_ahead: Size,  // This limits the memory that's used while one core is held up.
   has_room: tasks.Notify,
-  swing: Swing,
-  progress: Progress,
+  ledger: Box<Ledger>?,
   next: Piece,
   added: Size = 0,
   is_stopped: Bool = false,
@@ -45,70 +65,61 @@ locked type Ledger {
   spare_batches: List<Batch> = [],
 }
 
-locked port Dealer = Ledger { trade, is_full, outcome }
+locked port Dealer = Jobs { trade, is_full, outcome }
 
-fn Ledger.new(
-  bodies: [Body],
-  piece_size: PieceSize,
-  core_count: Size,
-  take swing: Swing,
-) -> Ledger {
-  Ledger {
+fn Jobs.new(bodies: [Body], piece_size: PieceSize, core_count: Size, take swing: Swing) -> Jobs {
+  Jobs {
     bodies,
     piece_size,
+    max_tilt: swing.max_tilt,
     max_ahead: 2 * core_count,
     has_room: tasks.Notify.new(),
-    swing,
-    progress: start_of(bodies, 0),
+    ledger: Box.of(Ledger { swing, progress: start_of(bodies, 0) }),
     next: first_piece(bodies, 0, 0, piece_size),
   }
 }
 
-fn Ledger.outcome(self) -> (Swing, Progress) { (@swing, @progress) }
+fn Jobs.outcome(self) -> Box<Ledger> { @ledger else panic("every core has finished") }
 
-fn Ledger.is_full(self) -> Bool { @next.number - @added >= @max_ahead and not @is_stopped }
+fn Jobs.is_full(self) -> Bool { @next.number - @added >= @max_ahead and not @is_stopped }
 
-// Takes the piece that a core has scanned, if any, and says what it should do next.
-fn Ledger.trade(edit self, take scanned: Scanned?) -> Turn {
-  if take scanned is some(done) {
-    was_full = @is_full()
-    @early.push(done)
-    while @early.find_where(found => found.piece.number == @added) is some(index) {
-      @add(@early.swap_remove(index))
+// Takes what a core has done, and says what it should do next.
+fn Jobs.trade(edit self, take done: Done) -> Job {
+  match take done {
+    :nothing => {}
+    :scanned(scanned) => @early.push(scanned)
+    :added(ledger, batch) => {
+      if @is_full() { @has_room.wake_all() }
+      @added += 1
+      @is_stopped = ledger.is_stopped
+      @ledger = ledger
+      @spare_batches.push(batch)
     }
-
-    if was_full { @has_room.wake_all() }
   }
 
-  if @is_stopped or @next.log == @bodies.size { return :finish }
+  if @is_stopped { return :finish }
+  if @early.find_where(found => found.piece.number == @added) is some(index) {
+    return :add(
+      @ledger.take() else panic("it's only lent for this piece"),
+      @early.swap_remove(index),
+    )
+  }
+
+  if @next.log == @bodies.size { return :finish }
   if @is_full() { return :wait }
   piece = copy @next
-  @next = if piece.start + @piece_size < @bodies[piece.log].end {
-    Piece { number: piece.number + 1, log: piece.log, start: piece.start + @piece_size }
+  @next = if piece.end < @bodies[piece.log].end {
+    Piece {
+      number: piece.number + 1,
+      log: piece.log,
+      start: piece.end,
+      end: piece.end + @piece_size,
+    }
   } else {
     first_piece(@bodies, piece.log + 1, piece.number + 1, @piece_size)
   }
 
-  :scan(piece, @spare_batches.pop() else Batch(@swing.max_tilt))
-}
-
-fn Ledger.add(edit self, take scanned: Scanned) {
-  Scanned { piece, start, end, batch } = take scanned
-  @added += 1
-  if piece.log != @progress.log or start != @progress.at { @is_stopped = true }
-  if @is_stopped { return }
-
-  body = @bodies[piece.log]
-  lines_before = body.lines_before + @progress.lines
-  @swing.add(batch, index => logs.place(body.name, lines_before + batch.line_of(index)))
-  @progress = Progress { log: piece.log, at: end, lines: @progress.lines + batch.line_count() }
-  if end == body.end and piece.start + @piece_size >= body.end {
-    @swing.end_block()
-    @progress = start_of(@bodies, piece.log + 1)
-  }
-
-  // The batch that was added first is the caller's own, which is still in its cache.
-  @spare_batches.insert(0, batch)
+  :scan(piece, @spare_batches.pop() else Batch(@max_tilt))
 }
 
 fn start_of(bodies: [Body], log: Size) -> Progress {
@@ -117,7 +128,8 @@ fn start_of(bodies: [Body], log: Size) -> Progress {
 
 // This is the piece that has the header's last byte.
 fn first_piece(bodies: [Body], log: Size, number: Size, piece_size: PieceSize) -> Piece {
-  Piece { number, log, start: max(start_of(bodies, log).at - 1, 0) / piece_size * piece_size }
+  start = max(start_of(bodies, log).at - 1, 0).round_down(piece_size)
+  Piece { number, log, start, end: start + piece_size }
 }
 
 // Adds as much of the logs to the swing as it can. `files` has the file for each body.
@@ -130,24 +142,22 @@ pub fn read(
 ) -> Progress {
   require files.size == bodies.size, 1 <= core_count <= 256
 
-  ledger = Ledger(bodies, piece_size, core_count, swing)
-  has_room = ledger.has_room
-  with Dealer = take ledger {
+  jobs = Jobs(bodies, piece_size, core_count, swing)
+  has_room = jobs.has_room
+  with Dealer = take jobs {
     cores.each(core_count, _ => {
-      var worker = Worker(piece_size), scanned: Scanned? = none
+      var worker = Worker(piece_size), done: Done = :nothing
       loop {
-        match take Dealer.trade(scanned.take()) {
-          :scan(piece, batch) =>
-            scanned = worker.scan(files[piece.log], bodies[piece.log], piece, batch)
-          :wait => _ = has_room.wait_until(() => not Dealer.is_full())
-          :finish => break
-        }
+        job = Dealer.trade(done)
+        if job is :finish { break }
+        if job is :wait { _ = has_room.wait_until(() => not Dealer.is_full()) }
+        done = worker.run(job, files, bodies)
       }
     })
 
-    (total, progress) = Dealer.outcome()
-    swing = total
-    progress
+    ledger = Dealer.outcome()
+    swing = copy ledger.swing
+    ledger.progress
   }
 }
 
@@ -156,6 +166,18 @@ unique type Worker { buffer: List<u8>, scanner: Scanner? = none }
 
 fn Worker.new(piece_size: PieceSize) -> Worker {
   Worker { buffer: List.filled(piece_size + overlap, 0) }
+}
+
+fn Worker.run(edit self, take job: Job, files: [io.File], bodies: [Body]) -> Done {
+  match take job {
+    :scan(piece, batch) => :scanned(@scan(files[piece.log], bodies[piece.log], piece, batch))
+    :add(lent, scanned) => {
+      var ledger = lent
+      ledger.add(scanned, bodies)
+      :added(ledger, take scanned.batch)
+    }
+    :wait | :finish => :nothing
+  }
 }
 
 fn Worker.scan(edit self, file: io.File, body: Body, piece: Piece, take batch: Batch) -> Scanned {
@@ -167,7 +189,7 @@ fn Worker.scan(edit self, file: io.File, body: Body, piece: Piece, take batch: B
   got = file.read_at(piece.start, edit @buffer[..wanted]) catch _ { return scanned }
   text = @buffer[..got]
   first = line_after(text, max(body.start - 1 - piece.start, 0)) else return scanned
-  end = line_after(text, @buffer.size - overlap) else text.size
+  end = line_after(text, piece.end - piece.start) else text.size
 
   if @scanner?.layout() != body.layout { @scanner = Scanner(body.layout) }
   edit scanner = @scanner else panic("there's one for this layout")

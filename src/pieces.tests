@@ -64,18 +64,20 @@ test "whatever order the cores run in and whichever reads fail, the swing has ju
 test "pieces that finish out of order are added in order, and only so many are dealt ahead" {
   log = header + rows(40)
   body = body_of("a", log)
-  var ledger = Ledger([body], 64, 2, Swing(10.0)), worker = Worker(64), held = List<Scanned>()
-  file = io.open("./a")
-  var turn = ledger.trade(none)
-  while turn is not :finish or not held.is_empty() {
-    if take turn is :scan(piece, batch) {
-      held.push(worker.scan(file, body, piece, batch))
-      turn = ledger.trade(none)
-    } else {
+  var jobs = Jobs([body], 64, 2, Swing(10.0)), worker = Worker(64), held = List<Job>()
+  files: List<io.File> = [io.open("./a")]
+
+  // Take every job on offer, and then do the latest.
+  var job = jobs.trade(:nothing)
+  while job is not :finish or not held.is_empty() {
+    if job is :wait | :finish {
       expect 0 < held.size <= 4
-      turn = ledger.trade(held.pop())
+      job = jobs.trade(worker.run(held.pop() else :wait, files, [body]))
+    } else {
+      held.push(job)
+      job = jobs.trade(:nothing)
     }
   }
 
-  expect plain.outcome_of(ledger.swing) == plain.read([("a", copy log.bytes)], 10.0)
+  expect plain.outcome_of(jobs.outcome().swing) == plain.read([("a", copy log.bytes)], 10.0)
 }

@@ -16,7 +16,7 @@ pub unique type Scanner {
   shapes: Shapes,
   cells: csv.LineReader = csv.line_reader(','),
   starts: [u16; decimals.capacity + 1] = [0; decimals.capacity + 1],
-  stage: Stage = Stage(),
+  stage: Box<Stage> = Box.of(Stage()),  // The heap lines it up with the cache.
 }
 
 pub fn Scanner.new(layout: Layout) -> Scanner { Scanner { shapes: Shapes(layout) } }

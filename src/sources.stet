@@ -21,7 +21,7 @@ const max_open_files = 16
 unique type Queue { files: List<io.File> = [], bodies: List<Body> = [], logs: List<Log> = [] }
 unique type Log { parser: Parser, input: io.Reader }
 
-pub fn read_swing(sources: [Source], max_tilt: F64, piece_size: PieceSize = 128 * 1024) -> Swing {
+pub fn read_swing(sources: [Source], max_tilt: F64, piece_size: PieceSize = 256 * 1024) -> Swing {
   var swing = Swing(max_tilt), queue = Queue {}
   for source in sources {
     if queue.files.size == max_open_files { queue.read(edit swing, piece_size) }
