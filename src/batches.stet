@@ -54,7 +54,7 @@ pub fn Batch.push(edit self, sample: Sample) {
   }
 
   @make_room(1)
-  label = directions.label(sample, @max_tilt)
+  label = directions.label(sample.x, sample.y, sample.tilt <= @max_tilt)
   (@xs[@size], @ys[@size], @labels[@size]) = (sample.x, sample.y, u8(label))
   @size += 1
   if label != directions.left_out { @peak = max(@peak, strength(sample.x, sample.y)) }
@@ -62,7 +62,7 @@ pub fn Batch.push(edit self, sample: Sample) {
 
 // Adds the first `count` of the stage's rows.
 pub fn Batch.push_rows(edit self, edit stage: Stage, count: Size, places: Places) {
-  stage.transpose(count)
+  stage.transpose(count, @max_tilt)
   padded = count.round_up(decimals.group_size)
   @make_room(padded)
   (at, end) = (@size, @size + padded)

@@ -1,7 +1,8 @@
 // Levels readings that are written with a few decimals, eight at a time. Each sample is the one
 // that `to_float` and `Reading.level` would give, to the last bit, though a zero may lose its sign.
+import masks
 import ./directions
-import ./samples { Reading }
+import ./samples
 
 // A reading as pairs of digits, each with its number's sign. x, y and z have four pairs each. Pitch
 // and roll come last, with two.
@@ -26,34 +27,32 @@ fn Scale.new(places: Places) -> Scale {
 // number of eight digits is nearly that close to halfway between two floats.
 inline fn Scale.times(self, whole: F64) -> F64 { whole.mul_add(@high, whole * @low) }
 
-const hundredth = Scale(angle_places)
-
-// No sample that's tilted by more than this many hundredths of a degree is ever used.
-const max_angle = 9000
+// In hundredths of a degree. A sample that leans this far is over any tilt limit, so a greater
+// angle is taken as this one.
+const max_angle = 9001
 
 // An index in `sines`
 type Angle = i16 where 0 <= it <= 2 * max_angle
 
-// The sine and the cosine of each hundredth of a degree, from -90 degrees to 90.
-const sines: List<[F64; 2]> = List.filled_by(2 * max_angle + 1, index => {
-  angle = (F64(index - max_angle) / 100.0).to_radians()
-  [angle.sin(), angle.cos()]
-})
+// The sine and the cosine of each hundredth of a degree, from `-max_angle` on.
+const sines: List<[F64; 2]> =
+  List.filled_by(2 * max_angle + 1, angle => samples.sine_and_cosine(degrees(i16(angle))))
 
 pub const capacity = 320
 
 // Rows on their way to being leveled, and the room that's needed for that.
 pub type Stage {
   pub rows: [Digits; capacity] = [[0; 16]; capacity],
-  columns: [[i32; capacity]; 5] = [[0; capacity]; 5],  // x, y, z, pitch and roll, with no points
-  angles: [Angle; 2 * capacity] = [0; 2 * capacity],   // Each row's pitch, and then its roll
+  fields: [[i32; capacity]; 3] = [[0; capacity]; 3],  // x, y and z, with no decimal points
+  leans: [i32; capacity] = [0; capacity],             // pitch² + roll², of the hundredths
+  angles: [Angle; 2 * capacity] = [0; 2 * capacity],  // Each row's pitch, and then its roll
 }
 
 pub fn Stage.new() -> Stage { Stage {} }
 
-// Fills `columns` and `angles` from the first `count` rows, and blanks the rest of their last
+// Fills the other fields from the first `count` rows, and blanks the rest of their last
 // group.
-pub simd fn Stage.transpose(edit self, count: Size) {
+pub simd fn Stage.transpose(edit self, count: Size, max_tilt: F64) {
   require count <= capacity
 
   @rows[count..count.round_up(group_size)].fill([0; 16])
@@ -78,16 +77,38 @@ pub simd fn Stage.transpose(edit self, count: Size) {
 
     for axis in 0..3 {
       for k in 0..16 {
-        @columns[axis][at + k] = 10_000 * i32(twos[axis][2 * k]) + i32(twos[axis][2 * k + 1])
+        @fields[axis][at + k] = 10_000 * i32(twos[axis][2 * k]) + i32(twos[axis][2 * k + 1])
       }
     }
 
-    for k in 0..16 { @columns[3][at + k] = twos[3][2 * k] }
-    for k in 0..16 { @columns[4][at + k] = twos[3][2 * k + 1] }
-    for k in 0..32 {
-      @angles[2 * at + k] = twos[3][k].clamp(-max_angle, max_angle) + max_angle
+    var angles = [i16(0); 32]
+    for k in 0..32 { angles[k] = twos[3][k].clamp(-max_angle, max_angle) }
+    for k in 0..32 { @angles[2 * at + k] = angles[k] + max_angle }
+    for k in 0..16 {
+      (pitch, roll) = (i32(angles[2 * k]), i32(angles[2 * k + 1]))
+      @leans[at + k] = pitch * pitch + roll * roll
     }
   }
+
+  // A lean that's less than the limit's is within it by far more than rounding could undo, and so
+  // is a greater one outside it. Rounding can settle a tie either way, so ask the plain rule.
+  limit = lean_of(max_tilt)
+  for at in 0..count by 16 {
+    var ties = masks.bitmask_x16(k => @leans[at + k] == limit)
+    while ties != 0 {
+      row = at + ties.trailing_zeros()
+      ties &= ties - 1
+      if samples.tilt(degrees(@angles[2 * row]), degrees(@angles[2 * row + 1])) > max_tilt {
+        @leans[row] += 1
+      }
+    }
+  }
+}
+
+fn degrees(angle: Angle) -> F64 { F64(angle - max_angle) / 100.0 }
+
+fn lean_of(tilt: F64) -> i32 {
+  i32((10_000.0 * tilt * tilt).round().to_int(0, 9000 * 9000) else panic("a limit is from 0 to 90"))
 }
 
 // Levels as many transposed rows as there are labels. Returns the greatest `samples.strength` of a
@@ -100,10 +121,10 @@ pub simd fn Stage.level(
   edit ys: [F64],
   edit labels: [u8],
 ) -> F64 {
-  require max_tilt <= 90.0, labels.size <= capacity, labels.size % group_size == 0
+  require labels.size <= capacity, labels.size % group_size == 0
   require xs.size == labels.size, ys.size == labels.size
 
-  scale = Scale(places)
+  (scale, limit) = (Scale(places), lean_of(max_tilt))
   var peaks = [0.0; group_size], at: Size = 0
   while at + group_size <= labels.size {
     var pitches = [[0.0; 2]; group_size], rolls = [[0.0; 2]; group_size]
@@ -112,18 +133,18 @@ pub simd fn Stage.level(
 
     var x = [0.0; group_size], y = [0.0; group_size], found = [0; group_size]
     for k in 0..group_size {
-      reading = Reading {
-        x: scale.times(F64(@columns[0][at + k])),
-        y: scale.times(F64(@columns[1][at + k])),
-        z: scale.times(F64(@columns[2][at + k])),
-        pitch: hundredth.times(F64(@columns[3][at + k])),
-        roll: hundredth.times(F64(@columns[4][at + k])),
-      }
+      (x[k], y[k]) = samples.horizontal(
+        scale.times(F64(@fields[0][at + k])),
+        scale.times(F64(@fields[1][at + k])),
+        scale.times(F64(@fields[2][at + k])),
+        pitches[k],
+        rolls[k],
+      )
 
-      sample = reading.level_with(pitches[k][0], pitches[k][1], rolls[k][0], rolls[k][1])
-      (x[k], y[k], found[k]) = (sample.x, sample.y, directions.label(sample, max_tilt))
-      strength = samples.strength(sample.x, sample.y)
-      peaks[k] = if (sample.tilt <= max_tilt) & (strength > peaks[k]) { strength } else { peaks[k] }
+      is_level = Int(@leans[at + k]) <= Int(limit)
+      found[k] = directions.label(x[k], y[k], is_level)
+      strength = samples.strength(x[k], y[k])
+      peaks[k] = if is_level & (strength > peaks[k]) { strength } else { peaks[k] }
     }
 
     for k in 0..group_size { xs[at + k] = x[k] }

@@ -1,5 +1,6 @@
 import random
 import ./batches { Batch }
+import ./samples { Reading }
 
 fn number(whole: Int, places: Int) -> F64 {
   "{whole}e-{places}".to_float() else panic("it's a number")
@@ -75,6 +76,24 @@ test "samples on an edge or at the tilt limit are labeled as the plain version d
   }
 
   expect_plain_samples(rows, 1, each(0.0, 9.999999999999998, 10.0))
+}
+
+test "any tilt limit divides the samples near it as the plain version does" (
+  pitch: u16,
+  roll: u16,
+) {
+  (a, b) = (Int(pitch) % 6000, Int(roll) % 6000)
+  tilt = samples.tilt(number(a, 2), number(b, 2))
+  var rows = List<[Int; 5]>()
+  for step in -1..=1 {
+    rows.extend([[5, 1, 0, a + step, b], [5, 1, 0, -b, a + step]])
+  }
+
+  expect_plain_samples(
+    rows,
+    0,
+    each(tilt, tilt.nextafter(0.0), tilt.nextafter(90.0), tilt.round_to(2)),
+  )
 }
 
 test "generated readings give the plain version's samples" (seed: u32, size: u8, places: Places) {

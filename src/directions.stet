@@ -63,13 +63,13 @@ inline fn direction(x: F64, y: F64) -> Direction {
 pub type Label = Int where 0 <= it <= count
 pub const left_out = count
 
-pub inline fn label(sample: Sample, max_tilt: F64) -> Label {
-  tested claim every wanted in 0..count {
-    (result == wanted) == is_counted(sample, max_tilt, wanted)
-  }
+// A field of zero, which some sensors log when they drop out, points nowhere.
+pub inline fn label(x: F64, y: F64, is_level: Bool) -> Label {
+  tested claim result
+    == if is_level and not (x == 0.0 and y == 0.0) { plain_direction(x, y) } else { left_out }
 
-  found = direction(sample.x, sample.y)
-  if sample.is_usable(max_tilt) { found } else { left_out }
+  found = direction(x, y)
+  if is_level & ((x != 0.0) | (y != 0.0)) { found } else { left_out }
 }
 
 // The plain count, of how many of the first `size` labels are the wanted direction.

@@ -5,13 +5,14 @@ fn sample_at(degrees: F64, tilt: F64) -> Sample {
 }
 
 fn counts(drawn: [Sample], max_tilt: F64) -> Counts {
-  tally(drawn.map(sample => u8(label(sample, max_tilt))))
+  tally(drawn.map(sample => u8(label(sample.x, sample.y, sample.tilt <= max_tilt))))
 }
 
 fn plain_counts(drawn: [Sample], max_tilt: F64) -> Counts {
   var totals = [0; count]
   for sample in drawn {
-    if sample.is_usable(max_tilt) { totals[plain_direction(sample.x, sample.y)] += 1 }
+    if sample.tilt > max_tilt or (sample.x == 0.0 and sample.y == 0.0) { continue }
+    totals[plain_direction(sample.x, sample.y)] += 1
   }
 
   totals

@@ -27,8 +27,28 @@ pub fn Powers.balanced(groups: [Powers]) -> Powers {
   joined
 }
 
-// One number for each of the samples that are worked on side by side.
-type Row = [F64; lanes]
+// Two terms for each of the samples that are worked on side by side. That fills the widest vector.
+type Row = [F64; 2 * lanes]
+
+// The row and the half that has each term after the first. The last two rows have theirs twice.
+const row_count = 8
+
+const homes = [
+  (0, 0),
+  (0, 1),
+  (1, 0),
+  (6, 0),
+  (1, 1),
+  (2, 0),
+  (3, 0),
+  (2, 1),
+  (3, 1),
+  (4, 0),
+  (5, 0),
+  (7, 0),
+  (5, 1),
+  (4, 1),
+]
 
 // Powers that are still being added up. A sample goes to the lane that its position in the log
 // picks, and `settle` moves the lanes to the sums. So the rounding doesn't depend on how the log is
@@ -36,7 +56,7 @@ type Row = [F64; lanes]
 pub type Adder {
   settled: Powers = Powers {},
   // The first isn't used: it's `unsettled`.
-  totals: [Row; term_count] = [[0.0; lanes]; term_count],
+  totals: [Row; row_count] = [[0.0; 2 * lanes]; row_count],
   unsettled: Int = 0,
 }
 
@@ -45,9 +65,9 @@ pub fn Adder.new() -> Adder { Adder {} }
 pub fn Adder.powers(self) -> Powers {
   var powers = copy @settled
   powers.sums[0] += F64(@unsettled)
-  for term in 1..term_count {
-    row = @totals[term]
-    powers.sums[term] += (row[0] + row[1]) + (row[2] + row[3])
+  for index, (row, half) in homes {
+    four = @totals[row][half * lanes..]
+    powers.sums[index + 1] += (four[0] + four[1]) + (four[2] + four[3])
   }
 
   powers
@@ -57,24 +77,26 @@ pub inline fn Adder.settle(edit self) {
   if @unsettled > 0 { self = Adder { settled: @powers() } }
 }
 
-inline fn add_to_lane(edit totals: [Row; term_count], lane: Int, x: F64, y: F64) {
-  require 0 <= lane < lanes
+// `point_in` gives the x and y for each lane. One that's (0, 0) adds nothing.
+inline fn add_row(edit totals: [Row; row_count], point_in: fn(Int) -> (F64, F64)) {
+  var xs: Row = [0.0; 2 * lanes], ys: Row = [0.0; 2 * lanes], squares: Row = [0.0; 2 * lanes]
+  for k in 0..2 * lanes { (xs[k], ys[k]) = point_in(k % lanes) }
+  for k in 0..2 * lanes {
+    own = if k < lanes { xs[k] } else { ys[k] }
+    squares[k] = own * own
+    totals[0][k] += own
+  }
 
-  (xx, xy, yy) = (x * x, x * y, y * y)
-  totals[1][lane] += x
-  totals[2][lane] += y
-  totals[3][lane] += xx
-  totals[4][lane] += xy
-  totals[5][lane] += yy
-  totals[6][lane] += xx * x
-  totals[7][lane] += xx * y
-  totals[8][lane] += yy * x
-  totals[9][lane] += yy * y
-  totals[10][lane] += xx * xx
-  totals[11][lane] += xx * xy
-  totals[12][lane] += xx * yy
-  totals[13][lane] += xy * yy
-  totals[14][lane] += yy * yy
+  for k in 0..2 * lanes {
+    (square, xy) = (squares[k], xs[k] * ys[k])
+    totals[1][k] += square
+    totals[2][k] += square * xs[k]
+    totals[3][k] += square * ys[k]
+    totals[4][k] += square * square
+    totals[5][k] += square * xy
+    totals[6][k] += xy
+    totals[7][k] += square * squares[k ^ lanes]
+  }
 }
 
 // Adds the samples that have the wanted label. `position` is that of the first sample in its log.
@@ -88,12 +110,25 @@ pub fn Adder.add(edit self, xs: [F64], ys: [F64], labels: [u8], wanted: u8, posi
   @add_singly(xs[end..], ys[end..], labels[end..], wanted, position + end)
 }
 
-fn Adder.add_singly(edit self, xs: [F64], ys: [F64], labels: [u8], wanted: u8, position: Size) {
+simd fn Adder.add_singly(
+  edit self,
+  xs: [F64],
+  ys: [F64],
+  labels: [u8],
+  wanted: u8,
+  position: Size,
+) {
   require xs.size == labels.size, ys.size == labels.size
 
   for index, label in labels {
     if label != wanted { continue }
-    add_to_lane(edit @totals, (position + index) % lanes, xs[index], ys[index])
+    own_lane = (position + index) % lanes
+    add_row(edit @totals, lane => if lane == own_lane {
+      (xs[index], ys[index])
+    } else {
+      (0.0, 0.0)
+    })
+
     @unsettled += 1
   }
 }
@@ -104,30 +139,28 @@ const span = 16
 simd fn Adder.add_spans(edit self, xs: [F64], ys: [F64], labels: [u8], wanted: u8) {
   require xs.size == labels.size, ys.size == labels.size
 
-  var totals = copy @totals, added = 0, at: Size = 0
+  var totals = [[0.0; 2 * lanes]; row_count]
+  for row in 0..row_count {
+    for k in 0..2 * lanes { totals[row][k] = @totals[row][k] }
+  }
+
+  var added = 0, at: Size = 0
   while at + span <= labels.size {
     chosen = masks.bitmask_x16(k => labels[at + k] == wanted)
     if chosen == 0xffff {
-      for row in 0..span / lanes {
-        first = at + row * lanes
-        for lane in 0..lanes {
-          add_to_lane(edit totals, lane, xs[first + lane], ys[first + lane])
-        }
+      for first in 0..span by lanes {
+        add_row(edit totals, lane => (xs[at + first + lane], ys[at + first + lane]))
       }
     } else if chosen != 0 {
-      // A sample that isn't chosen is replaced by zeros, so that its lane adds nothing.
-      for row in 0..span / lanes {
-        first = at + row * lanes
-        for lane in 0..lanes {
-          (x, y) = (xs[first + lane], ys[first + lane])
-          is_chosen = Int(labels[first + lane]) == Int(wanted)
-          add_to_lane(
-            edit totals,
-            lane,
-            if is_chosen { x } else { 0.0 },
-            if is_chosen { y } else { 0.0 },
-          )
-        }
+      var chosen_xs = [0.0; span], chosen_ys = [0.0; span]
+      for k in 0..span {
+        (x, y, is_chosen) = (xs[at + k], ys[at + k], labels[at + k] == wanted)
+        (chosen_xs[k], chosen_ys[k]) =
+          (if is_chosen { x } else { 0.0 }, if is_chosen { y } else { 0.0 })
+      }
+
+      for first in 0..span by lanes {
+        add_row(edit totals, lane => (chosen_xs[first + lane], chosen_ys[first + lane]))
       }
     }
 
@@ -135,6 +168,9 @@ simd fn Adder.add_spans(edit self, xs: [F64], ys: [F64], labels: [u8], wanted: u
     at += span
   }
 
-  @totals = totals
+  for row in 0..row_count {
+    for k in 0..2 * lanes { @totals[row][k] = totals[row][k] }
+  }
+
   @unsettled += added
 }

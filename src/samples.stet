@@ -11,32 +11,21 @@ pub data Sample { x: F64, y: F64, tilt: F64 }
 // Rotates the field back to the horizontal. In Cape Town it's over twice as strong vertically as
 // horizontally, so without this each degree of heel would turn the heading by two or more.
 pub fn Reading.level(self) -> Sample {
-  pitch = @pitch.to_radians()
-  roll = @roll.to_radians()
-  @level_with(pitch.sin(), pitch.cos(), roll.sin(), roll.cos())
+  (x, y) = horizontal(@x, @y, @z, sine_and_cosine(@pitch), sine_and_cosine(@roll))
+  Sample { x, y, tilt: tilt(@pitch, @roll) }
 }
 
-pub inline fn Reading.level_with(
-  self,
-  sin_pitch: F64,
-  cos_pitch: F64,
-  sin_roll: F64,
-  cos_roll: F64,
-) -> Sample {
-  down = @y * sin_roll + @z * cos_roll
-  Sample {
-    x: @x * cos_pitch + down * sin_pitch,
-    y: @z * sin_roll - @y * cos_roll,
-    tilt: (@pitch * @pitch + @roll * @roll).sqrt(),
-  }
+pub inline fn sine_and_cosine(degrees: F64) -> [F64; 2] {
+  [degrees.to_radians().sin(), degrees.to_radians().cos()]
 }
+
+// Each angle is given by its sine and its cosine.
+pub inline fn horizontal(x: F64, y: F64, z: F64, pitch: [F64; 2], roll: [F64; 2]) -> (F64, F64) {
+  down = y * roll[0] + z * roll[1]
+  (x * pitch[1] + down * pitch[0], z * roll[0] - y * roll[1])
+}
+
+pub inline fn tilt(pitch: F64, roll: F64) -> F64 { (pitch * pitch + roll * roll).sqrt() }
 
 // The square of a level field's size
 pub inline fn strength(x: F64, y: F64) -> F64 { x * x + y * y }
-
-// A field of zero, which some sensors log when they drop out, points nowhere.
-pub inline fn Sample.is_usable(self, max_tilt: F64) -> Bool {
-  claim result == (@tilt <= max_tilt and not (@x == 0.0 and @y == 0.0))
-
-  (@tilt <= max_tilt) & ((@x != 0.0) | (@y != 0.0))
-}

@@ -1,3 +1,10 @@
+import ./batches { Batch }
+import ./directions
+
+fn Sample.is_usable(self, max_tilt: F64) -> Bool {
+  Batch.of([self], max_tilt).labels[0] != directions.left_out
+}
+
 type Degrees = Int where 0 <= it < 360
 type Lean = Int where -45 <= it <= 45
 
