@@ -20,6 +20,15 @@ data Skipped { index: Size, lines: Int }
 
 pub fn Batch.new(max_tilt: F64) -> Batch { Batch { max_tilt } }
 
+// Room that isn't used takes no memory, whereas growing into it would leave smaller lists behind.
+pub fn Batch.with_room(max_tilt: F64, size: Size) -> Batch {
+  var batch = Batch(max_tilt)
+  batch.xs.reserve(size)
+  batch.ys.reserve(size)
+  batch.labels.reserve(size)
+  batch
+}
+
 pub fn Batch.of(samples: [Sample], max_tilt: F64) -> Batch {
   var batch = Batch(max_tilt)
   for sample in samples { batch.push(sample) }

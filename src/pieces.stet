@@ -14,6 +14,11 @@ import ./swings { Swing }
 // A piece has the lines that start in it, so this much more is read, to find the end of its last.
 const overlap = 1024
 
+// A piece is read in this many parts, into one buffer.
+const reads_per_piece = 2
+
+const shortest_row = "0,0,0,0,0\n".size
+
 // The rows of a log, which are from byte `start` of its file up to `end`.
 pub data Body { name: Text, layout: Layout, lines_before: Int, start: Size, end: Size }
 
@@ -72,7 +77,7 @@ fn Jobs.new(bodies: [Body], piece_size: PieceSize, core_count: Size, take swing:
     bodies,
     piece_size,
     max_tilt: swing.max_tilt,
-    max_ahead: 2 * core_count,
+    max_ahead: core_count + 2,
     has_room: tasks.Notify.new(),
     ledger: Box.of(Ledger { swing, progress: start_of(bodies, 0) }),
     next: first_piece(bodies, 0, 0, piece_size),
@@ -119,7 +124,7 @@ fn Jobs.trade(edit self, take done: Done) -> Job {
     first_piece(@bodies, piece.log + 1, piece.number + 1, @piece_size)
   }
 
-  :scan(piece, @spare_batches.pop() else Batch(@max_tilt))
+  :scan(piece, @spare_batches.pop() else Batch.with_room(@max_tilt, @piece_size / shortest_row))
 }
 
 fn start_of(bodies: [Body], log: Size) -> Progress {
@@ -165,7 +170,7 @@ pub fn read(
 unique type Worker { buffer: List<u8>, scanner: Scanner? = none }
 
 fn Worker.new(piece_size: PieceSize) -> Worker {
-  Worker { buffer: List.filled(piece_size + overlap, 0) }
+  Worker { buffer: List.filled(piece_size.ceil_div(reads_per_piece) + overlap, 0) }
 }
 
 fn Worker.run(edit self, take job: Job, files: [io.File], bodies: [Body]) -> Done {
@@ -183,18 +188,23 @@ fn Worker.run(edit self, take job: Job, files: [io.File], bodies: [Body]) -> Don
 fn Worker.scan(edit self, file: io.File, body: Body, piece: Piece, take batch: Batch) -> Scanned {
   var scanned = Scanned { piece, start: none, end: 0, batch }
   scanned.batch.clear()
-
-  // If the read fails or falls short, the parser will try again from here, and report it.
-  wanted = min(@buffer.size, body.end - piece.start)
-  got = file.read_at(piece.start, edit @buffer[..wanted]) catch _ { return scanned }
-  text = @buffer[..got]
-  first = line_after(text, max(body.start - 1 - piece.start, 0)) else return scanned
-  end = line_after(text, piece.end - piece.start) else text.size
-
   if @scanner?.layout() != body.layout { @scanner = Scanner(body.layout) }
   edit scanner = @scanner else panic("there's one for this layout")
-  scanned.start = piece.start + first
-  scanned.end = piece.start + first + scanner.scan(text[first..], end - first, edit scanned.batch)
+
+  part_size = @buffer.size - overlap
+  for at in piece.start..min(piece.end, body.end) by part_size {
+    // If a read fails or falls short, the parser will try again from here, and report it.
+    got = file.read_at(at, edit @buffer[..min(@buffer.size, body.end - at)]) catch _ { break }
+    text = @buffer[..got]
+    if at + part_size < body.start { continue }
+    first = at + (line_after(text, max(body.start - 1 - at, 0)) else break)
+    if scanned.start is none { (scanned.start, scanned.end) = (first, first) }
+    if first != scanned.end { break }
+
+    size = at + (line_after(text, min(part_size, piece.end - at)) else text.size) - first
+    scanned.end += scanner.scan(text[first - at..], size, edit scanned.batch)
+  }
+
   scanned
 }
 

@@ -134,11 +134,12 @@ simd fn Adder.add_singly(
 }
 
 // In a slow turn, most spans of this many samples have only the wanted label, or don't have it.
-const span = 16
+const span = 32
 
 simd fn Adder.add_spans(edit self, xs: [F64], ys: [F64], labels: [u8], wanted: u8) {
   require xs.size == labels.size, ys.size == labels.size
 
+  // With a plain copy in or out, the compiler stores the totals after every span.
   var totals = [[0.0; 2 * lanes]; row_count]
   for row in 0..row_count {
     for k in 0..2 * lanes { totals[row][k] = @totals[row][k] }
@@ -146,8 +147,14 @@ simd fn Adder.add_spans(edit self, xs: [F64], ys: [F64], labels: [u8], wanted: u
 
   var added = 0, at: Size = 0
   while at + span <= labels.size {
-    chosen = masks.bitmask_x16(k => labels[at + k] == wanted)
-    if chosen == 0xffff {
+    // The batch may have been filled by another core.
+    for ahead in 256..256 + span by 8 {
+      xs.prefetch(at + ahead)
+      ys.prefetch(at + ahead)
+    }
+
+    chosen = masks.bitmask_x32(k => labels[at + k] == wanted)
+    if chosen == 0xffff_ffff {
       for first in 0..span by lanes {
         add_row(edit totals, lane => (xs[at + first + lane], ys[at + first + lane]))
       }

@@ -78,15 +78,13 @@ simd fn find_starts(text: [u8], edit starts: [u16; decimals.capacity + 1]) -> Si
 fn Scanner.take_lines(edit self, text: [u8], count: Size, edit batch: Batch) -> Size {
   var taken: Size = 0, slow_run = 1
   loop {
-    places = @shapes.places
-    (decoded, is_stuck) = @decode(text, taken, count)
+    decoded = @decode(text, taken, count)
     if decoded > 0 {
-      batch.push_rows(edit @stage, decoded, places)
+      batch.push_rows(edit @stage, decoded, @shapes.places)
       (taken, slow_run) = (taken + decoded, 1)
     }
 
     if taken == count { return count }
-    if not is_stuck { continue }
 
     // While lines have no shape, try for one less and less often.
     for _ in 0..min(slow_run, count - taken) {
@@ -98,17 +96,17 @@ fn Scanner.take_lines(edit self, text: [u8], count: Size, edit batch: Batch) -> 
   }
 }
 
-// Decodes lines into `rows`, and learns their shapes as it goes. Returns how many it did, and
-// whether the next has no shape. It also stops if the decimal point moves.
-fn Scanner.decode(edit self, text: [u8], first: Size, end: Size) -> (Size, Bool) {
-  places = @shapes.places
+// Decodes lines into the stage, and learns their shapes as it goes. It stops at a line that can't
+// have one, and returns how many came before.
+fn Scanner.decode(edit self, text: [u8], first: Size, end: Size) -> Size {
   var line = first
   loop {
     line += @shapes.decode(text, @starts[line..=end], edit @stage.rows[line - first..end - first])
-    if line == end { return (line - first, false) }
-    is_learned = @shapes.learn(text[@starts[line]..], @starts[line + 1] - @starts[line])
-    if not is_learned or @shapes.places != places { return (line - first, not is_learned) }
+    if line == end { break }
+    if not @shapes.learn(text[@starts[line]..], @starts[line + 1] - @starts[line]) { break }
   }
+
+  line - first
 }
 
 // Reads a line that has no shape, by the same rules as the parser.

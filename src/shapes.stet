@@ -140,6 +140,9 @@ inline fn window_at(text: [u8], at: Size) -> Window {
   window
 }
 
+// About as many bytes as are decoded at a time, so that the next lines are ready to be found.
+const prefetch_distance = 9000
+
 // Decodes the lines that begin at `starts`, whose last item is where the last line ends. It stops
 // at a line whose shape it doesn't know, or that has no whole window, and returns how many came
 // before.
@@ -149,6 +152,7 @@ pub simd fn Shapes.decode(self, text: [u8], starts: [u16], edit rows: [Digits]) 
   for index in 0..rows.size {
     at = Int(starts[index])
     if at + window_size > text.size { return index }
+    text.prefetch(at + prefetch_distance)
     window = window_at(text, at)
     slot = slot_of(punctuation(window, Int(starts[index + 1]) - at))
     shape = @known.get(Int(@guesses[slot])) else return index
@@ -160,7 +164,7 @@ pub simd fn Shapes.decode(self, text: [u8], starts: [u16], edit rows: [Digits]) 
 }
 
 // Learns the shape of the line that takes the first `size` bytes of `text`. If this returns true,
-// `decode` takes that line, though `places` may have changed.
+// `decode` takes that line.
 pub simd fn Shapes.learn(edit self, text: [u8], size: Size) -> Bool {
   if not (0 < size < window_size <= text.size) { return false }
   window = window_at(text, 0)
@@ -170,10 +174,13 @@ pub simd fn Shapes.learn(edit self, text: [u8], size: Size) -> Bool {
     return true
   }
 
-  places = Places.of(max(@places, field_places(text[..size], @layout))) else return false
+  // The first shape sets the decimal point, so that it never moves under rows that were decoded.
+  needed = if @known.is_empty() { field_places(text[..size], @layout) } else { 0 }
+  places = Places.of(max(@places, needed)) else return false
   shape = Shape.of(text[..size], @layout, places) else return false
   if not shape.fits(window) { return false }
-  if places != @places or @known.size == max_shapes { self = Shapes { layout: @layout, places } }
+  if @known.size == max_shapes { self = Shapes(@layout) }
+  @places = places
   @guesses[slot_of(key.0)] = u16(@known.size)
   @by_marks[key] = u16(@known.size)
   @known.push(shape)

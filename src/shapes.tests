@@ -38,11 +38,11 @@ test "columns may be in any order, quoted or padded" {
     == [0, 12_345_000, -7000, -8900, 50]
 }
 
-test "a log with more decimals moves the point" {
+test "the first shape may move the point, to make room for more decimals" {
   var shapes = Shapes(usual)
-  expect shapes.learned_digits("0,1,2,3,4,5\n") == [1000, 2000, 3000, 400, 500]
   expect shapes.learned_digits("0,0.12345,2,3,4,5\n") == [12_345, 200_000, 300_000, 400, 500]
   expect shapes.learned_digits("0,1,2,3,4,5\n") == [100_000, 200_000, 300_000, 400, 500]
+  expect shapes.learned_digits("0,0.123456,2,3,4,5\n") is none
   expect shapes.places == 5
 }
 
