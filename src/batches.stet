@@ -57,8 +57,8 @@ pub fn Batch.line_of(self, index: Int) -> Int {
 }
 
 pub fn Batch.push(edit self, sample: Sample) {
-  tested claim @size == old @size + 1 and @labels[..old @size] == (old @labels)[..old @size]
-  tested claim every wanted in 0..directions.count {
+  claim @size == old @size + 1 and @labels[..old @size] == (old @labels)[..old @size]
+  claim every wanted in 0..directions.count {
     (@labels[old @size] == wanted) == directions.is_counted(sample, old @max_tilt, wanted)
   }
 

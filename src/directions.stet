@@ -42,7 +42,7 @@ pub spec fn is_counted(sample: Sample, max_tilt: F64, wanted: Int) -> Bool {
 
 // This only chooses between values, so that it can run in every lane of a vector at once.
 inline fn direction(x: F64, y: F64) -> Direction {
-  tested claim result == plain_direction(x, y)
+  claim result == plain_direction(x, y)
 
   is_first = (x > 0.0) & (y >= 0.0)
   is_second = (x <= 0.0) & (y > 0.0)
@@ -65,7 +65,7 @@ pub const left_out = count
 
 // A field of zero, which some sensors log when they drop out, points nowhere.
 pub inline fn label(x: F64, y: F64, is_level: Bool) -> Label {
-  tested claim result
+  claim result
     == if is_level and not (x == 0.0 and y == 0.0) { plain_direction(x, y) } else { left_out }
 
   found = direction(x, y)
@@ -81,7 +81,7 @@ pub spec fn samples_toward(labels: [u8], size: Int, wanted: Int) -> Int {
 // A vector can't add to a different counter from each lane. So this makes a pass over the labels
 // for each direction, which compares 32 at a time. A yacht turns slowly, so most need no pass.
 pub simd fn tally(labels: [u8]) -> Counts {
-  tested claim every wanted in 0..count {
+  claim every wanted in 0..count {
     result[wanted] == samples_toward(labels, labels.size, wanted)
   }
 

@@ -34,7 +34,7 @@ pub fn Swing.powers(self) -> Powers { Powers.balanced(@adders.map(adder => adder
 // `place_of` says where the sample at an index of the batch was logged.
 pub fn Swing.add(edit self, batch: Batch, place_of: fn(Int) -> Text) {
   require batch.max_tilt == @max_tilt
-  tested claim every direction in 0..directions.count {
+  claim every direction in 0..directions.count {
     @counts[direction]
       == (old @counts)[direction] + directions.samples_toward(batch.labels, batch.size, direction)
   }
