@@ -75,7 +75,7 @@ pub fn Batch.push_rows(edit self, edit stage: Stage, count: Size, places: Places
   padded = count.round_up(decimals.group_size)
   @make_room(padded)
   (at, end) = (@size, @size + padded)
-  peak = stage.level(places, @max_tilt, edit @xs[at..end], edit @ys[at..end], edit @labels[at..end])
+  peak = stage.level(places, edit @xs[at..end], edit @ys[at..end], edit @labels[at..end])
   @size += count
   @peak = max(@peak, peak)
 }

@@ -44,8 +44,11 @@ pub const capacity = 320
 pub type Stage {
   pub rows: [Digits; capacity] = [[0; 16]; capacity],
   fields: [[i32; capacity]; 3] = [[0; capacity]; 3],  // x, y and z, with no decimal points
-  leans: [i32; capacity] = [0; capacity],             // pitch² + roll², of the hundredths
   angles: [Angle; 2 * capacity] = [0; 2 * capacity],  // Each row's pitch, and then its roll
+
+  // A lean is pitch² + roll², in hundredths. A row is level if its lean is at most `max_lean`.
+  leans: [i32; capacity] = [0; capacity],
+  max_lean: i32 = 0,
 }
 
 pub fn Stage.new() -> Stage { Stage {} }
@@ -92,9 +95,9 @@ pub simd fn Stage.transpose(edit self, count: Size, max_tilt: F64) {
 
   // A lean that's less than the limit's is within it by far more than rounding could undo, and so
   // is a greater one outside it. Rounding can settle a tie either way, so ask the plain rule.
-  limit = lean_of(max_tilt)
+  @max_lean = lean_of(max_tilt)
   for at in 0..count by 16 {
-    var ties = masks.bitmask_x16(k => @leans[at + k] == limit)
+    var ties = masks.bitmask_x16(k => @leans[at + k] == @max_lean)
     while ties != 0 {
       row = at + ties.trailing_zeros()
       ties &= ties - 1
@@ -116,15 +119,17 @@ fn lean_of(tilt: F64) -> i32 {
 pub simd fn Stage.level(
   self,
   places: Places,
-  max_tilt: F64,
   edit xs: [F64],
   edit ys: [F64],
   edit labels: [u8],
 ) -> F64 {
   require labels.size <= capacity, labels.size % group_size == 0
   require xs.size == labels.size, ys.size == labels.size
+  claim every row in 0..labels.size {
+    labels[row] == directions.plain_label(xs[row], ys[row], @leans[row] <= @max_lean)
+  }
 
-  (scale, limit) = (Scale(places), lean_of(max_tilt))
+  scale = Scale(places)
   var peaks = [0.0; group_size], at: Size = 0
   while at + group_size <= labels.size {
     var pitches = [[0.0; 2]; group_size], rolls = [[0.0; 2]; group_size]
@@ -141,7 +146,7 @@ pub simd fn Stage.level(
         rolls[k],
       )
 
-      is_level = Int(@leans[at + k]) <= Int(limit)
+      is_level = Int(@leans[at + k]) <= Int(@max_lean)
       found[k] = directions.label(x[k], y[k], is_level)
       strength = samples.strength(x[k], y[k])
       peaks[k] = if is_level & (strength > peaks[k]) { strength } else { peaks[k] }

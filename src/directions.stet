@@ -64,9 +64,12 @@ pub type Label = Int where 0 <= it <= count
 pub const left_out = count
 
 // A field of zero, which some sensors log when they drop out, points nowhere.
+pub spec fn plain_label(x: F64, y: F64, is_level: Bool) -> Int {
+  if is_level and not (x == 0.0 and y == 0.0) { plain_direction(x, y) } else { left_out }
+}
+
 pub inline fn label(x: F64, y: F64, is_level: Bool) -> Label {
-  claim result
-    == if is_level and not (x == 0.0 and y == 0.0) { plain_direction(x, y) } else { left_out }
+  claim result == plain_label(x, y, is_level)
 
   found = direction(x, y)
   if is_level & ((x != 0.0) | (y != 0.0)) { found } else { left_out }
