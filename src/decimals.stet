@@ -53,8 +53,7 @@ pub type Stage {
 
 pub fn Stage.new() -> Stage { Stage {} }
 
-// Fills the other fields from the first `count` rows, and blanks the rest of their last
-// group.
+// Fills the other fields from the first `count` rows, and blanks the rest of their last group.
 pub simd fn Stage.transpose(edit self, count: Size, max_tilt: F64) {
   require count <= capacity
 

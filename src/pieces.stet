@@ -22,8 +22,8 @@ const shortest_row = "0,0,0,0,0\n".size
 // The rows of a log, which are from byte `start` of its file up to `end`.
 pub data Body { name: Text, layout: Layout, lines_before: Int, start: Size, end: Size }
 
-// How far the pieces got. The logs before `log` are finished, and of that one, the `lines` rows or
-// blank lines before byte `at` were added.
+// How far the pieces got. The logs before `log` are finished, and of that one, the rows before byte
+// `at` were added. They took `lines` lines, with any blank ones.
 pub data Progress { log: Size, at: Size, lines: Int }
 
 pub type PieceSize = Int where 1 <= it <= 1 << 30

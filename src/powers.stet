@@ -30,34 +30,19 @@ pub fn Powers.balanced(groups: [Powers]) -> Powers {
 // Two terms for each of the samples that are worked on side by side. That fills the widest vector.
 type Row = [F64; 2 * lanes]
 
-// The row and the half that has each term after the first. The last two rows have theirs twice.
 const row_count = 8
 
-const homes = [
-  (0, 0),
-  (0, 1),
-  (1, 0),
-  (6, 0),
-  (1, 1),
-  (2, 0),
-  (3, 0),
-  (2, 1),
-  (3, 1),
-  (4, 0),
-  (5, 0),
-  (7, 0),
-  (5, 1),
-  (4, 1),
-]
+// Where each term after the first is added up, as twice its row, plus 1 for the second half. The
+// last two rows have their term in both halves.
+const homes = [0, 1, 2, 12, 3, 4, 6, 5, 7, 8, 10, 14, 11, 9]
 
 // Powers that are still being added up. A sample goes to the lane that its position in the log
 // picks, and `settle` moves the lanes to the sums. So the rounding doesn't depend on how the log is
 // cut into batches.
 pub type Adder {
   settled: Powers = Powers {},
-  // The first isn't used: it's `unsettled`.
   totals: [Row; row_count] = [[0.0; 2 * lanes]; row_count],
-  unsettled: Int = 0,
+  unsettled: Int = 0,  // How many samples are in `totals`
 }
 
 pub fn Adder.new() -> Adder { Adder {} }
@@ -65,8 +50,8 @@ pub fn Adder.new() -> Adder { Adder {} }
 pub fn Adder.powers(self) -> Powers {
   var powers = copy @settled
   powers.sums[0] += F64(@unsettled)
-  for index, (row, half) in homes {
-    four = @totals[row][half * lanes..]
+  for index, home in homes {
+    four = @totals[home / 2][home % 2 * lanes..]
     powers.sums[index + 1] += (four[0] + four[1]) + (four[2] + four[3])
   }
 
@@ -123,12 +108,8 @@ simd fn Adder.add_singly(
   for index, label in labels {
     if label != wanted { continue }
     own_lane = (position + index) % lanes
-    add_row(edit @totals, lane => if lane == own_lane {
-      (xs[index], ys[index])
-    } else {
-      (0.0, 0.0)
-    })
-
+    point = (xs[index], ys[index])
+    add_row(edit @totals, lane => if lane == own_lane { point } else { (0.0, 0.0) })
     @unsettled += 1
   }
 }

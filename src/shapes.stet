@@ -27,6 +27,8 @@ inline fn Shape.fits(self, window: Window) -> Bool {
 inline fn Shape.digits(self, window: Window) -> Digits {
   var values: Window = [0; window_size], ordered: Window = [0; window_size]
   for k in 0..window_size { values[k] = window[k] -% @low[k] }
+
+  // Only 32 are needed, but a shuffle of 64 is what gets the function a version for AVX-512.
   for k in 0..window_size { ordered[k] = values[Int(@order[k % 32] & 63)] }
 
   // No pair is over 99. The clamp is only there because the one instruction for this has it.
@@ -121,7 +123,11 @@ pub type Shapes {
   by_marks: Map<(u64, u64), u16> = Map(),
 }
 
-pub fn Shapes.new(layout: Layout) -> Shapes { Shapes { layout } }
+pub fn Shapes.new(layout: Layout) -> Shapes {
+  var shapes = Shapes { layout }
+  shapes.known.reserve(max_shapes)  // Only the part that's used takes memory.
+  shapes
+}
 
 // Returns a bit for each of the first `size` bytes that passes the test.
 inline fn marks(window: Window, size: Int, is_marked: fn(u8) -> Bool) -> u64 {

@@ -11,7 +11,7 @@ pub data Source { name: Text, path: Path? }
 // One core at a time adds up the sums, which is over an eighth of the work.
 const max_cores = 8
 
-// Starting a core takes about as long as scanning this many pieces.
+// A core isn't worth starting for fewer pieces than this.
 const pieces_per_core = 4
 
 // This many files share one start of the cores.
