@@ -16,6 +16,7 @@
 5. Every printed heading is from 0 through 359.
 6. We're told to repeat every direction that lacks coverage, and no other.
 7. Steering by the card puts the yacht on the magnetic heading that we wanted.
+8. The report is the same from a file or a pipe, and on any number of cores.
 
 ## Other rules
 - Directions and arcs are in the compass's uncorrected headings, which is what the helm can steer by.

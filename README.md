@@ -40,14 +40,36 @@ The exit code is 0 for a card or a comparison, 1 if it's withheld, 2 for a bad o
 if the output was lost.
 
 ## How it works
-Each reading is rotated level. SIMD loops then count the samples in each direction
-(src/directions.stet) and sum their coordinate powers (src/powers.stet), and the ellipse is fitted to
-those sums. Ten million samples took about 1.5 seconds, mostly to parse, and under 2 MB of memory.
+Each reading is rotated level and given a direction. SIMD loops then count the samples in each
+direction (src/directions.stet) and sum their coordinate powers (src/powers.stet), and the ellipse is
+fitted to those sums.
+
+Most of the work is reading the log, so that has a fast path:
+
+| In src/ | Does |
+|-|-|
+| sources.stet, pieces.stet | Cut long files into pieces for up to 8 cores, and add the results in order |
+| scanners.stet, shapes.stet | Find the lines, and decode a whole row at once by its pattern of digits |
+| decimals.stet | Levels the decoded rows, eight at a time |
+| logs.stet, layouts.stet | Read the header and any other row, and word the errors |
+
+The fast path takes ASCII rows of under 64 bytes. x, y and z may have five digits before the point
+and three after, or up to seven after if the first row does, with eight in all. Pitch and roll may
+have two decimals. Any other valid row gives the same answers, at about a tenth of the speed. A pipe
+is read on one core. So is the rest of a file after a row that spans lines, and it may be after a
+line of over 1 KB.
+
+On four cores with AVX-512, 30 million rows (1 GB, already in the system's cache) took about 0.11
+seconds, and 5 MB of memory as one file or 7 MB as 84. With only AVX2 they took 0.18 seconds, on one
+core 0.37, and from a pipe 0.5. Set `STET_CORES=1` to use one core. With many logs and eight cores,
+`ulimit -n` has to be about 40 or more.
 
 ## What's proved
-- The SIMD direction counts equal the plain version's, and count just the samples that have a field
-  and are within the tilt limit. Reading the log, leveling, working out the tilt, and where the plain
-  version puts each direction's edges are only tested.
+- Each leveled sample gets the plain version's direction, on the fast path too. It's left out just if it
+  has no field or has failed the tilt test. The SIMD counts of those directions equal a plain count,
+  and are added to the swing's exactly. Reading the log, leveling, working out the tilt, the fast
+  path's tilt test, adding each row once, and where the plain version puts each direction's edges
+  are only tested.
 - No card or comparison is issued if a direction has too few samples, or if the fitted curve isn't an
   ellipse. That a good swing does get a card is only tested.
 - A heading is always from 0 through 359, and its three figures spell that number. That the reports
@@ -57,7 +79,10 @@ those sums. Ten million samples took about 1.5 seconds, mostly to parse, and und
 
 ## What's only tested
 - The SIMD sums match a plain loop's, and leave out tilted samples.
+- The counts, sums, line numbers and error messages are exactly those of a reader that takes one line
+  at a time (src/plain.tests), on the samples and on generated and damaged logs. That's so however a
+  log is cut into pieces, and in whatever order the cores finish them.
 - The fit, the corrections, the courses to steer and the comparison are right for simulated yachts
   whose iron is known. No real yacht's log has been tried.
 - The built program's counts and card agree with a separate calculation in test/swing.py, on five
-  million samples.
+  million samples. Its report is the same from a pipe or a file, and on 1, 3 or 8 cores.
