@@ -55,12 +55,12 @@ Most of the work is reading the log, so that has a fast path:
 
 The fast path takes ASCII rows of under 64 bytes. x, y and z may have five digits before the point
 and three after, or up to seven after if the first row does, with eight in all. Pitch and roll may
-have two decimals. Any other valid row gives the same answers, at about a tenth of the speed. A pipe
+have two decimals. Any other valid row gives the same answers, at about a twentieth of the speed. A pipe
 is read on one core. So is the rest of a file after a row that spans lines, and it may be after a
 line of over 1 KB.
 
 On four cores with AVX-512, 30 million rows (1 GB, already in the system's cache) took about 0.11
-seconds, and 5 MB of memory as one file or 7 MB as 84. With only AVX2 they took 0.18 seconds, on one
+seconds and 5 MB of memory, as one file or as 84. With only AVX2 they took 0.18 seconds, on one
 core 0.37, and from a pipe 0.5. Set `STET_CORES=1` to use one core. With many logs and eight cores,
 `ulimit -n` has to be about 40 or more.
 

@@ -56,6 +56,11 @@ fn Ledger.add(edit self, scanned: Scanned, bodies: [Body]) {
 type Job = scan(Piece, Batch) | add(Box<Ledger>, Scanned) | wait | finish
 type Done = nothing | scanned(Scanned) | added(Box<Ledger>, Batch)
 
+// What's left from one `read` for the next of the same swing, so that it isn't allocated again.
+pub unique type Spares { workers: List<Worker> = [], batches: List<Batch> = [] }
+
+pub fn Spares.new() -> Spares { Spares {} }
+
 locked type Jobs {
   bodies: List<Body>,
   piece_size: PieceSize,
@@ -67,12 +72,18 @@ locked type Jobs {
   added: Size = 0,
   is_stopped: Bool = false,
   early: List<Scanned> = [],
-  spare_batches: List<Batch> = [],
+  spares: Spares,
 }
 
-locked port Dealer = Jobs { trade, is_full, outcome }
+locked port Dealer = Jobs { take_worker, return_worker, trade, is_full, outcome, take_spares }
 
-fn Jobs.new(bodies: [Body], piece_size: PieceSize, core_count: Size, take swing: Swing) -> Jobs {
+fn Jobs.new(
+  bodies: [Body],
+  piece_size: PieceSize,
+  core_count: Size,
+  take swing: Swing,
+  take spares: Spares,
+) -> Jobs {
   Jobs {
     bodies,
     piece_size,
@@ -81,9 +92,13 @@ fn Jobs.new(bodies: [Body], piece_size: PieceSize, core_count: Size, take swing:
     has_room: tasks.Notify.new(),
     ledger: Box.of(Ledger { swing, progress: start_of(bodies, 0) }),
     next: first_piece(bodies, 0, 0, piece_size),
+    spares,
   }
 }
 
+fn Jobs.take_worker(edit self) -> Worker? { @spares.workers.pop() }
+fn Jobs.return_worker(edit self, take worker: Worker) { @spares.workers.push(worker) }
+fn Jobs.take_spares(edit self) -> Spares { replace(edit @spares, Spares()) }
 fn Jobs.outcome(self) -> Box<Ledger> { @ledger else panic("every core has finished") }
 
 fn Jobs.is_full(self) -> Bool { @next.number - @added >= @max_ahead and not @is_stopped }
@@ -98,7 +113,7 @@ fn Jobs.trade(edit self, take done: Done) -> Job {
       @added += 1
       @is_stopped = ledger.is_stopped
       @ledger = ledger
-      @spare_batches.push(batch)
+      @spares.batches.push(batch)
     }
   }
 
@@ -124,7 +139,7 @@ fn Jobs.trade(edit self, take done: Done) -> Job {
     first_piece(@bodies, piece.log + 1, piece.number + 1, @piece_size)
   }
 
-  :scan(piece, @spare_batches.pop() else Batch.with_room(@max_tilt, @piece_size / shortest_row))
+  :scan(piece, @spares.batches.pop() else Batch.with_room(@max_tilt, @piece_size / shortest_row))
 }
 
 fn start_of(bodies: [Body], log: Size) -> Progress {
@@ -144,22 +159,26 @@ pub fn read(
   core_count: Int,
   piece_size: PieceSize,
   edit swing: Swing,
+  edit spares: Spares,
 ) -> Progress {
   require files.size == bodies.size, 1 <= core_count <= 256
 
-  jobs = Jobs(bodies, piece_size, core_count, swing)
+  jobs = Jobs(bodies, piece_size, core_count, swing, replace(edit spares, Spares()))
   has_room = jobs.has_room
   with Dealer = take jobs {
     cores.each(core_count, _ => {
-      var worker = Worker(piece_size), done: Done = :nothing
+      var worker = Dealer.take_worker() else Worker(piece_size), done: Done = :nothing
       loop {
         job = Dealer.trade(done)
         if job is :finish { break }
         if job is :wait { _ = has_room.wait_until(() => not Dealer.is_full()) }
         done = worker.run(job, files, bodies)
       }
+
+      Dealer.return_worker(worker)
     })
 
+    spares = Dealer.take_spares()
     ledger = Dealer.outcome()
     swing = copy ledger.swing
     ledger.progress

@@ -16,8 +16,15 @@ fn body_of(name: Str, log: [u8]) -> Body {
 }
 
 fn read_bodies(bodies: [Body], piece_size: PieceSize) -> (Swing, Progress) {
-  var swing = Swing(10.0)
-  progress = read(bodies.map(body => io.open("./{body.name}")), bodies, 3, piece_size, edit swing)
+  var swing = Swing(10.0), spares = Spares()
+  progress = read(
+    bodies.map(body => io.open("./{body.name}")),
+    bodies,
+    3,
+    piece_size,
+    edit swing,
+    edit spares,
+  )
   (swing, progress)
 }
 
@@ -53,8 +60,8 @@ test "whatever order the cores run in and whichever reads fail, the swing has ju
   body = body_of("a", header + rows(40))
   files: List<io.File> = [io.open("./a")]
   simulate(() => {
-    var swing = Swing(10.0)
-    progress = read(files, [body], 3, 64, edit swing)
+    var swing = Swing(10.0), spares = Spares()
+    progress = read(files, [body], 3, 64, edit swing, edit spares)
     lines = if progress.log == 1 { 40 } else { progress.lines }
     expect progress.log == 1 or progress.at == header.size + rows(lines).size
     expect plain.outcome_of(swing) == plain.read([("a", concat([header, rows(lines)]))], 10.0)
@@ -64,7 +71,7 @@ test "whatever order the cores run in and whichever reads fail, the swing has ju
 test "pieces that finish out of order are added in order, and only so many are dealt ahead" {
   log = header + rows(40)
   body = body_of("a", log)
-  var jobs = Jobs([body], 64, 2, Swing(10.0)), worker = Worker(64), held = List<Job>()
+  var jobs = Jobs([body], 64, 2, Swing(10.0), Spares()), worker = Worker(64), held = List<Job>()
   files: List<io.File> = [io.open("./a")]
 
   // Take every job on offer, and then do the latest.

@@ -2,7 +2,7 @@
 import cores
 import io
 import ./logs { Parser }
-import ./pieces { Body, PieceSize }
+import ./pieces { Body, PieceSize, Spares }
 import ./swings { Swing }
 
 // There's no path for standard input.
@@ -18,7 +18,13 @@ const pieces_per_core = 4
 const max_open_files = 16
 
 // Regular files whose headers have been read, and that are waiting for the cores.
-unique type Queue { files: List<io.File> = [], bodies: List<Body> = [], logs: List<Log> = [] }
+unique type Queue {
+  files: List<io.File> = [],
+  bodies: List<Body> = [],
+  logs: List<Log> = [],
+  spares: Spares = Spares(),
+}
+
 unique type Log { parser: Parser, input: io.Reader }
 
 pub fn read_swing(sources: [Source], max_tilt: F64, piece_size: PieceSize = 256 * 1024) -> Swing {
@@ -87,6 +93,7 @@ fn Queue.read(edit self, edit swing: Swing, piece_size: PieceSize) {
         min(core_count, cores.count()),
         piece_size,
         edit swing,
+        edit @spares,
       )
       next += progress.log
       edit unfinished = @logs.get(next) else break
@@ -99,5 +106,7 @@ fn Queue.read(edit self, edit swing: Swing, piece_size: PieceSize) {
     next += 1
   }
 
-  self = Queue {}
+  @logs.clear()
+  @bodies.clear()
+  @files.clear()
 }
