@@ -55,9 +55,9 @@ Most of the work is reading the log, so that has a fast path:
 
 The fast path takes ASCII rows of under 64 bytes. x, y and z may have five digits before the point
 and three after, or up to seven after if the first row does, with eight in all. Pitch and roll may
-have two decimals. Any other valid row gives the same answers, at about a twentieth of the speed. A pipe
-is read on one core. So is the rest of a file after a row that spans lines, and it may be after a
-line of over 1 KB.
+have two decimals. Any other valid row gives the same answers, at about a twentieth of the speed.
+A pipe is read on one core. So is the rest of a file after a row that spans lines, and it may be
+after a line of over 1 KB.
 
 On four cores with AVX-512, 30 million rows (1 GB, already in the system's cache) took about 0.11
 seconds and 5 MB of memory, as one file or as 84. With only AVX2 they took 0.18 seconds, on one
@@ -65,11 +65,11 @@ core 0.37, and from a pipe 0.5. Set `STET_CORES=1` to use one core. With many lo
 `ulimit -n` has to be about 40 or more.
 
 ## What's proved
-- Each leveled sample gets the plain version's direction, on the fast path too. It's left out just if it
-  has no field or has failed the tilt test. The SIMD counts of those directions equal a plain count,
-  and are added to the swing's exactly. Reading the log, leveling, working out the tilt, the fast
-  path's tilt test, adding each row once, and where the plain version puts each direction's edges
-  are only tested.
+- Each leveled sample gets the plain version's direction, on the fast path too. It's left out just
+  if it has no field or has failed the tilt test. The SIMD counts of those directions equal a plain
+  count, and are added to the swing's exactly. Reading the log, leveling, working out the tilt, the
+  fast path's tilt test, adding each row once, and where the plain version puts each direction's
+  edges are only tested.
 - No card or comparison is issued if a direction has too few samples, or if the fitted curve isn't an
   ellipse. That a good swing does get a card is only tested.
 - A heading is always from 0 through 359, and its three figures spell that number. That the reports
