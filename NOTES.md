@@ -34,4 +34,5 @@
   by more than 1.0°.
 - A bad row stops the run, and the message gives its line. A field has to be within ±1e30, pitch
   within ±90 and roll within ±180. Blank lines are skipped, and column names ignore case.
-- The same file can't be given twice in one command.
+- The same file can't be given twice in one command, even as `-` with `< FILE`. A copy of it, or a
+  pipe from it, isn't noticed.

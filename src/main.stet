@@ -45,21 +45,26 @@ fn name_of(file: cli.FileOrDash) -> Text {
   if file.path() is none { "standard input" } else { printf.replace_control_chars(file.text()) }
 }
 
-// This only saves asking about each pair of files, so `refuse_repeats` reports any failure.
-fn stat_of(file: cli.FileOrDash) -> io.Stat? {
-  io.stat(try file.path()) catch _ { none }
+// Returns the file that standard input comes from, if it's one of the logs.
+fn open_redirected(files: [cli.FileOrDash]) -> io.File? {
+  if files.any(file => file.path() is none) { io.open_stdin() } else { none }
+}
+
+// Any failure is met again when the logs are compared or read.
+fn stat_of(file: cli.FileOrDash, redirected: io.File?) -> io.Stat? {
+  (if file.path() is some(path) { io.stat(path) } else { redirected?.stat() }) catch _ { none }
 }
 
 // A log that's given twice would double its coverage, or be compared with itself.
-fn refuse_repeats(files: [cli.FileOrDash]) {
-  stats = files.map(file => stat_of(file))
+fn refuse_repeats(files: [cli.FileOrDash], redirected: io.File?) {
+  stats = files.map(file => stat_of(file, redirected))
   for at, file in files {
     for earlier_at, earlier in files[..at] {
       if (stats[at], stats[earlier_at]) is (some(a), some(b)) and not a.is_same_file(b) { continue }
       is_same = match (file.path(), earlier.path()) {
         (some(first), some(second)) => io.is_same_file(first, second)
         (none, none) => true
-        else => false
+        else => stats[at] is not none and stats[earlier_at] is not none
       }
 
       if is_same {
@@ -69,21 +74,25 @@ fn refuse_repeats(files: [cli.FileOrDash]) {
   }
 }
 
-fn read_swing(files: [cli.FileOrDash], max_tilt: F64) -> Swing {
-  sources.read_swing(files.map(file => Source { name: name_of(file), path: file.path() }), max_tilt)
+fn read_swing(files: [cli.FileOrDash], edit redirected: io.File?, max_tilt: F64) -> Swing {
+  named = files.map(file => Source { name: name_of(file), path: file.path() })
+  sources.read_swing(named, edit redirected, max_tilt)
 }
 
 fn run(options: Options) -> Report {
   standard = Standard { min_samples: options.min_samples, max_scatter: options.max_scatter / 100.0 }
   match options.command {
     :card(files) => {
-      refuse_repeats(files)
-      reports.card_report(read_swing(files, options.max_tilt), standard)
+      var redirected = open_redirected(files)
+      refuse_repeats(files, redirected)
+      reports.card_report(read_swing(files, edit redirected, options.max_tilt), standard)
     }
     :compare(runs) => {
-      refuse_repeats(runs.off + runs.on)
-      off = read_swing(runs.off, options.max_tilt)
-      reports.comparison_report(off, read_swing(runs.on, options.max_tilt), standard)
+      var redirected = open_redirected(runs.off + runs.on)
+      refuse_repeats(runs.off + runs.on, redirected)
+      off = read_swing(runs.off, edit redirected, options.max_tilt)
+      on = read_swing(runs.on, edit redirected, options.max_tilt)
+      reports.comparison_report(off, on, standard)
     }
   }
 }

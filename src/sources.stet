@@ -27,15 +27,21 @@ unique type Queue {
 
 unique type Log { parser: Parser, input: io.Reader }
 
-pub fn read_swing(sources: [Source], max_tilt: F64, piece_size: PieceSize = 256 * 1024) -> Swing {
+// `redirected` is the file that standard input comes from, if any. It's taken when its turn comes.
+pub fn read_swing(
+  sources: [Source],
+  edit redirected: io.File?,
+  max_tilt: F64,
+  piece_size: PieceSize = 256 * 1024,
+) -> Swing {
   var swing = Swing(max_tilt), queue = Queue {}
   for source in sources {
     if queue.files.size == max_open_files { queue.read(edit swing, piece_size) }
     if queue.try_to_add(source, max_tilt) { continue }
     queue.read(edit swing, piece_size)
 
-    redirected = if source.path is none { io.open_stdin() } else { none }
-    if take redirected is some(file) {
+    opened = if source.path is none { redirected.take() } else { none }
+    if take opened is some(file) {
       if is_regular(file.stat()) {
         queue.add(source.name, file, max_tilt)
       } else {

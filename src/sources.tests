@@ -6,10 +6,15 @@ import ./plain { Outcome }
 
 with Fs, Disk, FileInfo, FileControl = FakeDisk.new()
 
+fn read_files(sources: [Source], piece_size: PieceSize) -> Swing {
+  var redirected: io.File? = none
+  read_swing(sources, edit redirected, 10.0, piece_size)
+}
+
 fn outcome_of(logs: [(Text, List<u8>)], piece_size: PieceSize) -> Outcome {
   for (name, log) in logs { Fs.files[name] = copy log }
   sources = logs.map(((name, _)) => Source { name, path: "./{name}" })
-  swing = read_swing(sources, 10.0, piece_size) catch BadLog(bad) { return :refused(bad.message) }
+  swing = read_files(sources, piece_size) catch BadLog(bad) { return :refused(bad.message) }
   plain.outcome_of(swing)
 }
 
@@ -41,7 +46,7 @@ test "the first bad log is the one that's reported" {
   Fs.files["first"] = concat([rows, "1,2\n", rows])
   Fs.files["headless"] = copy "1,2,3,4,5\n".bytes
   sources = ["first", each("headless", "missing")].map(name => Source { name, path: "./{name}" })
-  expect read_swing(sources, 10.0, 64) fails BadLog {
+  expect read_files(sources, 64) fails BadLog {
     message: "first, line 102: expected 5 cells, but found 2",
   }
 }

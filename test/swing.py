@@ -79,6 +79,13 @@ for body in [rows * 28, f'{rows * 14}"{first}\n",{rest}{rows * 13}']:
 with open("long.csv") as file:
     assert card_of_files(["-"], stdin=file).stdout == report
 
+# A file that's both named and redirected would have each of its rows counted twice.
+for names in [["long.csv", "-"], ["-", "long.csv"]]:
+    with open("long.csv") as file:
+        refusal = card_of_files(names, stdin=file)
+    assert (refusal.returncode, refusal.stdout) == (2, "")
+    assert refusal.stderr.endswith(": the log is given twice\n"), refusal.stderr
+
 # Many files share the cores, and a bad row is still found by its line.
 names = [f"{number}.csv" for number in range(20)]
 for name in names:
