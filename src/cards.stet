@@ -17,6 +17,11 @@ pub type Refusal = lacks_coverage | not_an_ellipse | scattered(F64) | spike | ov
 
 // Only `issue` can make one.
 pub type Card { pub readonly fit: Fit }
+  // The compass can show every heading.
+  claim @fit.ellipse.radii_to_origin() < 1.0 - 3.0 * @fit.scatter
+
+// In tenths of a degree. Nobody can steer more closely than this.
+const negligible_change = 10
 
 // What every report needs of a swing before it gives any correction.
 pub spec fn is_complete(swing: Swing, standard: Standard) -> Bool {
@@ -24,7 +29,18 @@ pub spec fn is_complete(swing: Swing, standard: Standard) -> Bool {
     and ellipses.fit(swing.powers()) is not none
 }
 
+// The rules in NOTES.md, with their own numbers, so that they don't move with the code's.
+pub spec fn earns_card(swing: Swing, standard: Standard) -> Bool {
+  (every count in swing.counts { count >= standard.min_samples })
+    and ellipses.fit(swing.powers()) is some(fit)
+    and fit.scatter <= standard.max_scatter
+    and fit.ellipse.radii_to_origin() < 1.0 - 3.0 * fit.scatter
+    and not (swing.strongest is some(strongest)
+      and fit.ellipse.radii_to(strongest.point) > 1.0 + 5.0 * standard.max_scatter)
+}
+
 pub fn issue(swing: Swing, standard: Standard) -> Card {
+  claim succeeds == earns_card(swing, standard)
   claim if succeeds {
     every count in swing.counts { count >= standard.min_samples }
   }
@@ -35,10 +51,8 @@ pub fn issue(swing: Swing, standard: Standard) -> Card {
 
   claim if succeeds { result.fit.scatter <= standard.max_scatter }
 
-  // A swing that has covered every direction is never sent around again.
-  claim if fails :lacks_coverage {
-    any count in swing.counts { count < standard.min_samples }
-  }
+  // Gaps are reported before any other fault, and a swing with none is never sent around again.
+  claim (fails :lacks_coverage) == any count in swing.counts { count < standard.min_samples }
 
   if swing.counts.any(count => count < standard.min_samples) { fail Refusal.lacks_coverage }
   fit = ellipses.fit(swing.powers()) else fail Refusal.not_an_ellipse
@@ -87,14 +101,29 @@ pub fn change(off: Card, on: Card, compass: Heading) -> Turn {
 
 // Returns the line whose correction changes most, or the first of them in a tie.
 pub fn most_changed_line(off: Card, on: Card) -> Direction {
+  claim every line in 0..directions.count {
+    change(off, on, heading_of(line)).abs() <= change(off, on, heading_of(result)).abs()
+  }
+
   var worst: Direction = 0
   for line in 1..directions.count {
+    invariant every earlier in 0..line {
+      change(off, on, heading_of(earlier)).abs() <= change(off, on, heading_of(worst)).abs()
+    }
+
     if change(off, on, heading_of(line)).abs() > change(off, on, heading_of(worst)).abs() {
       worst = line
     }
   }
 
   worst
+}
+
+pub fn one_will_do(off: Card, on: Card) -> Bool {
+  claim result
+    == every line in 0..directions.count { -10 <= change(off, on, heading_of(line)) <= 10 }
+
+  change(off, on, heading_of(most_changed_line(off, on))).abs() <= negligible_change
 }
 
 fn nearest(angle: F64) -> Int {

@@ -104,3 +104,32 @@ test "equipment that adds a magnet changes the card most where that's across the
   expect most_changed_line(off, on) == 0
   expect most_changed_line(card_of(Yacht { offset_x: 1.0 }.turn()), off) == 6
 }
+
+// One reading among so many hardly moves the circle, whose radius is 10.
+test "a reading may be five times the scatter limit outside the ellipse, and no more" {
+  (max_scatter, limit) = each((0.1, 15.0), (0.02, 11.0))
+  standard = Standard { min_samples: 5, max_scatter }
+  circle = Yacht {}.turn(0, 7200)
+  expect issue(
+    swing_of(circle + [Sample { x: limit - 0.01, y: 0.0, tilt: 0.0 }]),
+    standard,
+  ) succeeds
+  expect issue(
+    swing_of(circle + [Sample { x: limit + 0.01, y: 0.0, tilt: 0.0 }]),
+    standard,
+  ) fails :spike
+}
+
+test "the scatter may be at its limit, and no more" {
+  swing = swing_of(with_noise(Yacht {}.turn(), 0.3))
+  scatter = issue(swing, usual).fit.scatter
+  expect issue(swing, Standard { ..usual, max_scatter: scatter }) succeeds
+  expect issue(swing, Standard { ..usual, max_scatter: scatter.nextafter(0.0) }) fails :scattered(_)
+}
+
+// A scatter of 2% needs 6% of the earth's field, so the iron may cancel up to 9.4 of its 10.
+test "the weakest field has to be three times the scatter" {
+  (offset_x, is_too_weak) = each((9.399, false), (9.401, true))
+  exact = ellipses.fit(swing_of(Yacht { offset_x }.turn()).powers()) else panic("no fit")
+  expect is_overpowered(Fit { ..exact, scatter: 0.02 }) == is_too_weak
+}

@@ -28,11 +28,11 @@ fn refusal(arguments: Str, input: Str = "") -> Text {
   reason else panic("there's no refusal")
 }
 
-fn circle_log(center: F64) -> Text {
+fn circle_log(center: F64, radius: F64 = 10.0) -> Text {
   var log = copy header
   for degree in 0..360 {
     angle = (F64(degree) + 0.5).to_radians()
-    log.add("{center + 10.0 * angle.cos()},{10.0 * angle.sin()},-23,0,0\n")
+    log.add("{center + radius * angle.cos()},{radius * angle.sin()},-23,0,0\n")
   }
 
   log
@@ -74,7 +74,24 @@ test "each other refusal says what to do" with scenarios {
         + "If the strongest reading is a glitch, delete it: standard input, line 3\n"
     expect refusal("card off -", "{header}4000,4000,0,0,0\n")
       .starts_with("the readings don't lie on an ellipse.\nRepeat the whole swing")
-    expect refusal("card -", circle_log(14.0)).contains("its iron outweighs the earth's field")
+    expect refusal("card -", circle_log(14.0)).ends_with(
+      "If the yacht did turn full circles, its iron outweighs the earth's field, so the\n"
+        + "compass can't show those headings. Move the sensor, and swing again.\n"
+    )
+  })
+}
+
+// Two rings about one center scatter by 4%, and the iron leaves only 10% of the field.
+test "iron that all but cancels the earth's field is reported" with scenarios {
+  with_tool(() => {
+    write_file("inner", circle_log(9.0, 9.6))
+    write_file("outer", circle_log(9.0, 10.4))
+    words = "the yacht's iron cancels the earth's field on some headings.\n"
+      + "Move the sensor, and swing again.\n"
+    expect refusal("card inner outer --min-samples 1") == words
+    expect refusal("compare --off off --on inner --on outer --min-samples 1")
+      == "{words}\nNO COMPARISON: both swings need a card.\n"
+    expect run_command("card outer --min-samples 1").exit_code == 0
   })
 }
 

@@ -6,12 +6,10 @@ import ./directions
 import ./headings
 import ./swings { Swing }
 
-// In tenths of a degree. Nobody can steer more closely than this.
-const negligible_change = 10
-
 pub data Report { text: Text, is_issued: Bool }
 
 pub fn card_report(swing: Swing, standard: Standard) -> Report {
+  claim result.is_issued == cards.earns_card(swing, standard)
   claim if result.is_issued { cards.is_complete(swing, standard) }
   claim if not result.is_issued { card_text never called }
 
@@ -27,6 +25,7 @@ pub fn card_report(swing: Swing, standard: Standard) -> Report {
 // Compares two swings only if each earns a card. It reports on both either way, so that the crew
 // can repeat all that's needed in one go.
 pub fn comparison_report(off: Swing, on: Swing, standard: Standard) -> Report {
+  claim result.is_issued == (cards.earns_card(off, standard) and cards.earns_card(on, standard))
   claim if result.is_issued {
     cards.is_complete(off, standard) and cards.is_complete(on, standard)
   }
@@ -67,7 +66,7 @@ fn comparison_text(off: Card, on: Card) -> Text {
 
   worst = cards.heading_of(cards.most_changed_line(off, on))
   change = cards.change(off, on, worst)
-  advice = if change.abs() <= negligible_change {
+  advice = if cards.one_will_do(off, on) {
     "One card will do for both."
   } else {
     "Keep a card for each."

@@ -1,0 +1,35 @@
+import ./batches { Batch }
+import ./samples { Sample }
+import ./yachts { Yacht }
+
+const usual = Standard { min_samples: 5, max_scatter: 0.1 }
+
+fn swing_of(drawn: [Sample]) -> Swing {
+  var swing = Swing(10.0)
+  swing.add(Batch.of(drawn, 10.0), index => "sample {index}")
+  swing
+}
+
+// A magnet of 0.175 turns a field of 10 by up to 1.003°, and one of 0.192 by 1.100°.
+test "one card will do up to a change of 1.0 degrees, either way" {
+  (offset_y, ending) = each(
+    (0.175, "-1.0 degrees, at 000. One card will do for both.\n"),
+    (-0.175, "+1.0 degrees, at 000. One card will do for both.\n"),
+    (0.192, "-1.1 degrees, at 000. Keep a card for each.\n"),
+    (-0.192, "+1.1 degrees, at 000. Keep a card for each.\n"),
+  )
+
+  report = comparison_report(swing_of(Yacht {}.turn()), swing_of(Yacht { offset_y }.turn()), usual)
+  expect report.is_issued and report.text.ends_with("The largest change is {ending}")
+}
+
+test "every printed heading is from 000 through 359, even where it rounds up to north" {
+  yacht = Yacht { offset_y: F64(each(-12..=12)) / 100.0 }
+  text = card_report(swing_of(yacht.turn()), usual).text
+  figures = text.replace("-", " ").replace("\n", " ").words().filter(word => word.size == 3)
+  headings_shown = figures.filter_map(word => word.parse_digits(10))
+
+  // The coverage has two for each direction, the card has four, and 360 samples were used.
+  expect headings_shown[0] == 360 and headings_shown.size == 1 + 6 * 24
+  expect headings_shown[1..].all(heading => heading <= 359)
+}
