@@ -13,6 +13,18 @@ pub type Counts = [Int; count]
 // The tangents of 15°, 30°, 45°, 60° and 75°, which part the directions of a quadrant.
 const slopes = [0.2679491924311227, 0.5773502691896257, 1.0, 1.7320508075688772, 3.732050807568877]
 
+// The plain version's own copy, so that a slip in either table fails the proof that they agree.
+const plain_slopes = [
+  0.2679491924311227, 0.5773502691896257, 1.0, 1.7320508075688772, 3.732050807568877,
+]
+
+// The build works this out, since a proof knows no tangents.
+const are_tangents: Bool = [0, 1, 2, 3, 4].all(step => {
+  plain_slopes[step].is_near(F64((step + 1) * degrees_each).to_radians().tan(), 1e-15)
+})
+
+claim are_tangents and count * degrees_each == 360
+
 // The point (0, 0) has no direction, so its answer means nothing.
 fn plain_direction(x: F64, y: F64) -> Direction {
   // Turn the point back into the first quadrant.
@@ -27,7 +39,7 @@ fn plain_direction(x: F64, y: F64) -> Direction {
   }
 
   for step in reverse 0..5 {
-    if across >= along * slopes[step] { return first + step + 1 }
+    if across >= along * plain_slopes[step] { return first + step + 1 }
   }
 
   first

@@ -68,3 +68,16 @@ test "the counts match the plain version's, and the angles that were drawn" (see
   expect counts(drawn, 10.0) == expected
   expect plain_counts(drawn, 10.0) == expected
 }
+
+// This uses neither table of slopes.
+test "a point of any size is in the direction that its angle gives" (seed: u32) {
+  var rng = random.new(seed)
+  for _ in 0..100 {
+    size = F64(10).powi(rng.below(61) - 30)
+    edge = rng.below(count)
+    offset = F64(10).powi(rng.below(14) - 12) * if rng.below(2) == 0 { 1.0 } else { -1.0 }
+    angle = (F64(edge * 15) + offset).to_radians()
+    wanted = if offset > 0.0 { edge } else { (edge + 23) % 24 }
+    expect label(size * angle.cos(), size * angle.sin(), true) == wanted
+  }
+}
