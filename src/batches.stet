@@ -1,12 +1,12 @@
 // Holds level samples in columns, for the vector loops, on their way from a log to a swing.
 import ./decimals { Places, Stage }
 import ./directions
-import ./samples { Sample, strength }
+import ./samples { Sample, TiltLimit, strength }
 
 // Each sample is labeled as it's added, so its tilt needn't be kept. The columns keep their length
 // when the batch is cleared, and only the first `size` of each count.
 pub type Batch {
-  pub readonly max_tilt: F64,
+  pub readonly max_tilt: TiltLimit,
   pub readonly size: Size = 0,
   pub readonly xs: List<F64> = [],
   pub readonly ys: List<F64> = [],
@@ -18,10 +18,10 @@ pub type Batch {
 // In all, this many lines with no sample come before the sample at this index.
 data Skipped { index: Size, lines: Int }
 
-pub fn Batch.new(max_tilt: F64) -> Batch { Batch { max_tilt } }
+pub fn Batch.new(max_tilt: TiltLimit) -> Batch { Batch { max_tilt } }
 
 // Room that isn't used takes no memory, whereas growing into it would leave smaller lists behind.
-pub fn Batch.with_room(max_tilt: F64, size: Size) -> Batch {
+pub fn Batch.with_room(max_tilt: TiltLimit, size: Size) -> Batch {
   var batch = Batch(max_tilt)
   batch.xs.reserve(size)
   batch.ys.reserve(size)
@@ -29,7 +29,7 @@ pub fn Batch.with_room(max_tilt: F64, size: Size) -> Batch {
   batch
 }
 
-pub fn Batch.of(samples: [Sample], max_tilt: F64) -> Batch {
+pub fn Batch.of(samples: [Sample], max_tilt: TiltLimit) -> Batch {
   var batch = Batch(max_tilt)
   for sample in samples { batch.push(sample) }
   batch

@@ -1,8 +1,10 @@
 // Levels readings that are written with a few decimals, eight at a time. Each sample is the one
 // that `to_float` and `Reading.level` would give, to the last bit, though a zero may lose its sign.
+part proofs/decimals
+
 import masks
 import ./directions
-import ./samples
+import ./samples { Reading, TiltLimit }
 
 // A reading as pairs of digits, each with its number's sign. x, y and z have four pairs each. Pitch
 // and roll come last, with two.
@@ -53,63 +55,194 @@ pub type Stage {
 
 pub fn Stage.new() -> Stage { Stage {} }
 
+// The number that two of a row's pairs spell. Real digits never reach the clamp.
+spec fn quad(row: Digits, index: Int) -> Int {
+  require 0 <= index < 8
+
+  (100 * Int(row[2 * index]) + Int(row[2 * index + 1])).clamp(-32_768, 32_767)
+}
+
+// A row's x, y or z, with no decimal point
+spec fn whole(row: Digits, axis: Int) -> Int {
+  require 0 <= axis < 3
+
+  10_000 * quad(row, 2 * axis) + quad(row, 2 * axis + 1)
+}
+
+// Whether a pitch and a roll, in hundredths of a degree, are within the limit by the plain rule
+spec fn is_within(pitch: Int, roll: Int, max_tilt: F64) -> Bool {
+  samples.tilt(F64(pitch) / 100.0, F64(roll) / 100.0) <= max_tilt
+}
+
+spec fn clamped(hundredths: Int) -> Int { hundredths.clamp(-max_angle, max_angle) }
+
+// Whether the stage has the numbers of this row in its columns
+spec fn Stage.has_numbers(self, at: Int) -> Bool {
+  require 0 <= at < capacity
+
+  row = @rows[at]
+  (every axis in 0..3 { @fields[axis][at] == whole(row, axis) })
+    and @angles[2 * at] == clamped(quad(row, 6)) + max_angle
+    and @angles[2 * at + 1] == clamped(quad(row, 7)) + max_angle
+}
+
+// The same, and that its test in whole numbers gives the plain rule's answer
+spec fn Stage.is_transposed(self, at: Int, max_tilt: F64) -> Bool {
+  require 0 <= at < capacity
+
+  @has_numbers(at)
+    and (@leans[at] <= @max_lean) == is_within(quad(@rows[at], 6), quad(@rows[at], 7), max_tilt)
+}
+
 // Fills the other fields from the first `count` rows, and blanks the rest of their last group.
-pub simd fn Stage.transpose(edit self, count: Size, max_tilt: F64) {
+pub simd fn Stage.transpose(edit self, count: Size, max_tilt: TiltLimit) {
   require count <= capacity
+  claim every row in 0..count { @rows[row] == (old @rows)[row] }
+  claim every row in 0..count { @is_transposed(row, max_tilt) }
 
   @rows[count..count.round_up(group_size)].fill([0; 16])
   for at in 0..count by 16 {
-    // Each of these has four rows, of eight numbers of four digits. No such number is over 9999,
-    // and the clamp is only there because the one instruction for this has it.
-    var quads = [[i16(0); 32]; 4]
-    for part in 0..4 {
-      var pairs = [i16(0); 64], wide = [i32(0); 32]
-      for k in 0..64 { pairs[k] = @rows[at + 4 * part + k / 16][k % 16] }
-      for k in 0..32 { wide[k] = 100 * i32(pairs[2 * k]) + i32(pairs[2 * k + 1]) }
-      for k in 0..32 { quads[part][k] = i16(wide[k].clamp(-32_768, 32_767)) }
-    }
+    invariant every row in 0..min(at, count) { @has_numbers(row) and @leans[row] == @lean(row) }
 
-    // Each of these has two of those numbers from every row: x, y, z, and then pitch with roll.
-    var twos = [[i16(0); 32]; 4]
-    for part in 0..4 {
-      for k in 0..32 {
-        twos[part][k] = quads[k / 8][k / 2 % 4 * 8 + 2 * part + k % 2]
-      }
-    }
+    @transpose_16(at)
+  }
 
-    for axis in 0..3 {
-      for k in 0..16 {
-        @fields[axis][at + k] = 10_000 * i32(twos[axis][2 * k]) + i32(twos[axis][2 * k + 1])
-      }
-    }
+  @set_limit(count, max_tilt)
+}
 
-    var angles = [i16(0); 32]
-    for k in 0..32 { angles[k] = twos[3][k].clamp(-max_angle, max_angle) }
-    for k in 0..32 { @angles[2 * at + k] = angles[k] + max_angle }
+inline fn Stage.transpose_16(edit self, at: Size) {
+  require at + 16 <= capacity
+  claim every row in at..at + 16 { @has_numbers(row) and @leans[row] == @lean(row) }
+  claim every row in 0..at { @leans[row] == (old @leans)[row] }
+  claim every k in 0..2 * at { @angles[k] == (old @angles)[k] }
+  claim every axis in 0..3 {
+    every row in 0..at { @fields[axis][row] == (old @fields)[axis][row] }
+  }
+
+  twos = twos_of(@rows, at)
+  for axis in 0..3 {
     for k in 0..16 {
-      (pitch, roll) = (i32(angles[2 * k]), i32(angles[2 * k + 1]))
-      @leans[at + k] = pitch * pitch + roll * roll
+      @fields[axis][at + k] = 10_000 * i32(twos[axis][2 * k]) + i32(twos[axis][2 * k + 1])
     }
   }
 
-  // A lean that's less than the limit's is within it by far more than rounding could undo, and so
-  // is a greater one outside it. Rounding can settle a tie either way, so ask the plain rule.
+  var angles = [i16(0); 32]
+  for k in 0..32 { angles[k] = twos[3][k].clamp(-max_angle, max_angle) }
+  for k in 0..32 { @angles[2 * at + k] = angles[k] + max_angle }
+  for k in 0..16 {
+    (pitch, roll) = (i32(angles[2 * k]), i32(angles[2 * k + 1]))
+    @leans[at + k] = pitch * pitch + roll * roll
+  }
+}
+
+// Each part has two numbers from each of 16 rows: x, y, z, and then pitch with roll.
+inline fn twos_of(rows: [Digits; capacity], at: Size) -> [[i16; 32]; 4] {
+  require at + 16 <= capacity
+  claim every part in 0..4 {
+    every k in 0..16 {
+      result[part][2 * k] == quad(rows[at + k], 2 * part)
+        and result[part][2 * k + 1] == quad(rows[at + k], 2 * part + 1)
+    }
+  }
+
+  var quads = [[i16(0); 32]; 4]
+  for part in 0..4 {
+    invariant every done in 0..part {
+      every k in 0..32 { quads[done][k] == quad(rows[at + 4 * done + k / 8], k % 8) }
+    }
+
+    quads[part] = quads_of(rows, at + 4 * part)
+  }
+
+  var twos = [[i16(0); 32]; 4]
+  for part in 0..4 {
+    invariant every done in 0..part {
+      every k in 0..32 { twos[done][k] == quad(rows[at + k / 2], 2 * done + k % 2) }
+    }
+
+    for k in 0..32 {
+      invariant every done in 0..part {
+        every j in 0..32 { twos[done][j] == quad(rows[at + j / 2], 2 * done + j % 2) }
+      }
+
+      invariant every j in 0..k { twos[part][j] == quad(rows[at + j / 2], 2 * part + j % 2) }
+
+      twos[part][k] = quads[k / 8][k / 2 % 4 * 8 + 2 * part + k % 2]
+    }
+  }
+
+  twos
+}
+
+// Returns four rows, of eight numbers of four digits. No such number is over 9999, and the clamp is
+// only there because the one instruction for this has it.
+inline fn quads_of(rows: [Digits; capacity], at: Size) -> [i16; 32] {
+  require at + 4 <= capacity
+  claim every k in 0..32 { result[k] == quad(rows[at + k / 8], k % 8) }
+
+  var pairs = [i16(0); 64], wide = [i32(0); 32], quads = [i16(0); 32]
+  for k in 0..64 {
+    invariant every j in 0..k { pairs[j] == rows[at + j / 16][j % 16] }
+
+    pairs[k] = rows[at + k / 16][k % 16]
+  }
+
+  for k in 0..32 {
+    invariant every j in 0..k { wide[j] == 100 * Int(pairs[2 * j]) + Int(pairs[2 * j + 1]) }
+
+    wide[k] = 100 * i32(pairs[2 * k]) + i32(pairs[2 * k + 1])
+  }
+
+  for k in 0..32 { quads[k] = i16(wide[k].clamp(-32_768, 32_767)) }
+  quads
+}
+
+// A lean that's less than the limit's is within it by far more than rounding could undo, and so is
+// a greater one outside it. Rounding can settle a tie either way, so ask the plain rule.
+inline fn Stage.set_limit(edit self, count: Size, max_tilt: TiltLimit) {
+  require count <= capacity
+  proved require every row in 0..count { @has_numbers(row) and @leans[row] == @lean(row) }
+  claim every row in 0..count { @is_transposed(row, max_tilt) }
+
   @max_lean = lean_of(max_tilt)
   for at in 0..count by 16 {
+    invariant every row in 0..min(at, count) { @leans[row] == @settled_lean(row, max_tilt) }
+    invariant every row in at..capacity { @leans[row] == (old @leans)[row] }
+
     var ties = masks.bitmask_x16(k => @leans[at + k] == @max_lean)
+    spec var from = 0
     while ties != 0 {
+      invariant 0 <= from <= 16
+      invariant every k in 0..16 {
+        has_bit(ties, k) == (k >= from and (old @leans)[at + k] == @max_lean)
+      }
+
+      invariant every row in 0..min(at + from, count) {
+        @leans[row] == @settled_lean(row, max_tilt)
+      }
+
+      invariant every row in at + from..capacity { @leans[row] == (old @leans)[row] }
+
       row = at + ties.trailing_zeros()
       ties &= ties - 1
       if samples.tilt(degrees(@angles[2 * row]), degrees(@angles[2 * row + 1])) > max_tilt {
         @leans[row] += 1
       }
+
+      spec from = row - at + 1
     }
+  }
+
+  prove every row in 0..count { @is_transposed(row, max_tilt) } by {
+    settled_lean_decides(quad(@rows[row], 6), quad(@rows[row], 7), @max_lean, max_tilt)
   }
 }
 
 fn degrees(angle: Angle) -> F64 { F64(angle - max_angle) / 100.0 }
 
-fn lean_of(tilt: F64) -> i32 {
+fn lean_of(tilt: TiltLimit) -> i32 {
+  claim is_lean_of(result, tilt)
+
   i32((10_000.0 * tilt * tilt).round().to_int(0, 9000 * 9000) else panic("a limit is from 0 to 90"))
 }
 

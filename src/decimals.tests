@@ -1,6 +1,5 @@
 import random
 import ./batches { Batch }
-import ./samples { Reading }
 
 fn number(whole: Int, places: Int) -> F64 {
   "{whole}e-{places}".to_float() else panic("it's a number")

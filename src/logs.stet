@@ -3,6 +3,7 @@ import csv
 import io
 import ./batches { Batch }
 import ./layouts { Layout }
+import ./samples { TiltLimit }
 import ./scanners { Scanner }
 import ./swings { Swing }
 
@@ -26,7 +27,9 @@ pub unique type Parser {
   scanned_lines: Int = 0,  // The lines that `rows` hasn't seen
 }
 
-pub fn Parser.new(name: Str, max_tilt: F64) -> Parser { Parser { name, pending: Batch(max_tilt) } }
+pub fn Parser.new(name: Str, max_tilt: TiltLimit) -> Parser {
+  Parser { name, pending: Batch(max_tilt) }
+}
 
 pub fn Parser.line_count(self) -> Int { @lines_before_pending + @pending.line_count() }
 

@@ -6,13 +6,14 @@ import system
 import ./cards { Standard }
 import ./logs { BadLog }
 import ./reports { Report }
+import ./samples { TiltLimit }
 import ./sources { Source }
 import ./swings { Swing }
 
 // Works out a compass correction card from readings that were logged while a yacht turned in
 // circles. A log is CSV with the columns x, y, z, pitch and roll. Give - to read standard input.
 data Options {
-  max_tilt: Tilt = 10.0,          // leave out samples that are tilted by more
+  max_tilt: TiltLimit = 10.0,     // leave out samples that are tilted by more
   min_samples: SampleCount = 10,  // samples that each 15-degree direction needs
   max_scatter: Percent = 10.0,    // how far the readings may stray from the ellipse
   command: Command,
@@ -27,7 +28,6 @@ data Runs {
   on: Logs,   // a log with the equipment on
 }
 
-type Tilt = F64 where 0.0 <= it <= 90.0, "must be from 0 to 90"
 type SampleCount = Int where it >= 1, "must be at least 1"
 type Percent = F64 where 0.0 < it <= 100.0, "must be above 0, and at most 100"
 type Logs = List<cli.FileOrDash> where it.size > 0, "needs at least one log"
@@ -74,7 +74,7 @@ fn refuse_repeats(files: [cli.FileOrDash], redirected: io.File?) {
   }
 }
 
-fn read_swing(files: [cli.FileOrDash], edit redirected: io.File?, max_tilt: F64) -> Swing {
+fn read_swing(files: [cli.FileOrDash], edit redirected: io.File?, max_tilt: TiltLimit) -> Swing {
   named = files.map(file => Source { name: name_of(file), path: file.path() })
   sources.read_swing(named, edit redirected, max_tilt)
 }

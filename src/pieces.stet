@@ -8,6 +8,7 @@ import tasks
 import ./batches { Batch }
 import ./layouts { Layout }
 import ./logs
+import ./samples { TiltLimit }
 import ./scanners { Scanner }
 import ./swings { Swing }
 
@@ -64,7 +65,7 @@ pub fn Spares.new() -> Spares { Spares {} }
 locked type Jobs {
   bodies: List<Body>,
   piece_size: PieceSize,
-  max_tilt: F64,
+  max_tilt: TiltLimit,
   max_ahead: Size,  // This limits the memory that's used while one core is held up.
   has_room: tasks.Notify,
   ledger: Box<Ledger>?,

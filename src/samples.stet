@@ -8,6 +8,9 @@ pub data Reading { x: F64, y: F64, z: F64, pitch: F64, roll: F64 }
 // the point (x, y). The tilt is in degrees.
 pub data Sample { x: F64, y: F64, tilt: F64 }
 
+// In degrees
+pub type TiltLimit = F64 where 0.0 <= it <= 90.0, "must be from 0 to 90"
+
 // Rotates the field back to the horizontal. In Cape Town it's over twice as strong vertically as
 // horizontally, so without this each degree of heel would turn the heading by two or more.
 pub fn Reading.level(self) -> Sample {

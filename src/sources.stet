@@ -3,6 +3,7 @@ import cores
 import io
 import ./logs { Parser }
 import ./pieces { Body, PieceSize, Spares }
+import ./samples { TiltLimit }
 import ./swings { Swing }
 
 // There's no path for standard input.
@@ -31,7 +32,7 @@ unique type Log { parser: Parser, input: io.Reader }
 pub fn read_swing(
   sources: [Source],
   edit redirected: io.File?,
-  max_tilt: F64,
+  max_tilt: TiltLimit,
   piece_size: PieceSize = 256 * 1024,
 ) -> Swing {
   var swing = Swing(max_tilt), queue = Queue {}
@@ -66,7 +67,7 @@ fn is_regular(stat: io.Stat) -> Bool { stat.kind is :file and stat.size > 0 }
 
 // A pipe mustn't be opened twice or ahead of its turn, so this only opens a regular file. It drops
 // any failure, which is met again once the logs before this one have been read.
-fn Queue.try_to_add(edit self, source: Source, max_tilt: F64) -> Bool {
+fn Queue.try_to_add(edit self, source: Source, max_tilt: TiltLimit) -> Bool {
   path = source.path else return false
   {
     if not (io.stat(path) is some(stat) and is_regular(stat)) { return false }
@@ -77,7 +78,7 @@ fn Queue.try_to_add(edit self, source: Source, max_tilt: F64) -> Bool {
   }
 }
 
-fn Queue.add(edit self, name: Str, take file: io.File, max_tilt: F64) {
+fn Queue.add(edit self, name: Str, take file: io.File, max_tilt: TiltLimit) {
   var parser = Parser(name, max_tilt), input = file.reader()
   layout = parser.read_header(edit input)
   (start, end) = (input.position(), input.size() else fail file.error(:changed))

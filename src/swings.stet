@@ -3,13 +3,13 @@ import ./batches { Batch }
 import ./directions { Counts }
 import ./ellipses { Point }
 import ./powers { Adder, Powers }
-import ./samples
+import ./samples { TiltLimit }
 
 // The sums are settled after each block of this many samples of a log, which keeps rounding small.
 const block_size = 1024
 
 pub type Swing {
-  pub readonly max_tilt: F64,
+  pub readonly max_tilt: TiltLimit,
   pub readonly samples_read: Int = 0,
   pub readonly counts: Counts = [0; directions.count],
   pub readonly strongest: Strongest? = none,
@@ -23,7 +23,7 @@ type InBlock = Int where 0 <= it < block_size
 // fit toward it.
 pub data Strongest { point: Point, place: Text }
 
-pub fn Swing.new(max_tilt: F64) -> Swing { Swing { max_tilt } }
+pub fn Swing.new(max_tilt: TiltLimit) -> Swing { Swing { max_tilt } }
 
 pub fn Swing.samples_used(self) -> Int { @counts.sum() }
 
