@@ -13,7 +13,13 @@ pub type Batch {
   pub readonly labels: List<u8> = [],
   pub readonly peak: F64 = 0.0,  // The greatest `strength` of a usable sample
   skipped: List<Skipped> = [],
+  pub readonly samples: ProofOnly<List<Sample>> = proof_only([]),  // As they were added
 } where ys.size == xs.size and labels.size == xs.size and size <= xs.size
+  claim @samples.size == @size
+  claim every at in 0..@size {
+    directions.stands_for(@xs[at], @ys[at], @labels[at], @samples[at], @max_tilt)
+  }
+  claim every method { identical(@max_tilt, old @max_tilt) }
 
 // In all, this many lines with no sample come before the sample at this index.
 data Skipped { index: Size, lines: Int }
@@ -36,7 +42,9 @@ pub fn Batch.of(samples: [Sample], max_tilt: TiltLimit) -> Batch {
 }
 
 pub fn Batch.clear(edit self) {
-  (@size, @peak) = (0, 0.0)
+  claim @samples.size == 0
+
+  (@size, @peak, @samples) = (0, 0.0, proof_only([]))
   @skipped.clear()
 }
 
@@ -57,6 +65,7 @@ pub fn Batch.line_of(self, index: Int) -> Int {
 }
 
 pub fn Batch.push(edit self, sample: Sample) {
+  claim identical(@samples, old @samples + [sample])
   claim @size == old @size + 1 and @labels[..old @size] == (old @labels)[..old @size]
   claim every wanted in 0..directions.count {
     (@labels[old @size] == wanted) == directions.is_counted(sample, old @max_tilt, wanted)
@@ -66,21 +75,35 @@ pub fn Batch.push(edit self, sample: Sample) {
   label = directions.label(sample.x, sample.y, sample.tilt <= @max_tilt)
   (@xs[@size], @ys[@size], @labels[@size]) = (sample.x, sample.y, u8(label))
   @size += 1
+  @samples = proof_only(@samples + [sample])
   if label != directions.left_out { @peak = max(@peak, strength(sample.x, sample.y)) }
 }
 
 // Adds the first `count` of the stage's rows.
 pub fn Batch.push_rows(edit self, edit stage: Stage, count: Size, places: Places) {
-  stage.transpose(count, @max_tilt)
+  require count <= decimals.capacity
+  spec added = (old stage).rows[..count].map(row => decimals.sample_of(row, places))
+  claim identical(@samples, old @samples + added)
+
   padded = count.round_up(decimals.group_size)
   @make_room(padded)
   (at, end) = (@size, @size + padded)
-  peak = stage.level(places, edit @xs[at..end], edit @ys[at..end], edit @labels[at..end])
+  peak = stage.level_rows(
+    count,
+    places,
+    @max_tilt,
+    edit @xs[at..end],
+    edit @ys[at..end],
+    edit @labels[at..end],
+  )
   @size += count
+  @samples = proof_only(@samples + added)
   @peak = max(@peak, peak)
 }
 
 inline fn Batch.make_room(edit self, more: Size) {
+  claim @size + more <= @xs.size
+
   if @size + more <= @xs.size { return }
   @xs.grow_to(@size + more, 0.0)
   @ys.grow_to(@size + more, 0.0)

@@ -4,7 +4,7 @@ part proofs/decimals
 
 import masks
 import ./directions
-import ./samples { Reading, TiltLimit }
+import ./samples { Reading, Sample, TiltLimit }
 
 // A reading as pairs of digits, each with its number's sign. x, y and z have four pairs each. Pitch
 // and roll come last, with two.
@@ -28,6 +28,9 @@ fn Scale.new(places: Places) -> Scale {
 // This rounds as a division would, in far less time. Its error before that is about 2^-105, and no
 // number of eight digits is nearly that close to halfway between two floats.
 inline fn Scale.times(self, whole: F64) -> F64 { whole.mul_add(@high, whole * @low) }
+
+// Puts the decimal point in a number. test/decimals.stet compares every case with a division.
+pub fn decimal(whole: i32, places: Places) -> F64 { Scale(places).times(F64(whole)) }
 
 // In hundredths of a degree. A sample that leans this far is over any tilt limit, so a greater
 // angle is taken as this one.
@@ -69,6 +72,17 @@ spec fn whole(row: Digits, axis: Int) -> Int {
   10_000 * quad(row, 2 * axis) + quad(row, 2 * axis + 1)
 }
 
+// The plain version of the fast path, from a row's digits on
+pub spec fn sample_of(row: Digits, places: Places) -> Sample {
+  Reading {
+    x: decimal(i32(whole(row, 0)), places),
+    y: decimal(i32(whole(row, 1)), places),
+    z: decimal(i32(whole(row, 2)), places),
+    pitch: F64(quad(row, 6)) / 100.0,
+    roll: F64(quad(row, 7)) / 100.0,
+  }.level()
+}
+
 // Whether a pitch and a roll, in hundredths of a degree, are within the limit by the plain rule
 spec fn is_within(pitch: Int, roll: Int, max_tilt: F64) -> Bool {
   samples.tilt(F64(pitch) / 100.0, F64(roll) / 100.0) <= max_tilt
@@ -95,7 +109,7 @@ spec fn Stage.is_transposed(self, at: Int, max_tilt: F64) -> Bool {
 }
 
 // Fills the other fields from the first `count` rows, and blanks the rest of their last group.
-pub simd fn Stage.transpose(edit self, count: Size, max_tilt: TiltLimit) {
+simd fn Stage.transpose(edit self, count: Size, max_tilt: TiltLimit) {
   require count <= capacity
   claim every row in 0..count { @rows[row] == (old @rows)[row] }
   claim every row in 0..count { @is_transposed(row, max_tilt) }
@@ -246,9 +260,55 @@ fn lean_of(tilt: TiltLimit) -> i32 {
   i32((10_000.0 * tilt * tilt).round().to_int(0, 9000 * 9000) else panic("a limit is from 0 to 90"))
 }
 
-// Levels as many transposed rows as there are labels. Returns the greatest `samples.strength` of a
-// usable sample, or else 0.
-pub simd fn Stage.level(
+// A row's level field, by way of the columns and the table
+spec fn Stage.leveled(self, at: Int, places: Places) -> (F64, F64) {
+  require 0 <= at < capacity
+
+  samples.horizontal(
+    decimal(@fields[0][at], places),
+    decimal(@fields[1][at], places),
+    decimal(@fields[2][at], places),
+    sines[Int(@angles[2 * at])],
+    sines[Int(@angles[2 * at + 1])],
+  )
+}
+
+// Levels the first `count` rows, and blank ones up to the end of their last group. Returns the
+// greatest `samples.strength` of a usable sample, or else 0.
+pub inline fn Stage.level_rows(
+  edit self,
+  count: Size,
+  places: Places,
+  max_tilt: TiltLimit,
+  edit xs: [F64],
+  edit ys: [F64],
+  edit labels: [u8],
+) -> F64 {
+  require count <= capacity, labels.size == count.round_up(group_size)
+  require xs.size == labels.size, ys.size == labels.size
+  claim every row in 0..count {
+    directions.stands_for(
+      xs[row],
+      ys[row],
+      labels[row],
+      sample_of((old @rows)[row], places),
+      max_tilt,
+    )
+  }
+
+  @transpose(count, max_tilt)
+  peak = @level(places, edit xs, edit ys, edit labels)
+  prove every row in 0..count {
+    directions.stands_for(xs[row], ys[row], labels[row], sample_of(@rows[row], places), max_tilt)
+  } by {
+    levels_plainly(self, row, places, max_tilt)
+  }
+
+  peak
+}
+
+// Levels as many transposed rows as there are labels.
+simd fn Stage.level(
   self,
   places: Places,
   edit xs: [F64],
@@ -261,9 +321,13 @@ pub simd fn Stage.level(
     labels[row] == directions.plain_label(xs[row], ys[row], @leans[row] <= @max_lean)
   }
 
+  claim every row in 0..labels.size { identical((xs[row], ys[row]), @leveled(row, places)) }
+
   scale = Scale(places)
   var peaks = [0.0; group_size], at: Size = 0
   while at + group_size <= labels.size {
+    invariant every row in 0..at { identical((xs[row], ys[row]), @leveled(row, places)) }
+
     var pitches = [[0.0; 2]; group_size], rolls = [[0.0; 2]; group_size]
     for k in 0..group_size { pitches[k] = sines[Int(@angles[2 * (at + k)])] }
     for k in 0..group_size { rolls[k] = sines[Int(@angles[2 * (at + k) + 1])] }

@@ -80,6 +80,12 @@ pub spec fn plain_label(x: F64, y: F64, is_level: Bool) -> Int {
   if is_level and not (x == 0.0 and y == 0.0) { plain_direction(x, y) } else { left_out }
 }
 
+// Whether these are the sample's label and, if it's usable, its very coordinates
+pub spec fn stands_for(x: F64, y: F64, label: Int, sample: Sample, max_tilt: F64) -> Bool {
+  label == plain_label(sample.x, sample.y, sample.tilt <= max_tilt)
+    and (label == left_out or (identical(x, sample.x) and identical(y, sample.y)))
+}
+
 pub inline fn label(x: F64, y: F64, is_level: Bool) -> Label {
   claim result == plain_label(x, y, is_level)
 

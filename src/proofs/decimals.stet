@@ -1,4 +1,4 @@
-// Why the tilt test in whole numbers gives the plain rule's answer.
+// Why the tilt test in whole numbers gives the plain rule's answer, and the table its sines.
 part of decimals
 
 spec fn lean(pitch: Int, roll: Int) -> Int {
@@ -50,4 +50,37 @@ proof fn settled_lean_decides(pitch: Int, roll: Int, max_lean: Int, max_tilt: Ti
 
   only_a_tie_is_in_doubt(pitch, roll, max_lean, max_tilt)
   cases pitch.abs() <= 9000 and roll.abs() <= 9000
+}
+
+// An angle that was clamped is over any limit.
+proof fn steep_is_outside(pitch: Int, roll: Int, max_tilt: TiltLimit) {
+  require -32_768 <= pitch <= 32_767, -32_768 <= roll <= 32_767
+  claim if is_within(pitch, roll, max_tilt) { clamped(pitch) == pitch and clamped(roll) == roll }
+
+  rounding_is_small(F64(pitch), F64(roll), max_tilt)
+}
+
+proof fn table_has_sines(angle: Angle, hundredths: Int) {
+  require angle == hundredths + max_angle
+  claim identical(sines[Int(angle)], samples.sine_and_cosine(F64(hundredths) / 100.0))
+
+  prove identical(sines[Int(angle)], samples.sine_and_cosine(degrees(angle)))
+}
+
+proof fn levels_plainly(stage: Stage, at: Int, places: Places, max_tilt: TiltLimit) {
+  require 0 <= at < capacity, stage.is_transposed(at, max_tilt)
+
+  spec sample = sample_of(stage.rows[at], places)
+  claim (stage.leans[at] <= stage.max_lean) == (sample.tilt <= max_tilt)
+  claim if sample.tilt <= max_tilt { identical(stage.leveled(at, places), (sample.x, sample.y)) }
+
+  spec row = stage.rows[at]
+  steep_is_outside(quad(row, 6), quad(row, 7), max_tilt)
+  if sample.tilt <= max_tilt {
+    table_has_sines(stage.angles[2 * at], quad(row, 6))
+    table_has_sines(stage.angles[2 * at + 1], quad(row, 7))
+    prove stage.fields[0][at] == whole(row, 0),
+      stage.fields[1][at] == whole(row, 1),
+      stage.fields[2][at] == whole(row, 2)
+  }
 }
