@@ -52,6 +52,11 @@ pub spec fn is_counted(sample: Sample, max_tilt: F64, wanted: Int) -> Bool {
     and plain_direction(sample.x, sample.y) == wanted
 }
 
+// The plain count, made one sample at a time
+pub spec fn plain_count(samples: [Sample], max_tilt: F64, wanted: Int) -> Int {
+  samples.count(sample => is_counted(sample, max_tilt, wanted))
+}
+
 // This only chooses between values, so that it can run in every lane of a vector at once.
 inline fn direction(x: F64, y: F64) -> Direction {
   claim result == plain_direction(x, y)
@@ -93,7 +98,7 @@ pub inline fn label(x: F64, y: F64, is_level: Bool) -> Label {
   if is_level & ((x != 0.0) | (y != 0.0)) { found } else { left_out }
 }
 
-// The plain count, of how many of the first `size` labels are the wanted direction.
+// How many of the first `size` labels are the wanted direction.
 pub spec fn samples_toward(labels: [u8], size: Int, wanted: Int) -> Int {
   if size <= 0 { return 0 }
   samples_toward(labels, size - 1, wanted) + Int(size <= labels.size and labels[size - 1] == wanted)

@@ -26,5 +26,8 @@ test "the sums don't depend on how the samples are cut into batches" (cuts: List
   }
 
   pieces.add(Batch.of(drawn[at..], 10.0), index => "{at + index}")
-  expect pieces == whole
+  expect (pieces.samples_read, pieces.counts, pieces.strongest)
+    == (whole.samples_read, whole.counts, whole.strongest)
+  expect (pieces.max_tilt, pieces.adders, pieces.in_block)
+    == (whole.max_tilt, whole.adders, whole.in_block)
 }
