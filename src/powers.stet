@@ -1,5 +1,7 @@
 // Sums the products x^i y^j over some samples, up to the fourth degree. These 15 numbers are
 // all that the fit needs, so a log of any length is read in constant memory.
+part proofs/powers
+
 import masks
 
 const term_count = 15
@@ -44,8 +46,67 @@ pub type Adder {
   totals: [Row; row_count] = [[0.0; 2 * lanes]; row_count],
   unsettled: Int = 0,  // How many samples are in `totals`
 }
+  claim has_no_minus_zero(@totals)
 
 pub fn Adder.new() -> Adder { Adder {} }
+
+// What each sample of a run gives to the sums, which is nothing unless it's chosen
+pub type Points = List<(F64, F64)?>
+
+pub spec fn chosen_points(xs: [F64], ys: [F64], labels: [u8], wanted: Int) -> Points {
+  require xs.size == labels.size, ys.size == labels.size
+
+  range_list(0, labels.size)
+    .map(at => if labels[at] == wanted { some((xs[at], ys[at])) } else { none })
+}
+
+// Each term after the first, in the order of the sums
+spec fn product(term: Int, x: F64, y: F64) -> F64 {
+  (xx, xy, yy) = (x * x, x * y, y * y)
+  match term {
+    1 => x
+    2 => y
+    3 => xx
+    4 => xy
+    5 => yy
+    6 => xx * x
+    7 => xx * y
+    8 => yy * x
+    9 => yy * y
+    10 => xx * xx
+    11 => xx * xy
+    12 => xx * yy
+    13 => yy * xy
+    else => yy * yy
+  }
+}
+
+// The plain loop. Of the first `size` points, it adds those whose positions are in the lane.
+spec fn lane_sum(
+  start: F64,
+  points: Points,
+  size: Int,
+  position: Int,
+  term: Int,
+  lane: Int,
+) -> F64 {
+  decreases size
+
+  if size <= 0 { return start }
+  before = lane_sum(start, points, size - 1, position, term, lane)
+  if points.get(size - 1) is some(some((x, y))) and (position + size - 1).floor_mod(lanes) == lane {
+    before + product(term, x, y)
+  } else {
+    before
+  }
+}
+
+// Whether this is what the plain loop makes of `before` and these points, in every bit
+pub spec fn Adder.has_added(self, before: Adder, points: Points, position: Int) -> Bool {
+  identical(@settled, before.settled)
+    and @unsettled == before.unsettled + points.count(point => point is not none)
+    and has_summed(@totals, before.totals, points, points.size, position)
+}
 
 pub fn Adder.powers(self) -> Powers {
   var powers = copy @settled
@@ -64,6 +125,15 @@ pub inline fn Adder.settle(edit self) {
 
 // `point_in` gives the x and y for each lane. One that's (0, 0) adds nothing.
 inline fn add_row(edit totals: [Row; row_count], point_in: fn(Int) -> (F64, F64)) {
+  claim every term in 1..term_count {
+    every lane in 0..lanes {
+      identical(
+        cell(totals, term, lane),
+        cell(old totals, term, lane) + product(term, point_in(lane).0, point_in(lane).1),
+      )
+    }
+  }
+
   var xs: Row = [0.0; 2 * lanes], ys: Row = [0.0; 2 * lanes], squares: Row = [0.0; 2 * lanes]
   for k in 0..2 * lanes { (xs[k], ys[k]) = point_in(k % lanes) }
   for k in 0..2 * lanes {
@@ -87,12 +157,26 @@ inline fn add_row(edit totals: [Row; row_count], point_in: fn(Int) -> (F64, F64)
 // Adds the samples that have the wanted label. `position` is that of the first sample in its log.
 pub fn Adder.add(edit self, xs: [F64], ys: [F64], labels: [u8], wanted: u8, position: Size) {
   require xs.size == labels.size, ys.size == labels.size
+  claim @has_added(old self, chosen_points(xs, ys, labels, wanted), position)
 
   start = min((-position).floor_mod(lanes), labels.size)
   end = labels.size - (labels.size - start) % span
+  spec points = chosen_points(xs, ys, labels, wanted)
+  proof {
+    chosen_slice(xs, ys, labels, wanted, 0, start)
+    chosen_slice(xs, ys, labels, wanted, start, end)
+    chosen_slice(xs, ys, labels, wanted, end, labels.size)
+  }
+
   @add_singly(xs[..start], ys[..start], labels[..start], wanted, position)
+  spec aligned = self
   @add_spans(xs[start..end], ys[start..end], labels[start..end], wanted)
+  proof runs_join(old self, aligned, self, points[..start], points[start..end], position, 0)
+  prove identical(points[..start] + points[start..end], points[..end])
+  spec spanned = self
   @add_singly(xs[end..], ys[end..], labels[end..], wanted, position + end)
+  proof runs_join(old self, spanned, self, points[..end], points[end..], position, position + end)
+  prove identical(points[..end] + points[end..], points)
 }
 
 simd fn Adder.add_singly(
@@ -104,12 +188,20 @@ simd fn Adder.add_singly(
   position: Size,
 ) {
   require xs.size == labels.size, ys.size == labels.size
+  spec points = chosen_points(xs, ys, labels, wanted)
+  claim @has_added(old self, points, position)
 
   for index, label in labels {
+    invariant has_summed(@totals, old @totals, points, index, position)
+      and has_no_minus_zero(@totals)
+    invariant @unsettled == old @unsettled + points[..index].count(point => point is not none)
+
     if label != wanted { continue }
     own_lane = (position + index) % lanes
     point = (xs[index], ys[index])
+    spec before = @totals
     add_row(edit @totals, lane => if lane == own_lane { point } else { (0.0, 0.0) })
+    proof one_more(@totals, before, old @totals, points, index, position, point)
     @unsettled += 1
   }
 }
@@ -119,6 +211,9 @@ const span = 32
 
 simd fn Adder.add_spans(edit self, xs: [F64], ys: [F64], labels: [u8], wanted: u8) {
   require xs.size == labels.size, ys.size == labels.size
+  proved require labels.size % span == 0
+  spec points = chosen_points(xs, ys, labels, wanted)
+  claim @has_added(old self, points, 0)
 
   // With a plain copy in or out, the compiler stores the totals after every span.
   var totals = [[0.0; 2 * lanes]; row_count]
@@ -128,6 +223,9 @@ simd fn Adder.add_spans(edit self, xs: [F64], ys: [F64], labels: [u8], wanted: u
 
   var added = 0, at: Size = 0
   while at + span <= labels.size {
+    invariant at % span == 0 and added == points[..at].count(point => point is not none)
+    invariant has_summed(totals, old @totals, points, at, 0) and has_no_minus_zero(totals)
+
     // The batch may have been filled by another core.
     for ahead in 256..256 + span by 8 {
       xs.prefetch(at + ahead)
@@ -137,7 +235,12 @@ simd fn Adder.add_spans(edit self, xs: [F64], ys: [F64], labels: [u8], wanted: u
     chosen = masks.bitmask_x32(k => labels[at + k] == wanted)
     if chosen == 0xffff_ffff {
       for first in 0..span by lanes {
+        invariant has_summed(totals, old @totals, points, at + first, 0)
+          and has_no_minus_zero(totals)
+
+        spec before = totals
         add_row(edit totals, lane => (xs[at + first + lane], ys[at + first + lane]))
+        proof four_more(totals, before, old @totals, points, at + first)
       }
     } else if chosen != 0 {
       var chosen_xs = [0.0; span], chosen_ys = [0.0; span]
@@ -147,10 +250,23 @@ simd fn Adder.add_spans(edit self, xs: [F64], ys: [F64], labels: [u8], wanted: u
           (if is_chosen { x } else { 0.0 }, if is_chosen { y } else { 0.0 })
       }
 
-      for first in 0..span by lanes {
-        add_row(edit totals, lane => (chosen_xs[first + lane], chosen_ys[first + lane]))
+      prove every k in 0..span {
+        identical((chosen_xs[k], chosen_ys[k]), or_zero(points[at + k]))
       }
+
+      for first in 0..span by lanes {
+        invariant has_summed(totals, old @totals, points, at + first, 0)
+          and has_no_minus_zero(totals)
+
+        spec before = totals
+        add_row(edit totals, lane => (chosen_xs[first + lane], chosen_ys[first + lane]))
+        proof four_more(totals, before, old @totals, points, at + first)
+      }
+    } else {
+      proof none_more(totals, old @totals, points, at, at + span, 0)
     }
+
+    prove chosen.count_ones() == points[at..at + span].count(point => point is not none)
 
     added += chosen.count_ones()
     at += span

@@ -1,0 +1,232 @@
+// Why the vector loops give the plain loop's sums. They add zeros for the samples that it skips,
+// which changes nothing unless a total is -0.0, and none ever is.
+part of powers
+
+type Totals = [Row; row_count]
+
+spec fn cell(totals: Totals, term: Int, lane: Int) -> F64 {
+  require 1 <= term < term_count, 0 <= lane < lanes
+
+  home = homes[term - 1]
+  totals[home / 2][home % 2 * lanes + lane]
+}
+
+spec fn has_no_minus_zero(totals: Totals) -> Bool {
+  every term in 1..term_count {
+    every lane in 0..lanes { not identical(cell(totals, term, lane), -0.0) }
+  }
+}
+
+spec fn has_summed(
+  totals: Totals,
+  start: Totals,
+  points: Points,
+  size: Int,
+  position: Int,
+) -> Bool {
+  every term in 1..term_count {
+    every lane in 0..lanes {
+      identical(
+        cell(totals, term, lane),
+        lane_sum(cell(start, term, lane), points, size, position, term, lane),
+      )
+    }
+  }
+}
+
+spec fn or_zero(point: (F64, F64)?) -> (F64, F64) { point else (0.0, 0.0) }
+
+proof fn zero_adds_nothing(total: F64, term: Int, other: F64) {
+  require not identical(total, -0.0)
+  claim identical(total + product(term, 0.0, 0.0), total)
+  claim not identical(total + other, -0.0)
+}
+
+proof fn one_more(
+  totals: Totals,
+  before: Totals,
+  start: Totals,
+  points: Points,
+  at: Int,
+  position: Int,
+  point: (F64, F64),
+) {
+  require 0 <= at < points.size, 0 <= position, identical(points[at], some(point))
+  require has_summed(before, start, points, at, position), has_no_minus_zero(before)
+  require every term in 1..term_count {
+    every lane in 0..lanes {
+      spec given = if lane == (position + at) % lanes { point } else { (0.0, 0.0) }
+      identical(
+        cell(totals, term, lane),
+        cell(before, term, lane) + product(term, given.0, given.1),
+      )
+    }
+  }
+
+  claim has_summed(totals, start, points, at + 1, position), has_no_minus_zero(totals)
+
+  prove every term in 1..term_count {
+    every lane in 0..lanes {
+      identical(
+        cell(totals, term, lane),
+        lane_sum(cell(start, term, lane), points, at + 1, position, term, lane),
+      ) and not identical(cell(totals, term, lane), -0.0)
+    }
+  } by {
+    zero_adds_nothing(cell(before, term, lane), term, product(term, point.0, point.1))
+  }
+}
+
+proof fn four_more(totals: Totals, before: Totals, start: Totals, points: Points, at: Int) {
+  require 0 <= at, at + lanes <= points.size, at % lanes == 0
+  require has_summed(before, start, points, at, 0), has_no_minus_zero(before)
+  require every term in 1..term_count {
+    every lane in 0..lanes {
+      spec given = or_zero(points[at + lane])
+      identical(
+        cell(totals, term, lane),
+        cell(before, term, lane) + product(term, given.0, given.1),
+      )
+    }
+  }
+
+  claim has_summed(totals, start, points, at + lanes, 0), has_no_minus_zero(totals)
+
+  prove every term in 1..term_count {
+    every lane in 0..lanes {
+      identical(
+        cell(totals, term, lane),
+        lane_sum(cell(start, term, lane), points, at + lanes, 0, term, lane),
+      ) and not identical(cell(totals, term, lane), -0.0)
+    }
+  } by {
+    spec given = or_zero(points[at + lane])
+    zero_adds_nothing(cell(before, term, lane), term, product(term, given.0, given.1))
+    unfold lane_sum(cell(start, term, lane), points, at + lanes, 0, term, lane) 4
+  }
+}
+
+proof fn lane_skips(
+  start: F64,
+  points: Points,
+  from: Int,
+  to: Int,
+  position: Int,
+  term: Int,
+  lane: Int,
+) {
+  require 0 <= from <= to <= points.size, every at in from..to { points[at] is none }
+  decreases to
+  claim identical(
+    lane_sum(start, points, to, position, term, lane),
+    lane_sum(start, points, from, position, term, lane),
+  )
+
+  if to > from {
+    lane_skips(start, points, from, to - 1, position, term, lane)
+  }
+}
+
+proof fn none_more(
+  totals: Totals,
+  start: Totals,
+  points: Points,
+  from: Int,
+  to: Int,
+  position: Int,
+) {
+  require 0 <= from <= to <= points.size, every at in from..to { points[at] is none }
+  require has_summed(totals, start, points, from, position)
+  claim has_summed(totals, start, points, to, position)
+
+  prove every term in 1..term_count {
+    every lane in 0..lanes {
+      identical(
+        cell(totals, term, lane),
+        lane_sum(cell(start, term, lane), points, to, position, term, lane),
+      )
+    }
+  } by {
+    lane_skips(cell(start, term, lane), points, from, to, position, term, lane)
+  }
+}
+
+proof fn chosen_slice(xs: [F64], ys: [F64], labels: [u8], wanted: Int, from: Int, to: Int) {
+  require xs.size == labels.size, ys.size == labels.size, 0 <= from <= to <= labels.size
+  claim identical(
+    chosen_points(xs[from..to], ys[from..to], labels[from..to], wanted),
+    chosen_points(xs, ys, labels, wanted)[from..to],
+  )
+}
+
+proof fn lane_ignores_later(
+  start: F64,
+  a: Points,
+  b: Points,
+  size: Int,
+  position: Int,
+  term: Int,
+  lane: Int,
+) {
+  require size <= a.size
+  decreases size
+  claim identical(
+    lane_sum(start, a + b, size, position, term, lane),
+    lane_sum(start, a, size, position, term, lane),
+  )
+
+  if size > 0 {
+    lane_ignores_later(start, a, b, size - 1, position, term, lane)
+  }
+}
+
+proof fn lanes_join(
+  start: F64,
+  a: Points,
+  b: Points,
+  size: Int,
+  position: Int,
+  next: Int,
+  term: Int,
+  lane: Int,
+) {
+  require 0 <= size <= b.size,
+    size == 0 or (position + a.size).floor_mod(lanes) == next.floor_mod(lanes)
+  decreases size
+  claim identical(
+    lane_sum(start, a + b, a.size + size, position, term, lane),
+    lane_sum(lane_sum(start, a, a.size, position, term, lane), b, size, next, term, lane),
+  )
+
+  if size > 0 {
+    lanes_join(start, a, b, size - 1, position, next, term, lane)
+  } else {
+    lane_ignores_later(start, a, b, a.size, position, term, lane)
+  }
+}
+
+// So the sums don't depend on where a log is cut.
+pub proof fn runs_join(
+  first: Adder,
+  second: Adder,
+  third: Adder,
+  a: Points,
+  b: Points,
+  position: Int,
+  next: Int,
+) {
+  require second.has_added(first, a, position), third.has_added(second, b, next)
+  require b.size == 0 or (position + a.size).floor_mod(lanes) == next.floor_mod(lanes)
+  claim third.has_added(first, a + b, position)
+
+  prove every term in 1..term_count {
+    every lane in 0..lanes {
+      identical(
+        cell(third.totals, term, lane),
+        lane_sum(cell(first.totals, term, lane), a + b, a.size + b.size, position, term, lane),
+      )
+    }
+  } by {
+    lanes_join(cell(first.totals, term, lane), a, b, b.size, position, next, term, lane)
+  }
+}
