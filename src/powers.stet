@@ -108,10 +108,44 @@ pub spec fn Adder.has_added(self, before: Adder, points: Points, position: Int) 
     and has_summed(@totals, before.totals, points, points.size, position)
 }
 
+spec fn block_sum(block: Points, term: Int) -> F64 {
+  if term == 0 {
+    return F64(min(block.count(point => point is not none), Int.max_value()))
+  }
+
+  four = [0, 1, 2, 3].map(lane => lane_sum(0.0, block, block.size, 0, term, lane))
+  (four[0] + four[1]) + (four[2] + four[3])
+}
+
+spec fn settled_sum(blocks: [Points], term: Int) -> F64 {
+  block = blocks.last() else return 0.0
+  before = settled_sum(blocks[..blocks.size - 1], term)
+  if block.any(point => point is not none) { before + block_sum(block, term) } else { before }
+}
+
+// Whether this has the plain sums of some settled blocks, and of one more that's still open
+pub spec fn Adder.has_sums_of(self, blocks: [Points], open: Points) -> Bool {
+  (every term in 0..term_count { identical(@settled.sums[term], settled_sum(blocks, term)) })
+    and @unsettled == open.count(point => point is not none)
+    and has_summed(@totals, no_totals, open, open.size, 0)
+}
+
 pub fn Adder.powers(self) -> Powers {
+  claim every term in 0..term_count {
+    identical(result.sums[term], @settled.sums[term] + @open_sum(term))
+  }
+
   var powers = copy @settled
   powers.sums[0] += F64(@unsettled)
   for index, home in homes {
+    invariant every term in 0..index + 1 {
+      identical(powers.sums[term], @settled.sums[term] + @open_sum(term))
+    }
+
+    invariant every term in index + 1..term_count {
+      identical(powers.sums[term], @settled.sums[term])
+    }
+
     four = @totals[home / 2][home % 2 * lanes..]
     powers.sums[index + 1] += (four[0] + four[1]) + (four[2] + four[3])
   }
@@ -120,6 +154,8 @@ pub fn Adder.powers(self) -> Powers {
 }
 
 pub inline fn Adder.settle(edit self) {
+  claim @is_settled_from(old self)
+
   if @unsettled > 0 { self = Adder { settled: @powers() } }
 }
 

@@ -4,7 +4,7 @@ part proofs/swings
 import ./batches { Batch }
 import ./directions { Counts }
 import ./ellipses { Point }
-import ./powers { Adder, Powers }
+import ./powers { Adder, Points, Powers }
 import ./samples { Sample, TiltLimit }
 
 // The sums are settled after each block of this many samples of a log, which keeps rounding small.
@@ -18,14 +18,76 @@ pub type Swing {
   adders: [Adder; directions.count] = [Adder(); directions.count],
   in_block: InBlock = 0,
   pub readonly samples: ProofOnly<List<Sample>> = proof_only([]),  // All that have been added
+
+  // The same samples, in the blocks that have ended and the one that hasn't
+  blocks: ProofOnly<List<List<Sample>>> = proof_only([]),
+  open: ProofOnly<List<Sample>> = proof_only([]),
 }
   claim @samples_read == @samples.size
   claim every direction in 0..directions.count {
     @counts[direction] == directions.plain_count(@samples, @max_tilt, direction)
   }
+  claim identical(@samples, @blocks.flat_map(block => block) + @open) and @open.size == @in_block
+  claim every direction in 0..directions.count {
+    @adders[direction].has_sums_of(
+      blocks_toward(@blocks, @max_tilt, direction),
+      points_toward(@open, @max_tilt, direction),
+    )
+  }
+
+  // A tilted sample is never taken for a spike.
+  claim if @strongest is some(Strongest { point, .. }) {
+    any sample in @samples {
+      sample.tilt <= @max_tilt and identical((sample.x, sample.y), (point.x, point.y))
+    }
+  }
+
   claim every method { identical(@max_tilt, old @max_tilt) }
 
-type InBlock = Int where 0 <= it < block_size
+// What each sample gives to one direction's sums. That's nothing if it's over the tilt limit.
+spec fn points_toward(block: [Sample], max_tilt: F64, direction: Int) -> Points {
+  block.map(sample => if directions.is_counted(sample, max_tilt, direction) {
+    some((sample.x, sample.y))
+  } else {
+    none
+  })
+}
+
+spec fn blocks_toward(blocks: [List<Sample>], max_tilt: F64, direction: Int) -> List<Points> {
+  blocks.map(block => points_toward(block, max_tilt, direction))
+}
+
+// Whether these differ only in samples that are over the tilt limit in both
+spec fn are_alike(a: [Sample], b: [Sample], max_tilt: F64) -> Bool {
+  a.size == b.size and every at in 0..a.size {
+    identical(a[at], b[at]) or (a[at].tilt > max_tilt and b[at].tilt > max_tilt)
+  }
+}
+
+// Whatever the samples over the tilt limit read, the fit is given the very same numbers.
+pub proof fn tilted_samples_never_move_the_fit(a: Swing, b: Swing) {
+  require identical(a.max_tilt, b.max_tilt), a.blocks.size == b.blocks.size
+  require every at in 0..a.blocks.size { are_alike(a.blocks[at], b.blocks[at], a.max_tilt) }
+  require are_alike(a.open, b.open, a.max_tilt)
+  claim identical(a.powers(), b.powers())
+
+  prove every direction in 0..directions.count {
+    identical(a.adders[direction].powers(), b.adders[direction].powers())
+  } by {
+    alike_blocks_agree(a.blocks, b.blocks, a.max_tilt, direction)
+    alike_samples_agree(a.open, b.open, a.max_tilt, direction)
+    powers.same_points_same_powers(
+      a.adders[direction],
+      b.adders[direction],
+      blocks_toward(a.blocks, a.max_tilt, direction),
+      points_toward(a.open, a.max_tilt, direction),
+    )
+  }
+
+  prove identical(a.adders.map(adder => adder.powers()), b.adders.map(adder => adder.powers()))
+}
+
+type InBlock = Int where 0 <= it <= block_size
 
 // The usable sample with the strongest field, and where it was logged. One spike can drag the whole
 // fit toward it.
@@ -64,6 +126,7 @@ pub fn Swing.add(edit self, batch: Batch, place_of: fn(Int) -> Text) {
   if batch.peak > @record() {
     index = batch.find_peak() else panic("a batch's peak is one of its samples'")
     point = Point { x: batch.xs[index], y: batch.ys[index] }
+    prove identical(@samples[(old @samples).size + index], batch.samples[index])
     @strongest = Strongest { point, place: place_of(index) }
   }
 }
@@ -91,23 +154,70 @@ fn Swing.add_to_block(edit self, batch: Batch, start: Size, end: Size) {
   }
 
   for direction, count in counts {
+    invariant every done in 0..direction {
+      @adders[done].has_added((old @adders)[done], points_toward(added, @max_tilt, done), @in_block)
+    }
+
+    invariant every rest in direction..directions.count {
+      identical(@adders[rest], (old @adders)[rest])
+    }
+
+    proof labels_choose_points(batch, start, end, @max_tilt, direction)
     @counts[direction] += count
     if count > 0 {
       @adders[direction].add(xs, ys, labels, u8(direction), @in_block)
+    } else {
+      proof powers.adding_nothing(
+        @adders[direction],
+        points_toward(added, @max_tilt, direction),
+        @in_block,
+      )
     }
   }
 
+  prove every direction in 0..directions.count {
+    @adders[direction].has_sums_of(
+      blocks_toward(@blocks, @max_tilt, direction),
+      points_toward(@open + added, @max_tilt, direction),
+    )
+  } by {
+    block_grows(
+      (old @adders)[direction],
+      @adders[direction],
+      @blocks,
+      @open,
+      added,
+      @max_tilt,
+      direction,
+    )
+  }
+
   @samples_read += labels.size
-  @samples = proof_only(@samples + added)
-  if @in_block + labels.size == block_size { @end_block() } else { @in_block += labels.size }
+  (@samples, @open) = (proof_only(@samples + added), proof_only(@open + added))
+  @in_block += labels.size
+  if @in_block == block_size { @end_block() }
 }
 
 // The end of a log ends a block too.
 pub fn Swing.end_block(edit self) {
   claim identical(@samples, old @samples)
 
-  for edit adder in @adders { adder.settle() }
-  @in_block = 0
+  for direction in 0..directions.count {
+    invariant every done in 0..direction { @adders[done].is_settled_from((old @adders)[done]) }
+    invariant every rest in direction..directions.count {
+      identical(@adders[rest], (old @adders)[rest])
+    }
+
+    @adders[direction].settle()
+  }
+
+  prove every direction in 0..directions.count {
+    @adders[direction].has_sums_of(blocks_toward(@blocks + [@open], @max_tilt, direction), [])
+  } by {
+    block_ends((old @adders)[direction], @adders[direction], @blocks, @open, @max_tilt, direction)
+  }
+
+  (@in_block, @blocks, @open) = (0, proof_only(@blocks + [@open]), proof_only([]))
 }
 
 fn Swing.record(self) -> F64 {

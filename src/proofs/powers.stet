@@ -230,3 +230,83 @@ pub proof fn runs_join(
     lanes_join(cell(first.totals, term, lane), a, b, b.size, position, next, term, lane)
   }
 }
+
+const no_totals: Totals = [[0.0; 2 * lanes]; row_count]
+
+spec fn Adder.open_sum(self, term: Int) -> F64 {
+  require 0 <= term < term_count
+
+  if term == 0 { return F64(@unsettled) }
+  (cell(@totals, term, 0) + cell(@totals, term, 1))
+    + (cell(@totals, term, 2) + cell(@totals, term, 3))
+}
+
+pub spec fn Adder.is_settled_from(self, before: Adder) -> Bool {
+  if before.unsettled <= 0 { return identical(self, before) }
+  @unsettled == 0 and identical(@totals, no_totals) and every term in 0..term_count {
+    identical(@settled.sums[term], before.settled.sums[term] + before.open_sum(term))
+  }
+}
+
+pub proof fn adding_nothing(adder: Adder, points: Points, position: Int) {
+  require every point in points { point is none }
+  claim adder.has_added(adder, points, position)
+
+  none_more(adder.totals, adder.totals, points, 0, points.size, position)
+}
+
+pub proof fn adding_extends(
+  before: Adder,
+  after: Adder,
+  blocks: [Points],
+  open: Points,
+  more: Points,
+) {
+  require before.has_sums_of(blocks, open), after.has_added(before, more, open.size)
+  claim after.has_sums_of(blocks, open + more)
+
+  prove every term in 1..term_count {
+    every lane in 0..lanes {
+      identical(
+        cell(after.totals, term, lane),
+        lane_sum(cell(no_totals, term, lane), open + more, open.size + more.size, 0, term, lane),
+      )
+    }
+  } by {
+    lanes_join(cell(no_totals, term, lane), open, more, more.size, 0, open.size, term, lane)
+  }
+}
+
+proof fn open_sum_is_plain(adder: Adder, blocks: [Points], open: Points, term: Int) {
+  require adder.has_sums_of(blocks, open), 0 <= term < term_count
+  claim identical(adder.open_sum(term), block_sum(open, term))
+
+  if term > 0 {
+    prove every lane in 0..lanes { identical(cell(no_totals, term, lane), 0.0) }
+  }
+}
+
+pub proof fn settling_closes(before: Adder, after: Adder, blocks: [Points], open: Points) {
+  require before.has_sums_of(blocks, open), after.is_settled_from(before)
+  claim after.has_sums_of(blocks + [open], [])
+
+  prove identical((blocks + [open])[..blocks.size], blocks)
+  prove (before.unsettled > 0) == open.any(point => point is not none)
+  prove every term in 0..term_count {
+    identical(after.settled.sums[term], settled_sum(blocks + [open], term))
+  } by {
+    open_sum_is_plain(before, blocks, open, term)
+  }
+
+  if before.unsettled == 0 { none_more(no_totals, no_totals, open, 0, open.size, 0) }
+}
+
+pub proof fn same_points_same_powers(a: Adder, b: Adder, blocks: [Points], open: Points) {
+  require a.has_sums_of(blocks, open), b.has_sums_of(blocks, open)
+  claim identical(a.powers(), b.powers())
+
+  prove every term in 0..term_count { identical(a.powers().sums[term], b.powers().sums[term]) } by {
+    open_sum_is_plain(a, blocks, open, term)
+    open_sum_is_plain(b, blocks, open, term)
+  }
+}

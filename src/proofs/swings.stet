@@ -23,3 +23,74 @@ proof fn labels_give_plain_count(
     labels_give_plain_count(batch, start, end, size - 1, max_tilt, direction)
   }
 }
+
+proof fn labels_choose_points(batch: Batch, start: Int, end: Int, max_tilt: F64, direction: Int) {
+  require 0 <= start <= end <= batch.size,
+    batch.max_tilt == max_tilt,
+    0 <= direction < directions.count
+  claim identical(
+    powers.chosen_points(
+      batch.xs[start..end],
+      batch.ys[start..end],
+      batch.labels[start..end],
+      direction,
+    ),
+    points_toward(batch.samples[start..end], max_tilt, direction),
+  )
+}
+
+proof fn block_grows(
+  before: Adder,
+  after: Adder,
+  blocks: [List<Sample>],
+  open: [Sample],
+  added: [Sample],
+  max_tilt: F64,
+  direction: Int,
+) {
+  spec ended = blocks_toward(blocks, max_tilt, direction)
+  spec (first, more) =
+    (points_toward(open, max_tilt, direction), points_toward(added, max_tilt, direction))
+
+  require before.has_sums_of(ended, first), after.has_added(before, more, open.size)
+
+  claim after.has_sums_of(ended, points_toward(open + added, max_tilt, direction))
+
+  prove identical(points_toward(open + added, max_tilt, direction), first + more)
+  powers.adding_extends(before, after, ended, first, more)
+}
+
+proof fn block_ends(
+  before: Adder,
+  after: Adder,
+  blocks: [List<Sample>],
+  open: [Sample],
+  max_tilt: F64,
+  direction: Int,
+) {
+  spec (ended, last) =
+    (blocks_toward(blocks, max_tilt, direction), points_toward(open, max_tilt, direction))
+
+  require before.has_sums_of(ended, last), after.is_settled_from(before)
+
+  claim after.has_sums_of(blocks_toward(blocks + [open], max_tilt, direction), [])
+
+  prove identical(blocks_toward(blocks + [open], max_tilt, direction), ended + [last])
+  powers.settling_closes(before, after, ended, last)
+}
+
+proof fn alike_samples_agree(a: [Sample], b: [Sample], max_tilt: F64, direction: Int) {
+  require are_alike(a, b, max_tilt)
+  claim identical(points_toward(a, max_tilt, direction), points_toward(b, max_tilt, direction))
+}
+
+proof fn alike_blocks_agree(a: [List<Sample>], b: [List<Sample>], max_tilt: F64, direction: Int) {
+  require a.size == b.size, every at in 0..a.size { are_alike(a[at], b[at], max_tilt) }
+  claim identical(blocks_toward(a, max_tilt, direction), blocks_toward(b, max_tilt, direction))
+
+  prove every at in 0..a.size {
+    identical(points_toward(a[at], max_tilt, direction), points_toward(b[at], max_tilt, direction))
+  } by {
+    alike_samples_agree(a[at], b[at], max_tilt, direction)
+  }
+}
