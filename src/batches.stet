@@ -41,6 +41,14 @@ pub fn Batch.of(samples: [Sample], max_tilt: TiltLimit) -> Batch {
   batch
 }
 
+// Whether this is `before` with just so many more samples
+pub spec fn Batch.has_gained(self, before: Batch, count: Int) -> Bool {
+  @size == before.size + count
+    and count >= 0
+    and identical(@samples[..before.size], before.samples)
+    and identical(@max_tilt, before.max_tilt)
+}
+
 pub fn Batch.clear(edit self) {
   claim @samples.size == 0
 

@@ -24,6 +24,9 @@ inline fn Shape.fits(self, window: Window) -> Bool {
   masks.bitmask_x64(k => window[k] -% @low[k] > @span[k]) == 0
 }
 
+// No row that fits begins with a control character, so a blank line doesn't fit.
+spec fn Shape.needs_text(self) -> Bool { @low[0] >= ' ' and @low[0] + @span[0] <= 255 }
+
 inline fn Shape.digits(self, window: Window) -> Digits {
   var values: Window = [0; window_size], ordered: Window = [0; window_size]
   for k in 0..window_size { values[k] = window[k] -% @low[k] }
@@ -49,11 +52,15 @@ const digit = ascii_set("0123456789")
 // Returns none unless every row of this shape is valid, and its numbers fit in `Digits`.
 fn Shape.of(line: [u8], layout: Layout, places: Places) -> Shape? {
   require 0 < line.size <= window_size
+  claim if result is some(shape) { shape.needs_text() }
 
+  if line[0] < ' ' { return none }
   var shape = Shape { order: [u8(line.size - 1); 32] }, position = 0, start: Size = 0
   shape.low[..line.size].copy_from(line)
   shape.span[..line.size].fill(0)
   for cell in (try (line.strip_suffix("\r\n") else line.strip_suffix("\n"))).split(',') {
+    invariant shape.needs_text()
+
     quotes = Int(cell.size >= 2 and cell[0] == '"' and cell[cell.size - 1] == '"')
     (at, content) = (start + quotes, cell[quotes..cell.size - quotes])
     if layout.column_at(position) is some(column) {
@@ -61,6 +68,8 @@ fn Shape.of(line: [u8], layout: Layout, places: Places) -> Shape? {
     } else {
       if content.skip(0, plain_text) < content.size { return none }
       for index, byte in content {
+        invariant shape.needs_text()
+
         if byte >= '0' { shape.allow(at + index, '0', '~') }
       }
     }
@@ -76,6 +85,8 @@ fn Shape.allow(edit self, at: Int, low: u8, high: u8) { (@low[at], @span[at]) = 
 
 // `cell` is at `at` in its row. Returns false unless it's a plain decimal that's short enough.
 fn Shape.allow_number(edit self, at: Size, cell: [u8], column: Column, places: Places) -> Bool {
+  claim if (old self).needs_text() { @needs_text() }
+
   sign_at = cell.skip(0, space)
   whole_at = sign_at + Int(cell.get(sign_at) is some('-' | '+'))
   point_at = cell.skip(whole_at, digit)
@@ -122,6 +133,7 @@ pub type Shapes {
   guesses: [u16; 1 << slot_bits] = [no_shape; 1 << slot_bits],
   by_marks: Map<(u64, u64), u16> = Map(),
 }
+  claim every shape in @known { shape.needs_text() }
 
 pub fn Shapes.new(layout: Layout) -> Shapes {
   var shapes = Shapes { layout }
@@ -154,6 +166,8 @@ const prefetch_distance = 9000
 // before.
 pub simd fn Shapes.decode(self, text: [u8], starts: [u16], edit rows: [Digits]) -> Size {
   require starts.size == rows.size + 1
+  claim result <= rows.size
+  claim every index in 0..result { starts[index] < text.size and text[starts[index]] >= ' ' }
 
   for index in 0..rows.size {
     at = Int(starts[index])
