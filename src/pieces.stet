@@ -2,11 +2,14 @@
 // rows. A ledger adds the pieces to the swing in order, and only if each starts just where the last
 // one ended. So the swing is the same as if one core had read it, and at the first line that a
 // scanner refuses, the rest of that log can be left to its parser.
+part proofs/pieces
+
 import cores
 import io
 import tasks
 import ./batches { Batch }
 import ./layouts { Layout }
+import ./lines { is_whole, rows_in }
 import ./logs
 import ./samples { TiltLimit }
 import ./scanners { Scanner }
@@ -33,23 +36,108 @@ pub type PieceSize = Int where 1 <= it <= 1 << 30
 data Piece { number: Size, log: Size, start: Size, end: Size }
 
 // The batch has the lines from byte `start` up to `end`. There's no `start` if none was found.
-data Scanned { piece: Piece, start: Size?, end: Size, batch: Batch }
+type Scanned { piece: Piece, start: Size?, end: Size, batch: Batch, text: ProofOnly<List<u8>> }
+  claim is_whole(@text) and @batch.size == rows_in(@text)
+
+// Whether the text that was scanned is what this file has at that place
+spec fn Scanned.is_from(self, contents: [u8]) -> Bool {
+  start = @start else return true
+  start <= @end <= contents.size and @text == contents[start..@end]
+}
 
 // The pieces that have been added so far
-type Ledger { swing: Swing, progress: Progress, is_stopped: Bool = false }
+type Ledger {
+  bodies: List<Body>,
+  swing: Swing,
+  progress: Progress,
+  is_stopped: Bool = false,
+  samples_before: ProofOnly<Int>,
+  added: ProofOnly<List<Scanned>> = proof_only([]),
+}
+  claim @progress.log <= @bodies.size
 
-fn Ledger.add(edit self, scanned: Scanned, bodies: [Body]) {
-  Scanned { piece, start, end, batch } = scanned
+  // Whichever pieces it's offered, in any order, the swing has each row up to `progress` just once.
+  claim every files: List<List<u8>> {
+    if are_from(@added, files) and files.size == @bodies.size {
+      is_inside(@progress, @bodies, files)
+        and @swing.samples_read == @samples_before + rows_before(@progress, @bodies, files)
+    }
+  }
+  claim every method { identical(@swing.max_tilt, old @swing.max_tilt) }
+
+spec fn are_from(added: [Scanned], files: [List<u8>]) -> Bool {
+  every scanned in added {
+    scanned.piece.log < files.size and scanned.is_from(files[scanned.piece.log])
+  }
+}
+
+spec fn rows_between(contents: [u8], start: Int, end: Int) -> Int {
+  if 0 <= start <= end <= contents.size { rows_in(contents[start..end]) } else { 0 }
+}
+
+// The rows in the logs that are finished, and in the next one up to `progress.at`
+spec fn rows_before(progress: Progress, bodies: [Body], files: [List<u8>]) -> Int {
+  require progress.log <= bodies.size, files.size == bodies.size
+
+  log = progress.log
+  range_list(0, log).sum(done => rows_between(files[done], bodies[done].start, bodies[done].end))
+    + if log < bodies.size { rows_between(files[log], bodies[log].start, progress.at) } else { 0 }
+}
+
+// Whether it's at the start of a line, where a parser can take over
+spec fn is_inside(progress: Progress, bodies: [Body], files: [List<u8>]) -> Bool {
+  require progress.log <= bodies.size, files.size == bodies.size
+
+  if progress.log == bodies.size { return true }
+  (start, contents) = (bodies[progress.log].start, files[progress.log])
+  progress.at == start
+    or (start <= progress.at <= contents.size and is_whole(contents[start..progress.at]))
+}
+
+fn Ledger.new(bodies: [Body], take swing: Swing) -> Ledger {
+  spec samples_before = swing.samples_read
+  Ledger {
+    bodies,
+    swing,
+    progress: start_of(bodies, 0),
+    samples_before: proof_only(samples_before),
+  }
+}
+
+fn Ledger.add(edit self, scanned: Scanned) {
+  claim if @is_stopped {
+    @progress == old @progress and identical(@swing, old @swing)
+  } else {
+    identical(@swing.samples, old @swing.samples + scanned.batch.samples)
+      and identical(@added, old @added + [scanned])
+  }
+
+  Scanned { piece, start, end, batch, .. } = scanned
   if piece.log != @progress.log or start != @progress.at { @is_stopped = true }
   if @is_stopped { return }
 
-  body = bodies[piece.log]
+  body = @bodies[piece.log]
   lines_before = body.lines_before + @progress.lines
   @swing.add(batch, index => logs.place(body.name, lines_before + batch.line_of(index)))
   @progress = Progress { log: piece.log, at: end, lines: @progress.lines + batch.line_count() }
   if end == body.end and piece.end >= body.end {
     @swing.end_block()
-    @progress = start_of(bodies, piece.log + 1)
+    @progress = start_of(@bodies, piece.log + 1)
+  }
+
+  @added = proof_only(@added + [scanned])
+  prove every files: List<List<u8>> {
+    if are_from(@added, files) and files.size == @bodies.size {
+      are_from(old @added, files)
+        and is_inside(@progress, @bodies, files)
+        and rows_before(@progress, @bodies, files)
+          == rows_before(old @progress, @bodies, files) + batch.size
+    }
+  } by {
+    prove every at in 0..(old @added).size { identical(@added[at], (old @added)[at]) }
+    prove identical(@added[(old @added).size], scanned)
+    prove are_from(old @added, files)
+    piece_follows(old @progress, @progress, scanned, @bodies, files)
   }
 }
 
@@ -91,7 +179,7 @@ fn Jobs.new(
     max_tilt: swing.max_tilt,
     max_ahead: core_count + 2,
     has_room: tasks.Notify.new(),
-    ledger: Box.of(Ledger { swing, progress: start_of(bodies, 0) }),
+    ledger: Box.of(Ledger(bodies, swing)),
     next: first_piece(bodies, 0, 0, piece_size),
     spares,
   }
@@ -198,34 +286,53 @@ fn Worker.run(edit self, take job: Job, files: [io.File], bodies: [Body]) -> Don
     :scan(piece, batch) => :scanned(@scan(files[piece.log], bodies[piece.log], piece, batch))
     :add(lent, scanned) => {
       var ledger = lent
-      ledger.add(scanned, bodies)
+      ledger.add(scanned)
       :added(ledger, take scanned.batch)
     }
     :wait | :finish => :nothing
   }
 }
 
-fn Worker.scan(edit self, file: io.File, body: Body, piece: Piece, take batch: Batch) -> Scanned {
-  var scanned = Scanned { piece, start: none, end: 0, batch }
-  scanned.batch.clear()
+fn Worker.scan(edit self, file: io.File, body: Body, piece: Piece, take spare: Batch) -> Scanned {
+  claim never uses files except [files.read]
+  claim result.piece == piece
+  claim every contents: List<u8> {
+    if io.holds(file.name, contents) { result.is_from(contents) }
+  }
+
+  var batch = spare, start: Size? = none, end: Size = 0
+  spec var taken: List<u8> = []
+  batch.clear()
   if @scanner?.layout() != body.layout { @scanner = Scanner(body.layout) }
   edit scanner = @scanner else panic("there's one for this layout")
 
   part_size = @buffer.size - overlap
   for at in piece.start..min(piece.end, body.end) by part_size {
+    invariant is_whole(taken)
+      and batch.size == rows_in(taken)
+      and (start is not none or taken.size == 0)
+    invariant every contents: List<u8> {
+      if io.holds(file.name, contents) and start is some(from) {
+        from <= end <= contents.size and taken == contents[from..end]
+      }
+    }
+
     // If a read fails or falls short, the parser will try again from here, and report it.
     got = file.read_at(at, edit @buffer[..min(@buffer.size, body.end - at)]) catch _ { break }
     text = @buffer[..got]
     if at + part_size < body.start { continue }
     first = at + (line_after(text, max(body.start - 1 - at, 0)) else break)
-    if scanned.start is none { (scanned.start, scanned.end) = (first, first) }
-    if first != scanned.end { break }
+    if start is none { (start, end) = (first, first) }
+    if first != end { break }
 
     size = at + (line_after(text, min(part_size, piece.end - at)) else text.size) - first
-    scanned.end += scanner.scan(text[first - at..], size, edit scanned.batch)
+    scanned = scanner.scan(text[first - at..], size, edit batch)
+    proof lines.rows_add_up(taken, text[first - at..][..scanned])
+    spec taken += text[first - at..][..scanned]
+    end += scanned
   }
 
-  scanned
+  Scanned { piece, start, end, batch, text: proof_only(taken) }
 }
 
 // Returns where the next line starts, after the first line feed at `from` or later.
