@@ -13,6 +13,22 @@ pub spec fn rows_in(text: [u8]) -> Int {
   Int(not is_blank(text[..end])) + rows_in(text[end + 1..])
 }
 
+// The same for the rest of a log, whose last row needn't have a line feed
+pub spec fn rows_to_end(text: [u8]) -> Int { rows_in(text) + Int(not is_whole(text)) }
+
+// Whether it's ASCII, with no quotes or stray carriage returns. A proof can then tell that the CSV
+// reader takes each line as one row.
+pub spec fn is_simple(text: [u8]) -> Bool {
+  every at, byte in text {
+    byte < 128 and byte != '"' and (byte != '\r' or (at + 1 < text.size and text[at + 1] == '\n'))
+  }
+}
+
+// The same for one line, without its ending
+pub spec fn is_simple_line(line: [u8]) -> Bool {
+  every byte in line { byte < 128 and byte is not '"' | '\r' | '\n' }
+}
+
 // Whether the text stops at the end of a line
 pub spec fn is_whole(text: [u8]) -> Bool { text.size == 0 or text[text.size - 1] == '\n' }
 
@@ -53,4 +69,12 @@ pub proof fn one_more_line(text: [u8], start: Int, end: Int) {
   parts_add_up(text, 0, start, end)
   prove text[start..end].find_where(byte => byte == '\n') == end - 1 - start
   prove text[start..end][..end - 1 - start] == text[start..end - 1]
+}
+
+pub proof fn rest_adds_up(contents: [u8], start: Int, end: Int) {
+  require 0 <= start <= end <= contents.size, is_whole(contents[start..end])
+  claim rows_to_end(contents[start..])
+    == rows_in(contents[start..end]) + rows_to_end(contents[end..])
+
+  parts_add_up(contents, start, end, contents.size)
 }

@@ -34,6 +34,12 @@ test "no sample is lost between batches" {
   expect swing.strongest?.place == "log, line {size + 2}"
 }
 
+test "a line that's longer than the input's buffer is one row, with or without an ending" {
+  long = "10,-1,0,0,0,{"a".repeat(each(4000, 70_000, 200_000))}"
+  swing = parse("x,y,z,pitch,roll,note\n{long}\r\n\r\n{long}{each("", "\n", "\r\n")}")
+  expect swing.samples_read == 2 and swing.counts[0] == 2
+}
+
 test "a bad header is refused" {
   expect problem_in("\n\n") == "log: the log is empty"
   expect problem_in("x,y,z,pitch\n")
