@@ -36,6 +36,8 @@ spec fn is_plain(rows: csv.LineReader) -> Bool {
   rows.is_strict() and not rows.has_names() and rows.separator_byte() == ','
 }
 
+pub spec fn Parser.is_new(self) -> Bool { @layout is none and @held() == 0 }
+
 // Whether it has read a header, and isn't partway through a row
 pub spec fn Parser.is_between_rows(self) -> Bool { @layout is not none and not @rows.is_mid_row() }
 
@@ -61,8 +63,18 @@ pub fn Parser.line_count(self) -> Int { @lines_before_pending + @pending.line_co
 
 // Reads to the end of the header, unless that has been done.
 pub fn Parser.read_header(edit self, edit input: io.Reader) -> Layout {
+  claim input.name == (old input).name and input.end == (old input).end
+  claim if succeeds and (old self).is_new() { @is_between_rows() and @held() == 0 }
+
   loop {
-    if @layout is some(layout) { return layout }
+    invariant input.name == (old input).name and input.end == (old input).end
+    invariant if (old self).is_new() { @held() == 0 }
+
+    if @layout is some(layout) {
+      if @rows.is_mid_row() { panic("the header is a whole row") }
+      return layout
+    }
+
     @add_line(input.read_line() else break)
   }
 
@@ -78,6 +90,8 @@ pub fn Parser.skip_lines(edit self, lines: Int) {
 
 // Reads to the end of the log.
 pub fn Parser.read(edit self, edit input: io.Reader, edit swing: Swing) {
+  claim identical(swing.max_tilt, old swing.max_tilt)
+
   _ = @read_header(edit input)
   @read_rows(edit input, edit swing)
 }

@@ -79,7 +79,20 @@ fn read_swing(files: [cli.FileOrDash], edit redirected: io.File?, max_tilt: Tilt
   sources.read_swing(named, edit redirected, max_tilt)
 }
 
+spec fn Options.apply_to(self, swing: Swing, standard: Standard) -> Bool {
+  swing.max_tilt == @max_tilt
+    and standard.min_samples == @min_samples
+    and standard.max_scatter == @max_scatter / 100.0
+}
+
 fn run(options: Options) -> Report {
+  // Each report is of swings that were read with `--max-tilt`, and judges them by the other
+  // options.
+  claim before reports.card_report(swing, standard) { options.apply_to(swing, standard) }
+  claim before reports.comparison_report(off, on, standard) {
+    options.apply_to(off, standard) and options.apply_to(on, standard)
+  }
+
   standard = Standard { min_samples: options.min_samples, max_scatter: options.max_scatter / 100.0 }
   match options.command {
     :card(files) => {

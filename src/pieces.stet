@@ -231,7 +231,7 @@ fn Jobs.trade(edit self, take done: Done) -> Job {
   :scan(piece, @spares.batches.pop() else Batch.with_room(@max_tilt, @piece_size / shortest_row))
 }
 
-fn start_of(bodies: [Body], log: Size) -> Progress {
+pub fn start_of(bodies: [Body], log: Size) -> Progress {
   Progress { log, at: bodies.get(log)?.start else 0, lines: 0 }
 }
 
@@ -251,6 +251,7 @@ pub fn read(
   edit spares: Spares,
 ) -> Progress {
   require files.size == bodies.size, 1 <= core_count <= 256
+  claim identical(swing.max_tilt, old swing.max_tilt)
 
   jobs = Jobs(bodies, piece_size, core_count, swing, replace(edit spares, Spares()))
   has_room = jobs.has_room
@@ -269,6 +270,12 @@ pub fn read(
 
     spares = Dealer.take_spares()
     ledger = Dealer.outcome()
+
+    // A proof can't tell that this is the ledger that the cores were given.
+    if ledger.swing.max_tilt.bits() != swing.max_tilt.bits() {
+      panic("a swing keeps its tilt limit")
+    }
+
     swing = copy ledger.swing
     ledger.progress
   }

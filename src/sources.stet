@@ -1,8 +1,10 @@
 // Opens the logs of a swing, and reads them in order, on several cores if they're long enough.
 import cores
 import io
+import system
+import ./lines { is_simple, rows_to_end }
 import ./logs { Parser }
-import ./pieces { Body, PieceSize, Spares }
+import ./pieces { Body, PieceSize, Progress, Spares }
 import ./samples { TiltLimit }
 import ./swings { Swing }
 
@@ -27,6 +29,7 @@ unique type Queue {
 }
 
 unique type Log { parser: Parser, input: io.Reader }
+  claim @parser.is_between_rows() and @parser.held() == 0 and @input.end == system.no_limit
 
 // `redirected` is the file that standard input comes from, if any. It's taken when its turn comes.
 pub fn read_swing(
@@ -35,6 +38,8 @@ pub fn read_swing(
   max_tilt: TiltLimit,
   piece_size: PieceSize = 256 * 1024,
 ) -> Swing {
+  claim if succeeds { identical(result.max_tilt, max_tilt) }
+
   var swing = Swing(max_tilt), queue = Queue {}
   for source in sources {
     if queue.files.size == max_open_files { queue.read(edit swing, piece_size) }
@@ -89,31 +94,51 @@ fn Queue.add(edit self, name: Str, take file: io.File, max_tilt: TiltLimit) {
 
 // Reads the rest of each log, and empties the queue.
 fn Queue.read(edit self, edit swing: Swing, piece_size: PieceSize) {
-  var next: Size = 0
-  while next < @logs.size {
-    bytes = @bodies[next..].sum(body => body.end - body.start)
+  claim identical(swing.max_tilt, old swing.max_tilt)
+
+  while not @logs.is_empty() {
+    bytes = @bodies.sum(body => body.end - body.start)
     core_count = min(bytes / (pieces_per_core * piece_size), max_cores)
-    if core_count > 0 {
-      progress = pieces.read(
-        @files[next..],
-        @bodies[next..],
+    progress = if core_count > 0 {
+      pieces.read(
+        @files,
+        @bodies,
         min(core_count, cores.count()),
         piece_size,
         edit swing,
         edit @spares,
       )
-      next += progress.log
-      edit unfinished = @logs.get(next) else break
-      unfinished.parser.skip_lines(progress.lines)
-      _ = unfinished.input.seek(progress.at)
+    } else {
+      pieces.start_of(@bodies, 0)
     }
 
-    edit log = @logs[next]
-    log.parser.read(edit log.input, edit swing)
-    next += 1
+    for _ in 0..progress.log { _ = @pop_first() }
+    (log, file) = @pop_first() else break
+    finish(log, file, progress, edit swing)
+  }
+}
+
+fn Queue.pop_first(edit self) -> (Log, io.File)? {
+  if @logs.is_empty() { return none }
+  _ = @bodies.remove(0)
+  (@logs.remove(0), @files.remove(0))
+}
+
+// Adds the rows that the pieces didn't.
+fn finish(take log: Log, file: io.File, progress: Progress, edit swing: Swing) {
+  claim never uses files except [files.read]
+  claim identical(swing.max_tilt, old swing.max_tilt)
+  claim every contents: List<u8> {
+    if succeeds
+        and io.holds(log.input.name, contents)
+        and progress.at <= contents.size
+        and is_simple(contents[progress.at..]) {
+      swing.samples_read == (old swing).samples_read + rows_to_end(contents[progress.at..])
+    }
   }
 
-  @logs.clear()
-  @bodies.clear()
-  @files.clear()
+  var parser = take log.parser, input = take log.input
+  parser.skip_lines(progress.lines)
+  if not input.seek(progress.at) { fail file.error(:changed) }
+  parser.read_rows(edit input, edit swing)
 }

@@ -6,15 +6,22 @@ import ./plain { Outcome }
 
 with Fs, Disk, FileInfo, FileControl = FakeDisk.new()
 
-fn read_files(sources: [Source], piece_size: PieceSize) -> Swing {
+fn read_files(sources: [Source], piece_size: PieceSize, max_tilt: TiltLimit = 10.0) -> Swing {
   var redirected: io.File? = none
-  read_swing(sources, edit redirected, 10.0, piece_size)
+  read_swing(sources, edit redirected, max_tilt, piece_size)
 }
 
-fn outcome_of(logs: [(Text, List<u8>)], piece_size: PieceSize) -> Outcome {
+fn outcome_of(
+  logs: [(Text, List<u8>)],
+  piece_size: PieceSize,
+  max_tilt: TiltLimit = 10.0,
+) -> Outcome {
   for (name, log) in logs { Fs.files[name] = copy log }
   sources = logs.map(((name, _)) => Source { name, path: "./{name}" })
-  swing = read_files(sources, piece_size) catch BadLog(bad) { return :refused(bad.message) }
+  swing = read_files(sources, piece_size, max_tilt) catch BadLog(bad) {
+    return :refused(bad.message)
+  }
+
   plain.outcome_of(swing)
 }
 
@@ -26,7 +33,9 @@ test "logs give the plain version's totals or message, however they're cut" (see
     if rng.below(4) == 0 { loggers.damage(edit rng, edit log) }
   }
 
-  expect outcome_of(logs, 16 + rng.below(500)) == plain.read(logs, 10.0)
+  piece_size = 16 + rng.below(500)
+  max_tilt = [10.0, 10.0, 0.0, 5.0, 7.25, 90.0][rng.below(6)]
+  expect outcome_of(logs, piece_size, max_tilt) == plain.read(logs, max_tilt)
 }
 
 test "more logs than are opened at once, some with no rows, are read in order" {
@@ -49,4 +58,42 @@ test "the first bad log is the one that's reported" {
   expect read_files(sources, 64) fails BadLog {
     message: "first, line 102: expected 5 cells, but found 2",
   }
+}
+
+// No two rows are alike, so the sums show one that's lost, repeated or swapped for another.
+fn distinct_rows(from: Int, to: Int) -> Text {
+  List.filled_by(to - from, n => "{from + n + 1}.5,-{(from + n) % 7},-23,0,{n % 12},\n").join("")
+}
+
+fn log_with(odd: Str, at: Int) -> List<u8> {
+  concat(["x,y,z,pitch,roll,note\n", distinct_rows(0, at), odd, distinct_rows(at, 12)])
+}
+
+// The pieces can't take this row, and its middle line would pass for a row of its own.
+const spanning_row = "9,9,9,0,0,\"\n8,8,8,0,0,\n\"\n"
+
+test "the parser takes over from the pieces at any row, wherever the pieces are cut" {
+  logs: List<(Text, List<u8>)> = [
+    ("a", log_with(spanning_row, each(0..=12))),
+    ("b", log_with("\n", 5)),
+  ]
+  expected = plain.read(logs, 10.0)
+  expect expected is :read(plain.Totals { samples_read: 25, .. })
+  for piece_size in 1..=40 { expect outcome_of(logs, piece_size) == expected }
+}
+
+test "whatever order the cores run in and whichever reads fail, each row is added once or the run fails" {
+  logs: List<(Text, List<u8>)> = [
+    ("a", log_with("", 0)),
+    ("b", log_with(spanning_row, 7)),
+    ("c", log_with("", 0)),
+  ]
+  for (name, log) in logs { Fs.files[name] = copy log }
+  sources = logs.map(((name, _)) => Source { name, path: "./{name}" })
+  expected = plain.read(logs, 10.0)
+  simulate(only: [], () => { expect plain.outcome_of(read_files(sources, 32)) == expected })
+  simulate(() => {
+    swing = read_files(sources, 32) catch io.Error(_) { return }
+    expect plain.outcome_of(swing) == expected
+  })
 }
