@@ -16,6 +16,14 @@ pub fn Arc.has(self, direction: Direction) -> Bool {
 pub fn Arc.start(self) -> Heading { Heading(@first * directions.degrees_each) }
 pub fn Arc.end(self) -> Heading { Heading((@last + 1) * directions.degrees_each - 1) }
 
+// Turning clockwise from one printed end to the other passes just the arc's directions.
+pub proof fn ends_enclose_it(arc: Arc, degrees: Int) {
+  require 0 <= degrees <= 359
+
+  spec (start, end) = (arc.start().degrees, arc.end().degrees)
+  claim ((degrees - start).floor_mod(360) <= (end - start).floor_mod(360)) == arc.has(degrees / 15)
+}
+
 pub fn to_repeat(counts: Counts, min_samples: Int) -> List<Arc> {
   claim every direction in 0..directions.count {
     result.any(arc => arc.has(direction)) == (counts[direction] < min_samples)

@@ -58,6 +58,18 @@ test "a bad row is refused, with its line" {
   expect problem_in(header + "1,2,3,4,\"5\n1,2,3,4,5").starts_with("log, line 2: ")
 }
 
+test "a number may be at its column's limit, and no more" {
+  expect parse(header + "1e30,-1e30,1e30,90,180\n-1e30,1e30,-1e30,-90,-180\n").samples_read == 2
+  for (row, column) in [
+    ("1.001e30,0,0,0,0", "x"),
+    ("0,0,-1.001e30,0,0", "z"),
+    ("0,0,0,90.01,0", "pitch"),
+    ("0,0,0,0,-180.01", "roll"),
+  ] {
+    expect problem_in(header + row).starts_with("log, line 2: {column} must be")
+  }
+}
+
 test "a damaged log is read or refused, and never panics" (position: u16, new_byte: u8?) {
   var log = concat([header, "1.5,-2,\"3\",4e0,5\r\n\n6,7,8,9,10\n"])
   index = Int(position) % log.size

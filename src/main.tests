@@ -67,6 +67,17 @@ test "the options move the limits" with scenarios {
   })
 }
 
+test "wild readings over the tilt limit change only the number left out" with scenarios {
+  with_tool(() => {
+    // The first two take the fast path, and the third doesn't.
+    wild = "99999,-99999,5,6,8.01\n-40,3,99999.999,0,-99.99\n1e30,1e30,-1e30,-10.001,0\n"
+    write_file("wild", header + wild.repeat(100))
+    expect run_command("card off wild")
+      == CommandResult { stdout: card_text.utf8_lossy().replace(", 0 left out", ", 300 left out") }
+    expect run_command("card off wild --max-tilt 10.01").exit_code == 1
+  })
+}
+
 test "each other refusal says what to do" with scenarios {
   with_tool(() => {
     expect refusal("card off -", "{header}1,1,0,0,0\n22,0,-23,0,0\n")

@@ -33,3 +33,29 @@ test "every printed heading is from 000 through 359, even where it rounds up to 
   expect headings_shown[0] == 360 and headings_shown.size == 1 + 6 * 24
   expect headings_shown[1..].all(heading => heading <= 359)
 }
+
+test "the arcs that are printed hold every thin direction, and no other" (is_thin: [Bool; 24]) {
+  // A thin direction has one sample too few, and a tilted one that mustn't make up for it.
+  var drawn = List<Sample>()
+  for direction, thin in is_thin {
+    five = Yacht {}.turn(15 * direction, 15 * direction + 5)
+    drawn.extend(five[1..])
+    drawn.push(Sample { ..five[0], tilt: if thin { 10.01 } else { 10.0 } })
+  }
+
+  report = card_report(swing_of(drawn), usual)
+  expect report.is_issued == not is_thin.has(true)
+
+  var is_repeated = [false; 360]
+  for line in report.text.lines() {
+    if line.size != "  000-014".size { continue }
+    (some(start), some(end)) = (line[2..5].to_int(), line[6..].to_int()) else continue
+    for step in 0..=(end - start).floor_mod(360) { is_repeated[(start + step) % 360] = true }
+  }
+
+  for degrees in 0..360 { expect is_repeated[degrees] == is_thin[degrees / 15] }
+  for direction, thin in is_thin {
+    arc = "{(15 * direction).zero_pad(3)}-{(15 * direction + 14).zero_pad(3)}"
+    expect report.text.contains("{arc}  4 !") == thin
+  }
+}

@@ -91,9 +91,9 @@ test "whatever order the cores run in and whichever reads fail, each row is adde
   for (name, log) in logs { Fs.files[name] = copy log }
   sources = logs.map(((name, _)) => Source { name, path: "./{name}" })
   expected = plain.read(logs, 10.0)
-  simulate(only: [], () => { expect plain.outcome_of(read_files(sources, 32)) == expected })
+  simulate(only: [], () => { expect plain.outcome_of(read_files(sources, 64)) == expected })
   simulate(() => {
-    swing = read_files(sources, 32) catch io.Error(_) { return }
+    swing = read_files(sources, 64) catch io.Error(_) { return }
     expect plain.outcome_of(swing) == expected
   })
 }

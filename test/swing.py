@@ -97,3 +97,10 @@ with open("17.csv", "a") as file:
 refusal = card_of_files(names)
 assert (refusal.returncode, refusal.stdout) == (2, "")
 assert refusal.stderr == "swing: 17.csv, line 180005: pitch must be a number from -90 to 90\n"
+
+# A report that can't be written isn't a success.
+if os.path.exists("/dev/full"):
+    with open("/dev/full", "w") as full:
+        lost = subprocess.run([os.environ["PROGRAM"], "card", "0.csv"], stdout=full,
+                              stderr=subprocess.PIPE, text=True)
+    assert lost.returncode == 3 and lost.stderr.startswith("swing: output was lost"), lost
