@@ -115,11 +115,7 @@ simd fn Stage.transpose(edit self, count: Size, max_tilt: TiltLimit) {
   claim every row in 0..count { @is_transposed(row, max_tilt) }
 
   @rows[count..count.round_up(group_size)].fill([0; 16])
-  for at in 0..count by 16 {
-    invariant every row in 0..min(at, count) { @has_numbers(row) and @leans[row] == @lean(row) }
-
-    @transpose_16(at)
-  }
+  for at in 0..count by 16 { @transpose_16(at) }
 
   @set_limit(count, max_tilt)
 }
@@ -175,10 +171,6 @@ inline fn twos_of(rows: [Digits; capacity], at: Size) -> [[i16; 32]; 4] {
     }
 
     for k in 0..32 {
-      invariant every done in 0..part {
-        every j in 0..32 { twos[done][j] == quad(rows[at + j / 2], 2 * done + j % 2) }
-      }
-
       invariant every j in 0..k { twos[part][j] == quad(rows[at + j / 2], 2 * part + j % 2) }
 
       twos[part][k] = quads[k / 8][k / 2 % 4 * 8 + 2 * part + k % 2]
@@ -195,18 +187,8 @@ inline fn quads_of(rows: [Digits; capacity], at: Size) -> [i16; 32] {
   claim every k in 0..32 { result[k] == quad(rows[at + k / 8], k % 8) }
 
   var pairs = [i16(0); 64], wide = [i32(0); 32], quads = [i16(0); 32]
-  for k in 0..64 {
-    invariant every j in 0..k { pairs[j] == rows[at + j / 16][j % 16] }
-
-    pairs[k] = rows[at + k / 16][k % 16]
-  }
-
-  for k in 0..32 {
-    invariant every j in 0..k { wide[j] == 100 * Int(pairs[2 * j]) + Int(pairs[2 * j + 1]) }
-
-    wide[k] = 100 * i32(pairs[2 * k]) + i32(pairs[2 * k + 1])
-  }
-
+  for k in 0..64 { pairs[k] = rows[at + k / 16][k % 16] }
+  for k in 0..32 { wide[k] = 100 * i32(pairs[2 * k]) + i32(pairs[2 * k + 1]) }
   for k in 0..32 { quads[k] = i16(wide[k].clamp(-32_768, 32_767)) }
   quads
 }

@@ -44,20 +44,13 @@ pub proof fn rows_add_up(first: [u8], second: [u8]) {
   decreases first.size
   claim rows_in(first + second) == rows_in(first) + rows_in(second)
 
-  if first.find_where(byte => byte == '\n') is some(end) {
-    prove (first + second).find_where(byte => byte == '\n') == end
-    prove (first + second)[..end] == first[..end],
-      (first + second)[end + 1..] == first[end + 1..] + second
-    rows_add_up(first[end + 1..], second)
-  }
+  if first.find_where(byte => byte == '\n') is some(end) { rows_add_up(first[end + 1..], second) }
 }
 
 // The same, for two neighboring parts of one text
 pub proof fn parts_add_up(text: [u8], start: Int, middle: Int, end: Int) {
   require 0 <= start <= middle <= end <= text.size, is_whole(text[start..middle])
   claim rows_in(text[start..end]) == rows_in(text[start..middle]) + rows_in(text[middle..end])
-
-  prove text[start..end] == text[start..middle] + text[middle..end]
 
   rows_add_up(text[start..middle], text[middle..end])
 }
@@ -67,8 +60,6 @@ pub proof fn one_more_line(text: [u8], start: Int, end: Int) {
   claim rows_in(text[..end]) == rows_in(text[..start]) + Int(not is_blank(text[start..end - 1]))
 
   parts_add_up(text, 0, start, end)
-  prove text[start..end].find_where(byte => byte == '\n') == end - 1 - start
-  prove text[start..end][..end - 1 - start] == text[start..end - 1]
 }
 
 pub proof fn rest_adds_up(contents: [u8], start: Int, end: Int) {

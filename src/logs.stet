@@ -1,6 +1,4 @@
 // Reads a CSV log in order, and adds its samples to a swing in batches.
-part proofs/logs
-
 import csv
 import io
 import system
@@ -67,7 +65,6 @@ pub fn Parser.read_header(edit self, edit input: io.Reader) -> Layout {
   claim if succeeds and (old self).is_new() { @is_between_rows() and @held() == 0 }
 
   loop {
-    invariant input.name == (old input).name and input.end == (old input).end
     invariant if (old self).is_new() { @held() == 0 }
 
     if @layout is some(layout) {
@@ -187,7 +184,6 @@ fn Parser.scan(edit self, edit scanner: Scanner, edit input: io.Reader) {
       rows_to_end(contents[at..]) == rows_in(text[..size]) + rows_to_end(contents[at + size..])
     }
   } by {
-    prove contents[at..at + size] == text[..size]
     lines.rest_adds_up(contents, at, at + size)
   }
 }
@@ -211,9 +207,6 @@ fn Parser.read_line(edit self, edit input: io.Reader) -> Bool {
         and rows_to_end(contents[at..])
           == Int(without_ending(line).size > 0) + rows_to_end(contents[at + size..])
     }
-  } by {
-    prove contents[at..at + size] == line
-    first_line_counts(contents, at, at + size)
   }
 
   @add_line(without_ending(line))

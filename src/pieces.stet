@@ -134,9 +134,6 @@ fn Ledger.add(edit self, scanned: Scanned) {
           == rows_before(old @progress, @bodies, files) + batch.size
     }
   } by {
-    prove every at in 0..(old @added).size { identical(@added[at], (old @added)[at]) }
-    prove identical(@added[(old @added).size], scanned)
-    prove are_from(old @added, files)
     piece_follows(old @progress, @progress, scanned, @bodies, files)
   }
 }

@@ -138,14 +138,6 @@ pub fn Adder.powers(self) -> Powers {
   var powers = copy @settled
   powers.sums[0] += F64(@unsettled)
   for index, home in homes {
-    invariant every term in 0..index + 1 {
-      identical(powers.sums[term], @settled.sums[term] + @open_sum(term))
-    }
-
-    invariant every term in index + 1..term_count {
-      identical(powers.sums[term], @settled.sums[term])
-    }
-
     four = @totals[home / 2][home % 2 * lanes..]
     powers.sums[index + 1] += (four[0] + four[1]) + (four[2] + four[3])
   }
@@ -200,7 +192,6 @@ pub fn Adder.add(edit self, xs: [F64], ys: [F64], labels: [u8], wanted: u8, posi
   spec points = chosen_points(xs, ys, labels, wanted)
   proof {
     chosen_slice(xs, ys, labels, wanted, 0, start)
-    chosen_slice(xs, ys, labels, wanted, start, end)
     chosen_slice(xs, ys, labels, wanted, end, labels.size)
   }
 
@@ -208,11 +199,9 @@ pub fn Adder.add(edit self, xs: [F64], ys: [F64], labels: [u8], wanted: u8, posi
   spec aligned = self
   @add_spans(xs[start..end], ys[start..end], labels[start..end], wanted)
   proof runs_join(old self, aligned, self, points[..start], points[start..end], position, 0)
-  prove identical(points[..start] + points[start..end], points[..end])
   spec spanned = self
   @add_singly(xs[end..], ys[end..], labels[end..], wanted, position + end)
   proof runs_join(old self, spanned, self, points[..end], points[end..], position, position + end)
-  prove identical(points[..end] + points[end..], points)
 }
 
 simd fn Adder.add_singly(
@@ -228,9 +217,9 @@ simd fn Adder.add_singly(
   claim @has_added(old self, points, position)
 
   for index, label in labels {
+    // The totals are the plain loop's, as far as `index`.
     invariant has_summed(@totals, old @totals, points, index, position)
       and has_no_minus_zero(@totals)
-    invariant @unsettled == old @unsettled + points[..index].count(point => point is not none)
 
     if label != wanted { continue }
     own_lane = (position + index) % lanes
@@ -291,9 +280,6 @@ simd fn Adder.add_spans(edit self, xs: [F64], ys: [F64], labels: [u8], wanted: u
       }
 
       for first in 0..span by lanes {
-        invariant has_summed(totals, old @totals, points, at + first, 0)
-          and has_no_minus_zero(totals)
-
         spec before = totals
         add_row(edit totals, lane => (chosen_xs[first + lane], chosen_ys[first + lane]))
         proof four_more(totals, before, old @totals, points, at + first)

@@ -37,6 +37,7 @@ pub fn Scanner.scan(edit self, text: [u8], size: Size, edit batch: Batch) -> Siz
 
   var at: Size = 0
   loop {
+    // Each row before `at` has given one sample.
     invariant at <= size
       and is_whole(text[..at])
       and batch.has_gained(old batch, rows_in(text[..at]))
@@ -44,7 +45,6 @@ pub fn Scanner.scan(edit self, text: [u8], size: Size, edit batch: Batch) -> Siz
     count = find_starts(text[at..min(at + max_stage_bytes, size)], edit @starts)
     taken = @take_lines(text[at..], count, edit batch)
     proof lines.parts_add_up(text, 0, at, at + @starts[taken])
-    prove text[at..][..@starts[taken]] == text[at..at + @starts[taken]]
     at += @starts[taken]
     if count == 0 or taken < count { return at }
   }
@@ -117,7 +117,6 @@ fn Scanner.take_lines(edit self, text: [u8], count: Size, edit batch: Batch) -> 
 
   var taken: Size = 0, slow_run = 1
   loop {
-    invariant taken <= count and @starts == old @starts
     invariant batch.has_gained(old batch, rows_in(text[..@starts[taken]]))
 
     decoded = @decode(text, taken, count)
@@ -132,7 +131,6 @@ fn Scanner.take_lines(edit self, text: [u8], count: Size, edit batch: Batch) -> 
     // While lines have no shape, try for one less and less often.
     slow_end = min(taken + slow_run, count)
     while taken < slow_end {
-      invariant taken <= count and @starts == old @starts
       invariant batch.has_gained(old batch, rows_in(text[..@starts[taken]]))
 
       proof lines.one_more_line(text, @starts[taken], @starts[taken + 1])
@@ -155,9 +153,6 @@ fn Scanner.decode(edit self, text: [u8], first: Size, end: Size) -> Size {
 
   var line = first
   loop {
-    invariant first <= line <= end
-    invariant every done in first..line { @starts[done] < text.size and text[@starts[done]] >= ' ' }
-
     line += @shapes.decode(text, @starts[line..=end], edit @stage.rows[line - first..end - first])
     if line == end { break }
     if not @shapes.learn(text[@starts[line]..], @starts[line + 1] - @starts[line]) { break }

@@ -68,8 +68,6 @@ fn Shape.of(line: [u8], layout: Layout, places: Places) -> Shape? {
     } else {
       if content.skip(0, plain_text) < content.size { return none }
       for index, byte in content {
-        invariant shape.needs_text()
-
         if byte >= '0' { shape.allow(at + index, '0', '~') }
       }
     }

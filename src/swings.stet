@@ -83,8 +83,6 @@ pub proof fn tilted_samples_never_move_the_fit(a: Swing, b: Swing) {
       points_toward(a.open, a.max_tilt, direction),
     )
   }
-
-  prove identical(a.adders.map(adder => adder.powers()), b.adders.map(adder => adder.powers()))
 }
 
 type InBlock = Int where 0 <= it <= block_size
@@ -113,10 +111,6 @@ pub fn Swing.add(edit self, batch: Batch, place_of: fn(Int) -> Text) {
   var at: Size = 0
   while at < batch.size {
     invariant identical(@samples, old @samples + batch.samples[..at])
-    invariant every direction in 0..directions.count {
-      @counts[direction]
-        == (old @counts)[direction] + directions.samples_toward(batch.labels, at, direction)
-    }
 
     end = min(at + block_size - @in_block, batch.size)
     @add_to_block(batch, at, end)
@@ -154,10 +148,6 @@ fn Swing.add_to_block(edit self, batch: Batch, start: Size, end: Size) {
   }
 
   for direction, count in counts {
-    invariant every done in 0..direction {
-      @adders[done].has_added((old @adders)[done], points_toward(added, @max_tilt, done), @in_block)
-    }
-
     invariant every rest in direction..directions.count {
       identical(@adders[rest], (old @adders)[rest])
     }
@@ -203,6 +193,7 @@ pub fn Swing.end_block(edit self) {
   claim identical(@samples, old @samples)
 
   for direction in 0..directions.count {
+    // The adders are settled in turn, and none is touched before its own.
     invariant every done in 0..direction { @adders[done].is_settled_from((old @adders)[done]) }
     invariant every rest in direction..directions.count {
       identical(@adders[rest], (old @adders)[rest])

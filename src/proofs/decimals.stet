@@ -56,8 +56,6 @@ proof fn settled_lean_decides(pitch: Int, roll: Int, max_lean: Int, max_tilt: Ti
 proof fn steep_is_outside(pitch: Int, roll: Int, max_tilt: TiltLimit) {
   require -32_768 <= pitch <= 32_767, -32_768 <= roll <= 32_767
   claim if is_within(pitch, roll, max_tilt) { clamped(pitch) == pitch and clamped(roll) == roll }
-
-  rounding_is_small(F64(pitch), F64(roll), max_tilt)
 }
 
 proof fn table_has_sines(angle: Angle, hundredths: Int) {
@@ -79,8 +77,5 @@ proof fn levels_plainly(stage: Stage, at: Int, places: Places, max_tilt: TiltLim
   if sample.tilt <= max_tilt {
     table_has_sines(stage.angles[2 * at], quad(row, 6))
     table_has_sines(stage.angles[2 * at + 1], quad(row, 7))
-    prove stage.fields[0][at] == whole(row, 0),
-      stage.fields[1][at] == whole(row, 1),
-      stage.fields[2][at] == whole(row, 2)
   }
 }

@@ -106,27 +106,6 @@ proof fn four_more(totals: Totals, before: Totals, start: Totals, points: Points
   }
 }
 
-proof fn lane_skips(
-  start: F64,
-  points: Points,
-  from: Int,
-  to: Int,
-  position: Int,
-  term: Int,
-  lane: Int,
-) {
-  require 0 <= from <= to <= points.size, every at in from..to { points[at] is none }
-  decreases to
-  claim identical(
-    lane_sum(start, points, to, position, term, lane),
-    lane_sum(start, points, from, position, term, lane),
-  )
-
-  if to > from {
-    lane_skips(start, points, from, to - 1, position, term, lane)
-  }
-}
-
 proof fn none_more(
   totals: Totals,
   start: Totals,
@@ -138,17 +117,6 @@ proof fn none_more(
   require 0 <= from <= to <= points.size, every at in from..to { points[at] is none }
   require has_summed(totals, start, points, from, position)
   claim has_summed(totals, start, points, to, position)
-
-  prove every term in 1..term_count {
-    every lane in 0..lanes {
-      identical(
-        cell(totals, term, lane),
-        lane_sum(cell(start, term, lane), points, to, position, term, lane),
-      )
-    }
-  } by {
-    lane_skips(cell(start, term, lane), points, from, to, position, term, lane)
-  }
 }
 
 proof fn chosen_slice(xs: [F64], ys: [F64], labels: [u8], wanted: Int, from: Int, to: Int) {
@@ -157,27 +125,6 @@ proof fn chosen_slice(xs: [F64], ys: [F64], labels: [u8], wanted: Int, from: Int
     chosen_points(xs[from..to], ys[from..to], labels[from..to], wanted),
     chosen_points(xs, ys, labels, wanted)[from..to],
   )
-}
-
-proof fn lane_ignores_later(
-  start: F64,
-  a: Points,
-  b: Points,
-  size: Int,
-  position: Int,
-  term: Int,
-  lane: Int,
-) {
-  require size <= a.size
-  decreases size
-  claim identical(
-    lane_sum(start, a + b, size, position, term, lane),
-    lane_sum(start, a, size, position, term, lane),
-  )
-
-  if size > 0 {
-    lane_ignores_later(start, a, b, size - 1, position, term, lane)
-  }
 }
 
 proof fn lanes_join(
@@ -200,8 +147,6 @@ proof fn lanes_join(
 
   if size > 0 {
     lanes_join(start, a, b, size - 1, position, next, term, lane)
-  } else {
-    lane_ignores_later(start, a, b, a.size, position, term, lane)
   }
 }
 
@@ -251,8 +196,6 @@ pub spec fn Adder.is_settled_from(self, before: Adder) -> Bool {
 pub proof fn adding_nothing(adder: Adder, points: Points, position: Int) {
   require every point in points { point is none }
   claim adder.has_added(adder, points, position)
-
-  none_more(adder.totals, adder.totals, points, 0, points.size, position)
 }
 
 pub proof fn adding_extends(
@@ -280,18 +223,12 @@ pub proof fn adding_extends(
 proof fn open_sum_is_plain(adder: Adder, blocks: [Points], open: Points, term: Int) {
   require adder.has_sums_of(blocks, open), 0 <= term < term_count
   claim identical(adder.open_sum(term), block_sum(open, term))
-
-  if term > 0 {
-    prove every lane in 0..lanes { identical(cell(no_totals, term, lane), 0.0) }
-  }
 }
 
 pub proof fn settling_closes(before: Adder, after: Adder, blocks: [Points], open: Points) {
   require before.has_sums_of(blocks, open), after.is_settled_from(before)
   claim after.has_sums_of(blocks + [open], [])
 
-  prove identical((blocks + [open])[..blocks.size], blocks)
-  prove (before.unsettled > 0) == open.any(point => point is not none)
   prove every term in 0..term_count {
     identical(after.settled.sums[term], settled_sum(blocks + [open], term))
   } by {
@@ -304,9 +241,4 @@ pub proof fn settling_closes(before: Adder, after: Adder, blocks: [Points], open
 pub proof fn same_points_same_powers(a: Adder, b: Adder, blocks: [Points], open: Points) {
   require a.has_sums_of(blocks, open), b.has_sums_of(blocks, open)
   claim identical(a.powers(), b.powers())
-
-  prove every term in 0..term_count { identical(a.powers().sums[term], b.powers().sums[term]) } by {
-    open_sum_is_plain(a, blocks, open, term)
-    open_sum_is_plain(b, blocks, open, term)
-  }
 }

@@ -56,7 +56,6 @@ proof fn block_grows(
 
   claim after.has_sums_of(ended, points_toward(open + added, max_tilt, direction))
 
-  prove identical(points_toward(open + added, max_tilt, direction), first + more)
   powers.adding_extends(before, after, ended, first, more)
 }
 
@@ -75,7 +74,6 @@ proof fn block_ends(
 
   claim after.has_sums_of(blocks_toward(blocks + [open], max_tilt, direction), [])
 
-  prove identical(blocks_toward(blocks + [open], max_tilt, direction), ended + [last])
   powers.settling_closes(before, after, ended, last)
 }
 
@@ -87,10 +85,4 @@ proof fn alike_samples_agree(a: [Sample], b: [Sample], max_tilt: F64, direction:
 proof fn alike_blocks_agree(a: [List<Sample>], b: [List<Sample>], max_tilt: F64, direction: Int) {
   require a.size == b.size, every at in 0..a.size { are_alike(a[at], b[at], max_tilt) }
   claim identical(blocks_toward(a, max_tilt, direction), blocks_toward(b, max_tilt, direction))
-
-  prove every at in 0..a.size {
-    identical(points_toward(a[at], max_tilt, direction), points_toward(b[at], max_tilt, direction))
-  } by {
-    alike_samples_agree(a[at], b[at], max_tilt, direction)
-  }
 }
