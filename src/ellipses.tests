@@ -64,8 +64,8 @@ test "it takes five points to fix an ellipse" {
   expect (fit_of(drawn) is not none) == (size == 5)
 }
 
-test "a curve that's over 20 times as long as it's wide isn't an ellipse, whichever way it lies" {
-  (length, is_ellipse) = each((19.9, true), (20.01, false))
+test "a curve that's over 19.95 times as long as it's wide isn't an ellipse, whichever way it lies" {
+  (length, is_ellipse) = each((19.94, true), (19.96, false))
   axis = Point.at(each(0.0, 30.0, 90.0))
   drawn = curve(t => {
     (along, across) = (length * (2.0 * t).cos(), (2.0 * t).sin())

@@ -11,6 +11,8 @@ const comparison_text: [u8] = embed "../test/expected/comparison.txt"
 
 const header = "x,y,z,pitch,roll\n"
 
+const repeat_advice = "Repeat the whole swing in calm water, away from steel, and switch nothing on or off.\nIf the strongest reading is a glitch, delete it: "
+
 fn with_tool(scene: fn()) {
   scenarios.run(
     main,
@@ -62,8 +64,9 @@ test "the options move the limits" with scenarios {
       .starts_with("Samples: 540 used, 0 left out")
     expect run_command("card wake --min-samples 3").exit_code == 0
     expect refusal("card wake --min-samples 4").contains("now:\n  210-239\nThen")
-    expect refusal("card off --max-scatter 1")
-      .starts_with("the readings scatter by 1.3% around the ellipse, and the limit is 1.0%.\n")
+    expect refusal("card off --max-scatter 1").starts_with(
+      "the readings scatter by 1.3% around the ellipse, and the limit is 1.0%.\n{repeat_advice}off, line "
+    )
   })
 }
 
@@ -84,7 +87,7 @@ test "each other refusal says what to do" with scenarios {
       == "a reading is far outside the ellipse.\n"
         + "If the strongest reading is a glitch, delete it: standard input, line 3\n"
     expect refusal("card off -", "{header}4000,4000,0,0,0\n")
-      .starts_with("the readings don't lie on an ellipse.\nRepeat the whole swing")
+      == "the readings don't lie on an ellipse.\n{repeat_advice}standard input, line 2\n"
     expect refusal("card -", circle_log(14.0)).ends_with(
       "If the yacht did turn full circles, its iron outweighs the earth's field, so the\n"
         + "compass can't show those headings. Move the sensor, and swing again.\n"

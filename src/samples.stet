@@ -18,6 +18,15 @@ pub fn Reading.level(self) -> Sample {
   Sample { x, y, tilt: tilt(@pitch, @roll) }
 }
 
+// The claims about counts take a sample's tilt from `level`, so this says what that is.
+pub proof fn tilt_joins_pitch_and_roll(reading: Reading) {
+  require reading.pitch.abs() <= 90.0, reading.roll.abs() <= 180.0
+
+  spec (found, squared) =
+    (reading.level().tilt, reading.pitch * reading.pitch + reading.roll * reading.roll)
+  claim found >= 0.0 and (found * found - squared).abs() <= 1e-10
+}
+
 pub inline fn sine_and_cosine(degrees: F64) -> [F64; 2] {
   [degrees.to_radians().sin(), degrees.to_radians().cos()]
 }
