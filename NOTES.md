@@ -17,21 +17,22 @@
 6. We're told to repeat every direction that lacks coverage, and no other.
 7. Steering by the card puts the yacht on the magnetic heading that we wanted.
 8. The report is the same from a file or a pipe, and on any number of cores.
+9. Each row of a log is counted exactly once, as used or as left out.
 
 ## Other rules
 - Directions and arcs are in the compass's uncorrected headings, which is what the helm can steer by.
   A sample on an edge belongs to the direction that starts there.
 - A sample that's exactly at the tilt limit is used. One with no horizontal field is left out.
 - Each direction has the same weight in the fit, however long the yacht stayed on it.
-- A curve that's over 20 times as long as it's wide doesn't count as an ellipse.
+- A curve that's over 19.95 times as long as it's wide doesn't count as an ellipse.
 - There's no card if the scatter is over `--max-scatter`.
 - There's no card if the strongest reading is outside the ellipse by over five times `--max-scatter`.
   The report gives its line. No reading is dropped as a glitch without the crew's say.
 - There's no card if the iron cancels the earth's field on some heading, or leaves less of it than
   three times the scatter.
 - If a swing has gaps, the report gives those, and leaves any fault in the fit until they're filled.
-- A comparison needs a card for both swings. It says that one card will do if no correction changes
-  by more than 1.0°.
+- A comparison needs a card for both swings. It says that one card will do if none of the card's 24
+  corrections, as printed, changes by more than 1.0°.
 - A bad row stops the run, and the message gives its line. A field has to be within ±1e30, pitch
   within ±90 and roll within ±180. Blank lines are skipped, and column names ignore case.
 - The same file can't be given twice in one command, even as `-` with `< FILE`. A copy of it, or a

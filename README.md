@@ -65,24 +65,64 @@ core 0.37, and from a pipe 0.5. Set `STET_CORES=1` to use one core. With many lo
 `ulimit -n` has to be about 40 or more.
 
 ## What's proved
-- Each leveled sample gets the plain version's direction, on the fast path too. It's left out just
-  if it has no field or has failed the tilt test. The SIMD counts of those directions equal a plain
-  count, and are added to the swing's exactly. Reading the log, leveling, working out the tilt, the
-  fast path's tilt test, adding each row once, and where the plain version puts each direction's
-  edges are only tested.
+The claims are beside the code, with their plain definitions. Lemmas are mostly in src/proofs/.
+
+**Counts**
+- A swing's direction counts equal a plain count of its samples that are within `--max-tilt` and have
+  a field (the claims on `Swing`). A sample's tilt is √(pitch² + roll²), apart from rounding.
+- That holds on the fast path too, from a row's decoded digits on. Its tilt test in whole numbers
+  gives the plain rule's answer, even at the limit, and its usable samples are the plain version's in
+  every bit. Turning a row's text into digits is only tested. So are placing the decimal point and
+  the formula for leveling, which both versions share, and printing the counts.
+- The plain version has its own slopes for the directions' edges, and the build compares them with
+  the tangents of 15° to 75°. That it gets each quadrant right is only tested.
+
+**The fit's sums**
+- Each direction's SIMD sums are a plain loop's over its usable samples, in every bit.
+- Whatever a sample over the tilt limit reads, the fit gets the same numbers, and that sample is never
+  taken for a spike. It does hold a place in the order of the additions, so deleting its row can
+  change the rounding. That the strongest usable sample is the one that's tested as a spike is only
+  tested, and so is the fit itself.
+
+**Each row is added once.** This is proved a stage at a time, for files that don't change meanwhile.
+- A scanner makes one sample of each line that it takes, unless the line is blank.
+- A piece has one sample for each row in its part of the file.
+- Whichever pieces the cores offer, in any order, the swing gains just as many samples as there are
+  rows up to the place where the pieces say that they stopped.
+- From that place, or from the end of a pipe's header, the parser adds one sample for each row that's
+  left, or the run fails. That's only proved if the rest of the log is ASCII with no quotes or stray
+  carriage returns.
+- These count rows. That each sample has its own row's numbers is only tested. So are finding where
+  the header ends, that a valid log is read without failing, and the code that passes each stage's
+  answer to the next (`Jobs`, `Worker.run`, `pieces.read`, `Queue`, `Parser.read` and `read_swing`).
+
+**Cards**
 - No card or comparison is issued if a direction has too few samples, or if the fitted curve isn't an
-  ellipse. That a good swing does get a card is only tested.
+  ellipse.
+- A card is issued just if the swing also meets the limits in NOTES.md on scatter, spikes and the
+  weakest field, with the options that were given. A comparison is issued just if both swings do.
+  Measuring the scatter, and how far a point is from the ellipse, is only tested.
+- One card is judged to do for both just if none of the 24 corrections changes by more than 1.0°.
+  The corrections and the words are only tested.
 - A heading is always from 0 through 359, and its three figures spell that number. That the reports
   print no heading any other way is only tested.
-- The arcs to repeat hold every direction that has too few samples, and no other. Printing their ends
-  is only tested.
+- The arcs to repeat hold every direction that has too few samples, and no other, and an arc's two
+  ends enclose just its directions. Printing them is only tested.
+
+## What's checked as it runs
+The program stops if a batch, or the swing that comes back from the cores, has another tilt limit
+than its swing, or if the CSV reader is partway through a row after the header. The proofs rely on
+those checks.
 
 ## What's only tested
-- The SIMD sums match a plain loop's, and leave out tilted samples.
+- The fast path places a decimal point as a division would. test/decimals.stet tries every number
+  that it can decode.
 - The counts, sums, line numbers and error messages are exactly those of a reader that takes one line
   at a time (src/plain.tests), on the samples and on generated and damaged logs. That's so however a
-  log is cut into pieces, and in whatever order the cores finish them.
+  log is cut into pieces, at whichever row the parser takes over, and in whatever order the cores
+  finish. If a read fails, they're still the same, or the run fails.
 - The fit, the corrections, the courses to steer and the comparison are right for simulated yachts
   whose iron is known. No real yacht's log has been tried.
+- The words of each refusal, and that a file can't be given twice.
 - The built program's counts and card agree with a separate calculation in test/swing.py, on five
   million samples. Its report is the same from a pipe or a file, and on 1, 3 or 8 cores.
