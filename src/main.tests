@@ -11,7 +11,9 @@ const comparison_text: [u8] = embed "../test/expected/comparison.txt"
 
 const header = "x,y,z,pitch,roll\n"
 
-const repeat_advice = "Repeat the whole swing in calm water, away from steel, and switch nothing on or off.\nIf the strongest reading is a glitch, delete it: "
+const repeat_advice =
+  "Repeat the whole swing in calm water, away from steel, and switch nothing on or off.\n"
+    + "If the strongest reading is a glitch, delete it: "
 
 fn with_tool(scene: fn()) {
   scenarios.run(
@@ -65,7 +67,8 @@ test "the options move the limits" with scenarios {
     expect run_command("card wake --min-samples 3").exit_code == 0
     expect refusal("card wake --min-samples 4").contains("now:\n  210-239\nThen")
     expect refusal("card off --max-scatter 1").starts_with(
-      "the readings scatter by 1.3% around the ellipse, and the limit is 1.0%.\n{repeat_advice}off, line "
+      "the readings scatter by 1.3% around the ellipse, and the limit is 1.0%.\n"
+        + "{repeat_advice}off, line "
     )
   })
 }

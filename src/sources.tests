@@ -82,7 +82,7 @@ test "the parser takes over from the pieces at any row, wherever the pieces are 
   for piece_size in 1..=40 { expect outcome_of(logs, piece_size) == expected }
 }
 
-test "whatever order the cores run in and whichever reads fail, each row is added once or the run fails" {
+test "in any order of cores and with any failed reads, each row is added once or the run fails" {
   logs: List<(Text, List<u8>)> = [
     ("a", log_with("", 0)),
     ("b", log_with(spanning_row, 7)),
