@@ -40,6 +40,17 @@ test "a line that's longer than the input's buffer is one row, with or without a
   expect swing.samples_read == 2 and swing.counts[0] == 2
 }
 
+// A logger that sets its file's size in advance leaves zeros after the last row.
+test "a line that never ends is refused, without reading the rest of the log" {
+  Fs.files["log"] = concat([header, "1,2,3,4,5\n", List.filled(4 << 20, u8(0))])
+  var swing = Swing(10.0), parser = Parser("log", 10.0), input = io.reader("log")
+  expect parser.read(edit input, edit swing) fails BadLog {
+    message: "log, line 3: a row is too long",
+  }
+
+  expect input.position() + input.buffered().size < 2 << 20
+}
+
 test "a bad header is refused" {
   expect problem_in("\n\n") == "log: the log is empty"
   expect problem_in("x,y,z,pitch\n")
