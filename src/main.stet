@@ -10,6 +10,10 @@ import ./samples { TiltLimit }
 import ./sources { Source }
 import ./swings { Swing }
 
+// However long a log's lines are, its reader is never asked for more than 2 MiB at once.
+claim before io.Reader.fill(_, bytes) { bytes <= 2 << 20 }
+claim before io.Reader.read_line(_, max_bytes) { max_bytes <= 2 << 20 }
+
 // Works out a compass correction card from readings that were logged while a yacht turned in
 // circles. A log is CSV with the columns x, y, z, pitch and roll. Give - to read standard input.
 data Options {
