@@ -35,5 +35,6 @@
   corrections, as printed, changes by more than 1.0°.
 - A bad row stops the run, and the message gives its line. A field has to be within ±1e30, pitch
   within ±90 and roll within ±180. Blank lines are skipped, and column names ignore case.
+- A row of over 1 MiB is a bad row, and the rest of its line isn't read.
 - The same file can't be given twice in one command, even as `-` with `< FILE`. A copy of it, or a
   pipe from it, isn't noticed.

@@ -15,6 +15,10 @@ const batch_size = 1024
 // After a line that the scanner refuses, the parser reads this many, since more may be like it.
 const slow_lines = 64
 
+// The CSV reader refuses a row of over 1 MiB, so there's no use in reading more of one line. This
+// leaves room for a byte-order mark and a line ending.
+const max_line_bytes = (1 << 20) + 8
+
 // The message says where the log is wrong, and how.
 pub data BadLog { message: Text }
 
@@ -72,7 +76,11 @@ pub fn Parser.read_header(edit self, edit input: io.Reader) -> Layout {
       return layout
     }
 
-    @add_line(input.read_line() else break)
+    line = input.read_line(max_line_bytes) catch io.Error { reason: :too_large, .. } {
+      fail @too_long()
+    }
+
+    @add_line(line else break)
   }
 
   @handle(@rows.end())
@@ -197,7 +205,7 @@ fn Parser.read_line(edit self, edit input: io.Reader) -> Bool {
     }
   }
 
-  size = fill_line(edit input)
+  size = fill_line(edit input) else fail @too_long()
   if size == 0 { return false }
   line = input.buffered()[..size]
   spec at = input.position()
@@ -218,20 +226,24 @@ fn without_ending(line: [u8]) -> [u8] {
   line.strip_suffix("\r\n") else line.strip_suffix("\n") else line
 }
 
-// Buffers the next line, and returns its size with any line feed. That's 0 at the end of the input.
-fn fill_line(edit input: io.Reader) -> Size {
+// Buffers the next line, and returns its size with any line feed. That's 0 at the end of the input,
+// and none if it gave up on a line that's too long.
+fn fill_line(edit input: io.Reader) -> Size? {
   claim input.name == (old input).name
     and input.end == (old input).end
     and input.position() == (old input).position()
-  claim if succeeds {
-    result <= input.buffered().size and every at in 0..result - 1 { input.buffered()[at] != '\n' }
+  claim if succeeds and result is some(size) {
+    size <= input.buffered().size and every at in 0..size - 1 { input.buffered()[at] != '\n' }
   }
 
   claim every contents: List<u8> {
-    if succeeds and io.holds(input.name, contents) and has_simple_rest(old input, contents) {
+    if succeeds
+        and result is some(size)
+        and io.holds(input.name, contents)
+        and has_simple_rest(old input, contents) {
       appears_at(contents, input.buffered(), input.position())
-        and ((result > 0 and input.buffered()[result - 1] == '\n')
-          or input.position() + result == contents.size)
+        and ((size > 0 and input.buffered()[size - 1] == '\n')
+          or input.position() + size == contents.size)
     }
   }
 
@@ -244,6 +256,7 @@ fn fill_line(edit input: io.Reader) -> Size {
 
     if input.buffered()[size..].find('\n') is some(at) { return size + at + 1 }
     size = input.buffered().size
+    if size > max_line_bytes { return none }
   }
 
   size
@@ -303,6 +316,11 @@ fn Parser.flush(edit self, edit swing: Swing) {
 
 fn Parser.problem(self, message: Str) -> BadLog {
   BadLog { message: "{place(@name, @scanned_lines + @rows.line)}: {message}" }
+}
+
+// The CSV reader hasn't seen the line, so this counts to the start of its row.
+fn Parser.too_long(self) -> BadLog {
+  BadLog { message: "{place(@name, @line_count() + 1)}: {csv.ErrorKind.row_too_long.message()}" }
 }
 
 pub fn place(name: Str, line: Int) -> Text { "{name}, line {line}" }

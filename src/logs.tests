@@ -119,3 +119,17 @@ test "a damaged log gives the plain version's totals or message" (seed: u32) {
   loggers.damage(edit rng, edit log)
   expect outcome_of(log) == plain.read([("log", log)], 10.0)
 }
+
+test "a line near the limit or far over it gives the plain version's totals or message" {
+  names = "x,y,z,pitch,roll,note"
+  (before, start, end) = each(
+    ("\u{feff}", names, ""),
+    ("\n\n", names, ""),
+    ("{names}\n1,2,3,4,5,\n\n", "1,2,3,4,5,", ""),
+    ("{names}\n1,2,3,4,5,\n", "1,2,3,4,5,\"\n\n", "\""),
+  )
+
+  size = (1 << 20) + each(-2, -1, 0, 1, 9, 1 << 19)
+  log = concat([before, start, "a".repeat(size - start.size - end.size), end, each("", "\r\n")])
+  expect outcome_of(log) == plain.read([("log", log)], 10.0)
+}
