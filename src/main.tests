@@ -73,6 +73,16 @@ test "the options move the limits" with scenarios {
   })
 }
 
+// 9.3² + 12.4² is just 15.5², though not in floats. The first rows take the fast path, and the last
+// don't.
+test "a sample that's exactly at the tilt limit is used" with scenarios {
+  with_tool(() => {
+    log = header + "10,1,-23,9.3,12.4\n".repeat(10)
+    expect run_command("card - --max-tilt 15.5", input: log).stdout
+      .starts_with("Samples: 10 used, 0 left out")
+  })
+}
+
 test "wild readings over the tilt limit change only the number left out" with scenarios {
   with_tool(() => {
     // The first two take the fast path, and the third doesn't.
