@@ -27,6 +27,17 @@ pub proof fn tilt_joins_pitch_and_roll(reading: Reading) {
   claim found >= 0.0 and (found * found - squared).abs() <= 1e-10
 }
 
+// With angles and a limit in thousandths of a degree, rounding never changes which side of the
+// limit a sample is on, even in a tie. Whole numbers of this size have exact squares and sums.
+pub proof fn tilt_limit_is_exact(reading: Reading, pitch: F64, roll: F64, limit: F64) {
+  require pitch.abs() <= 90_000.0, roll.abs() <= 180_000.0, 0.0 <= limit <= 90_000.0
+  require identical((reading.pitch, reading.roll), (pitch / 1000.0, roll / 1000.0))
+
+  spec (found, squared) = (reading.level().tilt, pitch * pitch + roll * roll)
+  claim if squared <= limit * limit { found <= limit / 1000.0 }
+  claim if squared >= limit * limit + 1.0 { found > limit / 1000.0 }
+}
+
 pub inline fn sine_and_cosine(degrees: F64) -> [F64; 2] {
   [degrees.to_radians().sin(), degrees.to_radians().cos()]
 }
