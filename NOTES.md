@@ -22,7 +22,8 @@
 ## Other rules
 - Directions and arcs are in the compass's uncorrected headings, which is what the helm can steer by.
   A sample on an edge belongs to the direction that starts there.
-- A sample that's exactly at the tilt limit is used. One with no horizontal field is left out.
+- A sample that's exactly at the tilt limit is used, which allows about 1e-13° for rounding. One with
+  no horizontal field is left out.
 - Each direction has the same weight in the fit, however long the yacht stayed on it.
 - A curve that's over 19.95 times as long as it's wide doesn't count as an ellipse.
 - There's no card if the scatter is over `--max-scatter`.

@@ -69,7 +69,9 @@ The claims are beside the code, with their plain definitions. Lemmas are mostly 
 
 **Counts**
 - A swing's direction counts equal a plain count of its samples that are within `--max-tilt` and have
-  a field (the claims on `Swing`). A sample's tilt is √(pitch² + roll²), apart from rounding.
+  a field (the claims on `Swing`). A sample's tilt is √(pitch² + roll²), apart from rounding. If the
+  angles and the limit have up to three decimals, rounding never moves it across the limit, even in a
+  tie.
 - That holds on the fast path too, from a row's decoded digits on. Its tilt test in whole numbers
   gives the plain rule's answer, even at the limit, and its usable samples are the plain version's in
   every bit. Turning a row's text into digits is only tested. So are placing the decimal point and

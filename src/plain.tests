@@ -66,7 +66,7 @@ fn level(reading: Reading) -> Sample {
   Sample {
     x: reading.x * pitch.cos() + down * pitch.sin(),
     y: reading.z * roll.sin() - reading.y * roll.cos(),
-    tilt: (reading.pitch * reading.pitch + reading.roll * reading.roll).sqrt(),
+    tilt: reading.pitch.hypot(reading.roll).round_to(12),  // A tie stays a tie.
   }
 }
 

@@ -48,7 +48,10 @@ pub inline fn horizontal(x: F64, y: F64, z: F64, pitch: [F64; 2], roll: [F64; 2]
   (x * pitch[1] + down * pitch[0], z * roll[0] - y * roll[1])
 }
 
-pub inline fn tilt(pitch: F64, roll: F64) -> F64 { (pitch * pitch + roll * roll).sqrt() }
+// This errs low by more than rounding could add, so that a sample at just the limit is within it.
+pub inline fn tilt(pitch: F64, roll: F64) -> F64 {
+  max((pitch * pitch + roll * roll).sqrt() - 1e-13, 0.0)
+}
 
 // The square of a level field's size
 pub inline fn strength(x: F64, y: F64) -> F64 { x * x + y * y }
