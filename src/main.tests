@@ -108,6 +108,17 @@ test "each other refusal says what to do" with scenarios {
   })
 }
 
+// No one reading is to blame for two rings of such different sizes.
+test "a scattered swing has to be repeated, even if a reading is far out" with scenarios {
+  with_tool(() => {
+    write_file("inner", circle_log(0.0, 7.0))
+    write_file("outer", circle_log(0.0, 13.0) + "17,1,-23,0,0\n")
+    reason = refusal("card inner outer")
+    expect reason.contains("scatter by 27.6%") and reason.contains("Repeat the whole swing")
+    expect reason.contains("delete it: outer, line 362\n")
+  })
+}
+
 // Two rings about one center scatter by 4%, and the iron leaves only 10% of the field.
 test "iron that all but cancels the earth's field is reported" with scenarios {
   with_tool(() => {
