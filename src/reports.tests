@@ -1,4 +1,6 @@
+import random
 import ./batches { Batch }
+import ./ellipses
 import ./samples { Sample }
 import ./yachts { Yacht }
 
@@ -57,5 +59,24 @@ test "the arcs that are printed hold every thin direction, and no other" (is_thi
   for direction, thin in is_thin {
     arc = "{(15 * direction).zero_pad(3)}-{(15 * direction + 14).zero_pad(3)}"
     expect report.text.contains("{arc}  4 !") == thin
+  }
+}
+
+test "a swing is sent around again just if it's too scattered, whatever else is wrong" (seed: u32) {
+  var rng = random.new(seed)
+  (noise, glitch) = (3.0 * rng.float(), [0.0, 16.0, 25.0, 60.0][rng.below(4)])
+  standard = Standard { min_samples: 1, max_scatter: [0.01, 0.1, 0.2][rng.below(3)] }
+  drawn = Yacht { offset_x: 8.0 * rng.float() }.turn(0, 720).map(s => {
+    Sample { ..s, x: s.x + noise * rng.normal(), y: s.y + noise * rng.normal() }
+  })
+
+  swing = swing_of(drawn + [Sample { x: glitch, y: 0.0, tilt: 0.0 }])
+  fit = ellipses.fit(swing.powers()) else return
+  if swing.counts.has(0) { return }
+
+  is_scattered = fit.scatter > standard.max_scatter
+  for report in [card_report(swing, standard), comparison_report(swing, swing, standard)] {
+    expect report.text.contains("Repeat the whole swing") == is_scattered
+    expect report.text.contains("scatter by {percent(fit.scatter)}") == is_scattered
   }
 }
