@@ -28,7 +28,8 @@
 - A curve that's over 19.95 times as long as it's wide doesn't count as an ellipse.
 - There's no card if the scatter is over `--max-scatter`.
 - There's no card if the strongest reading is outside the ellipse by over five times `--max-scatter`.
-  The report gives its line. No reading is dropped as a glitch without the crew's say.
+  The report gives its line. No reading is dropped as a glitch without the crew's say. If the
+  scatter is over its limit too, the report says both.
 - There's no card if the iron cancels the earth's field on some heading, or leaves less of it than
   three times the scatter.
 - If a swing has gaps, the report gives those, and leaves any fault in the fit until they're filled.

@@ -13,7 +13,8 @@ const spike_factor = 5.0
 // The weakest field on any heading has to be this many times the scatter.
 const noise_margin = 3.0
 
-pub type Refusal = lacks_coverage | not_an_ellipse | scattered(F64) | spike | overpowered
+// `scattered` and `spike` hold the scatter.
+pub type Refusal = lacks_coverage | not_an_ellipse | scattered(F64) | spike(F64) | overpowered
 
 // Only `issue` can make one.
 pub type Card { pub readonly fit: Fit }
@@ -58,7 +59,7 @@ pub fn issue(swing: Swing, standard: Standard) -> Card {
   fit = ellipses.fit(swing.powers()) else fail Refusal.not_an_ellipse
   spike_radii = 1.0 + spike_factor * standard.max_scatter
   if swing.strongest is some(strongest) and fit.ellipse.radii_to(strongest.point) > spike_radii {
-    fail Refusal.spike
+    fail Refusal.spike(fit.scatter)
   }
 
   if not (fit.scatter <= standard.max_scatter) { fail Refusal.scattered(fit.scatter) }

@@ -117,7 +117,7 @@ test "a reading may be five times the scatter limit outside the ellipse, and no 
   expect issue(
     swing_of(circle + [Sample { x: limit + 0.01, y: 0.0, tilt: 0.0 }]),
     standard,
-  ) fails :spike
+  ) fails :spike(_)
 }
 
 test "the scatter may be at its limit, and no more" {

@@ -145,10 +145,13 @@ fn refusal_text(refusal: Refusal, swing: Swing, standard: Standard) -> Text {
   match refusal {
     :lacks_coverage => arcs_text(swing, standard)
     :not_an_ellipse => "the readings don't lie on an ellipse.\n{repeat_advice}{spike_hint(swing)}"
-    :scattered(scatter) =>
-      "the readings scatter by {percent(scatter)} around the ellipse, and the limit is "
-        + "{percent(standard.max_scatter)}.\n{repeat_advice}{spike_hint(swing)}"
-    :spike => "a reading is far outside the ellipse.\n{spike_hint(swing)}"
+    :scattered(scatter) => scatter_text(scatter, standard) + spike_hint(swing)
+
+    // One spike can cause the scatter, but a scattered swing has far readings of its own.
+    :spike(scatter) if scatter > standard.max_scatter =>
+      "a reading is far outside the ellipse.\n{spike_hint(swing)}"
+        + "Otherwise, {scatter_text(scatter, standard)}"
+    :spike(_) => "a reading is far outside the ellipse.\n{spike_hint(swing)}"
     :overpowered => "the yacht's iron cancels the earth's field on some headings.\n"
       + "Move the sensor, and swing again.\n"
   }
@@ -156,6 +159,11 @@ fn refusal_text(refusal: Refusal, swing: Swing, standard: Standard) -> Text {
 
 const repeat_advice =
   "Repeat the whole swing in calm water, away from steel, and switch nothing on or off.\n"
+
+fn scatter_text(scatter: F64, standard: Standard) -> Text {
+  "the readings scatter by {percent(scatter)} around the ellipse, and the limit is "
+    + "{percent(standard.max_scatter)}.\n{repeat_advice}"
+}
 
 fn spike_hint(swing: Swing) -> Text {
   strongest = swing.strongest else return ""
