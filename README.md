@@ -104,6 +104,8 @@ The claims are beside the code, with their plain definitions. Lemmas are mostly 
 - A card is issued just if the swing also meets the limits in NOTES.md on scatter, spikes and the
   weakest field, with the options that were given. A comparison is issued just if both swings do.
   Measuring the scatter, and how far a point is from the ellipse, is only tested.
+- Each swing in a report is the one that was read for it, so `--off` and `--on` are never mixed up on
+  the way. Which column each is printed in is only tested.
 - One card is judged to do for both just if none of the 24 corrections changes by more than 1.0°.
   The corrections and the words are only tested.
 - A heading is always from 0 through 359, and its three figures spell that number. That the reports

@@ -89,12 +89,25 @@ spec fn Options.apply_to(self, swing: Swing, standard: Standard) -> Bool {
     and standard.max_scatter == @max_scatter / 100.0
 }
 
+spec fn was_read(swing: Swing, logs: [cli.FileOrDash]) -> Bool {
+  any read_swing(files, _, _) returned read { identical(files, logs) and identical(read, swing) }
+}
+
 fn run(options: Options) -> Report {
   // Each report is of swings that were read with `--max-tilt`, and judges them by the other
   // options.
   claim before reports.card_report(swing, standard) { options.apply_to(swing, standard) }
   claim before reports.comparison_report(off, on, standard) {
     options.apply_to(off, standard) and options.apply_to(on, standard)
+  }
+
+  // Each swing is what `read_swing` made of just the logs that were named for it.
+  claim before reports.card_report(swing, _) {
+    options.command is :card(files) and was_read(swing, files)
+  }
+
+  claim before reports.comparison_report(off, on, _) {
+    options.command is :compare(runs) and was_read(off, runs.off) and was_read(on, runs.on)
   }
 
   standard = Standard { min_samples: options.min_samples, max_scatter: options.max_scatter / 100.0 }
