@@ -94,6 +94,14 @@ test "wild readings over the tilt limit change only the number left out" with sc
   })
 }
 
+test "a log's name can't put control characters in the report" with scenarios {
+  with_tool(() => {
+    write_file("a\u{7}b", "{header}22,0,-23,0,0\n")
+    reason = refusal("card off a\u{7}b")
+    expect reason.ends_with("b, line 2\n") and not reason.contains("\u{7}")
+  })
+}
+
 test "each other refusal says what to do" with scenarios {
   with_tool(() => {
     expect refusal("card off -", "{header}1,1,0,0,0\n22,0,-23,0,0\n")
@@ -114,7 +122,8 @@ test "a scattered swing has to be repeated, even if a reading is far out" with s
     write_file("inner", circle_log(0.0, 7.0))
     write_file("outer", circle_log(0.0, 13.0) + "17,1,-23,0,0\n")
     reason = refusal("card inner outer")
-    expect reason.contains("scatter by 27.6%") and reason.contains("Repeat the whole swing")
+    expect reason.contains("scatter by 27.6% around the ellipse, and the limit is 10.0%.\n")
+    expect reason.contains("Repeat the whole swing")
     expect reason.contains("delete it: outer, line 362\n")
   })
 }

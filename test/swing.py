@@ -86,6 +86,20 @@ for names in [["long.csv", "-"], ["-", "long.csv"]]:
     assert (refusal.returncode, refusal.stdout) == (2, "")
     assert refusal.stderr.endswith(": the log is given twice\n"), refusal.stderr
 
+# Or it would be compared with itself.
+for off, on in [("long.csv", "-"), ("-", "long.csv")]:
+    with open("long.csv") as file:
+        refusal = subprocess.run([os.environ["PROGRAM"], "compare", "--off", off, "--on", on],
+                                 stdin=file, text=True, capture_output=True)
+    assert (refusal.returncode, refusal.stdout) == (2, "")
+    assert refusal.stderr.endswith(": the log is given twice\n"), refusal.stderr
+
+# An empty file isn't passed over because it's redirected.
+open("empty.csv", "w").close()
+with open("empty.csv") as file:
+    refusal = card_of_files(["long.csv", "-"], stdin=file)
+assert (refusal.returncode, refusal.stderr) == (2, "swing: standard input: the log is empty\n")
+
 # Many files share the cores, and a bad row is still found by its line.
 names = [f"{number}.csv" for number in range(20)]
 for name in names:
