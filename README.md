@@ -98,6 +98,10 @@ The claims are beside the code, with their plain definitions. Lemmas are mostly 
   the header ends, that a valid log is read without failing, and the code that passes each stage's
   answer to the next (`Jobs`, `Worker.run`, `pieces.read`, `Queue`, `Parser.read` and `read_swing`).
 
+**Memory**
+- No call of a reader's `fill` or `read_line` asks for more than 2 MiB, however long a line is. That
+  the rest of the program's memory doesn't grow with the log is only measured.
+
 **Cards**
 - No card or comparison is issued if a direction has too few samples, or if the fitted curve isn't an
   ellipse.

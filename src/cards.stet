@@ -7,7 +7,8 @@ import ./swings { Swing }
 // `max_scatter` is a share of the ellipse's radius.
 pub data Standard { min_samples: Int, max_scatter: F64 }
 
-// A sample that's further outside the ellipse than this many times `max_scatter` isn't just noise.
+// The strongest sample is a spike if it's further outside the ellipse than this many times
+// `max_scatter`. No other sample is tested.
 const spike_factor = 5.0
 
 // The weakest field on any heading has to be this many times the scatter.

@@ -21,7 +21,7 @@ pub type Ellipse {
 pub data Fit { ellipse: Ellipse, scatter: F64 }
 
 // Rounding or noise could turn a parabola or two lines into a very long ellipse. At this value of
-// xx yy - xy², it's 20 times as long as it's wide.
+// xx yy - xy², it's 19.95 times as long as it's wide.
 const min_determinant = 0.01
 
 // A pivot that has shrunk to this share of its first value is mostly rounding error.
