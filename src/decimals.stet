@@ -166,10 +166,6 @@ inline fn twos_of(rows: [Digits; capacity], at: Size) -> [[i16; 32]; 4] {
 
   var twos = [[i16(0); 32]; 4]
   for part in 0..4 {
-    invariant every done in 0..part {
-      every k in 0..32 { twos[done][k] == quad(rows[at + k / 2], 2 * done + k % 2) }
-    }
-
     for k in 0..32 {
       invariant every j in 0..k { twos[part][j] == quad(rows[at + j / 2], 2 * part + j % 2) }
 

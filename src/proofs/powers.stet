@@ -220,19 +220,12 @@ pub proof fn adding_extends(
   }
 }
 
-proof fn open_sum_is_plain(adder: Adder, blocks: [Points], open: Points, term: Int) {
-  require adder.has_sums_of(blocks, open), 0 <= term < term_count
-  claim identical(adder.open_sum(term), block_sum(open, term))
-}
-
 pub proof fn settling_closes(before: Adder, after: Adder, blocks: [Points], open: Points) {
   require before.has_sums_of(blocks, open), after.is_settled_from(before)
   claim after.has_sums_of(blocks + [open], [])
 
   prove every term in 0..term_count {
     identical(after.settled.sums[term], settled_sum(blocks + [open], term))
-  } by {
-    open_sum_is_plain(before, blocks, open, term)
   }
 
   if before.unsettled == 0 { none_more(no_totals, no_totals, open, 0, open.size, 0) }
