@@ -39,6 +39,16 @@ A log is CSV with a header, and `-` is standard input. Other columns are ignored
 The exit code is 0 for a card or a comparison, 1 if it's withheld, 2 for a bad option or log, and 3
 if the output was lost.
 
+## Limits
+- **One circle will do, but a change of field in mid-swing can go unnoticed.** If equipment is
+  switched on halfway around, the scatter can be just 3%, and the card 8° out. So log two swings, and
+  compare them with `compare --off FIRST --on SECOND`.
+- **A copy of a log isn't refused.** It doubles the coverage, as does a new log that repeats the old
+  one's rows. A copy compared with its original gives "One card will do".
+- **A last row with no line ending is used,** even though it may have been cut short. A roll of -35
+  can then be read as -3.
+- **A run may need about 40 open files,** with many logs and eight cores. `ulimit -n` has to allow that.
+
 ## How it works
 Each reading is rotated level and given a direction. SIMD loops then count the samples in each
 direction (src/directions.stet) and sum their coordinate powers (src/powers.stet), and the ellipse is
@@ -61,8 +71,7 @@ after a line of over 1 KB.
 
 On four cores with AVX-512, 30 million rows (1 GB, already in the system's cache) took about 0.11
 seconds and 5 MB of memory, as one file or as 84. With only AVX2 they took 0.18 seconds, on one
-core 0.37, and from a pipe 0.5. Set `STET_CORES=1` to use one core. With many logs and eight cores,
-`ulimit -n` has to be about 40 or more.
+core 0.37, and from a pipe 0.5. Set `STET_CORES=1` to use one core.
 
 ## What's proved
 The claims are beside the code, with their plain definitions. Lemmas are mostly in src/proofs/.
