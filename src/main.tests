@@ -9,6 +9,10 @@ const card_text: [u8] = embed "../test/expected/card.txt"
 const gaps_text: [u8] = embed "../test/expected/gaps.txt"
 const comparison_text: [u8] = embed "../test/expected/comparison.txt"
 
+// The iron shifts the field by half in this log.
+const shifted: [u8] = embed "../test/logs/shifted.csv"
+const shifted_text: [u8] = embed "../test/expected/shifted.txt"
+
 const header = "x,y,z,pitch,roll\n"
 
 const repeat_advice =
@@ -40,6 +44,11 @@ fn circle_log(center: F64, radius: F64 = 10.0) -> Text {
   }
 
   log
+}
+
+// Returns these rows of the shifted log, each with its line ending. The first is 0.
+fn shifted_rows(from: Size, to: Size) -> Text {
+  shifted.utf8_lossy().lines()[from + 1..to + 1].map(row => "{row}\n").join("")
 }
 
 test "a full swing gets a card, from a file or from standard input" with scenarios {
@@ -113,6 +122,46 @@ test "each other refusal says what to do" with scenarios {
       "If the yacht did turn full circles, its iron outweighs the earth's field, so the\n"
         + "compass can't show those headings. Move the sensor, and swing again.\n"
     )
+  })
+}
+
+const glitch_advice =
+  "a reading is far outside the ellipse.\nIf this reading is a glitch, delete it: "
+
+test "a glitch on the weak side gets no card, though it isn't the strongest reading"
+    with scenarios {
+  with_tool(() => {
+    log = header + shifted_rows(0, 120) + "-14.5,-1.0,-23.0,0,0\n" + shifted_rows(120, 240)
+    write_file("swing.csv", log)
+    expect refusal("card swing.csv") == "{glitch_advice}swing.csv, line 122\n"
+    expect refusal("card -", log) == "{glitch_advice}standard input, line 122\n"
+  })
+}
+
+test "a glitch over the tilt limit, or one that's less far out, leaves a card" with scenarios {
+  with_tool(() => {
+    (tilted, mild) = ("-14.5,-1.0,-23.0,0,10.1\n", "-7.74,-6.67,-23.0,0,0\n")
+    write_file("swing.csv", header + shifted_rows(0, 120) + tilted + shifted_rows(120, 240) + mild)
+    expect run_command("card swing.csv") == CommandResult { stdout: shifted_text.utf8_lossy() }
+  })
+}
+
+test "a comparison names only the glitch that's furthest outside, in its own log" with scenarios {
+  with_tool(() => {
+    (stronger, further) = ("-5.4,-12.7,-23.0,0,0\n", "-13.2,0.89,-23.0,0,0\n")
+    write_file("off.csv", shifted)
+    write_file("on1.csv", header + shifted_rows(0, 30) + stronger + shifted_rows(30, 100))
+    write_file("on2.csv", header + shifted_rows(100, 150) + further + shifted_rows(150, 240))
+    expect run_command("compare --off off.csv --on on1.csv --on on2.csv") == CommandResult {
+      exit_code: 1,
+      stdout: "EQUIPMENT OFF\n"
+        + "Samples: 240 used, 0 left out (tilted over 10 degrees, or no field)\n"
+        + "Ellipse: 50.1% off center, 14.4% out of round, 0.0% scatter\n\n"
+        + "EQUIPMENT ON\n"
+        + "Samples: 242 used, 0 left out (tilted over 10 degrees, or no field)\n"
+        + "NO CARD: {glitch_advice}on2.csv, line 52\n\n"
+        + "NO COMPARISON: both swings need a card.\n",
+    }
   })
 }
 
