@@ -1,6 +1,6 @@
 // Decides whether a swing earns a correction card, and works the card out.
 import ./directions { Direction }
-import ./ellipses { Ellipse, Fit }
+import ./ellipses { Ellipse, Fit, Point }
 import ./headings { Heading, Turn }
 import ./swings { Swing }
 
@@ -52,6 +52,18 @@ pub fn issue(swing: Swing, standard: Standard) -> Card {
   }
 
   claim if succeeds { result.fit.scatter <= standard.max_scatter }
+
+  // Of all the samples that were read, no direction's strongest is a spike.
+  claim if succeeds {
+    every direction in 0..directions.count {
+      every at, sample in swing.samples {
+        if directions.is_strongest(swing.samples, at, swing.max_tilt, direction) {
+          radii = result.fit.ellipse.radii_to(Point { x: sample.x, y: sample.y })
+          not (radii > 1.0 + 5.0 * standard.max_scatter)
+        }
+      }
+    }
+  }
 
   // Gaps are reported before any other fault, and a swing with none is never sent around again.
   claim (fails :lacks_coverage) == any count in swing.counts { count < standard.min_samples }

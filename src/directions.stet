@@ -57,6 +57,22 @@ pub spec fn plain_count(samples: [Sample], max_tilt: F64, wanted: Int) -> Int {
   samples.count(sample => is_counted(sample, max_tilt, wanted))
 }
 
+// Whether no usable sample in this direction is stronger than the one at `index`, and no earlier
+// one is as strong
+pub spec fn is_strongest(drawn: [Sample], index: Int, max_tilt: F64, wanted: Int) -> Bool {
+  0 <= index < drawn.size
+    and is_counted(drawn[index], max_tilt, wanted)
+    and plain_strength(drawn[index]) >= 0.0
+    and every at in 0..drawn.size {
+      if is_counted(drawn[at], max_tilt, wanted) {
+        (other, own) = (plain_strength(drawn[at]), plain_strength(drawn[index]))
+        not (other > own or (at < index and other >= own))
+      }
+    }
+}
+
+pub spec fn plain_strength(sample: Sample) -> F64 { sample.x * sample.x + sample.y * sample.y }
+
 // This only chooses between values, so that it can run in every lane of a vector at once.
 inline fn direction(x: F64, y: F64) -> Direction {
   claim result == plain_direction(x, y)

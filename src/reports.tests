@@ -1,6 +1,6 @@
 import random
 import ./batches { Batch }
-import ./ellipses
+import ./ellipses { Ellipse, Point }
 import ./samples { Sample }
 import ./yachts { Yacht }
 
@@ -78,5 +78,62 @@ test "a swing is sent around again just if it's too scattered, whatever else is 
   for report in [card_report(swing, standard), comparison_report(swing, swing, standard)] {
     expect report.text.contains("Repeat the whole swing") == is_scattered
     expect report.text.contains("scatter by {percent(fit.scatter)}") == is_scattered
+  }
+}
+
+// Returns the index of each direction's strongest usable sample, going by angles and lengths.
+fn strongest_of(drawn: [Sample]) -> List<Int> {
+  usable = List.filled_by(drawn.size, at => at).filter(at => drawn[at].tilt <= 10.0)
+  List.filled_by(24, direction => {
+    inside = usable.filter(at => {
+      (drawn[at].y.atan2(drawn[at].x).to_degrees().floor_mod(360.0) / 15.0).floor()
+        == F64(direction)
+    })
+
+    inside.min_by(at => -drawn[at].x.hypot(drawn[at].y)) else panic("the swing is covered")
+  })
+}
+
+fn Ellipse.radii_of(self, sample: Sample) -> F64 { @radii_to(Point { x: sample.x, y: sample.y }) }
+
+test "glitches on any heading get no card, and the report names the right one" (seed: u32) {
+  var rng = random.new(seed)
+  iron = Point.at(360.0 * rng.float())
+  yacht = Yacht { offset_x: 6.0 * iron.x, offset_y: 6.0 * iron.y, skew: 0.1 * rng.float() }
+  standard = Standard { min_samples: 1, max_scatter: [0.02, 0.05, 0.1][rng.below(3)] }
+  limit = 1.0 + 5.0 * standard.max_scatter
+
+  // Some are within the limit, some are tilted, and some are logged twice.
+  var drawn = yacht.turn(0, 1080)
+  for _ in 0..rng.below(4) {
+    (good, radii) = (yacht.sample(360.0 * rng.float()), 1.0 + 2.0 * (limit - 1.0) * rng.float())
+    glitch = Sample {
+      x: yacht.offset_x + radii * (good.x - yacht.offset_x),
+      y: yacht.offset_y + radii * (good.y - yacht.offset_y),
+      tilt: [0.0, 10.0, 10.01][rng.below(3)],
+    }
+
+    for _ in 0..=rng.below(2) { drawn.insert(rng.below(drawn.size), glitch) }
+  }
+
+  swing = swing_of(drawn)
+  fit = ellipses.fit(swing.powers()) else panic("no fit")
+  tested = strongest_of(drawn)
+  strongest = tested.min_by(at => (-drawn[at].x.hypot(drawn[at].y), at)) else panic("there are 24")
+  furthest = tested.min_by(at => -fit.ellipse.radii_of(drawn[at])) else panic("there are 24")
+  report = card_report(swing, standard)
+  if fit.ellipse.radii_of(drawn[strongest]) > limit or fit.scatter > standard.max_scatter {
+    expect report.text.contains(
+      "the strongest reading is a glitch, delete it: sample {strongest}\n"
+    )
+    expect not report.is_issued and report.text.count("delete it") == 1
+  } else if fit.ellipse.radii_of(drawn[furthest]) > limit {
+    expect not report.is_issued
+      and report.text.ends_with(
+        "\nNO CARD: a reading is far outside the ellipse.\n"
+          + "If this reading is a glitch, delete it: sample {furthest}\n"
+      )
+  } else {
+    expect report.is_issued
   }
 }
