@@ -15,25 +15,14 @@ pub type Swing {
   pub readonly samples_read: Int = 0,
   pub readonly counts: Counts = [0; directions.count],
   pub readonly strongest: Strongest? = none,
-  adders: [Adder; directions.count] = [Adder(); directions.count],
-  in_block: InBlock = 0,
+  sums: Sums,
   pub readonly samples: ProofOnly<List<Sample>> = proof_only([]),  // All that have been added
-
-  // The same samples, in the blocks that have ended and the one that hasn't
-  blocks: ProofOnly<List<List<Sample>>> = proof_only([]),
-  open: ProofOnly<List<Sample>> = proof_only([]),
 }
   claim @samples_read == @samples.size
   claim every direction in 0..directions.count {
     @counts[direction] == directions.plain_count(@samples, @max_tilt, direction)
   }
-  claim identical(@samples, @blocks.flat_map(block => block) + @open) and @open.size == @in_block
-  claim every direction in 0..directions.count {
-    @adders[direction].has_sums_of(
-      blocks_toward(@blocks, @max_tilt, direction),
-      points_toward(@open, @max_tilt, direction),
-    )
-  }
+  claim identical(@samples, @sums.samples()) and identical(@max_tilt, @sums.max_tilt)
 
   // A tilted sample is never taken for a spike.
   claim if @strongest is some(Strongest { point, .. }) {
@@ -43,6 +32,27 @@ pub type Swing {
   }
 
   claim every method { identical(@max_tilt, old @max_tilt) }
+
+// Each direction's sums of powers, which are added up a block at a time
+type Sums {
+  adders: [Adder; directions.count] = [Adder(); directions.count],
+  in_block: InBlock = 0,
+  max_tilt: ProofOnly<F64>,
+
+  // The samples, in the blocks that have ended and the one that hasn't
+  blocks: ProofOnly<List<List<Sample>>> = proof_only([]),
+  open: ProofOnly<List<Sample>> = proof_only([]),
+}
+  claim @open.size == @in_block
+  claim every direction in 0..directions.count {
+    @adders[direction].has_sums_of(
+      blocks_toward(@blocks, @max_tilt, direction),
+      points_toward(@open, @max_tilt, direction),
+    )
+  }
+  claim every method { identical(@max_tilt, old @max_tilt) }
+
+spec fn Sums.samples(self) -> List<Sample> { @blocks.flat_map(block => block) + @open }
 
 // What each sample gives to one direction's sums. That's nothing if it's over the tilt limit.
 spec fn points_toward(block: [Sample], max_tilt: F64, direction: Int) -> Points {
@@ -66,21 +76,24 @@ spec fn are_alike(a: [Sample], b: [Sample], max_tilt: F64) -> Bool {
 
 // Whatever the samples over the tilt limit read, the fit is given the very same numbers.
 pub proof fn tilted_samples_never_move_the_fit(a: Swing, b: Swing) {
-  require identical(a.max_tilt, b.max_tilt), a.blocks.size == b.blocks.size
-  require every at in 0..a.blocks.size { are_alike(a.blocks[at], b.blocks[at], a.max_tilt) }
-  require are_alike(a.open, b.open, a.max_tilt)
+  require identical(a.max_tilt, b.max_tilt), a.sums.blocks.size == b.sums.blocks.size
+  require every at in 0..a.sums.blocks.size {
+    are_alike(a.sums.blocks[at], b.sums.blocks[at], a.max_tilt)
+  }
+
+  require are_alike(a.sums.open, b.sums.open, a.max_tilt)
   claim identical(a.powers(), b.powers())
 
   prove every direction in 0..directions.count {
-    identical(a.adders[direction].powers(), b.adders[direction].powers())
+    identical(a.sums.adders[direction].powers(), b.sums.adders[direction].powers())
   } by {
-    alike_blocks_agree(a.blocks, b.blocks, a.max_tilt, direction)
-    alike_samples_agree(a.open, b.open, a.max_tilt, direction)
+    alike_blocks_agree(a.sums.blocks, b.sums.blocks, a.max_tilt, direction)
+    alike_samples_agree(a.sums.open, b.sums.open, a.max_tilt, direction)
     powers.same_points_same_powers(
-      a.adders[direction],
-      b.adders[direction],
-      blocks_toward(a.blocks, a.max_tilt, direction),
-      points_toward(a.open, a.max_tilt, direction),
+      a.sums.adders[direction],
+      b.sums.adders[direction],
+      blocks_toward(a.sums.blocks, a.max_tilt, direction),
+      points_toward(a.sums.open, a.max_tilt, direction),
     )
   }
 }
@@ -91,13 +104,15 @@ type InBlock = Int where 0 <= it <= block_size
 // fit toward it.
 pub data Strongest { point: Point, place: Text }
 
-pub fn Swing.new(max_tilt: TiltLimit) -> Swing { Swing { max_tilt } }
+pub fn Swing.new(max_tilt: TiltLimit) -> Swing {
+  Swing { max_tilt, sums: Sums { max_tilt: proof_only(max_tilt) } }
+}
 
 pub fn Swing.samples_used(self) -> Int { @counts.sum() }
 
 // Each direction has the same weight in the fit. Otherwise a logger that was left running on one
 // heading would bend the ellipse toward the noise there, by several degrees.
-pub fn Swing.powers(self) -> Powers { Powers.balanced(@adders.map(adder => adder.powers())) }
+pub fn Swing.powers(self) -> Powers { Powers.balanced(@sums.adders.map(adder => adder.powers())) }
 
 // `place_of` says where the sample at an index of the batch was logged.
 pub fn Swing.add(edit self, batch: Batch, place_of: fn(Int) -> Text) {
@@ -110,12 +125,26 @@ pub fn Swing.add(edit self, batch: Batch, place_of: fn(Int) -> Text) {
 
   var at: Size = 0
   while at < batch.size {
-    invariant identical(@samples, old @samples + batch.samples[..at])
+    invariant identical(@sums.samples(), @samples + batch.samples[..at])
+    invariant every direction in 0..directions.count {
+      @counts[direction]
+        == (old @counts)[direction] + directions.samples_toward(batch.labels, at, direction)
+    }
 
-    end = min(at + block_size - @in_block, batch.size)
-    @add_to_block(batch, at, end)
+    end = min(at + block_size - @sums.in_block, batch.size)
+    @sums.add_to_block(batch, at, end, edit @counts)
     at = end
   }
+
+  prove every direction in 0..directions.count {
+    directions.samples_toward(batch.labels, batch.size, direction)
+      == directions.plain_count(batch.samples, @max_tilt, direction)
+  } by {
+    labels_give_plain_count(batch, 0, batch.size, batch.size, @max_tilt, direction)
+  }
+
+  @samples_read += batch.size
+  @samples = proof_only(@samples + batch.samples)
 
   if batch.peak > @record() {
     index = batch.find_peak() else panic("a batch's peak is one of its samples'")
@@ -125,12 +154,20 @@ pub fn Swing.add(edit self, batch: Batch, place_of: fn(Int) -> Text) {
   }
 }
 
-fn Swing.add_to_block(edit self, batch: Batch, start: Size, end: Size) {
+// The end of a log ends a block too.
+pub fn Swing.end_block(edit self) {
+  claim identical(@samples, old @samples)
+
+  @sums.end_block()
+}
+
+// Also adds the samples to `totals`, which has a count for each direction.
+fn Sums.add_to_block(edit self, batch: Batch, start: Size, end: Size, edit totals: Counts) {
   require start <= end <= batch.size, @in_block + end - start <= block_size
   proved require batch.max_tilt == @max_tilt
-  claim identical(@samples, old @samples + batch.samples[start..end])
+  claim identical(@samples(), (old self).samples() + batch.samples[start..end])
   claim every direction in 0..directions.count {
-    @counts[direction] - (old @counts)[direction]
+    totals[direction] - (old totals)[direction]
       == directions.samples_toward(batch.labels, end, direction)
         - directions.samples_toward(batch.labels, start, direction)
   }
@@ -153,7 +190,7 @@ fn Swing.add_to_block(edit self, batch: Batch, start: Size, end: Size) {
     }
 
     proof labels_choose_points(batch, start, end, @max_tilt, direction)
-    @counts[direction] += count
+    totals[direction] += count
     if count > 0 {
       @adders[direction].add(xs, ys, labels, u8(direction), @in_block)
     } else {
@@ -182,15 +219,13 @@ fn Swing.add_to_block(edit self, batch: Batch, start: Size, end: Size) {
     )
   }
 
-  @samples_read += labels.size
-  (@samples, @open) = (proof_only(@samples + added), proof_only(@open + added))
+  @open = proof_only(@open + added)
   @in_block += labels.size
   if @in_block == block_size { @end_block() }
 }
 
-// The end of a log ends a block too.
-pub fn Swing.end_block(edit self) {
-  claim identical(@samples, old @samples)
+fn Sums.end_block(edit self) {
+  claim identical(@samples(), (old self).samples())
 
   for direction in 0..directions.count {
     // The adders are settled in turn, and none is touched before its own.

@@ -10,7 +10,7 @@ test "a swing adds up its batches, and keeps the strongest usable sample" {
 
   expect swing.samples_read == 362 and swing.samples_used() == 361
   expect swing.counts[0] == 16 and swing.counts[1..].all(count => count == 15)
-  expect swing.adders.map(adder => adder.powers().sum(0, 0))
+  expect swing.sums.adders.map(adder => adder.powers().sum(0, 0))
     == swing.counts.map(count => F64(count))
   expect swing.strongest == Strongest { point: Point { x: 12.0, y: 1.0 }, place: "second 1" }
 }
@@ -28,6 +28,6 @@ test "the sums don't depend on how the samples are cut into batches" (cuts: List
   pieces.add(Batch.of(drawn[at..], 10.0), index => "{at + index}")
   expect (pieces.samples_read, pieces.counts, pieces.strongest)
     == (whole.samples_read, whole.counts, whole.strongest)
-  expect (pieces.max_tilt, pieces.adders, pieces.in_block)
-    == (whole.max_tilt, whole.adders, whole.in_block)
+  expect (pieces.max_tilt, pieces.sums.adders, pieces.sums.in_block)
+    == (whole.max_tilt, whole.sums.adders, whole.sums.in_block)
 }
