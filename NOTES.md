@@ -12,8 +12,10 @@ None.
 6. We're told to repeat every direction that lacks coverage, and no other.
 7. Steering by the card puts the yacht on the magnetic heading that we wanted, apart from the limits
    that README.md gives.
-8. The report is the same from a file or a pipe, and on any number of cores.
+8. The report, with its named line, is the same from a file or a pipe, and on any number of cores.
 9. Each row of a log is counted exactly once, as used or as left out.
+10. We get no card if any direction's strongest reading is a spike.
+11. A sample that's over the tilt limit is never named as a glitch.
 
 ## Other rules
 - Directions and arcs are in the compass's uncorrected headings, which is what the helm can steer by.
@@ -23,9 +25,13 @@ None.
 - Each direction has the same weight in the fit, however long the yacht stayed on it.
 - A curve that's over 19.95 times as long as it's wide doesn't count as an ellipse.
 - There's no card if the scatter is over `--max-scatter`.
-- There's no card if the strongest reading is outside the ellipse by over five times `--max-scatter`.
-  The report gives its line. No reading is dropped as a glitch without the crew's say. If the
-  scatter is over its limit too, the report says both.
+- A spike is a reading that's outside the ellipse by over five times `--max-scatter`. Each direction's
+  strongest used reading is tested, or the earliest in a tie. No reading is dropped as a glitch
+  without the crew's say.
+- If the whole swing's strongest reading is a spike, the report gives its line. If the scatter is
+  over its limit too, the report says both.
+- Any other spike is only reported if the swing would otherwise get a card. The report names just the
+  one that's furthest outside, or the lowest direction's in a tie.
 - There's no card if the iron cancels the earth's field on some heading, or leaves less of it than
   three times the scatter.
 - If a swing has gaps, the report gives those, and leaves any fault in the fit until they're filled.

@@ -43,6 +43,8 @@ if the output was lost.
 - **One circle will do, but a change of field in mid-swing can go unnoticed.** If equipment is
   switched on halfway around, the scatter can be just 3%, and the card 8° out. So log two swings, and
   compare them with `compare --off FIRST --on SECOND`.
+- **Only each direction's strongest reading is tested as a spike.** A glitch that's inside the
+  ellipse, or isn't its direction's strongest, shows only as scatter.
 - **A copy of a log isn't refused.** It doubles the coverage, as does a new log that repeats the old
   one's rows. A copy compared with its original gives "One card will do".
 - **A last row with no line ending is used,** even though it may have been cut short. A roll of -35
@@ -51,8 +53,8 @@ if the output was lost.
 
 ## How it works
 Each reading is rotated level and given a direction. SIMD loops then count the samples in each
-direction (src/directions.stet) and sum their coordinate powers (src/powers.stet), and the ellipse is
-fitted to those sums.
+direction (src/directions.stet), find its strongest (src/peaks.stet) and sum their coordinate powers
+(src/powers.stet). The ellipse is fitted to those sums.
 
 Most of the work is reading the log, so that has a fast path:
 
@@ -90,10 +92,15 @@ The claims are beside the code, with their plain definitions. Lemmas are mostly 
 
 **The fit's sums**
 - Each direction's SIMD sums are a plain loop's over its usable samples, in every bit.
-- Whatever a sample over the tilt limit reads, the fit gets the same numbers, and that sample is never
-  taken for a spike. It does hold a place in the order of the additions, so deleting its row can
-  change the rounding. That the strongest usable sample is the one that's tested as a spike is only
-  tested, and so is the fit itself.
+- Whatever a sample over the tilt limit reads, the fit gets the same numbers. It does hold a place in
+  the order of the additions, so deleting its row can change the rounding. The fit itself is only
+  tested.
+
+**Spikes**
+- The sample that's kept for each direction is its strongest usable one, or the earliest in a tie,
+  however the log is cut into batches. No card is issued if any of those is a spike.
+- A sample that's picked to be named as a glitch is within the tilt limit. Which one is picked, and
+  finding its file and line, are only tested.
 
 **Each row is added once.** This is proved a stage at a time, for files that don't change meanwhile.
 - A scanner makes one sample of each line that it takes, unless the line is blank.

@@ -1,7 +1,8 @@
 // Holds level samples in columns, for the vector loops, on their way from a log to a swing.
 import ./decimals { Places, Stage }
 import ./directions
-import ./samples { Sample, TiltLimit, strength }
+import ./peaks { Peaks }
+import ./samples { Sample, TiltLimit }
 
 // Each sample is labeled as it's added, so its tilt needn't be kept. The columns keep their length
 // when the batch is cleared, and only the first `size` of each count.
@@ -11,7 +12,7 @@ pub type Batch {
   pub readonly xs: List<F64> = [],
   pub readonly ys: List<F64> = [],
   pub readonly labels: List<u8> = [],
-  pub readonly peak: F64 = 0.0,  // The greatest `strength` of a usable sample
+  pub readonly peaks: Peaks = peaks.unset,
   skipped: List<Skipped> = [],
   pub readonly samples: ProofOnly<List<Sample>> = proof_only([]),  // As they were added
 } where ys.size == xs.size and labels.size == xs.size and size <= xs.size
@@ -19,6 +20,7 @@ pub type Batch {
   claim every at in 0..@size {
     directions.stands_for(@xs[at], @ys[at], @labels[at], @samples[at], @max_tilt)
   }
+  claim peaks.are_of(@peaks, @xs, @ys, @labels, @size)
   claim every method { identical(@max_tilt, old @max_tilt) }
 
 // In all, this many lines with no sample come before the sample at this index.
@@ -52,7 +54,7 @@ pub spec fn Batch.has_gained(self, before: Batch, count: Int) -> Bool {
 pub fn Batch.clear(edit self) {
   claim @samples.size == 0
 
-  (@size, @peak, @samples) = (0, 0.0, proof_only([]))
+  (@size, @peaks, @samples) = (0, peaks.unset, proof_only([]))
   @skipped.clear()
 }
 
@@ -82,9 +84,9 @@ pub fn Batch.push(edit self, sample: Sample) {
   @make_room(1)
   label = directions.label(sample.x, sample.y, sample.tilt <= @max_tilt)
   (@xs[@size], @ys[@size], @labels[@size]) = (sample.x, sample.y, u8(label))
+  peaks.add_one(edit @peaks, @xs, @ys, @labels, @size)
   @size += 1
   @samples = proof_only(@samples + [sample])
-  if label != directions.left_out { @peak = max(@peak, strength(sample.x, sample.y)) }
 }
 
 // Adds the first `count` of the stage's rows.
@@ -96,7 +98,7 @@ pub fn Batch.push_rows(edit self, edit stage: Stage, count: Size, places: Places
   padded = count.round_up(decimals.group_size)
   @make_room(padded)
   (at, end) = (@size, @size + padded)
-  peak = stage.level_rows(
+  stage.level_rows(
     count,
     places,
     @max_tilt,
@@ -104,9 +106,9 @@ pub fn Batch.push_rows(edit self, edit stage: Stage, count: Size, places: Places
     edit @ys[at..end],
     edit @labels[at..end],
   )
+  peaks.add(edit @peaks, @xs, @ys, @labels, @size, @size + count)
   @size += count
   @samples = proof_only(@samples + added)
-  @peak = max(@peak, peak)
 }
 
 inline fn Batch.make_room(edit self, more: Size) {
@@ -116,15 +118,4 @@ inline fn Batch.make_room(edit self, more: Size) {
   @xs.grow_to(@size + more, 0.0)
   @ys.grow_to(@size + more, 0.0)
   @labels.grow_to(@size + more, 0)
-}
-
-// Finds the first usable sample that's as strong as the peak.
-pub fn Batch.find_peak(self) -> Int? {
-  for index in 0..@size {
-    if strength(@xs[index], @ys[index]) == @peak and @labels[index] != directions.left_out {
-      return index
-    }
-  }
-
-  none
 }

@@ -2,20 +2,27 @@
 import ./directions { Direction }
 import ./ellipses { Ellipse, Fit, Point }
 import ./headings { Heading, Turn }
-import ./swings { Swing }
+import ./swings { Strongest, Swing }
 
 // `max_scatter` is a share of the ellipse's radius.
 pub data Standard { min_samples: Int, max_scatter: F64 }
 
-// The strongest sample is a spike if it's further outside the ellipse than this many times
-// `max_scatter`. No other sample is tested.
+// A direction's strongest sample is a spike if it's further outside the ellipse than this many
+// times `max_scatter`. No other sample is tested.
 const spike_factor = 5.0
 
 // The weakest field on any heading has to be this many times the scatter.
 const noise_margin = 3.0
 
-// `scattered` and `spike` hold the scatter.
-pub type Refusal = lacks_coverage | not_an_ellipse | scattered(F64) | spike(F64) | overpowered
+// `scattered` and `spike` hold the scatter. A `spike` is the strongest sample of the whole swing,
+// and a `weaker_spike` only of its direction.
+pub type Refusal =
+  | lacks_coverage
+  | not_an_ellipse
+  | scattered(F64)
+  | spike(F64)
+  | overpowered
+  | weaker_spike(Strongest)
 
 // Only `issue` can make one.
 pub type Card { pub readonly fit: Fit }
@@ -37,8 +44,10 @@ pub spec fn earns_card(swing: Swing, standard: Standard) -> Bool {
     and ellipses.fit(swing.powers()) is some(fit)
     and fit.scatter <= standard.max_scatter
     and fit.ellipse.radii_to_origin() < 1.0 - 3.0 * fit.scatter
-    and not (swing.strongest is some(strongest)
-      and fit.ellipse.radii_to(strongest.point) > 1.0 + 5.0 * standard.max_scatter)
+    and every found in swing.strongest_toward {
+      not (found is some(strongest)
+        and fit.ellipse.radii_to(strongest.point) > 1.0 + 5.0 * standard.max_scatter)
+    }
 }
 
 pub fn issue(swing: Swing, standard: Standard) -> Card {
@@ -65,19 +74,39 @@ pub fn issue(swing: Swing, standard: Standard) -> Card {
     }
   }
 
+  // A tilted sample is never named as a glitch.
+  claim if fails :weaker_spike(named) { swing.has_within_limit(named) }
+
   // Gaps are reported before any other fault, and a swing with none is never sent around again.
   claim (fails :lacks_coverage) == any count in swing.counts { count < standard.min_samples }
 
   if swing.counts.any(count => count < standard.min_samples) { fail Refusal.lacks_coverage }
   fit = ellipses.fit(swing.powers()) else fail Refusal.not_an_ellipse
   spike_radii = 1.0 + spike_factor * standard.max_scatter
-  if swing.strongest is some(strongest) and fit.ellipse.radii_to(strongest.point) > spike_radii {
+  if swing.strongest() is some(strongest) and fit.ellipse.radii_to(strongest.point) > spike_radii {
     fail Refusal.spike(fit.scatter)
   }
 
   if not (fit.scatter <= standard.max_scatter) { fail Refusal.scattered(fit.scatter) }
   if is_overpowered(fit) { fail Refusal.overpowered }
+  if furthest_beyond(spike_radii, fit.ellipse, swing) is some(furthest) {
+    fail Refusal.weaker_spike(furthest)
+  }
+
   Card { fit }
+}
+
+// Of the directions' strongest samples that are over so many radii from the center, returns the
+// furthest. The lowest direction wins a tie.
+fn furthest_beyond(radii: F64, ellipse: Ellipse, swing: Swing) -> Strongest? {
+  claim (result is not none) == any found in swing.strongest_toward {
+    found is some(strongest) and ellipse.radii_to(strongest.point) > radii
+  }
+
+  swing.strongest_toward
+    .filter_map(found => found)
+    .filter(found => ellipse.radii_to(found.point) > radii)
+    .max_by(found => ellipse.radii_to(found.point))
 }
 
 // Whether the iron cancels the earth's field on some heading, or leaves no more of it than noise.

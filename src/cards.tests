@@ -133,3 +133,23 @@ test "the weakest field has to be three times the scatter" {
   exact = ellipses.fit(swing_of(Yacht { offset_x }.turn()).powers()) else panic("no fit")
   expect is_overpowered(Fit { ..exact, scatter: 0.02 }) == is_too_weak
 }
+
+// These are so far out that the rounding in the fitted center is lost.
+test "of two spikes that are equally far outside, the lower direction's is named" {
+  circle = card_of(Yacht {}.turn()).fit.ellipse
+  (north, south) = (Sample { x: 1e20, y: 0.0, tilt: 0.0 }, Sample { x: -1e20, y: 0.0, tilt: 0.0 })
+  swing = swing_of(each([north, south], [south, north]))
+  expect circle.radii_to(Point { x: 1e20, y: 0.0 }) == circle.radii_to(Point { x: -1e20, y: 0.0 })
+  expect furthest_beyond(1.5, circle, swing)?.point == Point { x: 1e20, y: 0.0 }
+}
+
+// The glitch is 1.6 radii from the center, where it's far weaker than the readings opposite.
+test "a weaker spike is only reported if nothing else is wrong" {
+  swing = swing_of(
+    with_noise(Yacht { offset_x: 9.5 }.turn(0, 36_000), 0.3)
+      + [Sample { x: -6.5, y: 0.1, tilt: 0.0 }]
+  )
+
+  expect issue(swing, usual) fails :overpowered
+  expect issue(swing, Standard { ..usual, max_scatter: 0.029 }) fails :scattered(_)
+}

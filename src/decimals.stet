@@ -251,8 +251,7 @@ spec fn Stage.leveled(self, at: Int, places: Places) -> (F64, F64) {
   )
 }
 
-// Levels the first `count` rows, and blank ones up to the end of their last group. Returns the
-// greatest `samples.strength` of a usable sample, or else 0.
+// Levels the first `count` rows, and blank ones up to the end of their last group.
 pub inline fn Stage.level_rows(
   edit self,
   count: Size,
@@ -261,7 +260,7 @@ pub inline fn Stage.level_rows(
   edit xs: [F64],
   edit ys: [F64],
   edit labels: [u8],
-) -> F64 {
+) {
   require count <= capacity, labels.size == count.round_up(group_size)
   require xs.size == labels.size, ys.size == labels.size
   claim every row in 0..count {
@@ -275,24 +274,16 @@ pub inline fn Stage.level_rows(
   }
 
   @transpose(count, max_tilt)
-  peak = @level(places, edit xs, edit ys, edit labels)
+  @level(places, edit xs, edit ys, edit labels)
   prove every row in 0..count {
     directions.stands_for(xs[row], ys[row], labels[row], sample_of(@rows[row], places), max_tilt)
   } by {
     levels_plainly(self, row, places, max_tilt)
   }
-
-  peak
 }
 
 // Levels as many transposed rows as there are labels.
-simd fn Stage.level(
-  self,
-  places: Places,
-  edit xs: [F64],
-  edit ys: [F64],
-  edit labels: [u8],
-) -> F64 {
+simd fn Stage.level(self, places: Places, edit xs: [F64], edit ys: [F64], edit labels: [u8]) {
   require labels.size <= capacity, labels.size % group_size == 0
   require xs.size == labels.size, ys.size == labels.size
   claim every row in 0..labels.size {
@@ -302,7 +293,7 @@ simd fn Stage.level(
   claim every row in 0..labels.size { identical((xs[row], ys[row]), @leveled(row, places)) }
 
   scale = Scale(places)
-  var peaks = [0.0; group_size], at: Size = 0
+  var at: Size = 0
   while at + group_size <= labels.size {
     invariant every row in 0..at { identical((xs[row], ys[row]), @leveled(row, places)) }
 
@@ -322,8 +313,6 @@ simd fn Stage.level(
 
       is_level = Int(@leans[at + k]) <= Int(@max_lean)
       found[k] = directions.label(x[k], y[k], is_level)
-      strength = samples.strength(x[k], y[k])
-      peaks[k] = if is_level & (strength > peaks[k]) { strength } else { peaks[k] }
     }
 
     for k in 0..group_size { xs[at + k] = x[k] }
@@ -331,11 +320,4 @@ simd fn Stage.level(
     for k in 0..group_size { labels[at + k] = u8(found[k]) }
     at += group_size
   }
-
-  var peak = 0.0
-  for lane in peaks {
-    peak = if lane > peak { lane } else { peak }
-  }
-
-  peak
 }

@@ -42,7 +42,7 @@ fn expect_plain_samples(rows: [[Int; 5]], places: Places, max_tilt: F64) {
     }
   }
 
-  expect fast.peak == plain.peak
+  expect fast.peaks == plain.peaks
 }
 
 test "scaling rounds as reading the number does" (seed: u32, places: Places) {

@@ -23,15 +23,15 @@ const header = "x,y,z,pitch,roll\n"
 test "columns are found by name, and others are ignored" {
   swing = parse("\"Roll\", note, Z, y, x, pitch\r\n\r\n0,\"wake, to port\", -23, -4e0, +3.0, 0\r\n")
   expect swing.samples_read == 1
-  expect swing.strongest?.point == Point { x: 3.0, y: 4.0 }
-  expect swing.strongest?.place == "log, line 3"
+  expect swing.strongest()?.point == Point { x: 3.0, y: 4.0 }
+  expect swing.strongest()?.place == "log, line 3"
 }
 
 test "no sample is lost between batches" {
   size = each(0, 1, batch_size - 1, batch_size, batch_size + 1, 2 * batch_size)
   swing = parse(header + "10,-1,0,0,0\n".repeat(size) + "-11,1,0,0,0")
   expect swing.counts[0] == size and swing.counts[12] == 1
-  expect swing.strongest?.place == "log, line {size + 2}"
+  expect swing.strongest()?.place == "log, line {size + 2}"
 }
 
 test "a line that's longer than the input's buffer is one row, with or without an ending" {

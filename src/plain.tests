@@ -8,7 +8,14 @@ import ./swings { Strongest, Swing }
 
 // All that a report can depend on, or the message for the first bad log.
 pub type Outcome = read(Totals) | refused(Text)
-pub data Totals { samples_read: Int, counts: Counts, strongest: Strongest?, sums: List<F64> }
+
+pub data Totals {
+  samples_read: Int = 0,
+  counts: Counts = [0; 24],
+  strongest: Strongest? = none,
+  strongest_toward: [Strongest?; 24] = [none; 24],
+  sums: List<F64> = [],
+}
 
 pub fn outcome_of(swing: Swing) -> Outcome {
   powers = swing.powers()
@@ -17,14 +24,19 @@ pub fn outcome_of(swing: Swing) -> Outcome {
     for y_power in 0..=degree { sums.push(powers.sum(degree - y_power, y_power)) }
   }
 
-  (samples_read, counts, strongest) = (swing.samples_read, swing.counts, swing.strongest)
-  :read(Totals { samples_read, counts, strongest, sums })
+  :read(Totals {
+    samples_read: swing.samples_read,
+    counts: swing.counts,
+    strongest: swing.strongest(),
+    strongest_toward: swing.strongest_toward,
+    sums,
+  })
 }
 
 // Each log has a name and its bytes.
 pub fn read(logs: [(Text, List<u8>)], max_tilt: F64) -> Outcome {
-  var totals = Totals { samples_read: 0, counts: [0; 24], strongest: none, sums: [] }
-  var sums = [[0.0; 15]; 24], record = 0.0
+  var totals = Totals {}
+  var sums = [[0.0; 15]; 24], record = 0.0, records = [-1.0; 24]
   for (name, log) in logs {
     rows = rows_of(name, log) catch refusal { return :refused(refusal.message) }
     for batch in rows.chunks(1024) {
@@ -38,10 +50,12 @@ pub fn read(logs: [(Text, List<u8>)], max_tilt: F64) -> Outcome {
           lanes[direction][term][index % 4] += product
         }
 
-        if sample.x * sample.x + sample.y * sample.y > record {
-          record = sample.x * sample.x + sample.y * sample.y
+        strength = sample.x * sample.x + sample.y * sample.y
+        if strength > records[direction] {
           point = Point { x: sample.x, y: sample.y }
-          totals.strongest = Strongest { point, place: "{name}, line {line}" }
+          found = Strongest { point, index: totals.samples_read - 1, place: "{name}, line {line}" }
+          if strength > record { (record, totals.strongest) = (strength, found) }
+          (records[direction], totals.strongest_toward[direction]) = (strength, found)
         }
       }
 

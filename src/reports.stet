@@ -152,6 +152,8 @@ fn refusal_text(refusal: Refusal, swing: Swing, standard: Standard) -> Text {
       "a reading is far outside the ellipse.\n{spike_hint(swing)}"
         + "Otherwise, {scatter_text(scatter, standard)}"
     :spike(_) => "a reading is far outside the ellipse.\n{spike_hint(swing)}"
+    :weaker_spike(furthest) => "a reading is far outside the ellipse.\n"
+      + "If this reading is a glitch, delete it: {furthest.place}\n"
     :overpowered => "the yacht's iron cancels the earth's field on some headings.\n"
       + "Move the sensor, and swing again.\n"
   }
@@ -166,7 +168,7 @@ fn scatter_text(scatter: F64, standard: Standard) -> Text {
 }
 
 fn spike_hint(swing: Swing) -> Text {
-  strongest = swing.strongest else return ""
+  strongest = swing.strongest() else return ""
   "If the strongest reading is a glitch, delete it: {strongest.place}\n"
 }
 

@@ -4,6 +4,7 @@ part proofs/swings
 import ./batches { Batch }
 import ./directions { Counts }
 import ./ellipses { Point }
+import ./peaks { Peak }
 import ./powers { Adder, Points, Powers }
 import ./samples { Sample, TiltLimit }
 
@@ -14,7 +15,7 @@ pub type Swing {
   pub readonly max_tilt: TiltLimit,
   pub readonly samples_read: Int = 0,
   pub readonly counts: Counts = [0; directions.count],
-  pub readonly strongest: Strongest? = none,
+  pub readonly strongest_toward: [Strongest?; directions.count] = [none; directions.count],
   sums: Sums,
   pub readonly samples: ProofOnly<List<Sample>> = proof_only([]),  // All that have been added
 }
@@ -24,14 +25,30 @@ pub type Swing {
   }
   claim identical(@samples, @sums.samples()) and identical(@max_tilt, @sums.max_tilt)
 
-  // A tilted sample is never taken for a spike.
-  claim if @strongest is some(Strongest { point, .. }) {
-    any sample in @samples {
-      sample.tilt <= @max_tilt and identical((sample.x, sample.y), (point.x, point.y))
-    }
-  }
-
+  claim are_strongest_of(@strongest_toward, @samples, @max_tilt)
   claim every method { identical(@max_tilt, old @max_tilt) }
+
+spec fn are_strongest_of(strongest: [Strongest?], drawn: [Sample], max_tilt: F64) -> Bool {
+  every direction, found in strongest { is_strongest_of(found, drawn, max_tilt, direction) }
+}
+
+// Whether this is the direction's strongest usable sample, or none if no such sample has a strength
+spec fn is_strongest_of(found: Strongest?, drawn: [Sample], max_tilt: F64, direction: Int) -> Bool {
+  if found is some(Strongest { point, index, .. }) {
+    directions.is_strongest(drawn, index, max_tilt, direction)
+      and identical((point.x, point.y), (drawn[index].x, drawn[index].y))
+  } else {
+    has_none_toward(drawn, max_tilt, direction)
+  }
+}
+
+// A strength is at least 0, unless it's NaN.
+spec fn has_none_toward(drawn: [Sample], max_tilt: F64, direction: Int) -> Bool {
+  every sample in drawn {
+    not (directions.is_counted(sample, max_tilt, direction)
+      and directions.plain_strength(sample) >= 0.0)
+  }
+}
 
 // Each direction's sums of powers, which are added up a block at a time
 type Sums {
@@ -100,9 +117,14 @@ pub proof fn tilted_samples_never_move_the_fit(a: Swing, b: Swing) {
 
 type InBlock = Int where 0 <= it <= block_size
 
-// The usable sample with the strongest field, and where it was logged. One spike can drag the whole
-// fit toward it.
-pub data Strongest { point: Point, place: Text }
+// A direction's strongest usable sample, with its index in the swing and where it was logged. One
+// spike can drag the whole fit toward it.
+pub data Strongest { point: Point, index: Int, place: Text }
+
+fn strength_of(found: Strongest?) -> F64 {
+  Strongest { point, .. } = found else return peaks.no_strength
+  samples.strength(point.x, point.y)
+}
 
 pub fn Swing.new(max_tilt: TiltLimit) -> Swing {
   Swing { max_tilt, sums: Sums { max_tilt: proof_only(max_tilt) } }
@@ -143,14 +165,38 @@ pub fn Swing.add(edit self, batch: Batch, place_of: fn(Int) -> Text) {
     labels_give_plain_count(batch, 0, batch.size, batch.size, @max_tilt, direction)
   }
 
+  add_peaks(edit @strongest_toward, batch, @samples_read, @samples, place_of)
   @samples_read += batch.size
   @samples = proof_only(@samples + batch.samples)
+}
 
-  if batch.peak > @record() {
-    index = batch.find_peak() else panic("a batch's peak is one of its samples'")
-    point = Point { x: batch.xs[index], y: batch.ys[index] }
-    prove identical(@samples[(old @samples).size + index], batch.samples[index])
-    @strongest = Strongest { point, place: place_of(index) }
+// The batch follows `size` samples, which are `before`. An earlier one wins a tie.
+fn add_peaks(
+  edit strongest: [Strongest?; directions.count],
+  batch: Batch,
+  size: Int,
+  before: ProofOnly<List<Sample>>,
+  place_of: fn(Int) -> Text,
+) {
+  proved require size == before.size, are_strongest_of(strongest, before, batch.max_tilt)
+  claim are_strongest_of(strongest, before + batch.samples, batch.max_tilt)
+
+  for direction, Peak { strength, index } in batch.peaks {
+    invariant every done in 0..direction {
+      is_strongest_of(strongest[done], before + batch.samples, batch.max_tilt, done)
+    }
+
+    invariant every rest in direction..directions.count {
+      identical(strongest[rest], (old strongest)[rest])
+    }
+
+    spec earlier = strongest[direction]
+    if strength > strength_of(strongest[direction]) {
+      point = Point { x: batch.xs[index], y: batch.ys[index] }
+      strongest[direction] = Strongest { point, index: size + index, place: place_of(index) }
+    }
+
+    proof stronger_wins(earlier, strongest[direction], before, batch, direction)
   }
 }
 
@@ -246,7 +292,21 @@ fn Sums.end_block(edit self) {
   (@in_block, @blocks, @open) = (0, proof_only(@blocks + [@open]), proof_only([]))
 }
 
-fn Swing.record(self) -> F64 {
-  Strongest { point, .. } = @strongest else return 0.0
-  samples.strength(point.x, point.y)
+// Returns the strongest usable sample of all, or the earliest in a tie. A field that's too weak for
+// a float to hold its square doesn't count.
+pub fn Swing.strongest(self) -> Strongest? {
+  claim if result is some(found) { @has_within_limit(found) }
+  claim result is none or any kept in @strongest_toward { identical(kept, result) }
+
+  @strongest_toward
+    .filter_map(found => found)
+    .filter(found => strength_of(found) > 0.0)
+    .min_by(found => (-strength_of(found), found.index))
+}
+
+// Whether this is a sample that was read, and is within the tilt limit
+pub spec fn Swing.has_within_limit(self, found: Strongest) -> Bool {
+  @samples.get(found.index) is some(sample)
+    and sample.tilt <= @max_tilt
+    and identical((sample.x, sample.y), (found.point.x, found.point.y))
 }

@@ -79,6 +79,22 @@ for body in [rows * 28, f'{rows * 14}"{first}\n",{rest}{rows * 13}']:
 with open("long.csv") as file:
     assert card_of_files(["-"], stdin=file).stdout == report
 
+# With strong iron, a glitch on the weak side isn't the strongest reading. The line that's named is
+# that of its first usable copy, whichever core reads it.
+circle = "".join(f"0,{5 + 10 * cos(n / 2000):.2f},{10 * sin(n / 2000):.2f},-23,0,0\n"
+                 for n in range(12566))
+glitch = "0,-14.5,-1,-23,0,0\n"
+glitched = f"{header}\n0,-14.9,-1,0,0,10.01\n{circle * 20}{glitch}{circle * 20}{glitch}{circle}"
+with open("glitch.csv", "w") as file:
+    file.write(glitched)
+piped = subprocess.run([os.environ["PROGRAM"], "card", "-"], input=glitched, text=True,
+                       capture_output=True)
+assert piped.returncode == 1, piped
+assert piped.stdout.endswith("this reading is a glitch, delete it: standard input, line 251323\n")
+for cores in ["1", "3", "8"]:
+    refusal = card_of_files(["glitch.csv"], cores)
+    assert refusal.stdout == piped.stdout.replace("standard input", "glitch.csv"), refusal
+
 # A file that's both named and redirected would have each of its rows counted twice.
 for names in [["long.csv", "-"], ["-", "long.csv"]]:
     with open("long.csv") as file:

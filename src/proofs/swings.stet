@@ -86,3 +86,43 @@ proof fn alike_blocks_agree(a: [List<Sample>], b: [List<Sample>], max_tilt: F64,
   require a.size == b.size, every at in 0..a.size { are_alike(a[at], b[at], max_tilt) }
   claim identical(blocks_toward(a, max_tilt, direction), blocks_toward(b, max_tilt, direction))
 }
+
+proof fn peak_is_strongest(batch: Batch, direction: Int) {
+  require 0 <= direction < directions.count
+
+  spec (strength, index) = (batch.peaks[direction].strength, batch.peaks[direction].index)
+  claim if strength >= 0.0 {
+    directions.is_strongest(batch.samples, index, batch.max_tilt, direction)
+      and identical(strength, directions.plain_strength(batch.samples[index]))
+      and identical(batch.xs[index], batch.samples[index].x)
+      and identical(batch.ys[index], batch.samples[index].y)
+  } else {
+    strength == peaks.no_strength and has_none_toward(batch.samples, batch.max_tilt, direction)
+  }
+}
+
+proof fn stronger_wins(
+  earlier: Strongest?,
+  later: Strongest?,
+  before: [Sample],
+  batch: Batch,
+  direction: Int,
+) {
+  require 0 <= direction < directions.count
+  require is_strongest_of(earlier, before, batch.max_tilt, direction)
+
+  spec peak = batch.peaks[direction]
+
+  require if peak.strength > strength_of(earlier) {
+    later is some(Strongest { point, index, .. })
+      and index == before.size + peak.index
+      and peak.index < batch.size
+      and identical((point.x, point.y), (batch.xs[peak.index], batch.ys[peak.index]))
+  } else {
+    identical(later, earlier)
+  }
+
+  claim is_strongest_of(later, before + batch.samples, batch.max_tilt, direction)
+
+  peak_is_strongest(batch, direction)
+}
