@@ -13,6 +13,15 @@ const comparison_text: [u8] = embed "../test/expected/comparison.txt"
 const shifted: [u8] = embed "../test/logs/shifted.csv"
 const shifted_text: [u8] = embed "../test/expected/shifted.txt"
 
+const heeled: [u8] = embed "../test/logs/heeled.csv"
+const leaning: [u8] = embed "../test/logs/leaning.csv"
+const bow_down: [u8] = embed "../test/logs/bow-down.csv"
+const upright: [u8] = embed "../test/logs/upright.csv"
+const moored: [u8] = embed "../test/logs/moored.csv"
+const heeled_text: [u8] = embed "../test/expected/heeled.txt"
+const bow_down_text: [u8] = embed "../test/expected/bow-down.txt"
+const moored_text: [u8] = embed "../test/expected/moored.txt"
+
 const header = "x,y,z,pitch,roll\n"
 
 const repeat_advice =
@@ -188,6 +197,36 @@ test "iron that all but cancels the earth's field is reported" with scenarios {
     expect refusal("compare --off off --on inner --on outer --min-samples 1")
       == "{words}\nNO COMPARISON: both swings need a card.\n"
     expect run_command("card outer --min-samples 1").exit_code == 0
+  })
+}
+
+test "a steady heel gets a card, with a warning" with scenarios {
+  with_tool(() => {
+    write_file("heeled", heeled)
+    expected = CommandResult { stdout: heeled_text.utf8_lossy() }
+    expect run_command("card heeled --min-samples 1") == expected
+    expect run_command("card - --min-samples 1", input: heeled.utf8_lossy()) == expected
+    expect not run_command("card heeled").stdout.contains("Warning")
+  })
+}
+
+test "a comparison warns of a mean pitch of -2.1, but not of 2.0 with a roll of -2.0"
+    with scenarios {
+  with_tool(() => {
+    write_file("leaning", leaning)
+    write_file("bow-down", bow_down)
+    expect run_command("compare --off leaning --on bow-down --min-samples 1")
+      == CommandResult { stdout: bow_down_text.utf8_lossy() }
+  })
+}
+
+test "lying heeled on one heading, or rolling over the tilt limit, brings no warning"
+    with scenarios {
+  with_tool(() => {
+    write_file("upright", upright)
+    write_file("moored", moored)
+    expect run_command("card upright moored --min-samples 1")
+      == CommandResult { stdout: moored_text.utf8_lossy() }
   })
 }
 
