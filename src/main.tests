@@ -1,4 +1,5 @@
 // These tests run the real main on a simulated machine.
+import random
 import server/scenarios { CommandResult, run_command, write_file }
 
 const radar_off: [u8] = embed "../samples/radar-off.csv"
@@ -227,6 +228,59 @@ test "lying heeled on one heading, or rolling over the tilt limit, brings no war
     write_file("moored", moored)
     expect run_command("card upright moored --min-samples 1")
       == CommandResult { stdout: moored_text.utf8_lossy() }
+  })
+}
+
+// Returns the row for a level field of 10 at this heading. Cape Town's is 23 upward.
+fn tilted_row(heading: F64, pitch: F64, roll: F64) -> Text {
+  (ahead, starboard) = (10.0 * heading.to_radians().cos(), -10.0 * heading.to_radians().sin())
+  ([sp, cp], [sr, cr]) = (samples.sine_and_cosine(pitch), samples.sine_and_cosine(roll))
+  down = ahead * sp - 23.0 * cp
+  field = [ahead * cp + 23.0 * sp, starboard * cr + down * sr, down * cr - starboard * sr]
+  "{field.map(axis => axis.to_fixed(2)).join(",")},{pitch},{roll}\n"
+}
+
+fn signed(degrees: F64) -> Text {
+  if degrees == 0.0 {
+    "0.0"
+  } else if degrees > 0.0 {
+    "+{degrees.to_fixed(1)}"
+  } else {
+    degrees.to_fixed(1)
+  }
+}
+
+test "a card has a warning just if its directions' mean tilt is over 2.0" (seed: u32)
+    with scenarios {
+  var rng = random.new(seed), log = copy header, means = [0.0, 0.0]
+  steady = [8.0 * rng.float() - 4.0, 8.0 * rng.float() - 4.0]
+  for direction in 0..24 {
+    // Two decimals take the fast path, and five don't. The yacht lingers on some headings.
+    (places, size) = ([2, 2, 5][rng.below(3)], [1, 2, 70][rng.below(3)])
+    (heading, sway) = (F64(direction) * 15.0 + 7.5, 4.0 * rng.float() - 2.0)
+    for _ in 0..size {
+      pitch = (steady[0] + sway + rng.float()).round_to(places)
+      roll = (steady[1] - sway - rng.float()).round_to(places)
+      log.add(tilted_row(heading, pitch, roll))
+      means = [means[0] + pitch / F64(24 * size), means[1] + roll / F64(24 * size)]
+      if rng.below(50) == 0 { log.add(tilted_row(heading, 8.0, 35.0) + "0,0,0,7,7\n") }
+    }
+  }
+
+  // A mean that's halfway may round either way.
+  if means.any(mean => (10.0 * mean).floor_mod(1.0).is_near(0.5, 1e-9)) { return }
+  (pitch, roll) = (means[0].round_to(1), means[1].round_to(1))
+  warning = if max(pitch.abs(), roll.abs()) > 2.0 {
+    "Warning: mean pitch {signed(pitch)}, mean roll {signed(roll)}. The card is only for that tilt.\n"
+  } else {
+    ""
+  }
+
+  with_tool(() => {
+    outcome = run_command("card - --min-samples 1", input: log)
+    expect outcome.exit_code == 0 and outcome.stdout.contains(" scatter\n{warning}\nCORRECTION")
+    expect run_command("compare --off - --on on --min-samples 1", input: log).stdout
+      .contains(" scatter\n{warning}\nEQUIPMENT ON")
   })
 }
 
