@@ -12,10 +12,12 @@ None.
 6. We're told to repeat every direction that lacks coverage, and no other.
 7. Steering by the card puts the yacht on the magnetic heading that we wanted, apart from the limits
    that README.md gives.
-8. The report, with its named line, is the same from a file or a pipe, and on any number of cores.
+8. The report, with its named line and its warning, is the same from a file or a pipe, and on any
+   number of cores.
 9. Each row of a log is counted exactly once, as used or as left out.
 10. We get no card if any direction's strongest reading is a spike.
-11. A sample that's over the tilt limit is never named as a glitch.
+11. A sample that's over the tilt limit is never named as a glitch, and never moves the mean pitch
+    or roll.
 
 ## Other rules
 - Directions and arcs are in the compass's uncorrected headings, which is what the helm can steer by.
@@ -34,6 +36,9 @@ None.
   one that's furthest outside, or the lowest direction's in a tie.
 - There's no card if the iron cancels the earth's field on some heading, or leaves less of it than
   three times the scatter.
+- A swing with a card has a warning if its mean pitch or roll is over 2.0° in size, even in a
+  comparison that's withheld. Each direction's used samples are averaged, and then the 24 directions,
+  and that's rounded to a tenth. Angles count to 1e-12°, and a mean that's halfway rounds upward.
 - If a swing has gaps, the report gives those, and leaves any fault in the fit until they're filled.
 - A comparison needs a card for both swings. It says that one card will do if none of the card's 24
   corrections, as printed, changes by more than 1.0°.

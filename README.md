@@ -21,6 +21,12 @@ The samples come from samples/simulate.py. A card begins like this:
 every heading, as from a sensor that's askew to the keel. The card is for a level yacht, and gives
 magnetic headings, so variation still has to be applied.
 
+A steady heel bends the card without any scatter, if there's iron above or below the sensor. So if the
+mean pitch or roll is over 2.0°, the report says so. The card and the exit code don't change, since
+the sensor may just be mounted at that tilt.
+
+    Warning: mean pitch 0.0, mean roll +8.0. The card is only for that tilt.
+
 ## The log
 A log is CSV with a header, and `-` is standard input. Other columns are ignored.
 
@@ -62,7 +68,7 @@ Most of the work is reading the log, so that has a fast path:
 |-|-|
 | sources.stet, pieces.stet | Cut long files into pieces for up to 8 cores, and add the results in order |
 | scanners.stet, shapes.stet | Find the lines, and decode a whole row at once by its pattern of digits |
-| decimals.stet | Levels the decoded rows, eight at a time |
+| decimals.stet | Levels the decoded rows, eight at a time, and totals their pitch and roll |
 | logs.stet, layouts.stet | Read the header and any other row, and word the errors |
 
 The fast path takes ASCII rows of under 64 bytes. x, y and z may have five digits before the point
@@ -101,6 +107,14 @@ The claims are beside the code, with their plain definitions. Lemmas are mostly 
   however the log is cut into batches. No card is issued if any of those is a spike.
 - A sample that's picked to be named as a glitch is within the tilt limit. Which one is picked, and
   finding its file and line, are only tested.
+
+**The mean pitch and roll**
+- Each direction's totals are those of its usable samples' angles, each rounded to 1e-12°, on the
+  fast path too. So they don't depend on how the log is cut into batches.
+- The mean is the average of the 24 directions' own means, to the nearest tenth. Adding or removing
+  samples over the tilt limit never changes it.
+- A warning is worded just if either mean is over 2.0 in size, and `card` words none for a swing with
+  no card. That `compare` doesn't either is only tested, and so are the warning's words and its place.
 
 **Each row is added once.** This is proved a stage at a time, for files that don't change meanwhile.
 - A scanner makes one sample of each line that it takes, unless the line is blank.
@@ -141,12 +155,13 @@ those checks.
 ## What's only tested
 - The fast path places a decimal point as a division would. test/decimals.stet tries every number
   that it can decode.
-- The counts, sums, line numbers and error messages are exactly those of a reader that takes one line
-  at a time (src/plain.tests), on the samples and on generated and damaged logs. That's so however a
-  log is cut into pieces, at whichever row the parser takes over, and in whatever order the cores
-  finish. If a read fails, they're still the same, or the run fails.
+- The counts, sums, angles, strongest samples, line numbers and error messages are exactly those of a
+  reader that takes one line at a time (src/plain.tests), on the samples and on generated and damaged
+  logs. That's so however a log is cut into pieces, at whichever row the parser takes over, and in
+  whatever order the cores finish. If a read fails, they're still the same, or the run fails.
 - The fit, the corrections, the courses to steer and the comparison are right for simulated yachts
   whose iron is known. No real yacht's log has been tried.
 - The words of each refusal, and that a file can't be given twice.
 - The built program's counts and card agree with a separate calculation in test/swing.py, on five
-  million samples. Its report is the same from a pipe or a file, and on 1, 3 or 8 cores.
+  million samples. Its report is the same from a pipe or a file, and on 1, 3 or 8 cores, with a
+  glitch or a warning too.

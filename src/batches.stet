@@ -1,4 +1,5 @@
 // Holds level samples in columns, for the vector loops, on their way from a log to a swing.
+import ./attitudes { Totals }
 import ./decimals { Places, Stage }
 import ./directions
 import ./peaks { Peaks }
@@ -13,6 +14,7 @@ pub type Batch {
   pub readonly ys: List<F64> = [],
   pub readonly labels: List<u8> = [],
   pub readonly peaks: Peaks = peaks.unset,
+  pub readonly angles: Totals = Totals(),
   skipped: List<Skipped> = [],
   pub readonly samples: ProofOnly<List<Sample>> = proof_only([]),  // As they were added
 } where ys.size == xs.size and labels.size == xs.size and size <= xs.size
@@ -21,6 +23,7 @@ pub type Batch {
     directions.stands_for(@xs[at], @ys[at], @labels[at], @samples[at], @max_tilt)
   }
   claim peaks.are_of(@peaks, @xs, @ys, @labels, @size)
+  claim @angles.are_of(@samples, @max_tilt)
   claim every method { identical(@max_tilt, old @max_tilt) }
 
 // In all, this many lines with no sample come before the sample at this index.
@@ -54,7 +57,7 @@ pub spec fn Batch.has_gained(self, before: Batch, count: Int) -> Bool {
 pub fn Batch.clear(edit self) {
   claim @samples.size == 0
 
-  (@size, @peaks, @samples) = (0, peaks.unset, proof_only([]))
+  (@size, @peaks, @angles, @samples) = (0, peaks.unset, Totals(), proof_only([]))
   @skipped.clear()
 }
 
@@ -85,6 +88,7 @@ pub fn Batch.push(edit self, sample: Sample) {
   label = directions.label(sample.x, sample.y, sample.tilt <= @max_tilt)
   (@xs[@size], @ys[@size], @labels[@size]) = (sample.x, sample.y, u8(label))
   peaks.add_one(edit @peaks, @xs, @ys, @labels, @size)
+  if label != directions.left_out { @angles.add_sample(label, sample) }
   @size += 1
   @samples = proof_only(@samples + [sample])
 }
@@ -105,6 +109,7 @@ pub fn Batch.push_rows(edit self, edit stage: Stage, count: Size, places: Places
     edit @xs[at..end],
     edit @ys[at..end],
     edit @labels[at..end],
+    edit @angles,
   )
   peaks.add(edit @peaks, @xs, @ys, @labels, @size, @size + count)
   @size += count

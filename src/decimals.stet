@@ -3,6 +3,7 @@
 part proofs/decimals
 
 import masks
+import ./attitudes { Axis, Totals }
 import ./directions
 import ./samples { Reading, Sample, TiltLimit }
 
@@ -251,7 +252,8 @@ spec fn Stage.leveled(self, at: Int, places: Places) -> (F64, F64) {
   )
 }
 
-// Levels the first `count` rows, and blank ones up to the end of their last group.
+// Levels the first `count` rows, and blank ones up to the end of their last group. Adds the usable
+// ones' angles to `totals`.
 pub inline fn Stage.level_rows(
   edit self,
   count: Size,
@@ -260,6 +262,7 @@ pub inline fn Stage.level_rows(
   edit xs: [F64],
   edit ys: [F64],
   edit labels: [u8],
+  edit totals: Totals,
 ) {
   require count <= capacity, labels.size == count.round_up(group_size)
   require xs.size == labels.size, ys.size == labels.size
@@ -273,12 +276,30 @@ pub inline fn Stage.level_rows(
     )
   }
 
+  spec added = (old @rows)[..count].map(row => sample_of(row, places))
+  claim every direction in 0..directions.count {
+    every axis in 0..2 {
+      totals.exact(direction, axis) - (old totals).exact(direction, axis)
+        == attitudes.plain_total(added, max_tilt, direction, axis)
+    }
+  }
+
   @transpose(count, max_tilt)
   @level(places, edit xs, edit ys, edit labels)
   prove every row in 0..count {
     directions.stands_for(xs[row], ys[row], labels[row], sample_of(@rows[row], places), max_tilt)
   } by {
     levels_plainly(self, row, places, max_tilt)
+  }
+
+  @add_angles(labels[..count], edit totals)
+  prove every direction in 0..directions.count {
+    every axis in 0..2 {
+      @angle_sum(labels[..count], count, direction, axis) * attitudes.units_per_hundredth
+        == attitudes.plain_total(added, max_tilt, direction, axis)
+    }
+  } by {
+    angles_add_plainly(self, labels[..count], added, count, places, max_tilt, direction, axis)
   }
 }
 
@@ -320,4 +341,74 @@ simd fn Stage.level(self, places: Places, edit xs: [F64], edit ys: [F64], edit l
     for k in 0..group_size { labels[at + k] = u8(found[k]) }
     at += group_size
   }
+}
+
+// In a slow turn, most spans of this many rows have just one label.
+const span = 32
+
+// Adds the pitch and roll of each transposed row to its direction's total, unless it's left out.
+simd fn Stage.add_angles(self, labels: [u8], edit totals: Totals) {
+  require labels.size <= capacity
+  claim @has_added(totals, old totals, labels, 0, labels.size)
+
+  var at: Size = 0
+  while at + span <= labels.size {
+    invariant at <= labels.size and @has_added(totals, old totals, labels, 0, at)
+
+    first = labels[at]
+    if masks.bitmask_x32(k => labels[at + k] != first) == 0 {
+      (pitch, roll) = @span_sums(at)
+      totals.add_hundredths(first, pitch, roll)
+      prove every direction in 0..directions.count {
+        every axis in 0..2 {
+          @angle_sum(labels, at + span, direction, axis) - @angle_sum(labels, at, direction, axis)
+            == if first == direction { @run_sum(at, span, axis) } else { 0 }
+        }
+      } by {
+        run_has_one_label(self, labels, at, span, direction, axis)
+      }
+    } else {
+      @add_singly(labels, at, at + span, edit totals)
+    }
+
+    at += span
+  }
+
+  @add_singly(labels, at, labels.size, edit totals)
+}
+
+inline fn Stage.add_singly(self, labels: [u8], start: Size, end: Size, edit totals: Totals) {
+  require start <= end <= labels.size <= capacity
+  claim @has_added(totals, old totals, labels, start, end)
+
+  for row in start..end {
+    invariant @has_added(totals, old totals, labels, start, row)
+
+    totals.add_hundredths(labels[row], @hundredths(row, 0), @hundredths(row, 1))
+  }
+}
+
+inline fn Stage.hundredths(self, row: Size, axis: Axis) -> Int {
+  require row < capacity
+
+  Int(@angles[2 * row + axis]) - max_angle
+}
+
+// Returns the total pitch and roll of the span at this row, in hundredths.
+inline fn Stage.span_sums(self, at: Size) -> (Int, Int) {
+  require at + span <= capacity
+  claim result.0 == @run_sum(at, span, 0) and result.1 == @run_sum(at, span, 1) by {
+    unfold @run_sum(at, span, 0) 33
+    unfold @run_sum(at, span, 1) 33
+  }
+
+  // The even lanes have pitches, and the odd ones rolls.
+  var lanes = [i32(0); 8]
+  for part in 0..span / 4 {
+    for k in 0..8 { lanes[k] += @angles[2 * at + 8 * part + k] }
+  }
+
+  pitch: Int = lanes[0] + lanes[2] + lanes[4] + lanes[6]
+  roll: Int = lanes[1] + lanes[3] + lanes[5] + lanes[7]
+  (pitch - span * max_angle, roll - span * max_angle)
 }

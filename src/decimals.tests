@@ -43,6 +43,11 @@ fn expect_plain_samples(rows: [[Int; 5]], places: Places, max_tilt: F64) {
   }
 
   expect fast.peaks == plain.peaks
+  for direction in 0..directions.count {
+    for axis in 0..2 {
+      expect fast.angles.get(direction, axis) == plain.angles.get(direction, axis)
+    }
+  }
 }
 
 test "scaling rounds as reading the number does" (seed: u32, places: Places) {

@@ -14,6 +14,7 @@ pub data Totals {
   counts: Counts = [0; 24],
   strongest: Strongest? = none,
   strongest_toward: [Strongest?; 24] = [none; 24],
+  angles: [[i128; 2]; 24] = [[0; 2]; 24],
   sums: List<F64> = [],
 }
 
@@ -24,11 +25,17 @@ pub fn outcome_of(swing: Swing) -> Outcome {
     for y_power in 0..=degree { sums.push(powers.sum(degree - y_power, y_power)) }
   }
 
+  var angles: [[i128; 2]; 24] = [[0; 2]; 24]
+  for direction in 0..24 {
+    for axis in 0..2 { angles[direction][axis] = swing.angles.get(direction, axis) }
+  }
+
   :read(Totals {
     samples_read: swing.samples_read,
     counts: swing.counts,
     strongest: swing.strongest(),
     strongest_toward: swing.strongest_toward,
+    angles,
     sums,
   })
 }
@@ -48,6 +55,11 @@ pub fn read(logs: [(Text, List<u8>)], max_tilt: F64) -> Outcome {
         totals.counts[direction] += 1
         for term, product in products(sample.x, sample.y) {
           lanes[direction][term][index % 4] += product
+        }
+
+        for axis, degrees in [sample.pitch, sample.roll] {
+          totals.angles[direction][axis] += (1e12 * degrees).round().to_int()
+            else panic("too steep")
         }
 
         strength = sample.x * sample.x + sample.y * sample.y
@@ -81,6 +93,8 @@ fn level(reading: Reading) -> Sample {
     x: reading.x * pitch.cos() + down * pitch.sin(),
     y: reading.z * roll.sin() - reading.y * roll.cos(),
     tilt: reading.pitch.hypot(reading.roll).round_to(12),  // A tie stays a tie.
+    pitch: reading.pitch,
+    roll: reading.roll,
   }
 }
 

@@ -11,7 +11,7 @@ pub data Report { text: Text, is_issued: Bool }
 pub fn card_report(swing: Swing, standard: Standard) -> Report {
   claim result.is_issued == cards.earns_card(swing, standard)
   claim if result.is_issued { cards.is_complete(swing, standard) }
-  claim if not result.is_issued { card_text never called }
+  claim if not result.is_issued { card_text never called and tilt_warning never called }
 
   summary = "{samples_line(swing)}\n{coverage_table(swing, standard)}\n"
   card = cards.issue(swing, standard) catch refusal {
@@ -19,7 +19,10 @@ pub fn card_report(swing: Swing, standard: Standard) -> Report {
     return Report { text: "{summary}NO CARD: {reason}", is_issued: false }
   }
 
-  Report { text: "{summary}{fit_line(card)}\n{card_text(card)}", is_issued: true }
+  Report {
+    text: "{summary}{fit_line(card)}{tilt_warning(swing)}\n{card_text(card)}",
+    is_issued: true,
+  }
 }
 
 // Compares two swings only if each earns a card. It reports on both either way, so that the crew
@@ -48,7 +51,7 @@ fn add_section(edit text: Text, title: Str, swing: Swing, standard: Standard) ->
     return none
   }
 
-  text.add("{fit_line(card)}\n")
+  text.add("{fit_line(card)}{tilt_warning(swing)}\n")
   card
 }
 
@@ -111,6 +114,21 @@ fn fit_line(card: Card) -> Text {
   offset = ellipse.center.x.hypot(ellipse.center.y) / (longest * shortest).sqrt()
   "Ellipse: {percent(offset)} off center, {percent(longest / shortest - 1.0)} out of round, "
     + "{percent(card.fit.scatter)} scatter\n"
+}
+
+// In tenths of a degree
+const negligible_tilt = 20
+
+// Leveling takes the iron's vertical field for the earth's, so a steady tilt bends the card without
+// any scatter. It's no reason to refuse one, since the sensor may be mounted at that tilt.
+fn tilt_warning(swing: Swing) -> Text {
+  claim result.is_empty()
+    == (-20 <= swing.mean_attitude().0 <= 20 and -20 <= swing.mean_attitude().1 <= 20)
+
+  (pitch, roll) = swing.mean_attitude()
+  if max(pitch.abs(), roll.abs()) <= negligible_tilt { return "" }
+  "Warning: mean pitch {headings.signed_text(pitch)}, mean roll {headings.signed_text(roll)}. "
+    + "The card is only for that tilt.\n"
 }
 
 fn percent(share: F64) -> Text { "{(100.0 * share).to_fixed(1)}%" }

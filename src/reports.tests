@@ -137,3 +137,26 @@ test "glitches on any heading get no card, and the report names the right one" (
     expect report.is_issued
   }
 }
+
+test "the mean tilt is rounded to a tenth before it's judged" {
+  (pitch, roll, figures) = each(
+    (2.0499999, -2.0499999, ""),
+    (2.0500001, -0.049, "pitch +2.1, mean roll 0.0"),
+    (0.051, -2.0500001, "pitch +0.1, mean roll -2.1"),
+    (-90.0, 0.0, "pitch -90.0, mean roll 0.0"),
+  )
+
+  swing = swing_of(Yacht {}.turn().map(sample => Sample { ..sample, pitch, roll }))
+  warning = "Warning: mean {figures}. The card is only for that tilt.\n"
+  expect tilt_warning(swing) == if figures.is_empty() { "" } else { warning }
+}
+
+test "only a swing that has a card has a warning, even if there's no comparison" {
+  drawn = Yacht {}.turn().map(sample => Sample { ..sample, roll: 8.0 })
+  refused = swing_of(each(drawn[..300], drawn + [Sample { x: 22.0, y: 0.0, tilt: 0.0 }]))
+  expect not card_report(refused, usual).text.contains("Warning")
+
+  text = comparison_report(swing_of(drawn), refused, usual).text
+  expect text.count("Warning") == 1
+  expect text.contains("roll +8.0. The card is only for that tilt.\n\nEQUIPMENT ON")
+}

@@ -5,8 +5,8 @@
 pub data Reading { x: F64, y: F64, z: F64, pitch: F64, roll: F64 }
 
 // The horizontal field, with x ahead and y to port. The compass heading is then the usual angle of
-// the point (x, y). The tilt is in degrees.
-pub data Sample { x: F64, y: F64, tilt: F64 }
+// the point (x, y). The tilt, and the pitch and roll that make it up, are in degrees.
+pub data Sample { x: F64, y: F64, tilt: F64, pitch: F64 = 0.0, roll: F64 = 0.0 }
 
 // In degrees
 pub type TiltLimit = F64 where 0.0 <= it <= 90.0, "must be from 0 to 90"
@@ -15,7 +15,7 @@ pub type TiltLimit = F64 where 0.0 <= it <= 90.0, "must be from 0 to 90"
 // horizontally, so without this each degree of heel would turn the heading by two or more.
 pub fn Reading.level(self) -> Sample {
   (x, y) = horizontal(@x, @y, @z, sine_and_cosine(@pitch), sine_and_cosine(@roll))
-  Sample { x, y, tilt: tilt(@pitch, @roll) }
+  Sample { x, y, tilt: tilt(@pitch, @roll), pitch: @pitch, roll: @roll }
 }
 
 // The claims about counts take a sample's tilt from `level`, so this says what that is.

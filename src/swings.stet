@@ -1,6 +1,7 @@
 // All that's kept of one swing, which may have been recorded in several logs.
 part proofs/swings
 
+import ./attitudes { Totals }
 import ./batches { Batch }
 import ./directions { Counts }
 import ./ellipses { Point }
@@ -16,6 +17,7 @@ pub type Swing {
   pub readonly samples_read: Int = 0,
   pub readonly counts: Counts = [0; directions.count],
   pub readonly strongest_toward: [Strongest?; directions.count] = [none; directions.count],
+  pub readonly angles: Totals = Totals(),
   sums: Sums,
   pub readonly samples: ProofOnly<List<Sample>> = proof_only([]),  // All that have been added
 }
@@ -26,6 +28,7 @@ pub type Swing {
   claim identical(@samples, @sums.samples()) and identical(@max_tilt, @sums.max_tilt)
 
   claim are_strongest_of(@strongest_toward, @samples, @max_tilt)
+  claim @angles.are_of(@samples, @max_tilt)
   claim every method { identical(@max_tilt, old @max_tilt) }
 
 spec fn are_strongest_of(strongest: [Strongest?], drawn: [Sample], max_tilt: F64) -> Bool {
@@ -115,6 +118,31 @@ pub proof fn tilted_samples_never_move_the_fit(a: Swing, b: Swing) {
   }
 }
 
+// Samples over the tilt limit can be added or removed anywhere, and the mean stays the same.
+pub proof fn tilted_samples_never_move_the_mean(a: Swing, b: Swing) {
+  require identical(a.max_tilt, b.max_tilt), every count in a.counts { count > 0 }
+  require identical(within(a.samples, a.max_tilt), within(b.samples, b.max_tilt))
+  claim if a.mean_attitude() returns first {
+    if b.mean_attitude() returns second { first == second }
+  }
+
+  prove every direction in 0..directions.count {
+    a.counts[direction] == b.counts[direction] and every axis in 0..2 {
+      a.angles.exact(direction, axis) == b.angles.exact(direction, axis)
+    }
+  } by {
+    tilted_samples_add_nothing(a.samples, a.max_tilt, direction)
+    tilted_samples_add_nothing(b.samples, b.max_tilt, direction)
+  }
+
+  prove a.angles.sum_of_means(a.counts, 0) == b.angles.sum_of_means(b.counts, 0)
+  prove a.angles.sum_of_means(a.counts, 1) == b.angles.sum_of_means(b.counts, 1)
+}
+
+spec fn within(drawn: [Sample], max_tilt: F64) -> List<Sample> {
+  drawn.filter(sample => sample.tilt <= max_tilt)
+}
+
 type InBlock = Int where 0 <= it <= block_size
 
 // A direction's strongest usable sample, with its index in the swing and where it was logged. One
@@ -135,6 +163,11 @@ pub fn Swing.samples_used(self) -> Int { @counts.sum() }
 // Each direction has the same weight in the fit. Otherwise a logger that was left running on one
 // heading would bend the ellipse toward the noise there, by several degrees.
 pub fn Swing.powers(self) -> Powers { Powers.balanced(@sums.adders.map(adder => adder.powers())) }
+
+// Returns the mean pitch and roll, in tenths of a degree. Every direction has to have a sample.
+pub fn Swing.mean_attitude(self) -> (Int, Int) {
+  (@angles.mean(@counts, 0), @angles.mean(@counts, 1))
+}
 
 // `place_of` says where the sample at an index of the batch was logged.
 pub fn Swing.add(edit self, batch: Batch, place_of: fn(Int) -> Text) {
@@ -166,6 +199,7 @@ pub fn Swing.add(edit self, batch: Batch, place_of: fn(Int) -> Text) {
   }
 
   add_peaks(edit @strongest_toward, batch, @samples_read, @samples, place_of)
+  @angles.add(batch.angles)
   @samples_read += batch.size
   @samples = proof_only(@samples + batch.samples)
 }

@@ -95,6 +95,18 @@ for cores in ["1", "3", "8"]:
     refusal = card_of_files(["glitch.csv"], cores)
     assert refusal.stdout == piped.stdout.replace("standard input", "glitch.csv"), refusal
 
+# The mean roll is halfway, where the least change in rounding would show. Some rows are too long for
+# the fast path.
+heeled = header + "\n" + "".join(
+    f"{'0' * (70 if n % 997 == 0 else 1)},{10 * cos(n / 900):.2f},{10 * sin(n / 900):.2f},0,-3.1,2.05\n"
+    for n in range(400_000))
+with open("heeled.csv", "w") as file:
+    file.write(heeled)
+warned = card(heeled)
+assert "scatter\nWarning: mean pitch -3.1, mean roll +2.1. The card" in warned, warned
+for cores in ["1", "3", "8"]:
+    assert card_of_files(["heeled.csv"], cores).stdout == warned, cores
+
 # A file that's both named and redirected would have each of its rows counted twice.
 for names in [["long.csv", "-"], ["-", "long.csv"]]:
     with open("long.csv") as file:

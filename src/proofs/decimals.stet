@@ -79,3 +79,97 @@ proof fn levels_plainly(stage: Stage, at: Int, places: Places, max_tilt: TiltLim
     table_has_sines(stage.angles[2 * at + 1], quad(row, 7))
   }
 }
+
+// The total of one angle in so many rows, in hundredths
+spec fn Stage.run_sum(self, start: Int, size: Int, axis: Axis) -> Int {
+  require 0 <= start, start + size <= capacity
+  decreases size
+
+  if size <= 0 { return 0 }
+  @run_sum(start, size - 1, axis) + @hundredths(start + size - 1, axis)
+}
+
+// The same for those of the first `size` rows that have this direction
+spec fn Stage.angle_sum(self, labels: [u8], size: Int, direction: Int, axis: Axis) -> Int {
+  require size <= labels.size <= capacity
+  decreases size
+
+  if size <= 0 { return 0 }
+  @angle_sum(labels, size - 1, direction, axis)
+    + if labels[size - 1] == direction { @hundredths(size - 1, axis) } else { 0 }
+}
+
+// Whether `totals` is `before` with the angles of the rows from `start` up to `end`
+spec fn Stage.has_added(
+  self,
+  totals: Totals,
+  before: Totals,
+  labels: [u8],
+  start: Int,
+  end: Int,
+) -> Bool {
+  require start <= end <= labels.size <= capacity
+
+  every direction in 0..directions.count {
+    every axis in 0..2 {
+      gain = @angle_sum(labels, end, direction, axis) - @angle_sum(labels, start, direction, axis)
+      totals.exact(direction, axis)
+        == before.exact(direction, axis) + gain * attitudes.units_per_hundredth
+    }
+  }
+}
+
+proof fn run_has_one_label(
+  stage: Stage,
+  labels: [u8],
+  start: Int,
+  size: Int,
+  direction: Int,
+  axis: Axis,
+) {
+  require 0 <= start < labels.size, 0 <= size, start + size <= labels.size <= capacity
+  require every row in start..start + size { labels[row] == labels[start] }
+  decreases size
+  claim stage.angle_sum(labels, start + size, direction, axis)
+    == stage.angle_sum(labels, start, direction, axis)
+      + if labels[start] == direction { stage.run_sum(start, size, axis) } else { 0 }
+
+  if size > 0 {
+    run_has_one_label(stage, labels, start, size - 1, direction, axis)
+  }
+}
+
+proof fn hundredths_are_whole_units(hundredths: Int) {
+  require -32_768 <= hundredths <= 32_767
+  claim (F64(hundredths) / 100.0 * 1e12).round().to_int() == hundredths * 10_000_000_000
+}
+
+proof fn angles_add_plainly(
+  stage: Stage,
+  labels: [u8],
+  added: [Sample],
+  size: Int,
+  places: Places,
+  max_tilt: TiltLimit,
+  direction: Int,
+  axis: Axis,
+) {
+  require 0 <= size <= labels.size <= capacity, added.size == labels.size
+  require 0 <= direction < directions.count
+  require every row, sample in added {
+    identical(sample, sample_of(stage.rows[row], places))
+      and stage.has_numbers(row)
+      and labels[row] == directions.plain_label(sample.x, sample.y, sample.tilt <= max_tilt)
+  }
+
+  decreases size
+  claim stage.angle_sum(labels, size, direction, axis) * attitudes.units_per_hundredth
+    == attitudes.plain_total(added[..size], max_tilt, direction, axis)
+
+  if size > 0 {
+    spec row = stage.rows[size - 1]
+    angles_add_plainly(stage, labels, added, size - 1, places, max_tilt, direction, axis)
+    steep_is_outside(quad(row, 6), quad(row, 7), max_tilt)
+    hundredths_are_whole_units(quad(row, 6 + axis))
+  }
+}

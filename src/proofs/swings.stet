@@ -126,3 +126,13 @@ proof fn stronger_wins(
 
   peak_is_strongest(batch, direction)
 }
+
+proof fn tilted_samples_add_nothing(drawn: [Sample], max_tilt: F64, direction: Int) {
+  spec kept = within(drawn, max_tilt)
+  claim directions.plain_count(kept, max_tilt, direction)
+    == directions.plain_count(drawn, max_tilt, direction)
+  claim attitudes.plain_total(kept, max_tilt, direction, 0)
+    == attitudes.plain_total(drawn, max_tilt, direction, 0)
+  claim attitudes.plain_total(kept, max_tilt, direction, 1)
+    == attitudes.plain_total(drawn, max_tilt, direction, 1)
+}

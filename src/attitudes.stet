@@ -1,0 +1,100 @@
+// Finds the pitch and roll that a swing was made at. The angles are added up as whole numbers, so
+// the totals don't depend on how a log is cut up, or on which path its rows take.
+import ./directions { Counts, Direction }
+import ./samples { Sample }
+
+// A unit is 1e-12 degrees.
+pub const units_per_hundredth = 10_000_000_000
+
+// 0 is the pitch, and 1 is the roll.
+pub type Axis = Int where 0 <= it < 2
+
+// Each direction's total pitch and roll. The fast path's share is kept in hundredths of a degree,
+// which are quicker to add.
+pub type Totals {
+  units: [[i128; 2]; directions.count] = [[0; 2]; directions.count],
+  hundredths: [[Int; 2]; directions.count] = [[0; 2]; directions.count],
+}
+
+pub fn Totals.new() -> Totals { Totals {} }
+
+// In units
+pub spec fn Totals.exact(self, direction: Direction, axis: Axis) -> Int {
+  @units[direction][axis] + @hundredths[direction][axis] * units_per_hundredth
+}
+
+pub fn Totals.get(self, direction: Direction, axis: Axis) -> i128 {
+  claim result == @exact(direction, axis)
+
+  @units[direction][axis] + i128(@hundredths[direction][axis]) * units_per_hundredth
+}
+
+pub spec fn plain_units(sample: Sample, axis: Int) -> Int {
+  degrees = if axis == 0 { sample.pitch } else { sample.roll }
+  (degrees * 1e12).round().to_int() else 0
+}
+
+// The plain total, made one sample at a time
+pub spec fn plain_total(drawn: [Sample], max_tilt: F64, direction: Int, axis: Int) -> Int {
+  drawn.sum(sample => {
+    if directions.is_counted(sample, max_tilt, direction) { plain_units(sample, axis) } else { 0 }
+  })
+}
+
+// Whether these are the totals of just the usable samples
+pub spec fn Totals.are_of(self, drawn: [Sample], max_tilt: F64) -> Bool {
+  every direction in 0..directions.count {
+    every axis in 0..2 {
+      @exact(direction, axis) == plain_total(drawn, max_tilt, direction, axis)
+    }
+  }
+}
+
+fn to_units(degrees: F64) -> Int {
+  (degrees * 1e12).round().to_int() else panic("a log's angles are within 180 degrees")
+}
+
+pub fn Totals.add_sample(edit self, direction: Direction, sample: Sample) {
+  @units[direction][0] += to_units(sample.pitch)
+  @units[direction][1] += to_units(sample.roll)
+}
+
+// A label that isn't a direction adds nothing.
+pub inline fn Totals.add_hundredths(edit self, label: u8, pitch: Int, roll: Int) {
+  if label >= directions.count { return }
+  @hundredths[label][0] += pitch
+  @hundredths[label][1] += roll
+}
+
+pub fn Totals.add(edit self, more: Totals) {
+  claim every direction in 0..directions.count {
+    every axis in 0..2 {
+      @exact(direction, axis) == (old self).exact(direction, axis) + more.exact(direction, axis)
+    }
+  }
+
+  for direction in 0..directions.count {
+    for axis in 0..2 { @units[direction][axis] += more.get(direction, axis) }
+  }
+}
+
+pub spec fn Totals.sum_of_means(self, counts: Counts, axis: Axis) -> Int {
+  require every count in counts { count > 0 }
+
+  range_list(0, directions.count).sum(direction => @exact(direction, axis) / counts[direction])
+}
+
+// Averages the directions' own means, so that lying on one heading doesn't sway it. The answer is
+// in tenths of a degree.
+pub fn Totals.mean(self, counts: Counts, axis: Axis) -> Int {
+  require every count in counts { count > 0 }
+
+  // It's within half a tenth of a degree, which is 5e10 units, of the average.
+  spec error = @sum_of_means(counts, axis) - 24 * result * 100_000_000_000
+  claim -24 * 50_000_000_000 <= error < 24 * 50_000_000_000
+
+  var sum: i128 = 0
+  for direction, count in counts { sum += @get(direction, axis) / count }
+  divisor = directions.count * 10 * units_per_hundredth
+  Int((sum + divisor / 2).floor_div(divisor))
+}
