@@ -19,6 +19,7 @@ const leaning: [u8] = embed "../test/logs/leaning.csv"
 const bow_down: [u8] = embed "../test/logs/bow-down.csv"
 const upright: [u8] = embed "../test/logs/upright.csv"
 const moored: [u8] = embed "../test/logs/moored.csv"
+const rough: [u8] = embed "../test/logs/rough.csv"
 const heeled_text: [u8] = embed "../test/expected/heeled.txt"
 const bow_down_text: [u8] = embed "../test/expected/bow-down.txt"
 const moored_text: [u8] = embed "../test/expected/moored.txt"
@@ -89,6 +90,15 @@ test "the options move the limits" with scenarios {
       "the readings scatter by 1.3% around the ellipse, and the limit is 1.0%.\n"
         + "{repeat_advice}off, line "
     )
+  })
+}
+
+test "a scatter that's just over its limit isn't printed as the limit" with scenarios {
+  with_tool(() => {
+    write_file("rough.csv", rough)
+    expect refusal("card rough.csv --min-samples 1 --max-scatter 2.96")
+      == "the readings scatter by 2.98% around the ellipse, and the limit is 2.96%.\n"
+        + "{repeat_advice}rough.csv, line 49\n"
   })
 }
 
