@@ -160,3 +160,29 @@ test "only a swing that has a card has a warning, even if there's no comparison"
   expect text.count("Warning") == 1
   expect text.contains("roll +8.0. The card is only for that tilt.\n\nEQUIPMENT ON")
 }
+
+test "a refusal's scatter reads as more than its limit, in the fewest decimals" (seed: u32) {
+  var rng = random.new(seed)
+  (noise, glitch) = (0.05 + rng.float(), [0.0, 20.0][rng.below(2)])
+  drawn = Yacht {}.turn(0, 720).map(s => {
+    Sample { ..s, x: s.x + noise * rng.normal(), y: s.y + noise * rng.normal() }
+  })
+
+  swing = swing_of(drawn + [Sample { x: glitch, y: 0.0, tilt: 0.0 }])
+  scatter = ellipses.fit(swing.powers())?.scatter else panic("no fit")
+  max_scatter = scatter * (1.0 - F64(10).powi(-1 - rng.below(10)))
+  standard = Standard { min_samples: 1, max_scatter }
+  for report in [card_report(swing, standard), comparison_report(swing, swing, standard)] {
+    (_, some(rest)) = report.text.cut_text("scatter by ") else panic("it's over the limit")
+    words = rest.split(' ').list()
+    (shown, limit) = (words[0].cut('%').0, words[8].cut('%').0)
+    places = shown.size - 1 - (shown.find('.') else panic("it has decimals"))
+    expect 1 <= places <= 6
+    expect shown == (100.0 * scatter).to_fixed(places)
+    expect limit == (100.0 * max_scatter).to_fixed(places)
+    expect shown != limit or places == 6
+    for fewer in 1..places {
+      expect (100.0 * scatter).to_fixed(fewer) == (100.0 * max_scatter).to_fixed(fewer)
+    }
+  }
+}
