@@ -26,7 +26,8 @@ None.
   no horizontal field is left out.
 - Each direction has the same weight in the fit, however long the yacht stayed on it.
 - A curve that's over 19.95 times as long as it's wide doesn't count as an ellipse.
-- There's no card if the scatter is over `--max-scatter`.
+- There's no card if the scatter is over `--max-scatter`. The refusal gives both figures with the
+  fewest decimals that tell them apart, from one up to six, or six if none do.
 - A spike is a reading that's outside the ellipse by over five times `--max-scatter`. Each direction's
   strongest used reading is tested, or the earliest in a tie. No reading is dropped as a glitch
   without the crew's say.

@@ -131,7 +131,7 @@ fn tilt_warning(swing: Swing) -> Text {
     + "The card is only for that tilt.\n"
 }
 
-fn percent(share: F64) -> Text { "{(100.0 * share).to_fixed(1)}%" }
+fn percent(share: F64, places: Int = 1) -> Text { "{(100.0 * share).to_fixed(places)}%" }
 
 fn card_text(card: Card) -> Text {
   var rows: List<List<Text>> = [
@@ -180,9 +180,17 @@ fn refusal_text(refusal: Refusal, swing: Swing, standard: Standard) -> Text {
 const repeat_advice =
   "Repeat the whole swing in calm water, away from steel, and switch nothing on or off.\n"
 
+const max_places = 6
+
+// Gives the fewest decimals that tell the scatter from its limit.
 fn scatter_text(scatter: F64, standard: Standard) -> Text {
-  "the readings scatter by {percent(scatter)} around the ellipse, and the limit is "
-    + "{percent(standard.max_scatter)}.\n{repeat_advice}"
+  var places = 1
+  while places < max_places and percent(scatter, places) == percent(standard.max_scatter, places) {
+    places += 1
+  }
+
+  "the readings scatter by {percent(scatter, places)} around the ellipse, and the limit is "
+    + "{percent(standard.max_scatter, places)}.\n{repeat_advice}"
 }
 
 fn spike_hint(swing: Swing) -> Text {

@@ -77,7 +77,8 @@ test "a swing is sent around again just if it's too scattered, whatever else is 
   is_scattered = fit.scatter > standard.max_scatter
   for report in [card_report(swing, standard), comparison_report(swing, swing, standard)] {
     expect report.text.contains("Repeat the whole swing") == is_scattered
-    expect report.text.contains("scatter by {percent(fit.scatter)}") == is_scattered
+    expect report.text.contains("scatter by ") == is_scattered
+    expect report.text.contains(scatter_text(fit.scatter, standard)) == is_scattered
   }
 }
 
