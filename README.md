@@ -161,6 +161,8 @@ those checks.
   whatever order the cores finish. If a read fails, they're still the same, or the run fails.
 - The fit, the corrections, the courses to steer and the comparison are right for simulated yachts
   whose iron is known. No real yacht's log has been tried.
+- A covered swing gets a card for any ellipse within the limits, however long and far off center. That's
+  tried up to 19.94 times as long as wide, with the iron canceling up to 99.99% of the field.
 - The words of each refusal, and that a file can't be given twice.
 - The built program's counts and card agree with a separate calculation in test/swing.py, on five
   million samples. Its report is the same from a pipe or a file, and on 1, 3 or 8 cores, with a

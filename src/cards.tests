@@ -153,3 +153,52 @@ test "a weaker spike is only reported if nothing else is wrong" {
   expect issue(swing, usual) fails :overpowered
   expect issue(swing, Standard { ..usual, max_scatter: 0.029 }) fails :scattered(_)
 }
+
+// An ellipse with radii of `length` and 1, whose long axis is at the heading `axis`. The origin is
+// `offset` radii from its center, at `bearing` degrees from that axis once it's been made round.
+data Oval { length: F64, axis: F64, offset: F64, bearing: F64, unit: F64 = 1.0 }
+
+fn Oval.sample(self, compass: F64) -> Sample {
+  (ray, start) = (Point.at(compass - @axis), Point.at(@bearing))
+  (along, across) = (ray.x / @length, ray.y)
+  (a, b) = (along * along + across * across, @offset * (start.x * along + start.y * across))
+  reach = @unit * ((b * b + a * (1.0 - @offset * @offset)).sqrt() - b) / a
+  Sample { x: reach * Point.at(compass).x, y: reach * Point.at(compass).y, tilt: 0.0 }
+}
+
+// Takes one sample in each direction, at so many degrees into it. What's expected comes from the
+// oval and not from the fit, so a fit that gives up too soon can't excuse itself.
+fn expect_card(oval: Oval, degrees_into: fn(Int) -> F64) {
+  drawn =
+    List.filled_by(24, direction => oval.sample(F64(15 * direction) + degrees_into(direction)))
+  ellipse = issue(swing_of(drawn), Standard { min_samples: 1, max_scatter: 0.1 }).fit.ellipse
+  (longest, shortest) = ellipse.radii()
+  expect (longest / oval.unit).is_near(oval.length, 1e-3)
+  expect (shortest / oval.unit).is_near(1.0, 1e-3)
+  expect ellipse.radii_to_origin().is_near(oval.offset, 1e-5)
+}
+
+test "any ellipse within the limits gets a card, however long and far off center" (seed: u32) {
+  var rng = random.new(seed)
+  oval = Oval {
+    length: [1.0 + 18.94 * rng.float(), 19.94][rng.below(2)],
+    axis: 360.0 * rng.float(),
+    offset: [0.9999 * rng.float(), 1.0 - F64(10).powi(-1 - rng.below(4))][rng.below(2)],
+    bearing: [360.0 * rng.float(), 0.0][rng.below(2)],
+    unit: F64(10).powi(rng.below(41) - 20),
+  }
+
+  expect_card(oval, _ => [0.001, 15.0 * rng.float(), 14.999][rng.below(3)])
+}
+
+// A search found no smaller pivots than these, at about 2e-8 of their first values. The origin is
+// at the tip, and the only two samples far from it are side by side on the long axis.
+test "the ellipses that are hardest to fit get a card" {
+  edge = each(0..24)
+  oval = Oval { length: 19.94, axis: F64(15 * edge), offset: 0.9999, bearing: 180.0 }
+  expect_card(oval, direction => {
+    is_after = (direction - edge).floor_mod(24) < 12
+    is_beside = direction == edge or (direction + 1) % 24 == edge
+    if is_after == is_beside { 0.001 } else { 14.999 }
+  })
+}

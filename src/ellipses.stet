@@ -24,7 +24,8 @@ pub data Fit { ellipse: Ellipse, scatter: F64 }
 // xx yy - xy², it's 19.95 times as long as it's wide.
 const min_determinant = 0.01
 
-// A pivot that has shrunk to this share of its first value is mostly rounding error.
+// A pivot that has shrunk to this share of its first value is mostly rounding error. A covered
+// swing within the limits can bring one down to about 2e-8, and src/cards.tests tries those.
 const min_pivot_share = 1e-10
 
 data Term { factor: F64 = 1.0, x: Exponent = 0, y: Exponent = 0 }

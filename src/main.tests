@@ -20,6 +20,8 @@ const bow_down: [u8] = embed "../test/logs/bow-down.csv"
 const upright: [u8] = embed "../test/logs/upright.csv"
 const moored: [u8] = embed "../test/logs/moored.csv"
 const rough: [u8] = embed "../test/logs/rough.csv"
+const long: [u8] = embed "../test/logs/long.csv"
+const long_text: [u8] = embed "../test/expected/long.txt"
 const heeled_text: [u8] = embed "../test/expected/heeled.txt"
 const bow_down_text: [u8] = embed "../test/expected/bow-down.txt"
 const moored_text: [u8] = embed "../test/expected/moored.txt"
@@ -208,6 +210,14 @@ test "iron that all but cancels the earth's field is reported" with scenarios {
     expect refusal("compare --off off --on inner --on outer --min-samples 1")
       == "{words}\nNO COMPARISON: both swings need a card.\n"
     expect run_command("card outer --min-samples 1").exit_code == 0
+  })
+}
+
+test "a long ellipse that's far off center gets a card" with scenarios {
+  with_tool(() => {
+    write_file("long", long)
+    expect run_command("card long --min-samples 1")
+      == CommandResult { stdout: long_text.utf8_lossy() }
   })
 }
 
