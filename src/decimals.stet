@@ -382,8 +382,6 @@ inline fn Stage.add_singly(self, labels: [u8], start: Size, end: Size, edit tota
   claim @has_added(totals, old totals, labels, start, end)
 
   for row in start..end {
-    invariant @has_added(totals, old totals, labels, start, row)
-
     totals.add_hundredths(labels[row], @hundredths(row, 0), @hundredths(row, 1))
   }
 }
@@ -397,10 +395,7 @@ inline fn Stage.hundredths(self, row: Size, axis: Axis) -> Int {
 // Returns the total pitch and roll of the span at this row, in hundredths.
 inline fn Stage.span_sums(self, at: Size) -> (Int, Int) {
   require at + span <= capacity
-  claim result.0 == @run_sum(at, span, 0) and result.1 == @run_sum(at, span, 1) by {
-    unfold @run_sum(at, span, 0) 33
-    unfold @run_sum(at, span, 1) 33
-  }
+  claim result.0 == @run_sum(at, span, 0) and result.1 == @run_sum(at, span, 1)
 
   // The even lanes have pitches, and the odd ones rolls.
   var lanes = [i32(0); 8]

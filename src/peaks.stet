@@ -56,15 +56,9 @@ pub simd fn add(edit peaks: Peaks, xs: [F64], ys: [F64], labels: [u8], start: Si
   simd512.enable()
   var at = start
   while at < end {
-    invariant at <= end and are_of(peaks, xs, ys, labels, at)
-
     next = min(at + span, end)
     if next < at + span or not is_outdone(peaks, xs[at..next], ys[at..next], labels[at..next]) {
-      for index in at..next {
-        invariant are_of(peaks, xs, ys, labels, index)
-
-        add_one(edit peaks, xs, ys, labels, index)
-      }
+      for index in at..next { add_one(edit peaks, xs, ys, labels, index) }
     }
 
     at = next

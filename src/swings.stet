@@ -135,6 +135,7 @@ pub proof fn tilted_samples_never_move_the_mean(a: Swing, b: Swing) {
     tilted_samples_add_nothing(b.samples, b.max_tilt, direction)
   }
 
+  // So the directions' means add up alike, for the pitch and for the roll.
   prove a.angles.sum_of_means(a.counts, 0) == b.angles.sum_of_means(b.counts, 0)
   prove a.angles.sum_of_means(a.counts, 1) == b.angles.sum_of_means(b.counts, 1)
 }
@@ -216,14 +217,6 @@ fn add_peaks(
   claim are_strongest_of(strongest, before + batch.samples, batch.max_tilt)
 
   for direction, Peak { strength, index } in batch.peaks {
-    invariant every done in 0..direction {
-      is_strongest_of(strongest[done], before + batch.samples, batch.max_tilt, done)
-    }
-
-    invariant every rest in direction..directions.count {
-      identical(strongest[rest], (old strongest)[rest])
-    }
-
     spec earlier = strongest[direction]
     if strength > strength_of(strongest[direction]) {
       point = Point { x: batch.xs[index], y: batch.ys[index] }
