@@ -77,9 +77,9 @@ have two decimals. Any other valid row gives the same answers, at about a twenti
 A pipe is read on one core. So is the rest of a file after a row that spans lines, and it may be
 after a line of over 1 KB.
 
-On four cores with AVX-512, 30 million rows (1 GB, already in the system's cache) took about 0.11
-seconds and 5 MB of memory, as one file or as 84. With only AVX2 they took 0.18 seconds, on one
-core 0.37, and from a pipe 0.5. Set `STET_CORES=1` to use one core.
+On four cores with AVX-512, 30 million rows (1 GB, already in the system's cache) took about 0.13
+seconds and 5 MB of memory, as one file or as 84. With only AVX2 they took 0.2 seconds, on one
+core 0.42, and from a pipe 0.55. Set `STET_CORES=1` to use one core.
 
 ## What's proved
 The claims are beside the code, with their plain definitions. Lemmas are mostly in src/proofs/.
@@ -111,8 +111,9 @@ The claims are beside the code, with their plain definitions. Lemmas are mostly 
 **The mean pitch and roll**
 - Each direction's totals are those of its usable samples' angles, each rounded to 1e-12°, on the
   fast path too. So they don't depend on how the log is cut into batches.
-- The mean is the average of the 24 directions' own means, to the nearest tenth. Adding or removing
-  samples over the tilt limit never changes it.
+- A mean is the average of the 24 directions' own means, to the nearest tenth. Adding or removing
+  samples over the tilt limit never changes it. That the report takes one for the pitch and one for
+  the roll, in that order, is only tested.
 - A warning is worded just if either mean is over 2.0 in size, and `card` words none for a swing with
   no card. That `compare` doesn't either is only tested, and so are the warning's words and its place.
 
