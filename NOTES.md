@@ -10,14 +10,16 @@ None.
 4. We get no card if the fit isn't an ellipse.
 5. Every printed heading is from 0 through 359.
 6. We're told to repeat every direction that lacks coverage, and no other.
-7. Steering by the card puts the yacht on the magnetic heading that we wanted, apart from the limits
-   that README.md gives.
+7. Steering by the card, or by the table of true headings, puts the yacht on the heading that we
+   wanted, apart from the limits that README.md gives.
 8. The report, with its named line and its warning, is the same from a file or a pipe, and on any
    number of cores.
 9. Each row of a log is counted exactly once, as used or as left out.
 10. We get no card if any direction's strongest reading is a spike.
 11. A sample that's over the tilt limit is never named as a glitch, and never moves the mean pitch
     or roll.
+12. We get no card unless it agrees with every bearing that we gave, to within `--max-spread`.
+13. An offset turns every correction by the same amount, whatever order the bearings come in.
 
 ## Other rules
 - Directions and arcs are in the compass's uncorrected headings, which is what the helm can steer by.
@@ -43,6 +45,21 @@ None.
 - If a swing has gaps, the report gives those, and leaves any fault in the fit until they're filled.
 - A comparison needs a card for both swings. It says that one card will do if none of the card's 24
   corrections, as printed, changes by more than 1.0°.
+- A bearing gives its known magnetic heading, minus the ellipse's for that very reading, to a tenth.
+  The spread is the shortest arc that holds what they all give. The offset is their mean along it,
+  to a tenth, with halfway going clockwise. Both what they give and the offset are from -179.9 to
+  +180.0, so `--offset -180` is printed as +180.0.
+- Bearings that disagree are only reported for a swing that would otherwise get a card. Like any
+  refusal, that has no `Ellipse:` line or warning.
+- Steer comes from the ellipse, for the wanted heading minus the offset and any variation. True is
+  the compass heading plus its printed correction and the variation, rounded once.
+- True and its Steer round clockwise from halfway, and so does the card's Steer if an offset turns it.
+  A course that's within 1e-9° of halfway counts as halfway.
+- In a comparison, the `Offset:` line is shown if the swing with the equipment off has a card, even if
+  the other has none. There's no reminder about a single bearing.
+- A number in `--bearing`, `--variation`, `--max-spread` or `--offset` is digits, and then perhaps a
+  point and one digit, so `.5`, `5.` and `4.10` are refused. Only `--offset` takes a sign. If one of
+  the last three is repeated, its last value is used, as with the other limits.
 - A bad row stops the run, and the message gives its line. A field has to be within ±1e30, pitch
   within ±90 and roll within ±180. Empty lines are skipped, but a line of spaces is a bad row.
   Column names ignore case. Even a column that's ignored has to be valid CSV, in UTF-8.
