@@ -24,8 +24,11 @@ pub type Refusal =
   | overpowered
   | weaker_spike(Strongest)
 
-// Only `issue` can make one.
-pub type Card { pub readonly fit: Fit }
+// Circling can't show a sensor that's askew to the keel, so that offset has to come from elsewhere.
+pub type Alignment = unaligned | given(Turn)
+
+// Only `issue` can make one. The offset is added to every correction.
+pub type Card { pub readonly fit: Fit, pub readonly offset: Turn = 0 }
   // The compass can show every heading.
   claim @fit.ellipse.radii_to_origin() < 1.0 - 3.0 * @fit.scatter
 
@@ -122,18 +125,37 @@ pub fn seems_overpowered(swing: Swing, standard: Standard) -> Bool {
     and is_overpowered(fit)
 }
 
+pub fn Card.with_offset(self, offset: Turn) -> Card { Card { fit: @fit, offset } }
+
+pub fn Card.aligned(self, alignment: Alignment) -> Card {
+  match alignment {
+    :unaligned => self
+    :given(offset) => @with_offset(offset)
+  }
+}
+
 // A card has a line for the start of each direction.
 pub fn heading_of(line: Direction) -> Heading { Heading(line * directions.degrees_each) }
 
 // Returns what to add to this compass heading to get the magnetic heading.
 pub fn Card.correction(self, compass: Heading) -> Turn {
   magnetic = @fit.ellipse.magnetic_heading(F64(compass.degrees))
-  headings.shortest_turn(nearest(10.0 * magnetic) - 10 * compass.degrees)
+  headings.shortest_turn(nearest(10.0 * magnetic) - 10 * compass.degrees + @offset)
 }
 
 // Returns the compass heading that puts the yacht on this magnetic heading.
 pub fn Card.steer(self, magnetic: Heading) -> Heading {
-  Heading(nearest(@fit.ellipse.compass_heading(F64(magnetic.degrees))))
+  course = @course(10 * magnetic.degrees)
+  Heading(nearest(if @offset == 0 { course } else { course + halfway_margin }))
+}
+
+// In degrees. If the compass has no deviation, turning it by 4.5 puts every course halfway between
+// two degrees. Adding this sends them all clockwise, whichever way the fit's last bits fell.
+const halfway_margin = 1e-9
+
+// Returns the unrounded compass heading for a magnetic heading that's in tenths of a degree.
+fn Card.course(self, magnetic: Int) -> F64 {
+  @fit.ellipse.compass_heading(F64(magnetic - @offset) / 10.0)
 }
 
 // Returns how much the correction for this compass heading changes when the equipment is switched

@@ -40,6 +40,30 @@ test "steering by the card gives the heading that was wanted" (iron: Iron) {
   }
 }
 
+// The sensor faces `offset` to port of the bow, so it's on the yacht's heading minus that.
+test "steering by a card with an offset gives the heading that was wanted" (
+  iron: Iron,
+  offset: Turn,
+) {
+  yacht = iron.yacht()
+  plain = card_of(yacht.turn(0, 720))
+  card = plain.aligned(:given(offset))
+  for line in 0..directions.count {
+    heading = heading_of(line)
+    shown = shown_on(yacht, F64(heading.degrees) - F64(offset) / 10.0)
+    expect degrees_apart(F64(card.steer(heading).degrees), shown) <= 0.500001
+    expect (card.correction(heading) - plain.correction(heading) - offset) % 3600 == 0
+  }
+}
+
+test "a course that an offset puts halfway goes clockwise" {
+  (offset, turned) = each((45, -4), (-45, 5), (1795, -179))
+  card = card_of(Yacht {}.turn()).with_offset(offset)
+  for line in 0..directions.count {
+    expect card.steer(heading_of(line)) == Heading(15 * line + turned)
+  }
+}
+
 // Worked by hand: asin(0.2) is 11.54°, and atan(0.2) is 11.31°.
 test "a magnet ahead of the sensor makes it read low on easterly headings" {
   card = card_of(Yacht { offset_x: 2.0 }.turn())

@@ -3,7 +3,8 @@ import cli
 import io
 import printf
 import system
-import ./cards { Standard }
+import ./angles { Offset }
+import ./cards { Alignment, Standard }
 import ./logs { BadLog }
 import ./reports { Report }
 import ./samples { TiltLimit }
@@ -20,6 +21,7 @@ data Options {
   max_tilt: TiltLimit = 10.0,     // leave out samples that are tilted by more
   min_samples: SampleCount = 10,  // samples that each 15-degree direction needs
   max_scatter: Percent = 10.0,    // how far the readings may stray from the ellipse
+  offset: Offset?,                // add an offset that was found earlier to every correction
   command: Command,
 }
 
@@ -40,6 +42,7 @@ Options is cli.Cli {
   max_tilt as "--max-tilt DEGREES",
   min_samples as "--min-samples N",
   max_scatter as "--max-scatter PERCENT",
+  offset as "--offset DEGREES",
   command as "COMMAND"
 }
 
@@ -83,6 +86,10 @@ fn read_swing(files: [cli.FileOrDash], edit redirected: io.File?, max_tilt: Tilt
   sources.read_swing(named, edit redirected, max_tilt)
 }
 
+fn Options.alignment(self) -> Alignment {
+  if @offset is some(offset) { :given(offset.turn) } else { :unaligned }
+}
+
 spec fn Options.apply_to(self, swing: Swing, standard: Standard) -> Bool {
   swing.max_tilt == @max_tilt
     and standard.min_samples == @min_samples
@@ -96,17 +103,17 @@ spec fn was_read(swing: Swing, logs: [cli.FileOrDash]) -> Bool {
 fn run(options: Options) -> Report {
   // Each report is of swings that were read with `--max-tilt`, and judges them by the other
   // options.
-  claim before reports.card_report(swing, standard) { options.apply_to(swing, standard) }
-  claim before reports.comparison_report(off, on, standard) {
+  claim before reports.card_report(swing, standard, _) { options.apply_to(swing, standard) }
+  claim before reports.comparison_report(off, on, standard, _) {
     options.apply_to(off, standard) and options.apply_to(on, standard)
   }
 
   // Each swing is what `read_swing` made of just the logs that were named for it.
-  claim before reports.card_report(swing, _) {
+  claim before reports.card_report(swing, _, _) {
     options.command is :card(files) and was_read(swing, files)
   }
 
-  claim before reports.comparison_report(off, on, _) {
+  claim before reports.comparison_report(off, on, _, _) {
     options.command is :compare(runs) and was_read(off, runs.off) and was_read(on, runs.on)
   }
 
@@ -115,14 +122,15 @@ fn run(options: Options) -> Report {
     :card(files) => {
       var redirected = open_redirected(files)
       refuse_repeats(files, redirected)
-      reports.card_report(read_swing(files, edit redirected, options.max_tilt), standard)
+      swing = read_swing(files, edit redirected, options.max_tilt)
+      reports.card_report(swing, standard, options.alignment())
     }
     :compare(runs) => {
       var redirected = open_redirected(runs.off + runs.on)
       refuse_repeats(runs.off + runs.on, redirected)
       off = read_swing(runs.off, edit redirected, options.max_tilt)
       on = read_swing(runs.on, edit redirected, options.max_tilt)
-      reports.comparison_report(off, on, standard)
+      reports.comparison_report(off, on, standard, options.alignment())
     }
   }
 }

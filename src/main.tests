@@ -26,6 +26,10 @@ const heeled_text: [u8] = embed "../test/expected/heeled.txt"
 const bow_down_text: [u8] = embed "../test/expected/bow-down.txt"
 const moored_text: [u8] = embed "../test/expected/moored.txt"
 
+// The sensor is about 4° askew in these logs.
+const askew_on: [u8] = embed "../test/logs/askew-on.csv"
+const offset_text: [u8] = embed "../test/expected/offset.txt"
+
 const header = "x,y,z,pitch,roll\n"
 
 const repeat_advice =
@@ -322,6 +326,33 @@ test "there's no comparison unless both swings earn a card" with scenarios {
     }
 
     expect run_command("compare --off off").exit_code == 2
+  })
+}
+
+test "an offset that's given turns the card" with scenarios {
+  with_tool(() => {
+    write_file("askew", askew_on)
+    expect run_command("card askew --min-samples 1 --offset -4.1")
+      == CommandResult { stdout: offset_text.utf8_lossy() }
+    expect run_command("card off --offset 0").stdout
+      == card_text.utf8_lossy()
+        .replace("scatter\n", "scatter\nOffset: 0.0, as given\n")
+        .cut_text("Circling").0
+    expect run_command("card wake --offset -4.1") == run_command("card wake")
+  })
+}
+
+// The log is missing, so the option has to be refused first.
+fn expect_refused(options: Str, named: Str) {
+  for command in ["card absent", "compare --off absent --on missing"] {
+    outcome = run_command("{command} {options}")
+    expect outcome.exit_code == 2 and outcome.stdout == "" and outcome.stderr.contains(named)
+  }
+}
+
+test "a bad angle exits with 2 before any log is read, and its option is named" with scenarios {
+  with_tool(() => {
+    for value in ["180.1", "-4.15", "4W", ""] { expect_refused("--offset {value}", "--offset") }
   })
 }
 

@@ -1,33 +1,39 @@
 // Words what the crew reads.
 import unicode
 import ./arcs { Arc }
-import ./cards { Card, Refusal, Standard }
+import ./cards { Alignment, Card, Refusal, Standard }
 import ./directions
 import ./headings
 import ./swings { Swing }
 
 pub data Report { text: Text, is_issued: Bool }
 
-pub fn card_report(swing: Swing, standard: Standard) -> Report {
+pub fn card_report(swing: Swing, standard: Standard, alignment: Alignment = :unaligned) -> Report {
   claim result.is_issued == cards.earns_card(swing, standard)
   claim if result.is_issued { cards.is_complete(swing, standard) }
   claim if not result.is_issued { card_text never called and tilt_warning never called }
 
   summary = "{samples_line(swing)}\n{coverage_table(swing, standard)}\n"
-  card = cards.issue(swing, standard) catch refusal {
+  card = cards.issue(swing, standard).aligned(alignment) catch refusal {
     reason = refusal_text(refusal, swing, standard)
     return Report { text: "{summary}NO CARD: {reason}", is_issued: false }
   }
 
   Report {
-    text: "{summary}{fit_line(card)}{tilt_warning(swing)}\n{card_text(card)}",
+    text: "{summary}{findings(card, swing, alignment)}\n{card_text(card)}{reminder(alignment)}",
     is_issued: true,
   }
 }
 
 // Compares two swings only if each earns a card. It reports on both either way, so that the crew
-// can repeat all that's needed in one go.
-pub fn comparison_report(off: Swing, on: Swing, standard: Standard) -> Report {
+// can repeat all that's needed in one go. The alignment is for the swing with the equipment off,
+// and the other takes the same offset.
+pub fn comparison_report(
+  off: Swing,
+  on: Swing,
+  standard: Standard,
+  alignment: Alignment = :unaligned,
+) -> Report {
   claim result.is_issued == (cards.earns_card(off, standard) and cards.earns_card(on, standard))
   claim if result.is_issued {
     cards.is_complete(off, standard) and cards.is_complete(on, standard)
@@ -36,22 +42,31 @@ pub fn comparison_report(off: Swing, on: Swing, standard: Standard) -> Report {
   claim if not result.is_issued { comparison_text never called }
 
   var text = ""
-  off_card = add_section(edit text, "EQUIPMENT OFF", off, standard)
-  on_card = add_section(edit text, "EQUIPMENT ON", on, standard)
+  off_card = add_section(edit text, "EQUIPMENT OFF", off, standard, alignment)
+  on_card = add_section(edit text, "EQUIPMENT ON", on, standard, :unaligned)
   (some(before), some(after)) = (off_card, on_card)
     else return Report { text: "{text}NO COMPARISON: both swings need a card.\n", is_issued: false }
 
-  Report { text: "{text}{comparison_text(before, after)}", is_issued: true }
+  Report {
+    text: "{text}{comparison_text(before, after.with_offset(before.offset))}",
+    is_issued: true,
+  }
 }
 
-fn add_section(edit text: Text, title: Str, swing: Swing, standard: Standard) -> Card? {
+fn add_section(
+  edit text: Text,
+  title: Str,
+  swing: Swing,
+  standard: Standard,
+  alignment: Alignment,
+) -> Card? {
   text.add("{title}\n{samples_line(swing)}")
-  card = cards.issue(swing, standard) catch refusal {
+  card = cards.issue(swing, standard).aligned(alignment) catch refusal {
     text.add("NO CARD: {refusal_text(refusal, swing, standard)}\n")
     return none
   }
 
-  text.add("{fit_line(card)}{tilt_warning(swing)}\n")
+  text.add("{findings(card, swing, alignment)}\n")
   card
 }
 
@@ -108,6 +123,10 @@ fn coverage_table(swing: Swing, standard: Standard) -> Text {
 
 fn arc_text(arc: Arc) -> Text { "{arc.start().figures()}-{arc.end().figures()}" }
 
+fn findings(card: Card, swing: Swing, alignment: Alignment) -> Text {
+  "{fit_line(card)}{tilt_warning(swing)}{offset_line(card, alignment)}"
+}
+
 fn fit_line(card: Card) -> Text {
   ellipse = card.fit.ellipse
   (longest, shortest) = ellipse.radii()
@@ -131,6 +150,14 @@ fn tilt_warning(swing: Swing) -> Text {
     + "The card is only for that tilt.\n"
 }
 
+fn offset_line(card: Card, alignment: Alignment) -> Text {
+  offset = headings.signed_text(card.offset)
+  match alignment {
+    :unaligned => ""
+    :given(_) => "Offset: {offset}, as given\n"
+  }
+}
+
 fn percent(share: F64, places: Int = 1) -> Text { "{(100.0 * share).to_fixed(places)}%" }
 
 fn card_text(card: Card) -> Text {
@@ -152,7 +179,14 @@ fn card_text(card: Card) -> Text {
 
   "CORRECTION CARD\n{right_aligned(rows)}\n"
     + "Magnetic = compass + correction, so + is easterly deviation and - is westerly.\n"
-    + "Circling can't show a sensor that's askew to the keel. Check one known bearing.\n"
+}
+
+fn reminder(alignment: Alignment) -> Str {
+  match alignment {
+    :unaligned =>
+      "Circling can't show a sensor that's askew to the keel. Check one known bearing.\n"
+    :given(_) => ""
+  }
 }
 
 fn right_aligned(rows: [List<Text>]) -> Text {

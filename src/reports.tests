@@ -1,8 +1,9 @@
 import random
 import ./batches { Batch }
 import ./ellipses { Ellipse, Point }
+import ./headings { Turn }
 import ./samples { Sample }
-import ./yachts { Yacht }
+import ./yachts { Iron, Yacht }
 
 const usual = Standard { min_samples: 5, max_scatter: 0.1 }
 
@@ -23,6 +24,39 @@ test "one card will do up to a change of 1.0 degrees, either way" {
 
   report = comparison_report(swing_of(Yacht {}.turn()), swing_of(Yacht { offset_y }.turn()), usual)
   expect report.is_issued and report.text.ends_with("The largest change is {ending}")
+}
+
+// Returns the cells of the 24 rows that follow a table's title and its column names.
+fn rows_under(title: Str, report: Report) -> List<List<Text>> {
+  (_, some(table)) = report.text.cut_text(title) else panic("the table is missing")
+  table.lines()[2..26].map(line => line.words().map(word => copy word))
+}
+
+fn tenths_in(cell: Str) -> Int {
+  cell.replace(".", "").to_int() else panic("it isn't a number")
+}
+
+test "an offset turns both of a comparison's columns, and leaves the changes" (
+  off: Iron,
+  on: Iron,
+  offset: Turn,
+) {
+  (before, after) = (swing_of(off.yacht().turn(0, 720)), swing_of(on.yacht().turn(0, 720)))
+  plain = comparison_report(before, after, usual)
+  turned = comparison_report(before, after, usual, :given(offset))
+  expect turned.text.count("Offset") == 1
+  expect turned.text.contains("Offset: {headings.signed_text(offset)}, as given\n\nEQUIPMENT ON")
+  expect turned.text.lines().last() == plain.text.lines().last()
+
+  plain_rows = rows_under("COMPARISON", plain)
+  for line, row in rows_under("COMPARISON", turned) {
+    expect row[3] == plain_rows[line][3]
+    for column in 1..=2 {
+      correction = tenths_in(row[column])
+      expect -1799 <= correction <= 1800
+      expect (correction - tenths_in(plain_rows[line][column]) - offset) % 3600 == 0
+    }
+  }
 }
 
 test "every printed heading is from 000 through 359, even where it rounds up to north" {

@@ -1,0 +1,19 @@
+test "a number is digits, with one decimal at most" {
+  expect ["0", "047", "4.1", "000.5", "360.0"].filter_map(text => read_tenths(text, 360))
+    == [0, 470, 41, 5, 3600]
+  for text in ["", ".", ".5", "5.", "4.10", "4.1.1", "4,1", "1e1", "+4", "-0", " 4", "4.x", "nan"] {
+    expect read_tenths(text, 360) is none
+  }
+
+  expect read_tenths("360.1", 360) is none
+  expect read_tenths("9".repeat(each(17..=20)), 360) is none
+}
+
+test "an offset may have a sign, and goes the short way around" {
+  texts = ["4.1", "+4.1", "-4.1", "-0.4", "-0", "-179.9", "-180", "+180.0"]
+  expect texts.filter_map(text => Offset.read(text)?.turn)
+    == [41, 41, -41, -4, 0, -1799, 1800, 1800]
+  for text in ["180.1", "-180.1", "+-4", "-+4", "--4", "++4", "-", "4.1E"] {
+    expect Offset.read(text) is none
+  }
+}
