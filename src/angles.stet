@@ -10,6 +10,8 @@ fn read_tenths(text: Str, max_degrees: Int) -> Int? {
   if tenths <= 10 * max_degrees { tenths } else { none }
 }
 
+fn unsigned_text(tenths: Int) -> Text { "{tenths / 10}.{tenths % 10}" }
+
 pub data Offset { turn: Turn }
 
 pub Offset is Shown {
@@ -26,5 +28,29 @@ pub Offset is FromText {
     }
 
     Offset { turn: headings.shortest_turn(sign * try read_tenths(digits, 180)) }
+  }
+}
+
+// It keeps its side even at 0 and 180, so that it's printed as it was given.
+pub data Variation { tenths: Int, is_west: Bool } where 0 <= tenths <= 1800
+
+// Returns what to add to a magnetic heading to get the true one.
+pub fn Variation.turn(self) -> Turn {
+  headings.shortest_turn(if @is_west { -@tenths } else { @tenths })
+}
+
+pub Variation is Shown {
+  fn text(self) -> Text {
+    unsigned_text(@tenths) + if @is_west { "W" } else { "E" }
+  }
+}
+
+pub Variation is FromText {
+  misfit = "must be from 0 to 180, with one decimal at most, and then E or W, as in 26.5W"
+
+  fn read(text: Str) -> Variation? {
+    upper = text.upper_ascii()
+    digits = try (upper.strip_suffix("E") else upper.strip_suffix("W"))
+    Variation { tenths: try read_tenths(digits, 180), is_west: upper.ends_with("W") }
   }
 }

@@ -17,3 +17,13 @@ test "an offset may have a sign, and goes the short way around" {
     expect Offset.read(text) is none
   }
 }
+
+test "a variation ends in E or W, and is printed with one decimal and a capital" {
+  variations =
+    ["26.5W", "7e", "007.0w", "0W", "0E", "180w"].filter_map(text => Variation.read(text))
+  expect variations.map(variation => variation.turn()) == [-265, 70, -70, 0, 0, 1800]
+  expect variations.map(variation => "{variation}").join(" ") == "26.5W 7.0E 7.0W 0.0W 0.0E 180.0W"
+  for text in ["26.5", "W", "W26.5", "180.1E", "-7E", "+7E", "7N", "7EW", "7 E", "26.55W", "7é"] {
+    expect Variation.read(text) is none
+  }
+}

@@ -149,6 +149,16 @@ pub fn Card.steer(self, magnetic: Heading) -> Heading {
   Heading(nearest(if @offset == 0 { course } else { course + halfway_margin }))
 }
 
+// Rounds only once, so it doesn't start from the card's whole magnetic heading.
+pub fn Card.true_heading(self, compass: Heading, variation: Turn) -> Heading {
+  compass.after(headings.shortest_turn(@correction(compass) + variation))
+}
+
+// Returns the compass heading that puts the yacht on this true heading.
+pub fn Card.steer_true(self, wanted: Heading, variation: Turn) -> Heading {
+  Heading(nearest(@course(10 * wanted.degrees - variation) + halfway_margin))
+}
+
 // In degrees. If the compass has no deviation, turning it by 4.5 puts every course halfway between
 // two degrees. Adding this sends them all clockwise, whichever way the fit's last bits fell.
 const halfway_margin = 1e-9

@@ -56,6 +56,36 @@ test "steering by a card with an offset gives the heading that was wanted" (
   }
 }
 
+test "steering by the true table gives the heading that was wanted" (
+  iron: Iron,
+  offset: Turn,
+  variation: Turn,
+) {
+  yacht = iron.yacht()
+  card = card_of(yacht.turn(0, 720)).with_offset(offset)
+  turned = F64(offset + variation) / 10.0
+  for line in 0..directions.count {
+    heading = heading_of(line)
+    degrees = F64(heading.degrees)
+    steer = F64(card.steer_true(heading, variation).degrees)
+    expect degrees_apart(steer, shown_on(yacht, degrees - turned)) <= 0.500001
+
+    // The yacht's real heading is within half a degree and half a tenth of the one in the table.
+    sensor = F64(card.true_heading(heading, variation).degrees) - turned
+    expect (degrees - shown_on(yacht, sensor - 0.550001)).floor_mod(360.0) < 10.0
+    expect (shown_on(yacht, sensor + 0.550001) - degrees).floor_mod(360.0) < 10.0
+  }
+}
+
+test "a true heading or a course that a variation puts halfway goes clockwise" {
+  (variation, to_true, to_steer) = each((-265, -26, 27), (265, 27, -26), (-1795, -179, 180))
+  card = card_of(Yacht {}.turn())
+  for line in 0..directions.count {
+    expect card.true_heading(heading_of(line), variation) == Heading(15 * line + to_true)
+    expect card.steer_true(heading_of(line), variation) == Heading(15 * line + to_steer)
+  }
+}
+
 test "a course that an offset puts halfway goes clockwise" {
   (offset, turned) = each((45, -4), (-45, 5), (1795, -179))
   card = card_of(Yacht {}.turn()).with_offset(offset)

@@ -3,7 +3,7 @@ import cli
 import io
 import printf
 import system
-import ./angles { Offset }
+import ./angles { Offset, Variation }
 import ./cards { Alignment, Standard }
 import ./logs { BadLog }
 import ./reports { Report }
@@ -22,6 +22,7 @@ data Options {
   min_samples: SampleCount = 10,  // samples that each 15-degree direction needs
   max_scatter: Percent = 10.0,    // how far the readings may stray from the ellipse
   offset: Offset?,                // add an offset that was found earlier to every correction
+  variation: Variation?,          // such as 26.5W, to add a table of true headings to the card
   command: Command,
 }
 
@@ -43,6 +44,7 @@ Options is cli.Cli {
   min_samples as "--min-samples N",
   max_scatter as "--max-scatter PERCENT",
   offset as "--offset DEGREES",
+  variation as "--variation DEGREES",
   command as "COMMAND"
 }
 
@@ -103,13 +105,13 @@ spec fn was_read(swing: Swing, logs: [cli.FileOrDash]) -> Bool {
 fn run(options: Options) -> Report {
   // Each report is of swings that were read with `--max-tilt`, and judges them by the other
   // options.
-  claim before reports.card_report(swing, standard, _) { options.apply_to(swing, standard) }
+  claim before reports.card_report(swing, standard, _, _) { options.apply_to(swing, standard) }
   claim before reports.comparison_report(off, on, standard, _) {
     options.apply_to(off, standard) and options.apply_to(on, standard)
   }
 
   // Each swing is what `read_swing` made of just the logs that were named for it.
-  claim before reports.card_report(swing, _, _) {
+  claim before reports.card_report(swing, _, _, _) {
     options.command is :card(files) and was_read(swing, files)
   }
 
@@ -123,7 +125,7 @@ fn run(options: Options) -> Report {
       var redirected = open_redirected(files)
       refuse_repeats(files, redirected)
       swing = read_swing(files, edit redirected, options.max_tilt)
-      reports.card_report(swing, standard, options.alignment())
+      reports.card_report(swing, standard, options.alignment(), options.variation)
     }
     :compare(runs) => {
       var redirected = open_redirected(runs.off + runs.on)

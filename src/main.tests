@@ -29,6 +29,7 @@ const moored_text: [u8] = embed "../test/expected/moored.txt"
 // The sensor is about 4° askew in these logs.
 const askew_on: [u8] = embed "../test/logs/askew-on.csv"
 const offset_text: [u8] = embed "../test/expected/offset.txt"
+const true_east_text: [u8] = embed "../test/expected/true-east.txt"
 
 const header = "x,y,z,pitch,roll\n"
 
@@ -342,6 +343,19 @@ test "an offset that's given turns the card" with scenarios {
   })
 }
 
+test "a variation adds a table of true headings, and leaves the card as it is" with scenarios {
+  with_tool(() => {
+    write_file("askew", askew_on)
+    expect run_command("card askew --min-samples 1 --variation 7e --offset -4.1")
+      == CommandResult { stdout: "{offset_text.utf8_lossy()}\n{true_east_text.utf8_lossy()}" }
+    expect run_command("card off --variation 0w").stdout
+      .starts_with("{card_text.utf8_lossy()}\nTRUE HEADINGS (only where the variation is 0.0W)\n")
+    for command in ["card wake", "compare --off off --on on"] {
+      expect run_command("{command} --variation 26.5W") == run_command(command)
+    }
+  })
+}
+
 // The log is missing, so the option has to be refused first.
 fn expect_refused(options: Str, named: Str) {
   for command in ["card absent", "compare --off absent --on missing"] {
@@ -353,6 +367,9 @@ fn expect_refused(options: Str, named: Str) {
 test "a bad angle exits with 2 before any log is read, and its option is named" with scenarios {
   with_tool(() => {
     for value in ["180.1", "-4.15", "4W", ""] { expect_refused("--offset {value}", "--offset") }
+    for value in ["26.5", "-26.5W", "181E", "26.55W", ""] {
+      expect_refused("--variation {value}", "--variation")
+    }
   })
 }
 

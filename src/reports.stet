@@ -1,5 +1,6 @@
 // Words what the crew reads.
 import unicode
+import ./angles { Variation }
 import ./arcs { Arc }
 import ./cards { Alignment, Card, Refusal, Standard }
 import ./directions
@@ -8,10 +9,17 @@ import ./swings { Swing }
 
 pub data Report { text: Text, is_issued: Bool }
 
-pub fn card_report(swing: Swing, standard: Standard, alignment: Alignment = :unaligned) -> Report {
+pub fn card_report(
+  swing: Swing,
+  standard: Standard,
+  alignment: Alignment = :unaligned,
+  variation: Variation? = none,
+) -> Report {
   claim result.is_issued == cards.earns_card(swing, standard)
   claim if result.is_issued { cards.is_complete(swing, standard) }
-  claim if not result.is_issued { card_text never called and tilt_warning never called }
+  claim if not result.is_issued {
+    card_text never called and true_text never called and tilt_warning never called
+  }
 
   summary = "{samples_line(swing)}\n{coverage_table(swing, standard)}\n"
   card = cards.issue(swing, standard).aligned(alignment) catch refusal {
@@ -19,10 +27,9 @@ pub fn card_report(swing: Swing, standard: Standard, alignment: Alignment = :una
     return Report { text: "{summary}NO CARD: {reason}", is_issued: false }
   }
 
-  Report {
-    text: "{summary}{findings(card, swing, alignment)}\n{card_text(card)}{reminder(alignment)}",
-    is_issued: true,
-  }
+  var text = "{summary}{findings(card, swing, alignment)}\n{card_text(card)}{reminder(alignment)}"
+  if variation is some(given) { text.add("\n{true_text(card, given)}") }
+  Report { text, is_issued: true }
 }
 
 // Compares two swings only if each earns a card. It reports on both either way, so that the crew
@@ -187,6 +194,22 @@ fn reminder(alignment: Alignment) -> Str {
       "Circling can't show a sensor that's askew to the keel. Check one known bearing.\n"
     :given(_) => ""
   }
+}
+
+fn true_text(card: Card, variation: Variation) -> Text {
+  var rows: List<List<Text>> = [["Compass reads", "True", "|", "For true", "Steer"]]
+  for line in 0..directions.count {
+    heading = cards.heading_of(line)
+    rows.push([
+      heading.figures(),
+      card.true_heading(heading, variation.turn()).figures(),
+      "|",
+      heading.figures(),
+      card.steer_true(heading, variation.turn()).figures(),
+    ])
+  }
+
+  "TRUE HEADINGS (only where the variation is {variation})\n{right_aligned(rows)}"
 }
 
 fn right_aligned(rows: [List<Text>]) -> Text {
