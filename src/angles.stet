@@ -10,7 +10,7 @@ fn read_tenths(text: Str, max_degrees: Int) -> Int? {
   if tenths <= 10 * max_degrees { tenths } else { none }
 }
 
-fn unsigned_text(tenths: Int) -> Text { "{tenths / 10}.{tenths % 10}" }
+pub fn unsigned_text(tenths: Int) -> Text { "{tenths / 10}.{tenths % 10}" }
 
 pub data Offset { turn: Turn }
 
@@ -53,4 +53,41 @@ pub Variation is FromText {
     digits = try (upper.strip_suffix("E") else upper.strip_suffix("W"))
     Variation { tenths: try read_tenths(digits, 180), is_west: upper.ends_with("W") }
   }
+}
+
+// The uncorrected compass read `compass` with the bow on `known`, which is true or else magnetic.
+pub data Bearing { compass: Int, known: Int, is_true: Bool }
+  where 0 <= compass <= 3600, 0 <= known <= 3600
+
+pub Bearing is Shown {
+  fn text(self) -> Text {
+    "{unsigned_text(@compass)}={unsigned_text(@known)}{if @is_true { "T" } else { "M" }}"
+  }
+}
+
+pub Bearing is FromText {
+  misfit = "must be like 047=052M or 047=025.5T, with figures from 0 to 360 and one decimal at most"
+
+  fn read(text: Str) -> Bearing? {
+    upper = text.upper_ascii()
+    figures = try (upper.strip_suffix("M") else upper.strip_suffix("T"))
+    (compass, known) = figures.cut('=')
+    Bearing {
+      compass: try read_tenths(compass, 360),
+      known: try read_tenths(try known, 360),
+      is_true: upper.ends_with("T"),
+    }
+  }
+}
+
+pub data SpreadLimit { tenths: Int } where 0 <= tenths <= 450
+
+pub SpreadLimit is Shown {
+  fn text(self) -> Text { unsigned_text(@tenths) }
+}
+
+pub SpreadLimit is FromText {
+  misfit = "must be from 0 to 45, with one decimal at most"
+
+  fn read(text: Str) -> SpreadLimit? { SpreadLimit { tenths: try read_tenths(text, 45) } }
 }

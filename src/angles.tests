@@ -27,3 +27,18 @@ test "a variation ends in E or W, and is printed with one decimal and a capital"
     expect Variation.read(text) is none
   }
 }
+
+test "a bearing is two figures from 0 to 360, and then M or T" {
+  expect Bearing.read("047=052M") == Bearing { compass: 470, known: 520, is_true: false }
+  expect Bearing.read("0.1=025.5t") == Bearing { compass: 1, known: 255, is_true: true }
+  expect Bearing.read("360=360m") == Bearing { compass: 3600, known: 3600, is_true: false }
+  for text in [
+    "47=52", "47M", "=52M", "47=M", "47M=52", "47=52MT", "47=52E", "47=52=53M", "360.1=0M",
+    "0=360.1T", "-1=0M", "0=+1M", "47.25=52M",
+  ] {
+    expect Bearing.read(text) is none
+  }
+}
+
+expect ["0", "45", "45.1", "-1", "2.95"].map(text => SpreadLimit.read(text)?.tenths)
+  == [0, 450, none, none, none]

@@ -2,6 +2,7 @@
 import ./directions { Direction }
 import ./ellipses { Ellipse, Fit, Point }
 import ./headings { Heading, Turn }
+import ./spreads { Offsets }
 import ./swings { Strongest, Swing }
 
 // `max_scatter` is a share of the ellipse's radius.
@@ -15,7 +16,7 @@ const spike_factor = 5.0
 const noise_margin = 3.0
 
 // `scattered` and `spike` hold the scatter. A `spike` is the strongest sample of the whole swing,
-// and a `weaker_spike` only of its direction.
+// and a `weaker_spike` only of its direction. `disagreeing` holds what each bearing gives.
 pub type Refusal =
   | lacks_coverage
   | not_an_ellipse
@@ -23,9 +24,15 @@ pub type Refusal =
   | spike(F64)
   | overpowered
   | weaker_spike(Strongest)
+  | disagreeing(offsets: Offsets, max_spread: Int)
 
 // Circling can't show a sensor that's askew to the keel, so that offset has to come from elsewhere.
-pub type Alignment = unaligned | given(Turn)
+pub type Alignment = unaligned | given(Turn) | measured(bearings: Bearings, max_spread: Int)
+
+// The uncorrected compass read `compass` with the bow on `magnetic`. These and `max_spread` are in
+// tenths of a degree.
+pub data MagneticBearing { compass: Int, magnetic: Int }
+pub type Bearings = List<MagneticBearing> where it.size > 0
 
 // Only `issue` can make one. The offset is added to every correction.
 pub type Card { pub readonly fit: Fit, pub readonly offset: Turn = 0 }
@@ -131,7 +138,24 @@ pub fn Card.aligned(self, alignment: Alignment) -> Card {
   match alignment {
     :unaligned => self
     :given(offset) => @with_offset(offset)
+    :measured(bearings, max_spread) => {
+      offsets = @offsets_from(bearings)
+      if spreads.of(offsets).width > max_spread { fail Refusal.disagreeing(offsets, max_spread) }
+      @with_offset(spreads.mean(offsets))
+    }
   }
+}
+
+// Returns the offset that each bearing gives, whatever the card's own is.
+pub fn Card.offsets_from(self, bearings: Bearings) -> Offsets {
+  bearings.map(
+    bearing => headings.shortest_turn(bearing.magnetic - @fitted_heading(bearing.compass))
+  )
+}
+
+// Returns the ellipse's magnetic heading for a compass reading. Both are in tenths of a degree.
+fn Card.fitted_heading(self, compass: Int) -> Int {
+  nearest(10.0 * @fit.ellipse.magnetic_heading(F64(compass) / 10.0))
 }
 
 // A card has a line for the start of each direction.
@@ -139,8 +163,8 @@ pub fn heading_of(line: Direction) -> Heading { Heading(line * directions.degree
 
 // Returns what to add to this compass heading to get the magnetic heading.
 pub fn Card.correction(self, compass: Heading) -> Turn {
-  magnetic = @fit.ellipse.magnetic_heading(F64(compass.degrees))
-  headings.shortest_turn(nearest(10.0 * magnetic) - 10 * compass.degrees + @offset)
+  reading = 10 * compass.degrees
+  headings.shortest_turn(@fitted_heading(reading) - reading + @offset)
 }
 
 // Returns the compass heading that puts the yacht on this magnetic heading.

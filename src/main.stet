@@ -3,8 +3,8 @@ import cli
 import io
 import printf
 import system
-import ./angles { Offset, Variation }
-import ./cards { Alignment, Standard }
+import ./angles { Bearing, Offset, SpreadLimit, Variation }
+import ./cards { Alignment, MagneticBearing, Standard }
 import ./logs { BadLog }
 import ./reports { Report }
 import ./samples { TiltLimit }
@@ -18,13 +18,18 @@ claim before io.Reader.read_line(_, max_bytes) { max_bytes <= 2 << 20 }
 // Works out a compass correction card from readings that were logged while a yacht turned in
 // circles. A log is CSV with the columns x, y, z, pitch and roll. Give - to read standard input.
 data Options {
-  max_tilt: TiltLimit = 10.0,     // leave out samples that are tilted by more
+  max_tilt: TiltLimit = 10.0,  // leave out samples that are tilted by more
   min_samples: SampleCount = 10,  // samples that each 15-degree direction needs
-  max_scatter: Percent = 10.0,    // how far the readings may stray from the ellipse
-  offset: Offset?,                // add an offset that was found earlier to every correction
-  variation: Variation?,          // such as 26.5W, to add a table of true headings to the card
+  max_scatter: Percent = 10.0,  // how far the readings may stray from the ellipse
+  bearings: List<Bearing>,  // 047=052M is a reading of 047 on 052 magnetic, or T for true
+  max_spread: SpreadLimit = usual_spread,  // how far the bearings may disagree
+  offset: Offset?,  // reuse an offset that was found earlier
+  variation: Variation?,  // such as 26.5W, for true bearings and true headings
   command: Command,
 }
+  where offset is none or bearings.is_empty(), "--offset can't go with --bearing",
+    variation is not none or not bearings.any(bearing => bearing.is_true),
+    "a true --bearing needs --variation"
 
 type Command =
   | card(logs: Logs)  // print the card for one swing, or the arcs to repeat
@@ -35,6 +40,8 @@ data Runs {
   on: Logs,   // a log with the equipment on
 }
 
+const usual_spread = SpreadLimit { tenths: 30 }
+
 type SampleCount = Int where it >= 1, "must be at least 1"
 type Percent = F64 where 0.0 < it <= 100.0, "must be above 0, and at most 100"
 type Logs = List<cli.FileOrDash> where it.size > 0, "needs at least one log"
@@ -43,6 +50,8 @@ Options is cli.Cli {
   max_tilt as "--max-tilt DEGREES",
   min_samples as "--min-samples N",
   max_scatter as "--max-scatter PERCENT",
+  bearings as "--bearing BEARING",
+  max_spread as "--max-spread DEGREES",
   offset as "--offset DEGREES",
   variation as "--variation DEGREES",
   command as "COMMAND"
@@ -89,7 +98,16 @@ fn read_swing(files: [cli.FileOrDash], edit redirected: io.File?, max_tilt: Tilt
 }
 
 fn Options.alignment(self) -> Alignment {
-  if @offset is some(offset) { :given(offset.turn) } else { :unaligned }
+  if @offset is some(offset) { return :given(offset.turn) }
+  if @bearings.is_empty() { return :unaligned }
+  :measured(@bearings.map(bearing => to_magnetic(bearing, @variation)), @max_spread.tenths)
+}
+
+fn to_magnetic(bearing: Bearing, variation: Variation?) -> MagneticBearing {
+  require variation is not none or not bearing.is_true
+
+  turn = if bearing.is_true and variation is some(given) { given.turn() } else { 0 }
+  MagneticBearing { compass: bearing.compass, magnetic: bearing.known - turn }
 }
 
 spec fn Options.apply_to(self, swing: Swing, standard: Standard) -> Bool {

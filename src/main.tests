@@ -27,9 +27,19 @@ const bow_down_text: [u8] = embed "../test/expected/bow-down.txt"
 const moored_text: [u8] = embed "../test/expected/moored.txt"
 
 // The sensor is about 4° askew in these logs.
+const askew: [u8] = embed "../test/logs/askew.csv"
+const askew_heeled: [u8] = embed "../test/logs/askew-heeled.csv"
 const askew_on: [u8] = embed "../test/logs/askew-on.csv"
 const offset_text: [u8] = embed "../test/expected/offset.txt"
 const true_east_text: [u8] = embed "../test/expected/true-east.txt"
+const aligned_text: [u8] = embed "../test/expected/aligned.txt"
+const one_bearing_text: [u8] = embed "../test/expected/one-bearing.txt"
+const disagreeing_text: [u8] = embed "../test/expected/disagreeing.txt"
+const aligned_comparison_text: [u8] = embed "../test/expected/aligned-comparison.txt"
+const askew_gaps_text: [u8] = embed "../test/expected/askew-gaps.txt"
+
+const aft: [u8] = embed "../test/logs/aft.csv"
+const aft_text: [u8] = embed "../test/expected/aft.txt"
 
 const header = "x,y,z,pitch,roll\n"
 
@@ -356,6 +366,92 @@ test "a variation adds a table of true headings, and leaves the card as it is" w
   })
 }
 
+test "magnetic and true bearings align the card" with scenarios {
+  with_tool(() => {
+    write_file("askew", askew)
+    bearings = "--bearing 047=057M --bearing 200.5=209.2M --bearing 283=249.8T --variation 26.5W"
+    expect run_command("card askew --min-samples 1 {bearings}")
+      == CommandResult { stdout: aligned_text.utf8_lossy() }
+  })
+}
+
+test "a single bearing gets a reminder, and its offset goes under the warning" with scenarios {
+  with_tool(() => {
+    write_file("heeled", askew_heeled)
+    for bearing in [
+      "360=000.5m",
+      "0=7.5T --variation 7E --max-spread 0",
+      "0=359.5T --variation 1W",
+    ] {
+      expect run_command("card heeled --min-samples 1 --bearing {bearing}").stdout
+        .starts_with(one_bearing_text.utf8_lossy())
+    }
+
+    expect run_command("card heeled --min-samples 1 --bearing 360=000.5m")
+      == CommandResult { stdout: one_bearing_text.utf8_lossy() }
+  })
+}
+
+test "bearings align a sensor that faces aft" with scenarios {
+  with_tool(() => {
+    write_file("aft", aft)
+    bearings =
+      "--bearing 020=209.4M --bearing 112=281.3M --bearing 187.5=000.7M --bearing 301=131.6M"
+    expect run_command("card aft --min-samples 1 {bearings}")
+      == CommandResult { stdout: aft_text.utf8_lossy() }
+  })
+}
+
+const disagreeing =
+  "--min-samples 1 --bearing 047=057M --bearing 131=116.8T --bearing 283=276.3M --variation 26.5W"
+
+test "bearings that disagree get no card, unless the swing is refused first" with scenarios {
+  with_tool(() => {
+    write_file("askew", askew)
+    expect run_command("card askew {disagreeing}")
+      == CommandResult { exit_code: 1, stdout: disagreeing_text.utf8_lossy() }
+    write_file(
+      "gaps",
+      askew.utf8_lossy().replace("-7.63,3.15,-23.0,0,0\n-6.33,4.86,-23.0,0,0\n", ""),
+    )
+    expect run_command("card gaps {disagreeing}")
+      == CommandResult { exit_code: 1, stdout: askew_gaps_text.utf8_lossy() }
+  })
+}
+
+test "a comparison takes its offset from the swing with the equipment off" with scenarios {
+  with_tool(() => {
+    write_file("askew", askew)
+    write_file("askew-on", askew_on)
+    expect run_command("compare --off askew --on askew-on {disagreeing} --max-spread 3.1")
+      == CommandResult { stdout: aligned_comparison_text.utf8_lossy() }
+
+    write_file("empty", header)
+    outcome = run_command("compare --off askew --on empty {disagreeing} --max-spread 3.1")
+    expect outcome.exit_code == 1 and outcome.stdout.contains("+7.2, +4.4\n\nEQUIPMENT ON")
+  })
+}
+
+test "bearings that disagree withhold a comparison, and the first swing's warning" with scenarios {
+  with_tool(() => {
+    write_file("heeled", askew_heeled)
+    write_file("askew-on", askew_on)
+    bearings = "--bearing 0=0.5M --bearing 0=0.4M --max-spread 0"
+    expect run_command("compare --off heeled --on askew-on --min-samples 1 {bearings}")
+      == CommandResult {
+        exit_code: 1,
+        stdout: "EQUIPMENT OFF\n"
+          + "Samples: 24 used, 0 left out (tilted over 10 degrees, or no field)\n"
+          + "NO CARD: the bearings disagree by 0.1 degrees, and the limit is 0.0.\n"
+          + "They give +3.6, +3.5. Take them again, or repeat the swing.\n\n"
+          + "EQUIPMENT ON\n"
+          + "Samples: 24 used, 0 left out (tilted over 10 degrees, or no field)\n"
+          + "Ellipse: 21.0% off center, 14.4% out of round, 0.0% scatter\n\n"
+          + "NO COMPARISON: both swings need a card.\n",
+      }
+  })
+}
+
 // The log is missing, so the option has to be refused first.
 fn expect_refused(options: Str, named: Str) {
   for command in ["card absent", "compare --off absent --on missing"] {
@@ -370,6 +466,22 @@ test "a bad angle exits with 2 before any log is read, and its option is named" 
     for value in ["26.5", "-26.5W", "181E", "26.55W", ""] {
       expect_refused("--variation {value}", "--variation")
     }
+  })
+}
+
+test "a bad bearing or limit, or options that don't go together, exit with 2" with scenarios {
+  with_tool(() => {
+    for value in ["047=052", "361=0M", "47=52.25M", ""] {
+      expect_refused("--bearing 1=2M --bearing {value}", "--bearing")
+    }
+
+    for value in ["45.1", "-1", "2.95", ""] {
+      expect_refused("--max-spread {value}", "--max-spread")
+    }
+
+    expect_refused("--bearing 047=025.5T", "--variation")
+    expect_refused("--bearing 1=2M --bearing 047=025.5t", "--variation")
+    expect_refused("--offset 0 --bearing 047=052M", "--offset can't go with --bearing")
   })
 }
 

@@ -5,6 +5,7 @@ import ./arcs { Arc }
 import ./cards { Alignment, Card, Refusal, Standard }
 import ./directions
 import ./headings
+import ./spreads { Offsets }
 import ./swings { Swing }
 
 pub data Report { text: Text, is_issued: Bool }
@@ -162,7 +163,13 @@ fn offset_line(card: Card, alignment: Alignment) -> Text {
   match alignment {
     :unaligned => ""
     :given(_) => "Offset: {offset}, as given\n"
+    :measured(bearings, _) =>
+      "Offset: {offset}, from bearings that give {offsets_text(card.offsets_from(bearings))}\n"
   }
+}
+
+fn offsets_text(offsets: Offsets) -> Text {
+  offsets.map(offset => headings.signed_text(offset)).join(", ")
 }
 
 fn percent(share: F64, places: Int = 1) -> Text { "{(100.0 * share).to_fixed(places)}%" }
@@ -192,7 +199,9 @@ fn reminder(alignment: Alignment) -> Str {
   match alignment {
     :unaligned =>
       "Circling can't show a sensor that's askew to the keel. Check one known bearing.\n"
-    :given(_) => ""
+    :measured(bearings, _) if bearings.size == 1 =>
+      "Nothing checks a single bearing. Take another, on a different heading.\n"
+    :measured(_, _) | :given(_) => ""
   }
 }
 
@@ -231,6 +240,7 @@ fn refusal_text(refusal: Refusal, swing: Swing, standard: Standard) -> Text {
       + "If this reading is a glitch, delete it: {furthest.place}\n"
     :overpowered => "the yacht's iron cancels the earth's field on some headings.\n"
       + "Move the sensor, and swing again.\n"
+    :disagreeing(offsets, max_spread) => disagreement_text(offsets, max_spread)
   }
 }
 
@@ -248,6 +258,12 @@ fn scatter_text(scatter: F64, standard: Standard) -> Text {
 
   "the readings scatter by {percent(scatter, places)} around the ellipse, and the limit is "
     + "{percent(standard.max_scatter, places)}.\n{repeat_advice}"
+}
+
+fn disagreement_text(offsets: Offsets, max_spread: Int) -> Text {
+  "the bearings disagree by {angles.unsigned_text(spreads.of(offsets).width)} degrees, "
+    + "and the limit is {angles.unsigned_text(max_spread)}.\n"
+    + "They give {offsets_text(offsets)}. Take them again, or repeat the swing.\n"
 }
 
 fn spike_hint(swing: Swing) -> Text {

@@ -59,6 +59,56 @@ test "an offset turns both of a comparison's columns, and leaves the changes" (
   }
 }
 
+// The bearings come from the yacht and not from the fit, and some are misread.
+test "a card agrees with every bearing, in any order, or there's none" (
+  iron: Iron,
+  askew: Turn,
+  seed: u32,
+) {
+  var rng = random.new(seed)
+  yacht = iron.yacht()
+  swing = swing_of(yacht.turn(0, 720))
+  (max_spread, worst_error) = ([0, 30, 450][rng.below(3)], [0, 40, 500, 3599][rng.below(4)])
+  var bearings = List.filled_by(1 + rng.below(4), _ => {
+    compass = 150 * rng.below(24)
+    cards.MagneticBearing {
+      compass,
+      magnetic: sensor_heading(yacht, compass) + askew + rng.below(worst_error + 1),
+    }
+  })
+
+  report = card_report(swing, usual, :measured(bearings, max_spread))
+  if worst_error <= max_spread { expect report.is_issued }
+  rng.shuffle(edit bearings)
+  shuffled = card_report(swing, usual, :measured(bearings, max_spread))
+  expect shuffled.is_issued == report.is_issued
+  if not report.is_issued {
+    expect report.text.contains("NO CARD: the bearings disagree")
+      and not report.text.contains("Steer")
+    return
+  }
+
+  rows = rows_under("CORRECTION CARD", report)
+  expect rows_under("CORRECTION CARD", shuffled) == rows
+  for bearing in bearings {
+    corrected = bearing.compass + tenths_in(rows[bearing.compass / 150][1])
+    expect headings.shortest_turn(corrected - bearing.magnetic).abs()
+      <= min(max_spread, worst_error)
+  }
+}
+
+// Returns the sensor's magnetic heading when the compass has this reading, both in tenths.
+fn sensor_heading(yacht: Yacht, compass: Int) -> Int {
+  var magnetic = F64(compass) / 10.0
+  for _ in 0..200 {
+    sample = yacht.sample(magnetic)
+    error = Point { x: sample.x, y: sample.y }.degrees() - F64(compass) / 10.0
+    magnetic -= 0.3 * ((error + 180.0).floor_mod(360.0) - 180.0)
+  }
+
+  (10.0 * magnetic).round().to_int() else panic("it's an angle")
+}
+
 test "every printed heading is from 000 through 359, even where it rounds up to north" {
   yacht = Yacht { offset_y: F64(each(-12..=12)) / 100.0 }
   text = card_report(swing_of(yacht.turn()), usual).text
