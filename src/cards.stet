@@ -134,7 +134,40 @@ pub fn seems_overpowered(swing: Swing, standard: Standard) -> Bool {
 
 pub fn Card.with_offset(self, offset: Turn) -> Card { Card { fit: @fit, offset } }
 
+// Whether some arc of `max_spread` holds what all the bearings give.
+pub fn Card.can_align(self, alignment: Alignment) -> Bool {
+  claim result
+    == if alignment is :measured(bearings, max_spread) {
+      any start in -1799..=1800 {
+        spreads.holds_all(start, max_spread, @offsets_from(bearings))
+      }
+    } else {
+      true
+    }
+
+  :measured(bearings, max_spread) = alignment else return true
+  spreads.of(@offsets_from(bearings)).width <= max_spread
+}
+
 pub fn Card.aligned(self, alignment: Alignment) -> Card {
+  claim succeeds == @can_align(alignment)
+  claim if succeeds { identical(result.fit, @fit) }
+  claim if succeeds {
+    result.offset == match alignment {
+      :unaligned => @offset
+      :given(offset) => offset
+      :measured(bearings, _) => spreads.mean(@offsets_from(bearings))
+    }
+  }
+
+  // Correcting any bearing's reading gives its known heading, to within the limit.
+  claim if succeeds and alignment is :measured(bearings, max_spread) {
+    every bearing in bearings {
+      headings.apart(result.fitted_heading(bearing.compass) + result.offset, bearing.magnetic)
+        <= max_spread
+    }
+  }
+
   match alignment {
     :unaligned => self
     :given(offset) => @with_offset(offset)
@@ -146,8 +179,32 @@ pub fn Card.aligned(self, alignment: Alignment) -> Card {
   }
 }
 
+pub proof fn order_is_ignored(card: Card, a: Bearings, b: Bearings) {
+  require is_permutation(a, b)
+
+  claim if card.offsets_from(a) returns first {
+    if card.offsets_from(b) returns second {
+      spreads.of(first) == spreads.of(second) and spreads.mean(first) == spreads.mean(second)
+    }
+  }
+
+  permutation_map(a, b, bearing => card.offset_given_by(bearing))
+  if card.offsets_from(a) returns first {
+    if card.offsets_from(b) returns second { spreads.order_is_ignored(first, second) }
+  }
+}
+
+// A spec needs a value for every input, so this has a 0 for a fit that panics.
+spec fn Card.offset_given_by(self, bearing: MagneticBearing) -> Int {
+  if not (@fitted_heading(bearing.compass) returns _) { return 0 }
+  (bearing.magnetic - @fitted_heading(bearing.compass) + 1799).floor_mod(3600) - 1799
+}
+
 // Returns the offset that each bearing gives, whatever the card's own is.
 pub fn Card.offsets_from(self, bearings: Bearings) -> Offsets {
+  claim result.size == bearings.size
+  claim every at, bearing in bearings { result[at] == @offset_given_by(bearing) }
+
   bearings.map(
     bearing => headings.shortest_turn(bearing.magnetic - @fitted_heading(bearing.compass))
   )
@@ -163,8 +220,21 @@ pub fn heading_of(line: Direction) -> Heading { Heading(line * directions.degree
 
 // Returns what to add to this compass heading to get the magnetic heading.
 pub fn Card.correction(self, compass: Heading) -> Turn {
+  claim headings.apart(
+    10 * compass.degrees + result,
+    @fitted_heading(10 * compass.degrees) + @offset,
+  ) == 0
+
   reading = 10 * compass.degrees
   headings.shortest_turn(@fitted_heading(reading) - reading + @offset)
+}
+
+pub proof fn offset_turns_every_correction(card: Card, offset: Turn, compass: Heading) {
+  claim if card.with_offset(0).correction(compass) returns plain {
+    if card.with_offset(offset).correction(compass) returns turned {
+      (turned - plain - offset) % 3600 == 0
+    }
+  }
 }
 
 // Returns the compass heading that puts the yacht on this magnetic heading.
@@ -175,6 +245,10 @@ pub fn Card.steer(self, magnetic: Heading) -> Heading {
 
 // Rounds only once, so it doesn't start from the card's whole magnetic heading.
 pub fn Card.true_heading(self, compass: Heading, variation: Turn) -> Heading {
+  claim (
+    10 * result.degrees - 10 * compass.degrees - @correction(compass) - variation + 4
+  ).floor_mod(3600) <= 9
+
   compass.after(headings.shortest_turn(@correction(compass) + variation))
 }
 
@@ -196,6 +270,14 @@ fn Card.course(self, magnetic: Int) -> F64 {
 // on.
 pub fn change(off: Card, on: Card, compass: Heading) -> Turn {
   headings.shortest_turn(on.correction(compass) - off.correction(compass))
+}
+
+pub proof fn offset_leaves_the_change(off: Card, on: Card, offset: Turn, compass: Heading) {
+  claim if change(off.with_offset(0), on.with_offset(0), compass) returns plain {
+    if change(off.with_offset(offset), on.with_offset(offset), compass) returns turned {
+      turned == plain
+    }
+  }
 }
 
 // Returns the line whose correction changes most, or the first of them in a tie.

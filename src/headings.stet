@@ -32,6 +32,9 @@ pub fn shortest_turn(tenths: Int) -> Turn {
   if clockwise > 1800 { clockwise - 3600 } else { clockwise }
 }
 
+// The angle between two headings, in tenths of a degree
+pub spec fn apart(a: Int, b: Int) -> Int { min((a - b).floor_mod(3600), (b - a).floor_mod(3600)) }
+
 // Rounds to the nearest degree before it wraps, so that 359.5 is 000 and not 360.
 pub fn Heading.after(self, turn: Turn) -> Heading {
   claim (10 * result.degrees - 10 * @degrees - turn + 4).floor_mod(3600) <= 9

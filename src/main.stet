@@ -97,7 +97,28 @@ fn read_swing(files: [cli.FileOrDash], edit redirected: io.File?, max_tilt: Tilt
   sources.read_swing(named, edit redirected, max_tilt)
 }
 
+spec fn easterly(variation: Variation?) -> Int {
+  given = variation else return 0
+  if given.is_west { -given.tenths } else { given.tenths }
+}
+
 fn Options.alignment(self) -> Alignment {
+  claim if @offset is some(offset) { result == :given(offset.turn) }
+  claim (result is :measured(_, _)) == (@bearings.size > 0)
+
+  // No bearing is left out, and true is magnetic plus easterly variation, or minus westerly.
+  claim if result is :measured(bearings, max_spread) {
+    max_spread == @max_spread.tenths
+      and bearings.size == @bearings.size
+      and every at, given in @bearings {
+        bearings[at].compass == given.compass
+          and (
+            bearings[at].magnetic + (if given.is_true { easterly(@variation) } else { 0 })
+              - given.known
+          ) % 3600 == 0
+      }
+  }
+
   if @offset is some(offset) { return :given(offset.turn) }
   if @bearings.is_empty() { return :unaligned }
   :measured(@bearings.map(bearing => to_magnetic(bearing, @variation)), @max_spread.tenths)
@@ -127,6 +148,12 @@ fn run(options: Options) -> Report {
   claim before reports.comparison_report(off, on, standard, _) {
     options.apply_to(off, standard) and options.apply_to(on, standard)
   }
+
+  claim before reports.card_report(_, _, alignment, variation) {
+    alignment == options.alignment() and variation == options.variation
+  }
+
+  claim before reports.comparison_report(_, _, _, alignment) { alignment == options.alignment() }
 
   // Each swing is what `read_swing` made of just the logs that were named for it.
   claim before reports.card_report(swing, _, _, _) {

@@ -10,17 +10,25 @@ import ./swings { Swing }
 
 pub data Report { text: Text, is_issued: Bool }
 
+spec fn was_aligned(card: Card, alignment: Alignment) -> Bool {
+  any Card.aligned(_, given) returned aligned { given == alignment and identical(aligned, card) }
+}
+
 pub fn card_report(
   swing: Swing,
   standard: Standard,
   alignment: Alignment = :unaligned,
   variation: Variation? = none,
 ) -> Report {
-  claim result.is_issued == cards.earns_card(swing, standard)
+  claim result.is_issued
+    == (cards.earns_card(swing, standard) and cards.issue(swing, standard).can_align(alignment))
   claim if result.is_issued { cards.is_complete(swing, standard) }
   claim if not result.is_issued {
     card_text never called and true_text never called and tilt_warning never called
   }
+
+  claim before card_text(card) { was_aligned(card, alignment) }
+  claim before true_text(card, _) { was_aligned(card, alignment) }
 
   summary = "{samples_line(swing)}\n{coverage_table(swing, standard)}\n"
   card = cards.issue(swing, standard).aligned(alignment) catch refusal {
@@ -42,12 +50,18 @@ pub fn comparison_report(
   standard: Standard,
   alignment: Alignment = :unaligned,
 ) -> Report {
-  claim result.is_issued == (cards.earns_card(off, standard) and cards.earns_card(on, standard))
+  claim result.is_issued
+    == (cards.earns_card(off, standard)
+      and cards.earns_card(on, standard)
+      and cards.issue(off, standard).can_align(alignment))
   claim if result.is_issued {
     cards.is_complete(off, standard) and cards.is_complete(on, standard)
   }
 
   claim if not result.is_issued { comparison_text never called }
+  claim before comparison_text(first, second) {
+    was_aligned(first, alignment) and second.offset == first.offset
+  }
 
   var text = ""
   off_card = add_section(edit text, "EQUIPMENT OFF", off, standard, alignment)

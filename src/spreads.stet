@@ -21,6 +21,7 @@ fn width_from(start: Turn, offsets: Offsets) -> Int {
 pub fn of(offsets: Offsets) -> Spread {
   claim holds_all(result.start, result.width, offsets)
   claim every start in -1799..=1800 { not holds_all(start, result.width - 1, offsets) }
+  claim every start in -1799..result.start { not holds_all(start, result.width, offsets) }
 
   var shortest = Spread { start: -1799, width: width_from(-1799, offsets) }
   for start in -1798..1801 {
@@ -33,7 +34,27 @@ pub fn of(offsets: Offsets) -> Spread {
 
 // Returns their mean along the shortest arc. Halfway goes clockwise.
 pub fn mean(offsets: Offsets) -> Turn {
+  spec shortest = of(offsets)
+  spec along = (result - shortest.start).floor_mod(3600)
+  spec exact = offsets.sum(offset => (offset - shortest.start).floor_mod(3600))
+  claim (2 * along - 1) * offsets.size <= 2 * exact < (2 * along + 1) * offsets.size
+  claim every offset in offsets { headings.apart(offset, result) <= shortest.width }
+
   start = of(offsets).start
   total = offsets.sum(offset => clockwise(start, offset))
   headings.shortest_turn(start + (2 * total + offsets.size) / (2 * offsets.size))
+}
+
+pub proof fn order_is_ignored(a: Offsets, b: Offsets) {
+  require is_permutation(a, b)
+
+  claim of(a) == of(b) and mean(a) == mean(b)
+
+  spec (first, second) = (of(a), of(b))
+  prove holds_all(first.start, first.width, b) and holds_all(second.start, second.width, a)
+  prove not holds_all(second.start, first.width - 1, a)
+  prove not holds_all(first.start, second.width - 1, b)
+  prove first == second
+  permutation_size(a, b)
+  permutation_sum(a, b, offset => (offset - first.start).floor_mod(3600))
 }
