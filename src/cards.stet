@@ -134,7 +134,7 @@ pub fn seems_overpowered(swing: Swing, standard: Standard) -> Bool {
 
 pub fn Card.with_offset(self, offset: Turn) -> Card { Card { fit: @fit, offset } }
 
-// Whether some arc of `max_spread` holds what all the bearings give.
+// Whether some arc of `max_spread` holds what all the bearings give. Only claims call this.
 pub fn Card.can_align(self, alignment: Alignment) -> Bool {
   claim result
     == if alignment is :measured(bearings, max_spread) {
@@ -188,7 +188,6 @@ pub proof fn order_is_ignored(card: Card, a: Bearings, b: Bearings) {
     }
   }
 
-  permutation_map(a, b, bearing => card.offset_given_by(bearing))
   if card.offsets_from(a) returns first {
     if card.offsets_from(b) returns second { spreads.order_is_ignored(first, second) }
   }
@@ -240,6 +239,8 @@ pub proof fn offset_turns_every_correction(card: Card, offset: Turn, compass: He
 // Returns the compass heading that puts the yacht on this magnetic heading.
 pub fn Card.steer(self, magnetic: Heading) -> Heading {
   course = @course(10 * magnetic.degrees)
+
+  // Only an offset makes halfway courses likely, so a card without one takes no margin.
   Heading(nearest(if @offset == 0 { course } else { course + halfway_margin }))
 }
 

@@ -50,6 +50,7 @@ pub proof fn order_is_ignored(a: Offsets, b: Offsets) {
 
   claim of(a) == of(b) and mean(a) == mean(b)
 
+  // Each arc holds the other list too, so neither is shorter, or starts earlier.
   spec (first, second) = (of(a), of(b))
   prove holds_all(first.start, first.width, b) and holds_all(second.start, second.width, a)
   prove not holds_all(second.start, first.width - 1, a)
