@@ -16,8 +16,9 @@ def simulate(*options):
     return subprocess.check_output([sys.executable, f"{SAMPLES}/simulate.py", *options], text=True)
 
 
-def card(log):
-    return subprocess.check_output([os.environ["PROGRAM"], "card", "-"], input=log, text=True)
+def card(log, *options):
+    return subprocess.check_output([os.environ["PROGRAM"], "card", "-", *options], input=log,
+                                   text=True)
 
 
 def card_of_files(names, cores="4", stdin=None):
@@ -41,9 +42,13 @@ def printed_counts(report):
     return [int(count) for _, count in sorted(re.findall(r"(\d{3})-\d{3} +(\d+)", report))]
 
 
-def compass_error(magnetic, compass):
+def compass_reading(magnetic):
     ahead, starboard = horizontal_field(magnetic, equipment=False)
-    return abs((degrees(atan2(-starboard, ahead)) - compass + 180) % 360 - 180)
+    return degrees(atan2(-starboard, ahead)) % 360
+
+
+def compass_error(magnetic, compass):
+    return abs((compass_reading(magnetic) - compass + 180) % 360 - 180)
 
 
 def check_card(report):
@@ -106,6 +111,34 @@ warned = card(heeled)
 assert "scatter\nWarning: mean pitch -3.1, mean roll +2.1. The card" in warned, warned
 for cores in ["1", "3", "8"]:
     assert card_of_files(["heeled.csv"], cores).stdout == warned, cores
+
+# A sensor that's askew, or faces aft, is on the yacht's heading minus its offset. The bearings are
+# true, where the variation is 26.5W, and there are far more than a crew would take.
+for askew in [4.1, -90.0, 180.0]:
+    bearings = [f"--bearing={compass_reading(tenths / 10 + 26.5 - askew):.1f}={tenths / 10}T"
+                for tenths in range(3600)]
+    aligned = card(log, "--variation", "26.5W", *bearings)
+    assert f"\nOffset: {askew:+.1f}, from bearings" in aligned, aligned
+    lines = re.findall(r"(\d{3}) +\S+ +(\d{3}) +\| +\d{3} +(\d{3})\n", aligned)
+    true_lines = re.findall(r"(?m)^ +(\d{3}) +(\d{3}) +\| +\d{3} +(\d{3})$", aligned)
+    for table, turned in [(lines, askew), (true_lines, askew - 26.5)]:
+        assert [int(line[0]) for line in table] == list(range(0, 360, 15)), aligned
+        for heading, shown, steer in (map(int, line) for line in table):
+            assert shown < 360 and compass_error(shown - turned, heading) < 0.7, aligned
+            assert steer < 360 and compass_error(heading - turned, steer) < 0.55, aligned
+
+# With no deviation, every course is halfway, where the fit's last bits mustn't decide.
+with open("round.csv", "w") as file:
+    file.write(header + "\n" + 1000 * "".join(
+        f"0,{10 * cos(radians(n + 0.5)):.2f},{10 * sin(radians(n + 0.5)):.2f},-23,0,0\n"
+        for n in range(360)))
+options = ["--offset", "4.5", "--variation", "26W"]
+with open("round.csv") as file:
+    halfway = card(file.read(), *options)
+assert [int(steer) for steer in re.findall(r"\| +\d{3} +(\d{3})", halfway)] == [
+    (heading + turned) % 360 for turned in [-4, 22] for heading in range(0, 360, 15)], halfway
+for cores in ["1", "3", "8"]:
+    assert card_of_files(["round.csv", *options], cores).stdout == halfway, cores
 
 # A file that's both named and redirected would have each of its rows counted twice.
 for names in [["long.csv", "-"], ["-", "long.csv"]]:
