@@ -1,7 +1,8 @@
 # Notes
 
 ## Open questions
-None.
+- Should a second `--variation`, `--offset` or `--max-spread` exit 2? For now the last one is used and
+  the earlier ones aren't read, as with `--max-tilt`.
 
 ## Rules that always hold
 1. The direction counts are exactly those of a plain count, made one sample at a time.
@@ -58,8 +59,7 @@ None.
 - In a comparison, the `Offset:` line is shown if the swing with the equipment off has a card, even if
   the other has none. There's no reminder about a single bearing.
 - A number in `--bearing`, `--variation`, `--max-spread` or `--offset` is digits, and then perhaps a
-  point and one digit, so `.5`, `5.` and `4.10` are refused. Only `--offset` takes a sign. If one of
-  the last three is repeated, its last value is used, as with the other limits.
+  point and one digit, so `.5`, `5.` and `4.10` are refused. Only `--offset` takes a sign.
 - A bad row stops the run, and the message gives its line. A field has to be within ±1e30, pitch
   within ±90 and roll within ±180. Empty lines are skipped, but a line of spaces is a bad row.
   Column names ignore case. Even a column that's ignored has to be valid CSV, in UTF-8.

@@ -2,7 +2,7 @@
 
 `swing` fits an ellipse to the magnetic readings that a yacht logs as it motors in slow circles, and
 prints a heading correction card. It says which arcs to repeat if the log has gaps, and compares
-swings with equipment off and on.
+swings with equipment off and on. It can align the card to known bearings, and give true headings.
 
     stet build -o tmp/swing
 
@@ -17,15 +17,47 @@ The samples come from samples/simulate.py. A card begins like this:
               000        -2.5       358  |           000    002
               015        +1.3       016  |           015    014
 
-**Check one known bearing before you rely on it.** Circling can't show an error that's the same on
-every heading, as from a sensor that's askew to the keel. The card is for a level yacht, and gives
-magnetic headings, so variation still has to be applied.
+**Take bearings before you rely on it.** Circling can't show an error that's the same on every
+heading, as from a sensor that's askew to the keel. The card is for a level yacht, and gives magnetic
+headings.
 
 A steady heel bends the card without any scatter, if there's iron above or below the sensor. So if the
 mean pitch or roll is over 2.0°, the report says so. The card and the exit code don't change, since
 the sensor may just be mounted at that tilt.
 
     Warning: mean pitch 0.0, mean roll +8.0. The card is only for that tilt.
+
+## Taking bearings
+1. Log a swing. Keep the equipment as it was for that swing, or off for a comparison.
+2. Hold the yacht level and steady, with the bow on a known bearing, such as a charted transit or a
+   pair of leading marks.
+3. Note what the compass reads, with no correction applied. Write that, `=`, the known bearing, and M
+   if it's magnetic or T if it's true, as from a chart. A true one needs `--variation`.
+4. Do that on two or three headings that are well apart, so that they check each other.
+
+Then give them with the log:
+
+    tmp/swing card samples/radar-off.csv --variation 26.5W \
+      --bearing 042=052M --bearing 160=143.5T --bearing 299=291M
+
+Each bearing gives an offset, and their mean is added to every correction:
+
+    Offset: +4.3, from bearings that give +4.5, +3.9, +4.5
+
+If they spread over more than `--max-spread`, there's no card. While the sensor stays as it's
+mounted, `--offset 4.3` does in place of the bearings, as for a card with the equipment on. In a
+comparison, the offset comes from the swing with the equipment off, and is added to both columns.
+
+## True headings
+Variation changes along a passage, so it stays out of the card. With `--variation`, `card` ends with a
+second table. Print it again when the variation changes.
+
+    TRUE HEADINGS (only where the variation is 26.5W)
+    Compass reads  True  |  For true  Steer
+              000   335  |       000    020
+
+True is magnetic plus easterly variation, or minus westerly. A true bearing needs the variation where
+it was taken, so use `--offset` for a table that's for somewhere else.
 
 ## The log
 A log is CSV with a header, and `-` is standard input. Other columns are ignored.
@@ -41,6 +73,12 @@ A log is CSV with a header, and `-` is standard input. Other columns are ignored
 | `--max-tilt DEGREES` | 10 | A sample is left out if √(pitch² + roll²) is more than this |
 | `--min-samples N` | 10 | The samples that each of the 24 directions of 15° needs |
 | `--max-scatter PERCENT` | 10 | How far readings may typically stray from the ellipse, against its radius |
+| `--bearing 047=052M` | | The compass read 047 on 052 magnetic, or true with T. Both are from 0 to 360. It can be repeated |
+| `--max-spread DEGREES` | 3 | How far the bearings may disagree, from 0 to 45 |
+| `--offset DEGREES` | | An offset that was found earlier, from -180 to +180. It can't go with `--bearing` |
+| `--variation 26.5W` | | From 0 to 180, then E or W |
+
+The last four take one decimal at most, and letters in either case.
 
 The exit code is 0 for a card or a comparison, 1 if it's withheld, 2 for a bad option or log, and 3
 if the output was lost.
@@ -51,6 +89,8 @@ if the output was lost.
   compare them with `compare --off FIRST --on SECOND`.
 - **Only each direction's strongest reading is tested as a spike.** A glitch that's inside the
   ellipse, or isn't its direction's strongest, shows only as scatter.
+- **Bearings only check each other.** A mistake that's in them all, such as the wrong variation, goes
+  into the offset. Two on the same heading say nothing of the others, but bring no reminder.
 - **A copy of a log isn't refused.** It doubles the coverage, as does a new log that repeats the old
   one's rows. A copy compared with its original gives "One card will do".
 - **A last row with no line ending is used,** even though it may have been cut short. A roll of -35
@@ -137,7 +177,8 @@ The claims are beside the code, with their plain definitions. Lemmas are mostly 
 - No card or comparison is issued if a direction has too few samples, or if the fitted curve isn't an
   ellipse.
 - A card is issued just if the swing also meets the limits in NOTES.md on scatter, spikes and the
-  weakest field, with the options that were given. A comparison is issued just if both swings do.
+  weakest field, with the options that were given, and any bearings agree. A comparison is issued
+  just if both swings meet them, and the bearings agree for the one with the equipment off.
   Measuring the scatter, and how far a point is from the ellipse, is only tested.
 - Each swing in a report is the one that was read for it, so `--off` and `--on` are never mixed up on
   the way. Which column each is printed in is only tested.
@@ -147,6 +188,20 @@ The claims are beside the code, with their plain definitions. Lemmas are mostly 
   print no heading any other way is only tested.
 - The arcs to repeat hold every direction that has too few samples, and no other, and an arc's two
   ends enclose just its directions. Printing them is only tested.
+
+**Bearings and offsets**
+- Bearings agree just if some arc of `--max-spread` holds what they all give. None is left out, and a
+  true one has the variation taken off in the right direction. Reading the options' text is only
+  tested.
+- The offset is their mean along the shortest such arc, to a tenth, with halfway going clockwise.
+  Neither it nor the spread depends on their order.
+- On a card that's issued, the ellipse's heading for each bearing's reading, plus the offset, is within
+  `--max-spread` of the known one. Finding the ellipse's heading is only tested.
+- An offset turns every correction by just that amount. A comparison's two cards have the same
+  offset, and it moves none of the changes.
+- True is the compass heading plus its correction and the variation, to the nearest degree, with
+  halfway going clockwise. Passing the variation to the table is only tested, and so are Steer in
+  both tables and printing them.
 
 ## What's checked as it runs
 The program stops if a batch, or the swing that comes back from the cores, has another tilt limit
@@ -161,10 +216,10 @@ those checks.
   logs. That's so however a log is cut into pieces, at whichever row the parser takes over, and in
   whatever order the cores finish. If a read fails, they're still the same, or the run fails.
 - The fit, the corrections, the courses to steer and the comparison are right for simulated yachts
-  whose iron is known. No real yacht's log has been tried.
+  whose iron is known, with any offset and variation. No real yacht's log has been tried.
 - A covered swing gets a card for any ellipse within the limits, however long and far off center. That's
   tried up to 19.94 times as long as wide, with the iron canceling up to 99.99% of the field.
 - The words of each refusal, and that a file can't be given twice.
 - The built program's counts and card agree with a separate calculation in test/swing.py, on five
   million samples. Its report is the same from a pipe or a file, and on 1, 3 or 8 cores, with a
-  glitch or a warning too.
+  glitch or a warning too. Both tables agree with it for a sensor that's askew or faces aft.
