@@ -1,8 +1,10 @@
 # Notes
 
 ## Open questions
-- Should a second `--variation`, `--offset` or `--max-spread` exit 2? For now the last one is used and
-  the earlier ones aren't read, as with `--max-tilt`.
+- Should a card be printed if the bearings agree with each other, but not with `--offset`? The ticket
+  that let them go together only refuses bearings that disagree with each other, so `--offset -4` with
+  bearings that give +4.1 and +3.8 would print a card that's 8° out. That breaks rule 12, so for now
+  there's no card if any bearing is over `--max-spread` from the offset. The words are our own.
 
 ## Rules that always hold
 1. The direction counts are exactly those of a plain count, made one sample at a time.
@@ -21,6 +23,7 @@
     or roll.
 12. We get no card unless it agrees with every bearing that we gave, to within `--max-spread`.
 13. An offset turns every correction by the same amount, whatever order the bearings come in.
+14. A card that's printed with `--offset` has the same figures, whichever bearings we list.
 
 ## Other rules
 - Directions and arcs are in the compass's uncorrected headings, which is what the helm can steer by.
@@ -52,6 +55,9 @@
   +180.0, so `--offset -180` is printed as +180.0.
 - Bearings that disagree are only reported for a swing that would otherwise get a card. Like any
   refusal, that has no `Ellipse:` line or warning.
+- With `--offset`, bearings are listed and checked, and their mean isn't used. If they agree with each
+  other, but one is over `--max-spread` from the offset the short way around, that swing has no card,
+  and so no comparison. The refusal gives the furthest one's distance.
 - Steer comes from the ellipse, for the wanted heading minus the offset and any variation. True is
   the compass heading plus its printed correction and the variation, rounded once.
 - True and its Steer round clockwise from halfway, and so does the card's Steer if an offset turns it.
@@ -60,6 +66,8 @@
   the other has none. There's no reminder about a single bearing.
 - A number in `--bearing`, `--variation`, `--max-spread` or `--offset` is digits, and then perhaps a
   point and one digit, so `.5`, `5.` and `4.10` are refused. Only `--offset` takes a sign.
+- Only `--bearing`, `--off` and `--on` can be repeated. Any other option that's given twice, even with
+  the same value, exits 2 before any log is read, and is named.
 - A bad row stops the run, and the message gives its line. A field has to be within ±1e30, pitch
   within ±90 and roll within ±180. Empty lines are skipped, but a line of spaces is a bad row.
   Column names ignore case. Even a column that's ignored has to be valid CSV, in UTF-8.
