@@ -78,7 +78,8 @@ A log is CSV with a header, and `-` is standard input. Other columns are ignored
 | `--offset DEGREES` | | An offset that was found earlier, from -180 to +180. It can't go with `--bearing` |
 | `--variation 26.5W` | | From 0 to 180, then E or W |
 
-The last four take one decimal at most, and letters in either case.
+The last four take one decimal at most, and letters in either case. Only `--bearing`, `--off` and
+`--on` can be repeated.
 
 The exit code is 0 for a card or a comparison, 1 if it's withheld, 2 for a bad option or log, and 3
 if the output was lost.

@@ -183,7 +183,7 @@ fn run(options: Options) -> Report {
 }
 
 fn main() -> u8 {
-  options = cli.read<Options>("swing") catch e { return cli.report(e) }
+  options = cli.read<Options>("swing", reject_repeats: true) catch e { return cli.report(e) }
   report = run(options) catch e {
     return match e {
       BadLog(bad) => io.report(2, "swing: {system.unquoted_line(bad.message)}")

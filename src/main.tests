@@ -485,6 +485,43 @@ test "a bad bearing or limit, or options that don't go together, exit with 2" wi
   })
 }
 
+test "an option that's given twice exits with 2 before any log is read, and is named"
+    with scenarios {
+  with_tool(() => {
+    for (option, first, other) in [
+      ("--max-tilt", "5", "6"),
+      ("--min-samples", "10", "1"),
+      ("--max-scatter", "5", "6"),
+      ("--max-spread", "3", "4"),
+      ("--offset", "4", "-4"),
+      ("--variation", "26.5W", "20W"),
+    ] {
+      named = "{option} was given twice"
+      expect_refused("{option} {first} {option} {first}", named)
+      expect_refused("{option}={first} --bearing 1=2M {option} {other}", named)
+
+      // One is before the command, and the other after it.
+      outcome = run_command("{option} {first} card off {option} {first}")
+      expect outcome.exit_code == 2 and outcome.stdout == "" and outcome.stderr.contains(named)
+    }
+
+    expect_refused(
+      "--min-samples 1 --variation 26.5W --bearing 283=249.8T --variation 20W",
+      "--variation",
+    )
+  })
+}
+
+test "bearings and a comparison's logs can be repeated" with scenarios {
+  with_tool(() => {
+    write_file("empty", header)
+    outcome = run_command(
+      "--bearing 042=052M compare --off off --on wake --off empty --on repeat --bearing 042=052M"
+    )
+    expect outcome.exit_code == 0 and outcome.stdout.contains("bearings that give +4.5, +4.5\n")
+  })
+}
+
 test "bad input exits with 2, and prints no report" with scenarios {
   with_tool(() => {
     expect run_command("card off x")
