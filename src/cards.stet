@@ -16,7 +16,7 @@ const spike_factor = 5.0
 const noise_margin = 3.0
 
 // `scattered` and `spike` hold the scatter. A `spike` is the strongest sample of the whole swing,
-// and a `weaker_spike` only of its direction. `disagreeing` holds what each bearing gives.
+// and a `weaker_spike` only of its direction. `offsets` are what each bearing gives.
 pub type Refusal =
   | lacks_coverage
   | not_an_ellipse
@@ -25,9 +25,15 @@ pub type Refusal =
   | overpowered
   | weaker_spike(Strongest)
   | disagreeing(offsets: Offsets, max_spread: Int)
+  | contradicted(given: Turn, offsets: Offsets, max_spread: Int)
 
 // Circling can't show a sensor that's askew to the keel, so that offset has to come from elsewhere.
-pub type Alignment = unaligned | given(Turn) | measured(bearings: Bearings, max_spread: Int)
+// A `checked` offset is given, and its bearings can withhold the card but never move it.
+pub type Alignment =
+  | unaligned
+  | given(Turn)
+  | measured(bearings: Bearings, max_spread: Int)
+  | checked(offset: Turn, bearings: Bearings, max_spread: Int)
 
 // The uncorrected compass read `compass` with the bow on `magnetic`. These and `max_spread` are in
 // tenths of a degree.
@@ -134,19 +140,24 @@ pub fn seems_overpowered(swing: Swing, standard: Standard) -> Bool {
 
 pub fn Card.with_offset(self, offset: Turn) -> Card { Card { fit: @fit, offset } }
 
-// Whether some arc of `max_spread` holds what all the bearings give. Only claims call this.
+// Whether some arc of `max_spread` holds what all the bearings give, and none of that is further
+// than `max_spread` from an offset that's given. Only claims call this.
 pub fn Card.can_align(self, alignment: Alignment) -> Bool {
-  claim result
-    == if alignment is :measured(bearings, max_spread) {
-      any start in -1799..=1800 {
-        spreads.holds_all(start, max_spread, @offsets_from(bearings))
-      }
-    } else {
-      true
-    }
+  claim result == match alignment {
+    :unaligned | :given(_) => true
+    :measured(bearings, max_spread) => spreads.fit_in(max_spread, @offsets_from(bearings))
+    :checked(offset, bearings, max_spread) => spreads.fit_in(max_spread, @offsets_from(bearings))
+      and every found in @offsets_from(bearings) { headings.apart(found, offset) <= max_spread }
+  }
 
-  :measured(bearings, max_spread) = alignment else return true
-  spreads.of(@offsets_from(bearings)).width <= max_spread
+  match alignment {
+    :unaligned | :given(_) => true
+    :measured(bearings, max_spread) => spreads.of(@offsets_from(bearings)).width <= max_spread
+    :checked(offset, bearings, max_spread) => {
+      offsets = @offsets_from(bearings)
+      max(spreads.of(offsets).width, spreads.furthest_from(offset, offsets)) <= max_spread
+    }
+  }
 }
 
 pub fn Card.aligned(self, alignment: Alignment) -> Card {
@@ -155,13 +166,14 @@ pub fn Card.aligned(self, alignment: Alignment) -> Card {
   claim if succeeds {
     result.offset == match alignment {
       :unaligned => @offset
-      :given(offset) => offset
+      :given(offset) | :checked(offset, _, _) => offset
       :measured(bearings, _) => spreads.mean(@offsets_from(bearings))
     }
   }
 
   // Correcting any bearing's reading gives its known heading, to within the limit.
-  claim if succeeds and alignment is :measured(bearings, max_spread) {
+  claim if succeeds
+      and alignment is :measured(bearings, max_spread) | :checked(_, bearings, max_spread) {
     every bearing in bearings {
       headings.apart(result.fitted_heading(bearing.compass) + result.offset, bearing.magnetic)
         <= max_spread
@@ -171,12 +183,24 @@ pub fn Card.aligned(self, alignment: Alignment) -> Card {
   match alignment {
     :unaligned => self
     :given(offset) => @with_offset(offset)
-    :measured(bearings, max_spread) => {
-      offsets = @offsets_from(bearings)
-      if spreads.of(offsets).width > max_spread { fail Refusal.disagreeing(offsets, max_spread) }
-      @with_offset(spreads.mean(offsets))
+    :measured(bearings, max_spread) =>
+      @with_offset(spreads.mean(@agreeing_offsets(bearings, max_spread)))
+    :checked(offset, bearings, max_spread) => {
+      offsets = @agreeing_offsets(bearings, max_spread)
+      if spreads.furthest_from(offset, offsets) > max_spread {
+        fail Refusal.contradicted(offset, offsets, max_spread)
+      }
+
+      @with_offset(offset)
     }
   }
+}
+
+// Returns the offset that each bearing gives, or fails if they disagree with each other.
+fn Card.agreeing_offsets(self, bearings: Bearings, max_spread: Int) -> Offsets {
+  offsets = @offsets_from(bearings)
+  if spreads.of(offsets).width > max_spread { fail Refusal.disagreeing(offsets, max_spread) }
+  offsets
 }
 
 pub proof fn order_is_ignored(card: Card, a: Bearings, b: Bearings) {

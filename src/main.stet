@@ -18,17 +18,17 @@ claim before io.Reader.read_line(_, max_bytes) { max_bytes <= 2 << 20 }
 // Works out a compass correction card from readings that were logged while a yacht turned in
 // circles. A log is CSV with the columns x, y, z, pitch and roll. Give - to read standard input.
 data Options {
-  max_tilt: TiltLimit = 10.0,  // leave out samples that are tilted by more
+  max_tilt: TiltLimit = 10.0,     // leave out samples that are tilted by more
   min_samples: SampleCount = 10,  // samples that each 15-degree direction needs
-  max_scatter: Percent = 10.0,  // how far the readings may stray from the ellipse
-  bearings: List<Bearing>,  // 047=052M is a reading of 047 on 052 magnetic, or T for true
-  max_spread: SpreadLimit = usual_spread,  // how far the bearings may disagree
-  offset: Offset?,  // reuse an offset that was found earlier
+  max_scatter: Percent = 10.0,    // how far the readings may stray from the ellipse
+  bearings: List<Bearing>,        // 047=052M is a reading of 047 on 052 magnetic, or T for true
+  // how far the bearings may disagree, with each other or --offset
+  max_spread: SpreadLimit = usual_spread,
+  offset: Offset?,        // reuse an offset that was found earlier
   variation: Variation?,  // such as 26.5W, for true bearings and true headings
   command: Command,
 }
-  where offset is none or bearings.is_empty(), "--offset can't go with --bearing",
-    variation is not none or not bearings.any(bearing => bearing.is_true),
+  where variation is not none or not bearings.any(bearing => bearing.is_true),
     "a true --bearing needs --variation"
 
 type Command =
@@ -103,11 +103,15 @@ spec fn easterly(variation: Variation?) -> Int {
 }
 
 fn Options.alignment(self) -> Alignment {
-  claim if @offset is some(offset) { result == :given(offset.turn) }
-  claim (result is :measured(_, _)) == (@bearings.size > 0)
+  claim match result {
+    :unaligned => @offset is none and @bearings.is_empty()
+    :given(offset) => @offset?.turn == offset and @bearings.is_empty()
+    :measured(_, _) => @offset is none
+    :checked(offset, _, _) => @offset?.turn == offset
+  }
 
   // No bearing is left out, and true is magnetic plus easterly variation, or minus westerly.
-  claim if result is :measured(bearings, max_spread) {
+  claim if result is :measured(bearings, max_spread) | :checked(_, bearings, max_spread) {
     max_spread == @max_spread.tenths
       and bearings.size == @bearings.size
       and every at, given in @bearings {
@@ -119,9 +123,13 @@ fn Options.alignment(self) -> Alignment {
       }
   }
 
-  if @offset is some(offset) { return :given(offset.turn) }
-  if @bearings.is_empty() { return :unaligned }
-  :measured(@bearings.map(bearing => to_magnetic(bearing, @variation)), @max_spread.tenths)
+  magnetic = @bearings.map(bearing => to_magnetic(bearing, @variation))
+  match @offset {
+    none if magnetic.is_empty() => :unaligned
+    none => :measured(magnetic, @max_spread.tenths)
+    some(offset) if magnetic.is_empty() => :given(offset.turn)
+    some(offset) => :checked(offset.turn, magnetic, @max_spread.tenths)
+  }
 }
 
 fn to_magnetic(bearing: Bearing, variation: Variation?) -> MagneticBearing {

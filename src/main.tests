@@ -41,6 +41,13 @@ const askew_gaps_text: [u8] = embed "../test/expected/askew-gaps.txt"
 const aft: [u8] = embed "../test/logs/aft.csv"
 const aft_text: [u8] = embed "../test/expected/aft.txt"
 
+// These have both an offset and bearings.
+const checked_text: [u8] = embed "../test/expected/checked.txt"
+const checked_once_text: [u8] = embed "../test/expected/checked-once.txt"
+const checked_aft_text: [u8] = embed "../test/expected/checked-aft.txt"
+const checked_comparison_text: [u8] = embed "../test/expected/checked-comparison.txt"
+const checked_gaps_text: [u8] = embed "../test/expected/checked-gaps.txt"
+
 const header = "x,y,z,pitch,roll\n"
 
 const repeat_advice =
@@ -366,11 +373,13 @@ test "a variation adds a table of true headings, and leaves the card as it is" w
   })
 }
 
+const agreeing =
+  "--min-samples 1 --bearing 047=057M --bearing 200.5=209.2M --bearing 283=249.8T --variation 26.5W"
+
 test "magnetic and true bearings align the card" with scenarios {
   with_tool(() => {
     write_file("askew", askew)
-    bearings = "--bearing 047=057M --bearing 200.5=209.2M --bearing 283=249.8T --variation 26.5W"
-    expect run_command("card askew --min-samples 1 {bearings}")
+    expect run_command("card askew {agreeing}")
       == CommandResult { stdout: aligned_text.utf8_lossy() }
   })
 }
@@ -392,13 +401,13 @@ test "a single bearing gets a reminder, and its offset goes under the warning" w
   })
 }
 
+const facing_aft = "--min-samples 1 "
+  + "--bearing 020=209.4M --bearing 112=281.3M --bearing 187.5=000.7M --bearing 301=131.6M"
+
 test "bearings align a sensor that faces aft" with scenarios {
   with_tool(() => {
     write_file("aft", aft)
-    bearings =
-      "--bearing 020=209.4M --bearing 112=281.3M --bearing 187.5=000.7M --bearing 301=131.6M"
-    expect run_command("card aft --min-samples 1 {bearings}")
-      == CommandResult { stdout: aft_text.utf8_lossy() }
+    expect run_command("card aft {facing_aft}") == CommandResult { stdout: aft_text.utf8_lossy() }
   })
 }
 
@@ -452,6 +461,86 @@ test "bearings that disagree withhold a comparison, and the first swing's warnin
   })
 }
 
+test "an offset that's given is kept, and the bearings are listed" with scenarios {
+  with_tool(() => {
+    write_file("askew", askew)
+    write_file("askew-on", askew_on)
+    write_file("aft", aft)
+    for options in ["{agreeing} --offset 4", "--offset 4 {agreeing}"] {
+      expect run_command("card askew {options}")
+        == CommandResult { stdout: checked_text.utf8_lossy() }
+    }
+
+    expect run_command("card askew --min-samples 1 --offset +3.5 --bearing 047=057M")
+      == CommandResult { stdout: checked_once_text.utf8_lossy() }
+    expect run_command("card aft {facing_aft} --offset -180")
+      == CommandResult { stdout: checked_aft_text.utf8_lossy() }
+    expect run_command(
+      "compare --off askew --on askew-on {disagreeing} --offset 5.5 --max-spread 3.1"
+    ) == CommandResult { stdout: checked_comparison_text.utf8_lossy() }
+  })
+}
+
+// An offset of 90 is far from the bearings too.
+test "an offset changes no refusal of the swing, or of bearings that disagree" with scenarios {
+  with_tool(() => {
+    write_file("askew", askew)
+    rows = "-7.63,3.15,-23.0,0,0\n-6.33,4.86,-23.0,0,0\n"
+    write_file("gaps", askew.utf8_lossy().replace(rows, ""))
+    for offset in ["4", "5", "90"] {
+      expect run_command("card askew {disagreeing} --offset {offset}")
+        == CommandResult { exit_code: 1, stdout: disagreeing_text.utf8_lossy() }
+      expect run_command("card gaps {agreeing} --offset {offset}")
+        == CommandResult { exit_code: 1, stdout: checked_gaps_text.utf8_lossy() }
+      expect run_command("compare --off askew --on on {disagreeing} --offset {offset}")
+        == run_command("compare --off askew --on on {disagreeing}")
+    }
+  })
+}
+
+test "an offset that's far from the bearings gets no card or comparison" with scenarios {
+  with_tool(() => {
+    write_file("askew", askew)
+    write_file("askew-on", askew_on)
+    words = "NO CARD: a bearing disagrees with the offset of -4.0 by 8.4 degrees, "
+      + "and the limit is 3.0.\nThe bearings give +4.1, +3.8, +4.4. "
+      + "Check them and --offset, or leave it out for a new card.\n"
+    expect run_command("card askew {agreeing} --offset -4") == CommandResult {
+      exit_code: 1,
+      stdout: disagreeing_text.utf8_lossy().cut_text("NO CARD").0 + words,
+    }
+
+    expect run_command("compare --off askew --on askew-on {agreeing} --offset -4")
+      == CommandResult {
+        exit_code: 1,
+        stdout: "EQUIPMENT OFF\n"
+          + "Samples: 24 used, 0 left out (tilted over 10 degrees, or no field)\n{words}\n"
+          + "EQUIPMENT ON\n"
+          + "Samples: 24 used, 0 left out (tilted over 10 degrees, or no field)\n"
+          + "Ellipse: 21.0% off center, 14.4% out of round, 0.0% scatter\n\n"
+          + "NO COMPARISON: both swings need a card.\n",
+      }
+  })
+}
+
+test "a bearing may be `--max-spread` from the offset on either side, and no more" with scenarios {
+  with_tool(() => {
+    write_file("askew", askew)
+    write_file("aft", aft)
+    for (options, within, beyond, excess) in [
+      ("askew {agreeing}", "1.4", "1.3", "3.1"),
+      ("askew {agreeing}", "6.8", "6.9", "3.1"),
+      ("askew {agreeing} --max-spread 45", "48.8", "48.9", "45.1"),
+      ("askew --min-samples 1 --bearing 047=057M --max-spread 0", "4.1", "4.2", "0.1"),
+      ("aft {facing_aft}", "179", "178.9", "3.1"),
+      ("aft {facing_aft}", "-178", "-177.9", "3.1"),
+    ] {
+      expect run_command("card {options} --offset {within}").exit_code == 0
+      expect refusal("card {options} --offset {beyond}").contains("{beyond} by {excess} degrees")
+    }
+  })
+}
+
 // The log is missing, so the option has to be refused first.
 fn expect_refused(options: Str, named: Str) {
   for command in ["card absent", "compare --off absent --on missing"] {
@@ -481,7 +570,7 @@ test "a bad bearing or limit, or options that don't go together, exit with 2" wi
 
     expect_refused("--bearing 047=025.5T", "--variation")
     expect_refused("--bearing 1=2M --bearing 047=025.5t", "--variation")
-    expect_refused("--offset 0 --bearing 047=052M", "--offset can't go with --bearing")
+    expect_refused("--offset 0 --bearing 047=025.5T", "--variation")
   })
 }
 

@@ -4,7 +4,7 @@ import ./angles { Variation }
 import ./arcs { Arc }
 import ./cards { Alignment, Card, Refusal, Standard }
 import ./directions
-import ./headings
+import ./headings { Turn }
 import ./spreads { Offsets }
 import ./swings { Swing }
 
@@ -179,6 +179,8 @@ fn offset_line(card: Card, alignment: Alignment) -> Text {
     :given(_) => "Offset: {offset}, as given\n"
     :measured(bearings, _) =>
       "Offset: {offset}, from bearings that give {offsets_text(card.offsets_from(bearings))}\n"
+    :checked(_, bearings, _) => "Offset: {offset}, as given, "
+      + "with bearings that give {offsets_text(card.offsets_from(bearings))}\n"
   }
 }
 
@@ -213,9 +215,9 @@ fn reminder(alignment: Alignment) -> Str {
   match alignment {
     :unaligned =>
       "Circling can't show a sensor that's askew to the keel. Check one known bearing.\n"
-    :measured(bearings, _) if bearings.size == 1 =>
+    :measured(bearings, _) | :checked(_, bearings, _) if bearings.size == 1 =>
       "Nothing checks a single bearing. Take another, on a different heading.\n"
-    :measured(_, _) | :given(_) => ""
+    :measured(_, _) | :checked(_, _, _) | :given(_) => ""
   }
 }
 
@@ -255,6 +257,7 @@ fn refusal_text(refusal: Refusal, swing: Swing, standard: Standard) -> Text {
     :overpowered => "the yacht's iron cancels the earth's field on some headings.\n"
       + "Move the sensor, and swing again.\n"
     :disagreeing(offsets, max_spread) => disagreement_text(offsets, max_spread)
+    :contradicted(given, offsets, max_spread) => contradiction_text(given, offsets, max_spread)
   }
 }
 
@@ -278,6 +281,14 @@ fn disagreement_text(offsets: Offsets, max_spread: Int) -> Text {
   "the bearings disagree by {angles.unsigned_text(spreads.of(offsets).width)} degrees, "
     + "and the limit is {angles.unsigned_text(max_spread)}.\n"
     + "They give {offsets_text(offsets)}. Take them again, or repeat the swing.\n"
+}
+
+fn contradiction_text(given: Turn, offsets: Offsets, max_spread: Int) -> Text {
+  "a bearing disagrees with the offset of {headings.signed_text(given)} "
+    + "by {angles.unsigned_text(spreads.furthest_from(given, offsets))} degrees, "
+    + "and the limit is {angles.unsigned_text(max_spread)}.\n"
+    + "The bearings give {offsets_text(offsets)}. "
+    + "Check them and --offset, or leave it out for a new card.\n"
 }
 
 fn spike_hint(swing: Swing) -> Text {

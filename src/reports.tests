@@ -97,6 +97,55 @@ test "a card agrees with every bearing, in any order, or there's none" (
   }
 }
 
+// The offset is near the sensor's real one, or far off. Some bearings are misread.
+test "bearings never move a given offset's figures, and withhold those that they contradict" (
+  iron: Iron,
+  askew: Turn,
+  seed: u32,
+) {
+  var rng = random.new(seed)
+  yacht = iron.yacht()
+  (off, on) = (swing_of(yacht.turn(0, 720)), swing_of(Yacht { offset_x: 1.0 }.turn()))
+  (max_spread, worst_error) = ([0, 30, 450][rng.below(3)], [0, 20, 500, 1800][rng.below(4)])
+  offset = headings.shortest_turn(askew + rng.below(2 * worst_error + 1) - worst_error)
+  misread = [0, 25, 500][rng.below(3)]
+  errors = List.filled_by(1 + rng.below(4), _ => rng.below(misread + 1))
+  bearings = errors.map(error => {
+    compass = 150 * rng.below(24)
+    cards.MagneticBearing { compass, magnetic: sensor_heading(yacht, compass) + askew + error }
+  })
+
+  variation = Variation { tenths: rng.below(1801), is_west: rng.below(2) == 0 }
+  card = card_report(off, usual, :checked(offset, bearings, max_spread), variation)
+  comparison = comparison_report(off, on, usual, :checked(offset, bearings, max_spread))
+  alone = card_report(off, usual, :given(offset), variation)
+
+  // What's expected is read from the card that the offset gives alone.
+  rows = rows_under("CORRECTION CARD", alone)
+  is_right = bearings.all(bearing => {
+    corrected = bearing.compass + tenths_in(rows[bearing.compass / 150][1])
+    headings.shortest_turn(corrected - bearing.magnetic).abs() <= max_spread
+  })
+
+  do_agree = errors.all(a => errors.all(b => a - b <= max_spread))
+  expect card.is_issued == (is_right and do_agree) and comparison.is_issued == card.is_issued
+  if not card.is_issued {
+    expect card.text.contains("NO CARD: the bearings disagree") == not do_agree
+    expect not card.text.contains("Offset:") and not card.text.contains("Steer")
+    expect not comparison.text.contains("Offset:") and not comparison.text.contains("Correction")
+    return
+  }
+
+  listed = errors.map(error => headings.signed_text(headings.shortest_turn(askew + error)))
+  line = "as given, with bearings that give {listed.join(", ")}\n"
+  lone = "Nothing checks a single bearing. Take another, on a different heading.\n"
+  expect card.text == alone.text
+    .replace("as given\n", line)
+    .replace("westerly.\n", "westerly.\n{if bearings.size == 1 { lone } else { "" }}")
+  expect comparison.text
+    == comparison_report(off, on, usual, :given(offset)).text.replace("as given\n", line)
+}
+
 // Returns the sensor's magnetic heading when the compass has this reading, both in tenths.
 fn sensor_heading(yacht: Yacht, compass: Int) -> Int {
   var magnetic = F64(compass) / 10.0

@@ -11,6 +11,10 @@ pub spec fn holds_all(start: Turn, width: Int, offsets: [Turn]) -> Bool {
   every offset in offsets { (offset - start).floor_mod(3600) <= width }
 }
 
+pub spec fn fit_in(width: Int, offsets: [Turn]) -> Bool {
+  any start in -1799..=1800 { holds_all(start, width, offsets) }
+}
+
 fn clockwise(from: Turn, to: Turn) -> Int { (to - from).floor_mod(3600) }
 
 fn width_from(start: Turn, offsets: Offsets) -> Int {
@@ -43,6 +47,15 @@ pub fn mean(offsets: Offsets) -> Turn {
   start = of(offsets).start
   total = offsets.sum(offset => clockwise(start, offset))
   headings.shortest_turn(start + (2 * total + offsets.size) / (2 * offsets.size))
+}
+
+// Returns how far the furthest of them is from `given`, the short way around.
+pub fn furthest_from(given: Turn, offsets: Offsets) -> Int {
+  claim every offset in offsets { headings.apart(offset, given) <= result }
+  claim any offset in offsets { headings.apart(offset, given) == result }
+
+  offsets.map(offset => headings.shortest_turn(offset - given).abs()).max()
+    else panic("there's at least one")
 }
 
 pub proof fn order_is_ignored(a: Offsets, b: Offsets) {
