@@ -14,6 +14,17 @@ spec fn was_aligned(card: Card, alignment: Alignment) -> Bool {
   any Card.aligned(_, given) returned aligned { given == alignment and identical(aligned, card) }
 }
 
+// If an offset was given, the card is the swing's own with that offset, whatever the bearings are.
+spec fn keeps_offset(card: Card, swing: Swing, standard: Standard, alignment: Alignment) -> Bool {
+  if alignment is :given(offset) | :checked(offset, _, _) {
+    cards.issue(swing, standard) returns plain
+      and identical(card.fit, plain.fit)
+      and card.offset == offset
+  } else {
+    true
+  }
+}
+
 pub fn card_report(
   swing: Swing,
   standard: Standard,
@@ -29,6 +40,8 @@ pub fn card_report(
 
   claim before card_text(card) { was_aligned(card, alignment) }
   claim before true_text(card, _) { was_aligned(card, alignment) }
+  claim before card_text(card) { keeps_offset(card, swing, standard, alignment) }
+  claim before true_text(card, _) { keeps_offset(card, swing, standard, alignment) }
 
   summary = "{samples_line(swing)}\n{coverage_table(swing, standard)}\n"
   card = cards.issue(swing, standard).aligned(alignment) catch refusal {
@@ -61,6 +74,10 @@ pub fn comparison_report(
   claim if not result.is_issued { comparison_text never called }
   claim before comparison_text(first, second) {
     was_aligned(first, alignment) and second.offset == first.offset
+  }
+
+  claim before comparison_text(first, second) {
+    keeps_offset(first, off, standard, alignment) and keeps_offset(second, on, standard, alignment)
   }
 
   var text = ""
