@@ -127,6 +127,19 @@ for askew in [4.1, -90.0, 180.0]:
             assert shown < 360 and compass_error(shown - turned, heading) < 0.7, aligned
             assert steer < 360 and compass_error(heading - turned, steer) < 0.55, aligned
 
+    # An offset that's given is kept, or refused, however many bearings there are.
+    for error, is_kept in [(2.5, True), (3.5, False)]:
+        options = ["--variation", "26.5W", f"--offset={askew - error:.1f}"]
+        checked = subprocess.run([os.environ["PROGRAM"], "card", "-", *options, *bearings],
+                                 input=log, text=True, capture_output=True)
+        if is_kept:
+            listed = re.search(r"bearings that give .*", aligned)[0]
+            expected = card(log, *options).replace("as given", f"as given, with {listed}")
+            assert (checked.returncode, checked.stdout) == (0, expected), checked
+        else:
+            assert checked.returncode == 1 and "Steer" not in checked.stdout, checked
+            assert "NO CARD: a bearing disagrees with the offset" in checked.stdout, checked
+
 # With no deviation, every course is halfway, where the fit's last bits mustn't decide.
 with open("round.csv", "w") as file:
     file.write(header + "\n" + 1000 * "".join(
