@@ -48,6 +48,21 @@ If they spread over more than `--max-spread`, there's no card. While the sensor 
 mounted, `--offset 4.3` does in place of the bearings, as for a card with the equipment on. In a
 comparison, the offset comes from the swing with the equipment off, and is added to both columns.
 
+To list later bearings without moving a card that's already in use, give its offset too:
+
+    tmp/swing card samples/radar-off.csv --offset 4.3 \
+      --bearing 042=052M --bearing 299=291M --bearing 090=100.4M
+
+The figures are those that `--offset` gives alone:
+
+    Offset: +4.3, as given, with bearings that give +4.5, +4.5, +4.8
+
+The bearings still have to agree with each other, and each has to be within `--max-spread` of the
+offset. If one isn't, there's no card, since the offset may be mistyped or the sensor may have moved:
+
+    NO CARD: a bearing disagrees with the offset of -4.3 by 9.1 degrees, and the limit is 3.0.
+    The bearings give +4.5, +4.5, +4.8. Check them and --offset, or leave it out for a new card.
+
 ## True headings
 Variation changes along a passage, so it stays out of the card. With `--variation`, `card` ends with a
 second table. Print it again when the variation changes.
@@ -74,8 +89,8 @@ A log is CSV with a header, and `-` is standard input. Other columns are ignored
 | `--min-samples N` | 10 | The samples that each of the 24 directions of 15° needs |
 | `--max-scatter PERCENT` | 10 | How far readings may typically stray from the ellipse, against its radius |
 | `--bearing 047=052M` | | The compass read 047 on 052 magnetic, or true with T. Both are from 0 to 360. It can be repeated |
-| `--max-spread DEGREES` | 3 | How far the bearings may disagree, from 0 to 45 |
-| `--offset DEGREES` | | An offset that was found earlier, from -180 to +180. It can't go with `--bearing` |
+| `--max-spread DEGREES` | 3 | How far the bearings may disagree, with each other or with `--offset`, from 0 to 45 |
+| `--offset DEGREES` | | An offset that was found earlier, from -180 to +180. It's used in place of the bearings' mean |
 | `--variation 26.5W` | | From 0 to 180, then E or W |
 
 The last four take one decimal at most, and letters in either case. Only `--bearing`, `--off` and
@@ -90,8 +105,9 @@ if the output was lost.
   compare them with `compare --off FIRST --on SECOND`.
 - **Only each direction's strongest reading is tested as a spike.** A glitch that's inside the
   ellipse, or isn't its direction's strongest, shows only as scatter.
-- **Bearings only check each other.** A mistake that's in them all, such as the wrong variation, goes
-  into the offset. Two on the same heading say nothing of the others, but bring no reminder.
+- **Without `--offset`, bearings only check each other.** A mistake that's in them all, such as the wrong
+  variation, goes into the offset. Two on the same heading say nothing of the others, but bring no
+  reminder.
 - **A copy of a log isn't refused.** It doubles the coverage, as does a new log that repeats the old
   one's rows. A copy compared with its original gives "One card will do".
 - **A last row with no line ending is used,** even though it may have been cut short. A roll of -35
@@ -191,11 +207,13 @@ The claims are beside the code, with their plain definitions. Lemmas are mostly 
   ends enclose just its directions. Printing them is only tested.
 
 **Bearings and offsets**
-- Bearings agree just if some arc of `--max-spread` holds what they all give. None is left out, and a
-  true one has the variation taken off in the right direction. Reading the options' text is only
-  tested.
-- The offset is their mean along the shortest such arc, to a tenth, with halfway going clockwise.
-  Neither it nor the spread depends on their order.
+- Bearings agree just if some arc of `--max-spread` holds what they all give, and each is within
+  `--max-spread` of any `--offset`. None is left out, and a true one has the variation taken off in the
+  right direction. Reading the options' text is only tested.
+- Without `--offset`, the offset is their mean along the shortest such arc, to a tenth, with halfway
+  going clockwise. Neither it nor the spread depends on their order.
+- With `--offset`, both tables and both columns of a comparison are worked out from the swing's own
+  ellipse and that offset, whatever the bearings are. The `Offset:` line is only tested.
 - On a card that's issued, the ellipse's heading for each bearing's reading, plus the offset, is within
   `--max-spread` of the known one. Finding the ellipse's heading is only tested.
 - An offset turns every correction by just that amount. A comparison's two cards have the same
@@ -220,7 +238,7 @@ those checks.
   whose iron is known, with any offset and variation. No real yacht's log has been tried.
 - A covered swing gets a card for any ellipse within the limits, however long and far off center. That's
   tried up to 19.94 times as long as wide, with the iron canceling up to 99.99% of the field.
-- The words of each refusal, and that a file can't be given twice.
+- The words of each refusal, that a file can't be given twice, and which options can be repeated.
 - The built program's counts and card agree with a separate calculation in test/swing.py, on five
   million samples. Its report is the same from a pipe or a file, and on 1, 3 or 8 cores, with a
   glitch or a warning too. Both tables agree with it for a sensor that's askew or faces aft.
