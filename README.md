@@ -141,86 +141,86 @@ core 0.42, and from a pipe 0.55. Set `STET_CORES=1` to use one core.
 ## What's proved
 The claims are beside the code, with their plain definitions. Lemmas are mostly in src/proofs/.
 
+The proofs cover counting the samples, deciding whether there's a card, and applying an offset. **They
+don't show that a card's figures are right.** For every rule below, these jobs are only tested:
+- Reading numbers from the options and from a log's rows, and the formula that levels a reading.
+- Fitting the ellipse, and all that's measured from it: the scatter, how far out a reading is, the
+  weakest field, the magnetic heading for a compass reading, and Steer in both tables.
+- Printing the report, with each figure and warning in its place, and setting the exit code.
+
 **Counts**
 - A swing's direction counts equal a plain count of its samples that are within `--max-tilt` and have
-  a field (the claims on `Swing`). A sample's tilt is √(pitch² + roll²), apart from rounding. If the
-  angles and the limit have up to three decimals, rounding never moves it across the limit, even in a
-  tie.
-- That holds on the fast path too, from a row's decoded digits on. Its tilt test in whole numbers
-  gives the plain rule's answer, even at the limit, and its usable samples are the plain version's in
-  every bit. Turning a row's text into digits is only tested. So are placing the decimal point and
-  the formula for leveling, which both versions share, and printing the counts.
-- The plain version has its own slopes for the directions' edges, and the build compares them with
-  the tangents of 15° to 75°. That it gets each quadrant right is only tested.
+  a field (the claims on `Swing`). That holds on the fast path too, whose usable samples are the plain
+  version's in every bit.
+- A sample's tilt is √(pitch² + roll²), apart from rounding. If the angles and the limit have up to
+  three decimals, rounding never moves it across the limit, even in a tie.
+- The plain count has its own slopes for the directions' edges, and the build compares them with the
+  tangents of 15° to 75°. That it gets each quadrant right is only tested.
 
 **The fit's sums**
 - Each direction's SIMD sums are a plain loop's over its usable samples, in every bit.
-- Whatever a sample over the tilt limit reads, the fit gets the same numbers. It does hold a place in
-  the order of the additions, so deleting its row can change the rounding. The fit itself is only
-  tested.
+- Whatever a sample over the tilt limit reads, the fit gets the same numbers. Deleting its row can
+  still change the rounding, since that changes the order of the additions.
 
 **Spikes**
-- The sample that's kept for each direction is its strongest usable one, or the earliest in a tie,
-  however the log is cut into batches. No card is issued if any of those is a spike.
-- A sample that's picked to be named as a glitch is within the tilt limit. Which one is picked, and
-  finding its file and line, are only tested.
+- Each direction's strongest usable sample is found, or the earliest in a tie. No card is issued if
+  any of those is a spike.
+- A sample that's named as a glitch is within the tilt limit. Which one is named, and finding its file
+  and line, are only tested.
 
 **The mean pitch and roll**
-- Each direction's totals are those of its usable samples' angles, each rounded to 1e-12°, on the
-  fast path too. So they don't depend on how the log is cut into batches.
-- A mean is the average of the 24 directions' own means, to the nearest tenth. Adding or removing
-  samples over the tilt limit never changes it. That the report takes one for the pitch and one for
-  the roll, in that order, is only tested.
-- A warning is worded just if either mean is over 2.0 in size, and `card` words none for a swing with
-  no card. That `compare` doesn't either is only tested, and so are the warning's words and its place.
+- A mean is the average of the 24 directions' own means, to the nearest tenth, with each angle rounded
+  to 1e-12°. Only usable samples count, so adding or removing tilted ones never changes it.
+- A warning is called for just if either mean is over 2.0° in size. That a card then carries it, and
+  that pitch and roll aren't swapped, are only tested.
+- `card` gives no warning for a swing with no card. For `compare`, that's only tested.
 
-**Each row is added once.** This is proved a stage at a time, for files that don't change meanwhile.
-- A scanner makes one sample of each line that it takes, unless the line is blank.
-- A piece has one sample for each row in its part of the file.
-- Whichever pieces the cores offer, in any order, the swing gains just as many samples as there are
-  rows up to the place where the pieces say that they stopped.
-- From that place, or from the end of a pipe's header, the parser adds one sample for each row that's
-  left, or the run fails. That's only proved if the rest of the log is ASCII with no quotes or stray
-  carriage returns.
-- These count rows. That each sample has its own row's numbers is only tested. So are finding where
-  the header ends, that a valid log is read without failing, and the code that passes each stage's
-  answer to the next (`Jobs`, `Worker.run`, `pieces.read`, `Queue`, `Parser.read` and `read_swing`).
+**Each row is added once.** This is proved for each stage of reading, if the file doesn't change
+meanwhile. Joining the stages up is only tested (`Jobs`, `Worker.run`, `pieces.read`, `Queue`,
+`Parser.read` and `read_swing`).
+- The fast path makes one sample of each line that it takes, unless the line is blank.
+- When cores share a file, the swing gains one sample for each row up to the place where they stop,
+  in whatever order their pieces arrive.
+- From that place, or from the end of a pipe's header, it gains one for each row that's left, or the
+  run fails. That's only proved if the rest of the log is ASCII with no quotes or stray carriage
+  returns.
+- These proofs only count rows. That each sample has its own row's numbers, that the header's end is
+  found, and that a valid log is read without failing are only tested.
 
 **Memory**
-- No call of a reader's `fill` or `read_line` asks for more than 2 MiB, however long a line is. That
-  the rest of the program's memory doesn't grow with the log is only measured.
+- A log's reader is never asked for more than 2 MiB at once, however long a line is. That the rest of
+  the program's memory doesn't grow with the log is only measured.
 
 **Cards**
 - No card or comparison is issued if a direction has too few samples, or if the fitted curve isn't an
   ellipse.
-- A card is issued just if the swing also meets the limits in NOTES.md on scatter, spikes and the
+- Otherwise, a card is issued just if the swing meets the limits in NOTES.md on scatter, spikes and the
   weakest field, with the options that were given, and any bearings agree. A comparison is issued
   just if both swings meet them, and the bearings agree for the one with the equipment off.
-  Measuring the scatter, and how far a point is from the ellipse, is only tested.
-- Each swing in a report is the one that was read for it, so `--off` and `--on` are never mixed up on
-  the way. Which column each is printed in is only tested.
-- One card is judged to do for both just if none of the 24 corrections changes by more than 1.0°.
-  The corrections and the words are only tested.
+- A report is given the swings that were read for it, so `--off` and `--on` are never mixed up on the
+  way there.
+- One card is judged to do for both just if none of the 24 changes is over 1.0° in size. That a change
+  is the correction with the equipment on, minus the one with it off, is only tested.
 - A heading is always from 0 through 359, and its three figures spell that number. That the reports
   print no heading any other way is only tested.
 - The arcs to repeat hold every direction that has too few samples, and no other, and an arc's two
-  ends enclose just its directions. Printing them is only tested.
+  ends enclose just its directions.
 
 **Bearings and offsets**
-- Bearings agree just if some arc of `--max-spread` holds what they all give, and each is within
+- Bearings agree just if the offsets that they give fit in an arc of `--max-spread`, and each is within
   `--max-spread` of any `--offset`. None is left out, and a true one has the variation taken off in the
-  right direction. Reading the options' text is only tested.
+  right direction.
 - Without `--offset`, the offset is their mean along the shortest such arc, to a tenth, with halfway
   going clockwise. Neither it nor the spread depends on their order.
-- With `--offset`, both tables and both columns of a comparison are worked out from the swing's own
-  ellipse and that offset, whatever the bearings are. The `Offset:` line is only tested.
+- With `--offset`, both tables and both columns of a comparison are given the swing's own ellipse and
+  that offset, whatever the bearings are.
 - On a card that's issued, the ellipse's heading for each bearing's reading, plus the offset, is within
-  `--max-spread` of the known one. Finding the ellipse's heading is only tested.
-- An offset turns every correction by just that amount. A comparison's two cards have the same
-  offset, and it moves none of the changes.
+  `--max-spread` of the known one.
+- An offset turns every correction by just that amount. That it turns Steer to match is only tested.
+- A comparison's two cards have the same offset, and it moves none of the changes.
 - True is the compass heading plus its correction and the variation, to the nearest degree, with
-  halfway going clockwise. Passing the variation to the table is only tested, and so are Steer in
-  both tables and printing them.
+  halfway going clockwise. That the table adds an easterly variation, and takes off a westerly one, is
+  only tested.
 
 ## What's checked as it runs
 The program stops if a batch, or the swing that comes back from the cores, has another tilt limit
