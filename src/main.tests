@@ -26,6 +26,15 @@ const heeled_text: [u8] = embed "../test/expected/heeled.txt"
 const bow_down_text: [u8] = embed "../test/expected/bow-down.txt"
 const moored_text: [u8] = embed "../test/expected/moored.txt"
 
+// The tilt changes with the heading in these logs.
+const breeze: [u8] = embed "../test/logs/breeze.csv"
+const rolling: [u8] = embed "../test/logs/rolling.csv"
+const pitching: [u8] = embed "../test/logs/pitching.csv"
+const lurching: [u8] = embed "../test/logs/lurching.csv"
+const breeze_text: [u8] = embed "../test/expected/breeze.txt"
+const pitching_text: [u8] = embed "../test/expected/pitching.txt"
+const lurching_text: [u8] = embed "../test/expected/lurching.txt"
+
 // The sensor is about 4° askew in these logs.
 const askew: [u8] = embed "../test/logs/askew.csv"
 const askew_heeled: [u8] = embed "../test/logs/askew-heeled.csv"
@@ -323,6 +332,33 @@ test "a card has a warning just if its directions' mean tilt is over 2.0" (seed:
     expect outcome.exit_code == 0 and outcome.stdout.contains(" scatter\n{warning}\nCORRECTION")
     expect run_command("compare --off - --on on --min-samples 1", input: log).stdout
       .contains(" scatter\n{warning}\nEQUIPMENT ON")
+  })
+}
+
+test "a heel that changes with the heading gets a card, with a warning" with scenarios {
+  with_tool(() => {
+    write_file("breeze", breeze)
+    expect run_command("card breeze --min-samples 1")
+      == CommandResult { stdout: breeze_text.utf8_lossy() }
+  })
+}
+
+test "a comparison warns of a pitch that changes by 4.1 across north, but not of a roll by 4.0"
+    with scenarios {
+  with_tool(() => {
+    write_file("rolling", rolling)
+    write_file("pitching", pitching)
+    expect run_command("compare --off rolling --on pitching --min-samples 1")
+      == CommandResult { stdout: pitching_text.utf8_lossy() }
+  })
+}
+
+test "the warnings about the mean, the pitch and the roll come in that order, before the offset"
+    with scenarios {
+  with_tool(() => {
+    write_file("lurching", lurching)
+    expect run_command("card lurching --min-samples 1 --offset 4")
+      == CommandResult { stdout: lurching_text.utf8_lossy() }
   })
 }
 
