@@ -295,6 +295,28 @@ test "only a swing that has a card has a warning, even if there's no comparison"
   expect text.contains("roll +8.0. The card is only for that tilt.\n\nEQUIPMENT ON")
 }
 
+fn without_warnings(report: Report) -> Report {
+  kept = report.text.lines().filter(line => not line.starts_with("Warning: "))
+  Report { ..report, text: kept.map(line => "{line}\n").join("") }
+}
+
+test "a lean adds warnings to a swing with a card, and changes nothing else" (
+  iron: Iron,
+  offset: Turn,
+  has_gap: Bool,
+) {
+  level = iron.yacht().turn(0, 720).filter(s => not (has_gap and s.x > 0.0 and s.y > 0.0))
+  leaning = level.map(s => Sample { ..s, pitch: s.x / 2.0, roll: 4.0 + s.y / 2.0 })
+  (a, b) = (swing_of(level), swing_of(leaning))
+  for (plain, warned) in [
+    (card_report(a, usual, :given(offset)), card_report(b, usual, :given(offset))),
+    (comparison_report(a, a, usual), comparison_report(a, b, usual)),
+  ] {
+    expect without_warnings(warned) == plain
+    expect warned.text.count("with the heading") == if has_gap { 0 } else { 2 }
+  }
+}
+
 test "a refusal's scatter reads as more than its limit, in the fewest decimals" (seed: u32) {
   var rng = random.new(seed)
   (noise, glitch) = (0.05 + rng.float(), [0.0, 20.0][rng.below(2)])
