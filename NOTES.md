@@ -24,6 +24,8 @@
 12. We get no card unless it agrees with every bearing that we gave, to within `--max-spread`.
 13. An offset turns every correction by the same amount, whatever order the bearings come in.
 14. A card that's printed with `--offset` has the same figures, whichever bearings we list.
+15. A warning never changes a card's figures or the exit code.
+16. A sample that's over the tilt limit never causes, changes or removes a warning.
 
 ## Other rules
 - Directions and arcs are in the compass's uncorrected headings, which is what the helm can steer by.
@@ -46,6 +48,11 @@
 - A swing with a card has a warning if its mean pitch or roll is over 2.0° in size, even in a
   comparison that's withheld. Each direction's used samples are averaged, and then the 24 directions,
   and that's rounded to a tenth. Angles count to 1e-12°, and a mean that's halfway rounds upward.
+  Each direction's mean is cut toward zero at 1e-12°, so thirds that add up to halfway can miss it.
+- Such a swing also has a warning for pitch, and then one for roll, if that changes with the heading.
+  Each of the 24 runs of six neighboring directions has a mean, which is averaged and rounded as
+  above. The warning gives the lowest and the highest, if they're over 4.0° apart. These lines follow
+  the one about the mean, and come before `Offset:`.
 - If a swing has gaps, the report gives those, and leaves any fault in the fit until they're filled.
 - A comparison needs a card for both swings. It says that one card will do if none of the card's 24
   corrections, as printed, changes by more than 1.0°.

@@ -27,6 +27,14 @@ the sensor may just be mounted at that tilt.
 
     Warning: mean pitch 0.0, mean roll +8.0. The card is only for that tilt.
 
+A breeze bends it too, by leaning the yacht to starboard on one side of the circle and to port on the
+other, though the mean is then level. So the report also takes the mean roll of each run of six
+neighboring directions. If the lowest and the highest of those 24 are over 4.0° apart, it gives both.
+Pitch has the same rule, and its own line. The card and the exit code still don't change, so swing
+again in calmer air if you can.
+
+    Warning: roll changes with the heading, from -7.2 to +7.2. That can bend the card.
+
 ## Taking bearings
 1. Log a swing. Keep the equipment as it was for that swing, or off for a comparison.
 2. Hold the yacht level and steady, with the bow on a known bearing, such as a charted transit or a
@@ -103,6 +111,7 @@ if the output was lost.
 - **One circle will do, but a change of field in mid-swing can go unnoticed.** If equipment is
   switched on halfway around, the scatter can be just 3%, and the card 8° out. So log two swings, and
   compare them with `compare --off FIRST --on SECOND`.
+- **A lean that's too small for a warning can still cost over 1°.**
 - **Only each direction's strongest reading is tested as a spike.** A glitch that's inside the
   ellipse, or isn't its direction's strongest, shows only as scatter.
 - **Without `--offset`, bearings only check each other.** A mistake that's in them all, such as the wrong
@@ -169,10 +178,13 @@ don't show that a card's figures are right.** For every rule below, these jobs a
   and line, are only tested.
 
 **The mean pitch and roll**
-- A mean is the average of the 24 directions' own means, to the nearest tenth, with each angle rounded
-  to 1e-12°. Only usable samples count, so adding or removing tilted ones never changes it.
-- A warning is called for just if either mean is over 2.0° in size. That a card then carries it, and
-  that pitch and roll aren't swapped, are only tested.
+- A mean is the average of the directions' own means, over all 24 or a run of six, to the nearest tenth.
+  Each angle, and each direction's mean, counts to 1e-12°. Only usable samples count, so adding or
+  removing tilted ones never changes any mean.
+- A warning about the mean is called for just if either mean of all 24 is over 2.0° in size. One about
+  a change with the heading is called for just if two runs' means are over 4.0° apart. That a card then
+  carries them, with the right figures, and that pitch and roll aren't swapped, are only tested.
+- Whether there's a card doesn't depend on any warning. That its figures don't is only tested.
 - `card` gives no warning for a swing with no card. For `compare`, that's only tested.
 
 **Each row is added once.** This is proved for each stage of reading, if the file doesn't change

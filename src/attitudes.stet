@@ -78,23 +78,56 @@ pub fn Totals.add(edit self, more: Totals) {
   }
 }
 
-pub spec fn Totals.sum_of_means(self, counts: Counts, axis: Axis) -> Int {
+// How many neighboring directions are averaged
+pub type Span = Int where 1 <= it <= directions.count
+
+pub spec fn Totals.sum_of_means(self, counts: Counts, axis: Axis, first: Int, span: Int) -> Int {
   require every count in counts { count > 0 }
 
-  range_list(0, directions.count).sum(direction => @exact(direction, axis) / counts[direction])
+  range_list(0, span).sum(step => {
+    direction = (first + step).floor_mod(24)
+    @exact(direction, axis) / counts[direction]
+  })
 }
 
-// Averages the directions' own means, so that lying on one heading doesn't sway it. The answer is
-// in tenths of a degree.
-pub fn Totals.mean(self, counts: Counts, axis: Axis) -> Int {
+// Averages the directions' own means, so that lying on one heading doesn't sway it. They run
+// clockwise from `first`, and may cross north. The answer is in tenths of a degree.
+pub fn Totals.mean(
+  self,
+  counts: Counts,
+  axis: Axis,
+  first: Direction = 0,
+  span: Span = directions.count,
+) -> Int {
   require every count in counts { count > 0 }
 
   // It's within half a tenth of a degree, which is 5e10 units, of the average.
-  spec error = @sum_of_means(counts, axis) - 24 * result * 100_000_000_000
-  claim -24 * 50_000_000_000 <= error < 24 * 50_000_000_000
+  spec error = @sum_of_means(counts, axis, first, span) - span * result * 100_000_000_000
+  claim -span * 50_000_000_000 <= error < span * 50_000_000_000
 
   var sum: i128 = 0
-  for direction, count in counts { sum += @get(direction, axis) / count }
-  divisor = directions.count * 10 * units_per_hundredth
+  for step in 0..span {
+    invariant sum == @sum_of_means(counts, axis, first, step)
+
+    direction = (first + step) % directions.count
+    sum += @get(direction, axis) / counts[direction]
+  }
+
+  divisor = span * 10 * units_per_hundredth
   Int((sum + divisor / 2).floor_div(divisor))
+}
+
+// A quarter of a circle is long enough for the waves to average out.
+const run_span = 6
+
+// Returns the lowest and the highest mean of any run of six neighboring directions.
+pub fn Totals.extremes(self, counts: Counts, axis: Axis) -> (Int, Int) {
+  require every count in counts { count > 0 }
+  claim every first in 0..24 { result.0 <= @mean(counts, axis, first, 6) <= result.1 }
+  claim any first in 0..24 { result.0 == @mean(counts, axis, first, 6) }
+  claim any first in 0..24 { result.1 == @mean(counts, axis, first, 6) }
+
+  means = List.filled_by(directions.count, first => @mean(counts, axis, first, run_span))
+  (some(lowest), some(highest)) = (means.min(), means.max()) else panic("there are 24 runs")
+  (lowest, highest)
 }

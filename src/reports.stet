@@ -2,6 +2,7 @@
 import unicode
 import ./angles { Variation }
 import ./arcs { Arc }
+import ./attitudes { Axis }
 import ./cards { Alignment, Card, Refusal, Standard }
 import ./directions
 import ./headings { Turn }
@@ -35,7 +36,10 @@ pub fn card_report(
     == (cards.earns_card(swing, standard) and cards.issue(swing, standard).can_align(alignment))
   claim if result.is_issued { cards.is_complete(swing, standard) }
   claim if not result.is_issued {
-    card_text never called and true_text never called and tilt_warning never called
+    card_text never called
+      and true_text never called
+      and tilt_warning never called
+      and lean_warning never called
   }
 
   claim before card_text(card) { was_aligned(card, alignment) }
@@ -163,7 +167,11 @@ fn coverage_table(swing: Swing, standard: Standard) -> Text {
 fn arc_text(arc: Arc) -> Text { "{arc.start().figures()}-{arc.end().figures()}" }
 
 fn findings(card: Card, swing: Swing, alignment: Alignment) -> Text {
-  "{fit_line(card)}{tilt_warning(swing)}{offset_line(card, alignment)}"
+  fit_line(card)
+    + tilt_warning(swing)
+    + lean_warning(swing, 0)
+    + lean_warning(swing, 1)
+    + offset_line(card, alignment)
 }
 
 fn fit_line(card: Card) -> Text {
@@ -187,6 +195,25 @@ fn tilt_warning(swing: Swing) -> Text {
   if max(pitch.abs(), roll.abs()) <= negligible_tilt { return "" }
   "Warning: mean pitch {headings.signed_text(pitch)}, mean roll {headings.signed_text(roll)}. "
     + "The card is only for that tilt.\n"
+}
+
+// In tenths of a degree
+const negligible_lean = 40
+
+// A tilt that changes with the heading, as in a breeze, bends the card but can cancel in the mean.
+fn lean_warning(swing: Swing, axis: Axis) -> Text {
+  claim result.is_empty() == every a in 0..24 {
+    every b in 0..24 {
+      swing.angles.mean(swing.counts, axis, a, 6) - swing.angles.mean(swing.counts, axis, b, 6)
+        <= 40
+    }
+  }
+
+  (lowest, highest) = swing.angles.extremes(swing.counts, axis)
+  if highest - lowest <= negligible_lean { return "" }
+  "Warning: {if axis == 0 { "pitch" } else { "roll" }} changes with the heading, "
+    + "from {headings.signed_text(lowest)} to {headings.signed_text(highest)}. "
+    + "That can bend the card.\n"
 }
 
 fn offset_line(card: Card, alignment: Alignment) -> Text {

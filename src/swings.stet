@@ -1,9 +1,9 @@
 // All that's kept of one swing, which may have been recorded in several logs.
 part proofs/swings
 
-import ./attitudes { Totals }
+import ./attitudes { Axis, Span, Totals }
 import ./batches { Batch }
-import ./directions { Counts }
+import ./directions { Counts, Direction }
 import ./ellipses { Point }
 import ./peaks { Peak }
 import ./powers { Adder, Points, Powers }
@@ -118,26 +118,32 @@ pub proof fn tilted_samples_never_move_the_fit(a: Swing, b: Swing) {
   }
 }
 
-// Samples over the tilt limit can be added or removed anywhere, and the mean stays the same.
-pub proof fn tilted_samples_never_move_the_mean(a: Swing, b: Swing) {
+// Samples over the tilt limit can be added or removed anywhere, and the mean of any run of
+// directions, or of all 24, stays the same. Those are all that a warning goes by.
+pub proof fn tilted_samples_never_move_a_mean(
+  a: Swing,
+  b: Swing,
+  axis: Axis,
+  first: Direction,
+  span: Span,
+) {
   require identical(a.max_tilt, b.max_tilt), every count in a.counts { count > 0 }
   require identical(within(a.samples, a.max_tilt), within(b.samples, b.max_tilt))
-  claim if a.mean_attitude() returns first {
-    if b.mean_attitude() returns second { first == second }
+  claim if a.angles.mean(a.counts, axis, first, span) returns one {
+    if b.angles.mean(b.counts, axis, first, span) returns other { one == other }
   }
 
   prove every direction in 0..directions.count {
-    a.counts[direction] == b.counts[direction] and every axis in 0..2 {
-      a.angles.exact(direction, axis) == b.angles.exact(direction, axis)
-    }
+    a.counts[direction] == b.counts[direction]
+      and a.angles.exact(direction, axis) == b.angles.exact(direction, axis)
   } by {
     tilted_samples_add_nothing(a.samples, a.max_tilt, direction)
     tilted_samples_add_nothing(b.samples, b.max_tilt, direction)
   }
 
-  // So the directions' means add up alike, for the pitch and for the roll.
-  prove a.angles.sum_of_means(a.counts, 0) == b.angles.sum_of_means(b.counts, 0)
-  prove a.angles.sum_of_means(a.counts, 1) == b.angles.sum_of_means(b.counts, 1)
+  // So the directions' means add up alike.
+  prove a.angles.sum_of_means(a.counts, axis, first, span)
+    == b.angles.sum_of_means(b.counts, axis, first, span)
 }
 
 spec fn within(drawn: [Sample], max_tilt: F64) -> List<Sample> {

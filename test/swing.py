@@ -112,6 +112,18 @@ assert "scatter\nWarning: mean pitch -3.1, mean roll +2.1. The card" in warned, 
 for cores in ["1", "3", "8"]:
     assert card_of_files(["heeled.csv"], cores).stdout == warned, cores
 
+# A breeze rolls the yacht to one side or the other, and a wake now and then rolls it over the limit.
+# With no vertical field, the roll hardly moves a reading.
+breezy = header + "\n" + "".join(
+    f"0,{10 * cos(n / 900):.2f},{10 * sin(n / 900):.2f},0,0,"
+    f"{35 if n % 89 == 0 else 2.05 if sin(n / 900) > 0 else -2.05}\n" for n in range(400_000))
+with open("breezy.csv", "w") as file:
+    file.write(breezy)
+warned = card(breezy)
+assert "scatter\nWarning: roll changes with the heading, from -2.0 to +2.1. That" in warned, warned
+for cores in ["1", "3", "8"]:
+    assert card_of_files(["breezy.csv"], cores).stdout == warned, cores
+
 # A sensor that's askew, or faces aft, is on the yacht's heading minus its offset. The bearings are
 # true, where the variation is 26.5W, and there are far more than a crew would take.
 for askew in [4.1, -90.0, 180.0]:
