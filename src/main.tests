@@ -35,6 +35,12 @@ const breeze_text: [u8] = embed "../test/expected/breeze.txt"
 const pitching_text: [u8] = embed "../test/expected/pitching.txt"
 const lurching_text: [u8] = embed "../test/expected/lurching.txt"
 
+// The field seems too weak in these logs, for three glitches or for strong iron.
+const glitched: [u8] = embed "../test/logs/glitched.csv"
+const weak: [u8] = embed "../test/logs/weak.csv"
+const glitched_text: [u8] = embed "../test/expected/glitched.txt"
+const weak_comparison_text: [u8] = embed "../test/expected/weak-comparison.txt"
+
 // The sensor is about 4° askew in these logs.
 const askew: [u8] = embed "../test/logs/askew.csv"
 const askew_heeled: [u8] = embed "../test/logs/askew-heeled.csv"
@@ -241,6 +247,29 @@ test "iron that all but cancels the earth's field is reported" with scenarios {
     expect refusal("compare --off off --on inner --on outer --min-samples 1")
       == "{words}\nNO COMPARISON: both swings need a card.\n"
     expect run_command("card outer --min-samples 1").exit_code == 0
+  })
+}
+
+test "glitches that look like strong iron are named, and deleting them gives a card"
+    with scenarios {
+  with_tool(() => {
+    write_file("swing.csv", glitched)
+    expect run_command("card swing.csv --min-samples 1")
+      == CommandResult { exit_code: 1, stdout: glitched_text.utf8_lossy() }
+
+    var rows = glitched.utf8_lossy().lines().map(row => "{row}\n")
+    for line in [94, 56, 5] { _ = rows.remove(line - 1) }
+    expect run_command("card - --min-samples 1", input: rows.join("")).exit_code == 0
+  })
+}
+
+test "a comparison that's withheld for a weak field names a reading, and warns of the other's roll"
+    with scenarios {
+  with_tool(() => {
+    write_file("breeze.csv", breeze)
+    write_file("on.csv", weak)
+    expect run_command("compare --off breeze.csv --on on.csv --min-samples 1")
+      == CommandResult { exit_code: 1, stdout: weak_comparison_text.utf8_lossy() }
   })
 }
 
