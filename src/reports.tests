@@ -272,6 +272,55 @@ test "glitches on any heading get no card, and the report names the right one" (
   }
 }
 
+test "deleting each reading that's named leads from any large glitches to a card" (
+  iron: Iron,
+  seed: u32,
+) {
+  var rng = random.new(seed), drawn = iron.yacht().turn(0, 720)
+  glitches = 1 + rng.below(6)
+  for _ in 0..glitches {
+    (toward, size) = (Point.at(360.0 * rng.float()), 500.0 + 4500.0 * rng.float())
+    drawn.insert(rng.below(drawn.size), Sample {
+      x: size * toward.x,
+      y: size * toward.y,
+      tilt: 0.0,
+    })
+  }
+
+  for _ in 0..glitches {
+    text = card_report(swing_of(drawn), usual).text
+    expect text.contains("delete it: sample ")
+    named = text.cut_text("delete it: sample ").1?.cut('\n').0.to_int() else panic("it's a number")
+    glitch = drawn.remove(named)
+    expect glitch.x.hypot(glitch.y) > 100.0
+  }
+
+  expect card_report(swing_of(drawn), usual).is_issued
+}
+
+// The iron is anything up to half again the earth's field, and may all but cancel it.
+test "advice to move the sensor always follows a reading to check or arcs to repeat" (seed: u32) {
+  var rng = random.new(seed)
+  yacht = Yacht { offset_x: [15.0 * rng.float(), 9.0 + rng.float()][rng.below(2)] }
+  (noise, unit) = ([0.0, 0.3, 1.0][rng.below(3)], [1.0, 1.0, 1e-78, 1e-170][rng.below(4)])
+  var drawn = yacht.turn(0, [100, 2160, 2160][rng.below(3)]).map(s => {
+    Sample { ..s, x: s.x + noise * rng.normal(), y: s.y + noise * rng.normal() }
+  })
+
+  for _ in 0..rng.below(5) {
+    drawn.push(Sample { x: 2000.0 * rng.normal(), y: 2000.0 * rng.normal(), tilt: 0.0 })
+  }
+
+  swing = swing_of(drawn.map(s => Sample { ..s, x: unit * s.x, y: unit * s.y }))
+  standard = Standard { min_samples: 1, max_scatter: 0.1 }
+  for report in [card_report(swing, standard), comparison_report(swing, swing, standard)] {
+    (before, advice) = report.text.lower_ascii().cut_text("move the sensor")
+    expect advice is none
+      or before.contains("delete it: sample ")
+      or before.contains("repeat these arcs")
+  }
+}
+
 test "the mean tilt is rounded to a tenth before it's judged" {
   (pitch, roll, figures) = each(
     (2.0499999, -2.0499999, ""),
