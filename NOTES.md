@@ -26,6 +26,8 @@
 14. A card that's printed with `--offset` has the same figures, whichever bearings we list.
 15. A warning never changes a card's figures or the exit code.
 16. A sample that's over the tilt limit never causes, changes or removes a warning.
+17. We're never told to move the sensor without first being given a reading to check or arcs to
+    repeat.
 
 ## Other rules
 - Directions and arcs are in the compass's uncorrected headings, which is what the helm can steer by.
@@ -44,7 +46,8 @@
 - Any other spike is only reported if the swing would otherwise get a card. The report names just the
   one that's furthest outside, or the lowest direction's in a tie.
 - There's no card if the iron cancels the earth's field on some heading, or leaves less of it than
-  three times the scatter.
+  three times the scatter. Glitches can look the same, so the report gives the strongest used
+  reading's line, and only then says that the iron may be the cause.
 - A swing with a card has a warning if its mean pitch or roll is over 2.0° in size, even in a
   comparison that's withheld. Each direction's used samples are averaged, and then the 24 directions,
   and that's rounded to a tenth. Angles count to 1e-12°, and a mean that's halfway rounds upward.

@@ -237,7 +237,7 @@ meanwhile. Joining the stages up is only tested (`Jobs`, `Worker.run`, `pieces.r
 ## What's checked as it runs
 The program stops if a batch, or the swing that comes back from the cores, has another tilt limit
 than its swing, or if the CSV reader is partway through a row after the header. The proofs rely on
-those checks.
+those checks. It also stops if a swing whose field seems too weak has no strongest reading to name.
 
 ## What's only tested
 - The fast path places a decimal point as a division would. test/decimals.stet tries every number
@@ -250,6 +250,8 @@ those checks.
   whose iron is known, with any offset and variation. No real yacht's log has been tried.
 - A covered swing gets a card for any ellipse within the limits, however long and far off center. That's
   tried up to 19.94 times as long as wide, with the iron canceling up to 99.99% of the field.
+- Advice to move the sensor always follows a reading to check or arcs to repeat. With up to six large
+  glitches in a good swing, deleting each reading that's named leads to a card.
 - The words of each refusal, that a file can't be given twice, and which options can be repeated.
 - The built program's counts and card agree with a separate calculation in test/swing.py, on five
   million samples. Its report is the same from a pipe or a file, and on 1, 3 or 8 cores, with a

@@ -16,13 +16,14 @@ const spike_factor = 5.0
 const noise_margin = 3.0
 
 // `scattered` and `spike` hold the scatter. A `spike` is the strongest sample of the whole swing,
-// and a `weaker_spike` only of its direction. `offsets` are what each bearing gives.
+// and a `weaker_spike` only of its direction. Glitches can make a swing seem `overpowered`, so that
+// holds its strongest sample, for the crew to check. `offsets` are what each bearing gives.
 pub type Refusal =
   | lacks_coverage
   | not_an_ellipse
   | scattered(F64)
   | spike(F64)
-  | overpowered
+  | overpowered(Strongest)
   | weaker_spike(Strongest)
   | disagreeing(offsets: Offsets, max_spread: Int)
   | contradicted(given: Turn, offsets: Offsets, max_spread: Int)
@@ -92,6 +93,7 @@ pub fn issue(swing: Swing, standard: Standard) -> Card {
 
   // A tilted sample is never named as a glitch.
   claim if fails :weaker_spike(named) { swing.has_within_limit(named) }
+  claim if fails :overpowered(named) { swing.has_within_limit(named) }
 
   // Gaps are reported before any other fault, and a swing with none is never sent around again.
   claim (fails :lacks_coverage) == any count in swing.counts { count < standard.min_samples }
@@ -104,7 +106,10 @@ pub fn issue(swing: Swing, standard: Standard) -> Card {
   }
 
   if not (fit.scatter <= standard.max_scatter) { fail Refusal.scattered(fit.scatter) }
-  if is_overpowered(fit) { fail Refusal.overpowered }
+  if is_overpowered(fit) {
+    fail Refusal.overpowered(swing.strongest() else panic("nothing fits readings with no strength"))
+  }
+
   if furthest_beyond(spike_radii, fit.ellipse, swing) is some(furthest) {
     fail Refusal.weaker_spike(furthest)
   }

@@ -148,7 +148,15 @@ test "iron that outweighs the earth's field gets no card" {
   expect seems_overpowered(swing, usual)
 
   // Noise can reach the directions that the ellipse itself just misses.
-  expect card_of(with_noise(Yacht { offset_x: 10.2 }.turn(0, 36_000), 0.6)) fails :overpowered
+  expect card_of(with_noise(Yacht { offset_x: 10.2 }.turn(0, 36_000), 0.6)) fails :overpowered(_)
+}
+
+// So a swing that's refused for its weakest field always has a strongest sample to name.
+test "readings that are too weak for a float to hold their squares aren't an ellipse" {
+  drawn = Yacht { offset_x: 5.0 }.turn()
+  swing = swing_of(drawn.map(s => Sample { ..s, x: 1e-170 * s.x, y: 1e-170 * s.y }))
+  expect swing.strongest() is none
+  expect issue(swing, usual) fails :not_an_ellipse
 }
 
 test "equipment that adds a magnet changes the card most where that's across the field" {
@@ -204,7 +212,7 @@ test "a weaker spike is only reported if nothing else is wrong" {
       + [Sample { x: -6.5, y: 0.1, tilt: 0.0 }]
   )
 
-  expect issue(swing, usual) fails :overpowered
+  expect issue(swing, usual) fails :overpowered(_)
   expect issue(swing, Standard { ..usual, max_scatter: 0.029 }) fails :scattered(_)
 }
 

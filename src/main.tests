@@ -241,8 +241,9 @@ test "iron that all but cancels the earth's field is reported" with scenarios {
   with_tool(() => {
     write_file("inner", circle_log(9.0, 9.6))
     write_file("outer", circle_log(9.0, 10.4))
-    words = "the yacht's iron cancels the earth's field on some headings.\n"
-      + "Move the sensor, and swing again.\n"
+    words = "the field seems too weak on some headings.\n"
+      + "If the strongest reading is a glitch, delete it: outer, line 2\n"
+      + "Otherwise, the yacht's iron may cancel the earth's field. Move the sensor, and swing again.\n"
     expect refusal("card inner outer --min-samples 1") == words
     expect refusal("compare --off off --on inner --on outer --min-samples 1")
       == "{words}\nNO COMPARISON: both swings need a card.\n"

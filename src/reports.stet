@@ -7,7 +7,7 @@ import ./cards { Alignment, Card, Refusal, Standard }
 import ./directions
 import ./headings { Turn }
 import ./spreads { Offsets }
-import ./swings { Swing }
+import ./swings { Strongest, Swing }
 
 pub data Report { text: Text, is_issued: Bool }
 
@@ -298,7 +298,9 @@ fn refusal_text(refusal: Refusal, swing: Swing, standard: Standard) -> Text {
     :spike(_) => "a reading is far outside the ellipse.\n{spike_hint(swing)}"
     :weaker_spike(furthest) => "a reading is far outside the ellipse.\n"
       + "If this reading is a glitch, delete it: {furthest.place}\n"
-    :overpowered => "the yacht's iron cancels the earth's field on some headings.\n"
+    :overpowered(strongest) => "the field seems too weak on some headings.\n"
+      + strongest_hint(strongest)
+      + "Otherwise, the yacht's iron may cancel the earth's field. "
       + "Move the sensor, and swing again.\n"
     :disagreeing(offsets, max_spread) => disagreement_text(offsets, max_spread)
     :contradicted(given, offsets, max_spread) => contradiction_text(given, offsets, max_spread)
@@ -335,8 +337,9 @@ fn contradiction_text(given: Turn, offsets: Offsets, max_spread: Int) -> Text {
     + "Check them and --offset, or leave it out for a new card.\n"
 }
 
-fn spike_hint(swing: Swing) -> Text {
-  strongest = swing.strongest() else return ""
+fn spike_hint(swing: Swing) -> Text { strongest_hint(swing.strongest() else return "") }
+
+fn strongest_hint(strongest: Strongest) -> Text {
   "If the strongest reading is a glitch, delete it: {strongest.place}\n"
 }
 
