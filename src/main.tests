@@ -41,6 +41,12 @@ const weak: [u8] = embed "../test/logs/weak.csv"
 const glitched_text: [u8] = embed "../test/expected/glitched.txt"
 const weak_comparison_text: [u8] = embed "../test/expected/weak-comparison.txt"
 
+// Full circles leave gaps in these logs, for a steep heel or for strong iron.
+const overheeled: [u8] = embed "../test/logs/overheeled.csv"
+const outweighed: [u8] = embed "../test/logs/outweighed.csv"
+const overheeled_text: [u8] = embed "../test/expected/overheeled.txt"
+const outweighed_text: [u8] = embed "../test/expected/outweighed.txt"
+
 // The sensor is about 4° askew in these logs.
 const askew: [u8] = embed "../test/logs/askew.csv"
 const askew_heeled: [u8] = embed "../test/logs/askew-heeled.csv"
@@ -271,6 +277,15 @@ test "a comparison that's withheld for a weak field names a reading, and warns o
     write_file("on.csv", weak)
     expect run_command("compare --off breeze.csv --on on.csv --min-samples 1")
       == CommandResult { exit_code: 1, stdout: weak_comparison_text.utf8_lossy() }
+  })
+}
+
+test "gaps are only put down to the iron if a level circle still leaves them" with scenarios {
+  with_tool(() => {
+    for (log, text) in [(overheeled, overheeled_text), (outweighed, outweighed_text)] {
+      expect run_command("card - --min-samples 1", input: log)
+        == CommandResult { exit_code: 1, stdout: text.utf8_lossy() }
+    }
   })
 }
 
