@@ -321,6 +321,30 @@ test "advice to move the sensor always follows a reading to check or arcs to rep
   }
 }
 
+// This iron is under half the field, but what's left of the circles can look like far more.
+test "a yacht that's heeled on any arc isn't blamed for its iron, and a level circle gets a card" (
+  iron: Iron,
+  seed: u32,
+) {
+  var rng = random.new(seed)
+  (yacht, first, size) = (iron.yacht(), rng.below(360), 10 + rng.below(240))
+  level = yacht.turn(first, first + size).map(s => {
+    Sample { ..s, x: s.x + 0.12 * rng.normal(), y: s.y + 0.12 * rng.normal() }
+  })
+
+  drawn = level + yacht.turn(first + size, first + 360).map(s => Sample { ..s, tilt: 14.0 })
+  swing = swing_of(drawn)
+  for report in [card_report(swing, usual), comparison_report(swing, swing, usual)] {
+    text = report.text.replace("\n", " ").lower_ascii()
+    expect text.contains("repeat these arcs") and text.count("iron") == text.count("iron may")
+
+    // Nothing is said of the sensor until a level circle has been tried.
+    expect not text.cut_text("level circle").0.contains("sensor")
+  }
+
+  expect card_report(swing_of(drawn + yacht.turn(0, 720)), usual).is_issued
+}
+
 test "the mean tilt is rounded to a tenth before it's judged" {
   (pitch, roll, figures) = each(
     (2.0499999, -2.0499999, ""),
