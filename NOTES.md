@@ -57,6 +57,8 @@
   above. The warning gives the lowest and the highest, if they're over 4.0° apart. These lines follow
   the one about the mean, and come before `Offset:`.
 - If a swing has gaps, the report gives those, and leaves any fault in the fit until they're filled.
+  If the readings so far fit iron that cancels the earth's field, it adds that the iron may be the
+  cause, but only if a slow, level circle still leaves the gaps.
 - A comparison needs a card for both swings. It says that one card will do if none of the card's 24
   corrections, as printed, changes by more than 1.0°.
 - A bearing gives its known magnetic heading, minus the ellipse's for that very reading, to a tenth.

@@ -112,6 +112,8 @@ if the output was lost.
   switched on halfway around, the scatter can be just 3%, and the card 8° out. So log two swings, and
   compare them with `compare --off FIRST --on SECOND`.
 - **A lean that's too small for a warning can still cost over 1°.**
+- **The program can't tell glitches, or a short arc, from strong iron.** So check the reading that it
+  names, or turn a slow, level circle, before you move the sensor.
 - **Only each direction's strongest reading is tested as a spike.** A glitch that's inside the
   ellipse, or isn't its direction's strongest, shows only as scatter.
 - **Without `--offset`, bearings only check each other.** A mistake that's in them all, such as the wrong

@@ -184,8 +184,8 @@ test "each other refusal says what to do" with scenarios {
     expect refusal("card off -", "{header}4000,4000,0,0,0\n")
       == "the readings don't lie on an ellipse.\n{repeat_advice}standard input, line 2\n"
     expect refusal("card -", circle_log(14.0)).ends_with(
-      "If the yacht did turn full circles, its iron outweighs the earth's field, so the\n"
-        + "compass can't show those headings. Move the sensor, and swing again.\n"
+      "If a slow, level circle still misses them, the yacht's iron may outweigh the\n"
+        + "earth's field. Only then, move the sensor and swing again.\n"
     )
   })
 }

@@ -349,8 +349,8 @@ fn arcs_text(swing: Swing, standard: Standard) -> Text {
   for arc in arcs.to_repeat(swing.counts, standard.min_samples) { text.add("  {arc_text(arc)}\n") }
   text.add("Then give the new log along with the old.\n")
   if cards.seems_overpowered(swing, standard) {
-    text.add("If the yacht did turn full circles, its iron outweighs the earth's field, so the\n")
-    text.add("compass can't show those headings. Move the sensor, and swing again.\n")
+    text.add("If a slow, level circle still misses them, the yacht's iron may outweigh the\n")
+    text.add("earth's field. Only then, move the sensor and swing again.\n")
   }
 
   text
