@@ -69,6 +69,17 @@ fn log_with(odd: Str, at: Int) -> List<u8> {
   concat(["x,y,z,pitch,roll,note\n", distinct_rows(0, at), odd, distinct_rows(at, 12)])
 }
 
+// The pieces read it first if they're small, and otherwise only the parser does.
+test "a log that's cut short after its header was read is named, and said to be" {
+  Fs.files["a"] = concat(["x,y,z,pitch,roll,note\n", distinct_rows(0, 1000)])
+  var swing = Swing(10.0), queue = Queue {}
+  queue.add("a", io.open("./a"), 10.0)
+  Fs.files["a"].truncate(10_000)
+  expect queue.read(edit swing, each(256, 1 << 20)) fails BadLog {
+    message: "a: the log was cut short while it was being read",
+  }
+}
+
 // The pieces can't take this row, and its middle line would pass for a row of its own.
 const spanning_row = "9,9,9,0,0,\"\n8,8,8,0,0,\n\"\n"
 
