@@ -1,5 +1,6 @@
 // These tests run the real main on a simulated machine.
 import random
+import sim
 import server/scenarios { CommandResult, run_command, write_file }
 
 const radar_off: [u8] = embed "../samples/radar-off.csv"
@@ -783,6 +784,39 @@ test "bad input exits with 2, and prints no report" with scenarios {
     }
 
     expect run_command("card").exit_code == 2
+  })
+}
+
+test "whenever a log is cut, the run says so, or reads all that it had or all that it has"
+    with scenarios {
+  with_tool(() => {
+    command = each("card wake off", "compare --off off --on on")
+    kept = radar_off[..each(0, 10, 5000)]
+    write_file("off", kept)
+    if_before = run_command(command)
+    write_file("off", radar_off)
+    if_after = run_command(command)
+    if_during = CommandResult {
+      exit_code: 2,
+      stderr: "swing: off: the log was cut short while it was being read\n",
+    }
+
+    var outcomes = List<CommandResult>()
+    loop {
+      write_file("off", radar_off)
+      (outcome, cut) = sim.pause_at_file_operation(
+        outcomes.size + 1,
+        1m,
+        () => run_command(command),
+        _ => write_file("off", kept),
+      )
+
+      outcomes.push(outcome)
+      if cut is none { break }
+    }
+
+    outcomes.dedup()
+    expect outcomes == [if_before, if_during, if_after]
   })
 }
 

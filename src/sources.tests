@@ -80,6 +80,29 @@ test "a log that's cut short after its header was read is named, and said to be"
   }
 }
 
+// The log is cut just after its size is taken. A file that can't be opened at first is tried again
+// in its turn.
+test "a log that's cut short in its header is said to be, as standard input or at a second try" {
+  Fs.files["a"] = concat(["x,y,z,pitch,roll,note\n", distinct_rows(0, 10)])
+  var redirected: io.File? = io.open("./a")
+  whole = io.open("./a").stat()
+  Fs.files["a"].truncate(8)
+  for _ in 0..2 { Disk.stat_file.answer_next(:ok(whole)) }
+  Disk.open.answer_next(:failed(:too_many))
+  source = each(Source { name: "standard input", path: none }, Source { name: "a", path: "./a" })
+  expect read_swing([source], edit redirected, 10.0) fails BadLog {
+    message: "{source.name}: the log was cut short while it was being read",
+  }
+}
+
+test "a file that the system calls busy isn't taken for a log that was cut short" {
+  Fs.files["a"] = concat(["x,y,z,pitch,roll,note\n", distinct_rows(0, 1000)])
+  var swing = Swing(10.0), queue = Queue {}
+  queue.add("a", io.open("./a"), 10.0)
+  Disk.read_at_yielding.answer_next(:failed(:busy))
+  expect queue.read(edit swing, 1 << 20) fails io.Error { reason: :busy, .. }
+}
+
 // The pieces can't take this row, and its middle line would pass for a row of its own.
 const spanning_row = "9,9,9,0,0,\"\n8,8,8,0,0,\n\"\n"
 
