@@ -24,7 +24,7 @@ pub data BadLog { message: Text }
 
 // Reads any line, and words the errors. It leaves runs of ordinary rows to a scanner.
 pub unique type Parser {
-  name: Text,
+  pub readonly name: Text,
   rows: csv.LineReader = csv.line_reader(','),
   layout: Layout? = none,
   pending: Batch,

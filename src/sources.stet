@@ -3,7 +3,7 @@ import cores
 import io
 import system
 import ./lines { is_simple, rows_to_end }
-import ./logs { Parser }
+import ./logs { BadLog, Parser }
 import ./pieces { Body, PieceSize, Progress, Spares }
 import ./samples { TiltLimit }
 import ./swings { Swing }
@@ -46,7 +46,7 @@ pub fn read_swing(
     if queue.try_to_add(source, max_tilt) { continue }
     queue.read(edit swing, piece_size)
 
-    opened = if source.path is none { redirected.take() } else { none }
+    opened = if source.path is some(path) { some(io.open(path)) } else { redirected.take() }
     if take opened is some(file) {
       if is_regular(file.stat()) {
         queue.add(source.name, file, max_tilt)
@@ -54,7 +54,7 @@ pub fn read_swing(
         read_alone(source.name, file.into_reader(), edit swing)
       }
     } else {
-      read_alone(source.name, io.reader_or_stdin(source.path), edit swing)
+      read_alone(source.name, io.stdin(), edit swing)
     }
   }
 
@@ -85,7 +85,11 @@ fn Queue.try_to_add(edit self, source: Source, max_tilt: TiltLimit) -> Bool {
 
 fn Queue.add(edit self, name: Str, take file: io.File, max_tilt: TiltLimit) {
   var parser = Parser(name, max_tilt), input = file.reader()
-  layout = parser.read_header(edit input)
+  layout = parser.read_header(edit input) catch io.Error(e) {
+    refuse_if_cut_short(e, name, file, input)
+    fail e
+  }
+
   (start, end) = (input.position(), input.size() else fail file.error(:changed))
   @bodies.push(Body { name, layout, lines_before: parser.line_count(), start, end })
   @files.push(file)
@@ -140,5 +144,15 @@ fn finish(take log: Log, file: io.File, progress: Progress, edit swing: Swing) {
   var parser = take log.parser, input = take log.input
   parser.skip_lines(progress.lines)
   if not input.seek(progress.at) { fail file.error(:changed) }
-  parser.read_rows(edit input, edit swing)
+  parser.read_rows(edit input, edit swing) catch io.Error(e) {
+    refuse_if_cut_short(e, parser.name, file, input)
+    fail e
+  }
+}
+
+// A reader fails with `busy` if its file has shrunk, just as if the system had called it busy.
+fn refuse_if_cut_short(failure: io.Error, name: Str, file: io.File, input: io.Reader) {
+  if failure.reason is :busy and input.size() is some(size) and file.size() < size {
+    fail BadLog { message: "{name}: the log was cut short while it was being read" }
+  }
 }
