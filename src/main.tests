@@ -828,3 +828,20 @@ test "a log can't be given twice" with scenarios {
     expect run_command("card - -").stderr == "swing: standard input: the log is given twice\n"
   })
 }
+
+test "the help says that - is standard input, and never that it's output" with scenarios {
+  with_tool(() => {
+    for arguments in ["compare --help", "compare -h", "help compare", "card --help", "--help"] {
+      outcome = run_command(arguments)
+      expect outcome.exit_code == 0 and outcome.stderr == ""
+      expect outcome.stdout.starts_with("usage: swing ") and outcome.stdout.ends_with("--help\n")
+      expect not outcome.stdout.contains("output")
+    }
+
+    expect run_command("compare --help").stdout.ends_with(
+      "  --off LOG              a log with the equipment off (- for standard input) (can be repeated)\n"
+        + "  --on LOG               a log with the equipment on (- for standard input) (can be repeated)\n"
+        + "  -h, --help\n"
+    )
+  })
+}
