@@ -190,8 +190,20 @@ fn run(options: Options) -> Report {
   }
 }
 
+// std/cli words every `-` as if it might be written to, but a log is only read.
+fn print_help(lines: [LogLine]) -> u8 {
+  for line in lines {
+    Console.print(line.replace("standard input or output", "standard input"))
+  }
+
+  0
+}
+
 fn main() -> u8 {
-  options = cli.read<Options>("swing", reject_repeats: true) catch e { return cli.report(e) }
+  options = cli.read<Options>("swing", reject_repeats: true, prints_help: false) catch e {
+    return if e.reason is :help { print_help(e.help) } else { cli.report(e) }
+  }
+
   report = run(options) catch e {
     return match e {
       BadLog(bad) => io.report(2, "swing: {system.unquoted_line(bad.message)}")
