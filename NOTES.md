@@ -1,10 +1,7 @@
 # Notes
 
 ## Open questions
-- Should a card be printed if the bearings agree with each other, but not with `--offset`? The ticket
-  that let them go together only refuses bearings that disagree with each other, so `--offset -4` with
-  bearings that give +4.1 and +3.8 would print a card that's 8° out. That breaks rule 12, so for now
-  there's no card if any bearing is over `--max-spread` from the offset. The words are our own.
+None.
 
 ## Rules that always hold
 1. The direction counts are exactly those of a plain count, made one sample at a time.

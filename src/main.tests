@@ -668,6 +668,15 @@ test "an offset that's far from the bearings gets no card or comparison" with sc
       stdout: disagreeing_text.utf8_lossy().cut_text("NO CARD").0 + words,
     }
 
+    two = "--min-samples 1 --bearing 047=057M --bearing 200.5=209.2M"
+    expect run_command("card askew {two} --offset -4") == CommandResult {
+      exit_code: 1,
+      stdout: disagreeing_text.utf8_lossy().cut_text("NO CARD").0
+        + "NO CARD: a bearing disagrees with the offset of -4.0 by 8.1 degrees, "
+        + "and the limit is 3.0.\nThe bearings give +4.1, +3.8. "
+        + "Check them and --offset, or leave it out for a new card.\n",
+    }
+
     expect run_command("compare --off askew --on askew-on {agreeing} --offset -4")
       == CommandResult {
         exit_code: 1,
