@@ -114,6 +114,8 @@ if the output was lost.
 - **A lean that's too small for a warning can still cost over 1°.**
 - **The program can't tell glitches, or a short arc, from strong iron.** So check the reading that it
   names, or turn a slow, level circle, before you move the sensor.
+- **Some faults can put the card several degrees out, with no warning:** readings that were logged
+  beside a steel quay before the swing, a sensor that clips, or a tilt sensor that's stuck.
 - **Only each direction's strongest reading is tested as a spike.** A glitch that's inside the
   ellipse, or isn't its direction's strongest, shows only as scatter.
 - **Without `--offset`, bearings only check each other.** A mistake that's in them all, such as the wrong
@@ -179,7 +181,7 @@ don't show that a card's figures are right.** For every rule below, these jobs a
 - A sample that's named as a glitch is within the tilt limit. Which one is named, and finding its file
   and line, are only tested.
 
-**The mean pitch and roll**
+**Warnings about pitch and roll**
 - A mean is the average of the directions' own means, over all 24 or a run of six, to the nearest tenth.
   Each angle, and each direction's mean, counts to 1e-12°. Only usable samples count, so adding or
   removing tilted ones never changes any mean.
@@ -254,7 +256,9 @@ those checks. It also stops if a swing whose field seems too weak has no stronge
   tried up to 19.94 times as long as wide, with the iron canceling up to 99.99% of the field.
 - Advice to move the sensor always follows a reading to check or arcs to repeat. With up to six large
   glitches in a good swing, deleting each reading that's named leads to a card.
-- The words of each refusal, that a file can't be given twice, and which options can be repeated.
+- The words of each refusal and of the help, that a file can't be given twice, and which options can be
+  repeated.
+- A file that's cut short while it's being read stops the run, and the message says so.
 - The built program's counts and card agree with a separate calculation in test/swing.py, on five
   million samples. Its report is the same from a pipe or a file, and on 1, 3 or 8 cores, with a
   glitch or a warning too. Both tables agree with it for a sensor that's askew or faces aft.
