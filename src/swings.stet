@@ -118,32 +118,37 @@ pub proof fn tilted_samples_never_move_the_fit(a: Swing, b: Swing) {
   }
 }
 
-// Samples over the tilt limit can be added or removed anywhere, and the mean of any run of
-// directions, or of all 24, stays the same. Those are all that a warning goes by.
-pub proof fn tilted_samples_never_move_a_mean(
-  a: Swing,
-  b: Swing,
-  axis: Axis,
-  first: Direction,
-  span: Span,
-) {
+// Samples over the tilt limit can be added or removed anywhere, and the means stay the same, as do
+// the lowest and highest of the runs. Those are all that a warning goes by.
+pub proof fn tilted_samples_never_move_the_mean(a: Swing, b: Swing) {
   require identical(a.max_tilt, b.max_tilt), every count in a.counts { count > 0 }
   require identical(within(a.samples, a.max_tilt), within(b.samples, b.max_tilt))
-  claim if a.angles.mean(a.counts, axis, first, span) returns one {
-    if b.angles.mean(b.counts, axis, first, span) returns other { one == other }
+  claim if a.mean_attitude() returns first {
+    if b.mean_attitude() returns second { first == second }
   }
 
-  prove every direction in 0..directions.count {
-    a.counts[direction] == b.counts[direction]
-      and a.angles.exact(direction, axis) == b.angles.exact(direction, axis)
-  } by {
+  claim every axis in 0..2 {
+    if a.angles.extremes(a.counts, axis) returns first {
+      if b.angles.extremes(b.counts, axis) returns second { first == second }
+    }
+  }
+
+  prove every direction in 0..directions.count { b.counts[direction] > 0 } by {
     tilted_samples_add_nothing(a.samples, a.max_tilt, direction)
     tilted_samples_add_nothing(b.samples, b.max_tilt, direction)
   }
 
-  // So the directions' means add up alike.
-  prove a.angles.sum_of_means(a.counts, axis, first, span)
-    == b.angles.sum_of_means(b.counts, axis, first, span)
+  run_means_agree(a, b, 0, 0, 24)
+  run_means_agree(a, b, 1, 0, 24)
+  prove every axis in 0..2 {
+    every first in 0..24 {
+      if a.angles.mean(a.counts, axis, first, 6) returns one {
+        if b.angles.mean(b.counts, axis, first, 6) returns other { one == other }
+      }
+    }
+  } by {
+    run_means_agree(a, b, axis, first, 6)
+  }
 }
 
 spec fn within(drawn: [Sample], max_tilt: F64) -> List<Sample> {

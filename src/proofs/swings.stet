@@ -136,3 +136,23 @@ proof fn tilted_samples_add_nothing(drawn: [Sample], max_tilt: F64, direction: I
   claim attitudes.plain_total(kept, max_tilt, direction, 1)
     == attitudes.plain_total(drawn, max_tilt, direction, 1)
 }
+
+proof fn run_means_agree(a: Swing, b: Swing, axis: Axis, first: Direction, span: Span) {
+  require identical(a.max_tilt, b.max_tilt), every count in a.counts { count > 0 }
+  require identical(within(a.samples, a.max_tilt), within(b.samples, b.max_tilt))
+  claim if a.angles.mean(a.counts, axis, first, span) returns one {
+    if b.angles.mean(b.counts, axis, first, span) returns other { one == other }
+  }
+
+  prove every direction in 0..directions.count {
+    a.counts[direction] == b.counts[direction]
+      and a.angles.exact(direction, axis) == b.angles.exact(direction, axis)
+  } by {
+    tilted_samples_add_nothing(a.samples, a.max_tilt, direction)
+    tilted_samples_add_nothing(b.samples, b.max_tilt, direction)
+  }
+
+  // So the directions' means add up alike.
+  prove a.angles.sum_of_means(a.counts, axis, first, span)
+    == b.angles.sum_of_means(b.counts, axis, first, span)
+}
