@@ -134,7 +134,6 @@ pub proof fn tilted_samples_never_move_the_mean(a: Swing, b: Swing) {
   }
 
   prove every direction in 0..directions.count { b.counts[direction] > 0 } by {
-    tilted_samples_add_nothing(a.samples, a.max_tilt, direction)
     tilted_samples_add_nothing(b.samples, b.max_tilt, direction)
   }
 
