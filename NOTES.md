@@ -83,6 +83,7 @@ None.
 - A row of over 1 MiB is a bad row, and the rest of its line isn't read.
 - A file that grows is read up to the size that it had when it was opened. One that's cut short
   before it has all been read stops the run with exit code 2 and no report. The message names it, and
-  says "the log was cut short while it was being read".
+  says "the log was cut short while it was being read". That isn't noticed in standard input that's
+  already partly read, or is open for writing too, since those are read like a pipe.
 - The same file can't be given twice in one command, even as `-` with `< FILE`. A copy of it, or a
   pipe from it, isn't noticed.
