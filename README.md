@@ -109,15 +109,17 @@ if the output was lost.
 
 ## Limits
 - **One circle will do, but a change of field in mid-swing can go unnoticed.** If equipment is
-  switched on halfway around, the scatter can be just 3%, and the card 8° out. So log two swings, and
-  compare them with `compare --off FIRST --on SECOND`.
+  switched on halfway around, the scatter can be just 3%, and the card 8° out, or 4% and 10°. So log
+  two swings, and compare them with `compare --off FIRST --on SECOND`.
 - **A lean that's too small for a warning can still cost over 1°.**
 - **The program can't tell glitches, or a short arc, from strong iron.** So check the reading that it
   names, or turn a slow, level circle, before you move the sensor.
 - **Some faults can put the card several degrees out, with no warning:** readings that were logged
-  beside a steel quay before the swing, a sensor that clips, or a tilt sensor that's stuck.
+  beside a steel quay before the swing, a sensor that clips, or a tilt sensor that's stuck. So can
+  iron that cancels about 90% of the earth's field, if the readings are noisy.
 - **Only each direction's strongest reading is tested as a spike.** A glitch that's inside the
-  ellipse, or isn't its direction's strongest, shows only as scatter.
+  ellipse, or isn't its direction's strongest, shows only as scatter. Ten copies of one that's just
+  under the spike limit put a swing of 540 samples 4° out.
 - **Without `--offset`, bearings only check each other.** A mistake that's in them all, such as the wrong
   variation, goes into the offset. Two on the same heading say nothing of the others, but bring no
   reminder.
@@ -125,6 +127,8 @@ if the output was lost.
   one's rows. A copy compared with its original gives "One card will do".
 - **A last row with no line ending is used,** even though it may have been cut short. A roll of -35
   can then be read as -3.
+- **A ditto mark (`"`) in a column of notes opens a quoted cell.** The lines up to the next one are
+  then part of that row, and aren't counted as left out.
 - **A run may need about 40 open files,** with many logs and eight cores. `ulimit -n` has to allow that.
 
 ## How it works
