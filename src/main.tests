@@ -3,87 +3,44 @@ import random
 import sim
 import server/scenarios { CommandResult, run_command, write_file }
 
-const radar_off: [u8] = embed "../samples/radar-off.csv"
-const radar_on: [u8] = embed "../samples/radar-on.csv"
-const wake: [u8] = embed "../samples/wake.csv"
-const repeat: [u8] = embed "../samples/repeat.csv"
-const card_text: [u8] = embed "../test/expected/card.txt"
-const gaps_text: [u8] = embed "../test/expected/gaps.txt"
-const comparison_text: [u8] = embed "../test/expected/comparison.txt"
+const sample_logs = embed "../samples/"
+const test_logs = embed "../test/logs/"
+const expected_reports = embed "../test/expected/"
 
-// The iron shifts the field by half in this log.
-const shifted: [u8] = embed "../test/logs/shifted.csv"
-const shifted_text: [u8] = embed "../test/expected/shifted.txt"
+fn text_of(files: [(Str, [u8])], name: Str) -> Text? {
+  (_, bytes) = try files.first_where(file => file.0 == name)
+  bytes.utf8_lossy()
+}
 
-const heeled: [u8] = embed "../test/logs/heeled.csv"
-const leaning: [u8] = embed "../test/logs/leaning.csv"
-const bow_down: [u8] = embed "../test/logs/bow-down.csv"
-const upright: [u8] = embed "../test/logs/upright.csv"
-const moored: [u8] = embed "../test/logs/moored.csv"
-const rough: [u8] = embed "../test/logs/rough.csv"
-const long: [u8] = embed "../test/logs/long.csv"
-const long_text: [u8] = embed "../test/expected/long.txt"
-const heeled_text: [u8] = embed "../test/expected/heeled.txt"
-const bow_down_text: [u8] = embed "../test/expected/bow-down.txt"
-const moored_text: [u8] = embed "../test/expected/moored.txt"
+// Returns NAME.csv, from samples/ or test/logs/.
+fn log_named(name: Str) -> Text {
+  text_of(sample_logs, "{name}.csv") else text_of(test_logs, "{name}.csv") else panic("no such log")
+}
 
-// The tilt changes with the heading in these logs.
-const breeze: [u8] = embed "../test/logs/breeze.csv"
-const rolling: [u8] = embed "../test/logs/rolling.csv"
-const pitching: [u8] = embed "../test/logs/pitching.csv"
-const lurching: [u8] = embed "../test/logs/lurching.csv"
-const breeze_text: [u8] = embed "../test/expected/breeze.txt"
-const pitching_text: [u8] = embed "../test/expected/pitching.txt"
-const lurching_text: [u8] = embed "../test/expected/lurching.txt"
+// Returns NAME.txt, from test/expected/.
+fn report_named(name: Str) -> Text {
+  text_of(expected_reports, "{name}.txt") else panic("no such report")
+}
 
-// The field seems too weak in these logs, for three glitches or for strong iron.
-const glitched: [u8] = embed "../test/logs/glitched.csv"
-const weak: [u8] = embed "../test/logs/weak.csv"
-const glitched_text: [u8] = embed "../test/expected/glitched.txt"
-const weak_comparison_text: [u8] = embed "../test/expected/weak-comparison.txt"
+fn issued(report: Str) -> CommandResult { CommandResult { stdout: report_named(report) } }
 
-// Full circles leave gaps in these logs, for a steep heel or for strong iron.
-const overheeled: [u8] = embed "../test/logs/overheeled.csv"
-const outweighed: [u8] = embed "../test/logs/outweighed.csv"
-const overheeled_text: [u8] = embed "../test/expected/overheeled.txt"
-const outweighed_text: [u8] = embed "../test/expected/outweighed.txt"
+fn withheld(report: Str) -> CommandResult {
+  CommandResult { exit_code: 1, stdout: report_named(report) }
+}
 
-// The sensor is about 4° askew in these logs.
-const askew: [u8] = embed "../test/logs/askew.csv"
-const askew_heeled: [u8] = embed "../test/logs/askew-heeled.csv"
-const askew_on: [u8] = embed "../test/logs/askew-on.csv"
-const offset_text: [u8] = embed "../test/expected/offset.txt"
-const true_east_text: [u8] = embed "../test/expected/true-east.txt"
-const aligned_text: [u8] = embed "../test/expected/aligned.txt"
-const one_bearing_text: [u8] = embed "../test/expected/one-bearing.txt"
-const disagreeing_text: [u8] = embed "../test/expected/disagreeing.txt"
-const aligned_comparison_text: [u8] = embed "../test/expected/aligned-comparison.txt"
-const askew_gaps_text: [u8] = embed "../test/expected/askew-gaps.txt"
-
-const aft: [u8] = embed "../test/logs/aft.csv"
-const aft_text: [u8] = embed "../test/expected/aft.txt"
-
-// These have both an offset and bearings.
-const checked_text: [u8] = embed "../test/expected/checked.txt"
-const checked_once_text: [u8] = embed "../test/expected/checked-once.txt"
-const checked_aft_text: [u8] = embed "../test/expected/checked-aft.txt"
-const checked_comparison_text: [u8] = embed "../test/expected/checked-comparison.txt"
-const checked_gaps_text: [u8] = embed "../test/expected/checked-gaps.txt"
+// The machine starts with these logs, each under its own name.
+fn with_logs(names: [Str], scene: fn()) {
+  scenarios.run(main, autostart: false, () => {
+    for name in names { write_file(name, log_named(name)) }
+    scene()
+  })
+}
 
 const header = "x,y,z,pitch,roll\n"
 
 const repeat_advice =
   "Repeat the whole swing in calm water, away from steel, and switch nothing on or off.\n"
     + "If the strongest reading is a glitch, delete it: "
-
-fn with_tool(scene: fn()) {
-  scenarios.run(
-    main,
-    autostart: false,
-    files: [("off", radar_off), ("on", radar_on), ("wake", wake), ("repeat", repeat)],
-    scene,
-  )
-}
 
 // Returns the report from its "NO CARD: " on.
 fn refusal(arguments: Str, input: Str = "") -> Text {
@@ -103,55 +60,54 @@ fn circle_log(center: F64, radius: F64 = 10.0) -> Text {
   log
 }
 
-// Returns these rows of the shifted log, each with its line ending. The first is 0.
+// Returns these rows of a log whose iron shifts the field by half, each with its line ending. The
+// first is 0.
 fn shifted_rows(from: Size, to: Size) -> Text {
-  shifted.utf8_lossy().lines()[from + 1..to + 1].map(row => "{row}\n").join("")
+  log_named("shifted").lines()[from + 1..to + 1].map(row => "{row}\n").join("")
 }
 
 test "a full swing gets a card, from a file or from standard input" with scenarios {
-  with_tool(() => {
-    expected = CommandResult { stdout: card_text.utf8_lossy() }
-    expect run_command("card off") == expected
-    expect run_command("card -", input: "\u{feff}{radar_off.utf8_lossy().replace("\n", "\r\n")}")
+  with_logs(["radar-off"], () => {
+    expected = issued("card")
+    expect run_command("card radar-off") == expected
+    expect run_command("card -", input: "\u{feff}{log_named("radar-off").replace("\n", "\r\n")}")
       == expected
   })
 }
 
 test "a swing with a gap gets arcs to repeat, and a card once they're added" with scenarios {
-  with_tool(() => {
-    expect run_command("card wake")
-      == CommandResult { exit_code: 1, stdout: gaps_text.utf8_lossy() }
+  with_logs(["wake", "repeat"], () => {
+    expect run_command("card wake") == withheld("gaps")
     expect run_command("card wake repeat").exit_code == 0
     expect refusal("card -", header).contains("\n  000-359\n")
   })
 }
 
 test "the options move the limits" with scenarios {
-  with_tool(() => {
+  with_logs(["radar-off", "wake"], () => {
     expect run_command("card wake --max-tilt 36").stdout
       .starts_with("Samples: 540 used, 0 left out")
     expect run_command("card wake --min-samples 3").exit_code == 0
     expect refusal("card wake --min-samples 4").contains("now:\n  210-239\nThen")
-    expect refusal("card off --max-scatter 1").starts_with(
+    expect refusal("card radar-off --max-scatter 1").starts_with(
       "the readings scatter by 1.3% around the ellipse, and the limit is 1.0%.\n"
-        + "{repeat_advice}off, line "
+        + "{repeat_advice}radar-off, line "
     )
   })
 }
 
 test "a scatter that's just over its limit isn't printed as the limit" with scenarios {
-  with_tool(() => {
-    write_file("rough.csv", rough)
-    expect refusal("card rough.csv --min-samples 1 --max-scatter 2.96")
+  with_logs(["rough"], () => {
+    expect refusal("card rough --min-samples 1 --max-scatter 2.96")
       == "the readings scatter by 2.98% around the ellipse, and the limit is 2.96%.\n"
-        + "{repeat_advice}rough.csv, line 49\n"
+        + "{repeat_advice}rough, line 49\n"
   })
 }
 
 // 9.3² + 12.4² is just 15.5², though not in floats. The first rows take the fast path, and the last
 // don't.
 test "a sample that's exactly at the tilt limit is used" with scenarios {
-  with_tool(() => {
+  with_logs([], () => {
     log = header + "10,1,-23,9.3,12.4\n".repeat(10)
     expect run_command("card - --max-tilt 15.5", input: log).stdout
       .starts_with("Samples: 10 used, 0 left out")
@@ -159,30 +115,30 @@ test "a sample that's exactly at the tilt limit is used" with scenarios {
 }
 
 test "wild readings over the tilt limit change only the number left out" with scenarios {
-  with_tool(() => {
+  with_logs(["radar-off"], () => {
     // The first two take the fast path, and the third doesn't.
     wild = "99999,-99999,5,6,8.01\n-40,3,99999.999,0,-99.99\n1e30,1e30,-1e30,-10.001,0\n"
     write_file("wild", header + wild.repeat(100))
-    expect run_command("card off wild")
-      == CommandResult { stdout: card_text.utf8_lossy().replace(", 0 left out", ", 300 left out") }
-    expect run_command("card off wild --max-tilt 10.01").exit_code == 1
+    expect run_command("card radar-off wild")
+      == CommandResult { stdout: report_named("card").replace(", 0 left out", ", 300 left out") }
+    expect run_command("card radar-off wild --max-tilt 10.01").exit_code == 1
   })
 }
 
 test "a log's name can't put control characters in the report" with scenarios {
-  with_tool(() => {
+  with_logs(["radar-off"], () => {
     write_file("a\u{7}b", "{header}22,0,-23,0,0\n")
-    reason = refusal("card off a\u{7}b")
+    reason = refusal("card radar-off a\u{7}b")
     expect reason.ends_with("b, line 2\n") and not reason.contains("\u{7}")
   })
 }
 
 test "each other refusal says what to do" with scenarios {
-  with_tool(() => {
-    expect refusal("card off -", "{header}1,1,0,0,0\n22,0,-23,0,0\n")
+  with_logs(["radar-off"], () => {
+    expect refusal("card radar-off -", "{header}1,1,0,0,0\n22,0,-23,0,0\n")
       == "a reading is far outside the ellipse.\n"
         + "If the strongest reading is a glitch, delete it: standard input, line 3\n"
-    expect refusal("card off -", "{header}4000,4000,0,0,0\n")
+    expect refusal("card radar-off -", "{header}4000,4000,0,0,0\n")
       == "the readings don't lie on an ellipse.\n{repeat_advice}standard input, line 2\n"
     expect refusal("card -", circle_log(14.0)).ends_with(
       "If a slow, level circle still misses them, the yacht's iron may outweigh the\n"
@@ -196,7 +152,7 @@ const glitch_advice =
 
 test "a glitch on the weak side gets no card, though it isn't the strongest reading"
     with scenarios {
-  with_tool(() => {
+  with_logs([], () => {
     log = header + shifted_rows(0, 120) + "-14.5,-1.0,-23.0,0,0\n" + shifted_rows(120, 240)
     write_file("swing.csv", log)
     expect refusal("card swing.csv") == "{glitch_advice}swing.csv, line 122\n"
@@ -205,20 +161,19 @@ test "a glitch on the weak side gets no card, though it isn't the strongest read
 }
 
 test "a glitch over the tilt limit, or one that's less far out, leaves a card" with scenarios {
-  with_tool(() => {
+  with_logs([], () => {
     (tilted, mild) = ("-14.5,-1.0,-23.0,0,10.1\n", "-7.74,-6.67,-23.0,0,0\n")
     write_file("swing.csv", header + shifted_rows(0, 120) + tilted + shifted_rows(120, 240) + mild)
-    expect run_command("card swing.csv") == CommandResult { stdout: shifted_text.utf8_lossy() }
+    expect run_command("card swing.csv") == issued("shifted")
   })
 }
 
 test "a comparison names only the glitch that's furthest outside, in its own log" with scenarios {
-  with_tool(() => {
+  with_logs(["shifted"], () => {
     (stronger, further) = ("-5.4,-12.7,-23.0,0,0\n", "-13.2,0.89,-23.0,0,0\n")
-    write_file("off.csv", shifted)
     write_file("on1.csv", header + shifted_rows(0, 30) + stronger + shifted_rows(30, 100))
     write_file("on2.csv", header + shifted_rows(100, 150) + further + shifted_rows(150, 240))
-    expect run_command("compare --off off.csv --on on1.csv --on on2.csv") == CommandResult {
+    expect run_command("compare --off shifted --on on1.csv --on on2.csv") == CommandResult {
       exit_code: 1,
       stdout: "EQUIPMENT OFF\n"
         + "Samples: 240 used, 0 left out (tilted over 10 degrees, or no field)\n"
@@ -233,7 +188,7 @@ test "a comparison names only the glitch that's furthest outside, in its own log
 
 // No one reading is to blame for two rings of such different sizes.
 test "a scattered swing has to be repeated, even if a reading is far out" with scenarios {
-  with_tool(() => {
+  with_logs([], () => {
     write_file("inner", circle_log(0.0, 7.0))
     write_file("outer", circle_log(0.0, 13.0) + "17,1,-23,0,0\n")
     reason = refusal("card inner outer")
@@ -245,14 +200,14 @@ test "a scattered swing has to be repeated, even if a reading is far out" with s
 
 // Two rings about one center scatter by 4%, and the iron leaves only 10% of the field.
 test "iron that all but cancels the earth's field is reported" with scenarios {
-  with_tool(() => {
+  with_logs(["radar-off"], () => {
     write_file("inner", circle_log(9.0, 9.6))
     write_file("outer", circle_log(9.0, 10.4))
     words = "the field seems too weak on some headings.\n"
       + "If the strongest reading is a glitch, delete it: outer, line 2\n"
       + "Otherwise, the yacht's iron may cancel the earth's field. Move the sensor, and swing again.\n"
     expect refusal("card inner outer --min-samples 1") == words
-    expect refusal("compare --off off --on inner --on outer --min-samples 1")
+    expect refusal("compare --off radar-off --on inner --on outer --min-samples 1")
       == "{words}\nNO COMPARISON: both swings need a card.\n"
     expect run_command("card outer --min-samples 1").exit_code == 0
   })
@@ -260,12 +215,10 @@ test "iron that all but cancels the earth's field is reported" with scenarios {
 
 test "glitches that look like strong iron are named, and deleting them gives a card"
     with scenarios {
-  with_tool(() => {
-    write_file("swing.csv", glitched)
-    expect run_command("card swing.csv --min-samples 1")
-      == CommandResult { exit_code: 1, stdout: glitched_text.utf8_lossy() }
+  with_logs(["glitched"], () => {
+    expect run_command("card glitched --min-samples 1") == withheld("glitched")
 
-    var rows = glitched.utf8_lossy().lines().map(row => "{row}\n")
+    var rows = log_named("glitched").lines().map(row => "{row}\n")
     for line in [94, 56, 5] { _ = rows.remove(line - 1) }
     expect run_command("card - --min-samples 1", input: rows.join("")).exit_code == 0
   })
@@ -273,58 +226,47 @@ test "glitches that look like strong iron are named, and deleting them gives a c
 
 test "a comparison that's withheld for a weak field names a reading, and warns of the other's roll"
     with scenarios {
-  with_tool(() => {
-    write_file("breeze.csv", breeze)
-    write_file("on.csv", weak)
-    expect run_command("compare --off breeze.csv --on on.csv --min-samples 1")
-      == CommandResult { exit_code: 1, stdout: weak_comparison_text.utf8_lossy() }
+  with_logs(["breeze", "weak"], () => {
+    expect run_command("compare --off breeze --on weak --min-samples 1")
+      == withheld("weak-comparison")
   })
 }
 
 test "gaps are only put down to the iron if a level circle still leaves them" with scenarios {
-  with_tool(() => {
-    for (log, text) in [(overheeled, overheeled_text), (outweighed, outweighed_text)] {
-      expect run_command("card - --min-samples 1", input: log)
-        == CommandResult { exit_code: 1, stdout: text.utf8_lossy() }
+  with_logs([], () => {
+    // Full circles leave gaps in these logs, for a steep heel or for strong iron.
+    for name in ["overheeled", "outweighed"] {
+      expect run_command("card - --min-samples 1", input: log_named(name)) == withheld(name)
     }
   })
 }
 
 test "a long ellipse that's far off center gets a card" with scenarios {
-  with_tool(() => {
-    write_file("long", long)
-    expect run_command("card long --min-samples 1")
-      == CommandResult { stdout: long_text.utf8_lossy() }
+  with_logs(["long"], () => {
+    expect run_command("card long --min-samples 1") == issued("long")
   })
 }
 
 test "a steady heel gets a card, with a warning" with scenarios {
-  with_tool(() => {
-    write_file("heeled", heeled)
-    expected = CommandResult { stdout: heeled_text.utf8_lossy() }
+  with_logs(["heeled"], () => {
+    expected = issued("heeled")
     expect run_command("card heeled --min-samples 1") == expected
-    expect run_command("card - --min-samples 1", input: heeled.utf8_lossy()) == expected
+    expect run_command("card - --min-samples 1", input: log_named("heeled")) == expected
     expect not run_command("card heeled").stdout.contains("Warning")
   })
 }
 
 test "a comparison warns of a mean pitch of -2.1, but not of 2.0 with a roll of -2.0"
     with scenarios {
-  with_tool(() => {
-    write_file("leaning", leaning)
-    write_file("bow-down", bow_down)
-    expect run_command("compare --off leaning --on bow-down --min-samples 1")
-      == CommandResult { stdout: bow_down_text.utf8_lossy() }
+  with_logs(["leaning", "bow-down"], () => {
+    expect run_command("compare --off leaning --on bow-down --min-samples 1") == issued("bow-down")
   })
 }
 
 test "lying heeled on one heading, or rolling over the tilt limit, brings no warning"
     with scenarios {
-  with_tool(() => {
-    write_file("upright", upright)
-    write_file("moored", moored)
-    expect run_command("card upright moored --min-samples 1")
-      == CommandResult { stdout: moored_text.utf8_lossy() }
+  with_logs(["upright", "moored"], () => {
+    expect run_command("card upright moored --min-samples 1") == issued("moored")
   })
 }
 
@@ -374,38 +316,31 @@ test "a card has a warning just if its directions' mean tilt is over 2.0" (seed:
     ""
   }
 
-  with_tool(() => {
+  with_logs(["radar-on"], () => {
     outcome = run_command("card - --min-samples 1", input: log)
     expect outcome.exit_code == 0 and outcome.stdout.contains(" scatter\n{warning}\nCORRECTION")
-    expect run_command("compare --off - --on on --min-samples 1", input: log).stdout
+    expect run_command("compare --off - --on radar-on --min-samples 1", input: log).stdout
       .contains(" scatter\n{warning}\nEQUIPMENT ON")
   })
 }
 
 test "a heel that changes with the heading gets a card, with a warning" with scenarios {
-  with_tool(() => {
-    write_file("breeze", breeze)
-    expect run_command("card breeze --min-samples 1")
-      == CommandResult { stdout: breeze_text.utf8_lossy() }
+  with_logs(["breeze"], () => {
+    expect run_command("card breeze --min-samples 1") == issued("breeze")
   })
 }
 
 test "a comparison warns of a pitch that changes by 4.1 across north, but not of a roll by 4.0"
     with scenarios {
-  with_tool(() => {
-    write_file("rolling", rolling)
-    write_file("pitching", pitching)
-    expect run_command("compare --off rolling --on pitching --min-samples 1")
-      == CommandResult { stdout: pitching_text.utf8_lossy() }
+  with_logs(["rolling", "pitching"], () => {
+    expect run_command("compare --off rolling --on pitching --min-samples 1") == issued("pitching")
   })
 }
 
 test "the warnings about the mean, the pitch and the roll come in that order, before the offset"
     with scenarios {
-  with_tool(() => {
-    write_file("lurching", lurching)
-    expect run_command("card lurching --min-samples 1 --offset 4")
-      == CommandResult { stdout: lurching_text.utf8_lossy() }
+  with_logs(["lurching"], () => {
+    expect run_command("card lurching --min-samples 1 --offset 4") == issued("lurching")
   })
 }
 
@@ -421,7 +356,7 @@ test "a breeze from any side never puts a card over 2.5 out without a warning" (
     log.add(tilted_row(heading, pitch, roll, iron: 10.0))
   }
 
-  with_tool(() => {
+  with_logs([], () => {
     (findings, some(card)) = run_command("card - --min-samples 1", input: log).stdout
         .cut_text("CORRECTION CARD")
       else panic("there's no card")
@@ -431,8 +366,10 @@ test "a breeze from any side never puts a card over 2.5 out without a warning" (
   })
 }
 
-// The ticket's rule, from each direction's used angles in hundredths of a degree. Their number has
-// to divide 20, so that nothing is rounded before the end.
+// Each run of six neighboring directions has a mean, which is the average of their own means,
+// rounded to a tenth with halfway going upward. There's a warning if the lowest and the highest run
+// are over 4.0° apart. `angles` has each direction's used angles, in hundredths of a degree. Their
+// number has to divide 20, so that nothing is rounded before the end.
 fn expected_warning(name: Str, angles: [List<Int>]) -> Text {
   twentyfold = angles.map(used => used.sum() * 20 / used.size)
   around = twentyfold + twentyfold
@@ -470,11 +407,11 @@ test "a card warns of pitch or roll just if its runs of six directions are over 
   }
 
   warnings = expected_warning("pitch", angles[0]) + expected_warning("roll", angles[1])
-  with_tool(() => {
+  with_logs(["radar-on"], () => {
     write_file("empty", header)
     for (command, exit_code, next) in [
       ("card -", 0, "CORRECTION"),
-      ("compare --off on --on -", 0, "COMPARISON"),
+      ("compare --off radar-on --on -", 0, "COMPARISON"),
       ("compare --off - --on empty", 1, "EQUIPMENT ON"),
     ] {
       outcome = run_command("{command} --min-samples 1", input: log)
@@ -485,33 +422,30 @@ test "a card warns of pitch or roll just if its runs of six directions are over 
 }
 
 test "a comparison says whether the equipment needs its own card" with scenarios {
-  with_tool(() => {
-    expect run_command("compare --off off --on on")
-      == CommandResult { stdout: comparison_text.utf8_lossy() }
-    expect run_command("compare --off off --on wake --on repeat").stdout
+  with_logs(["radar-off", "radar-on", "wake", "repeat"], () => {
+    expect run_command("compare --off radar-off --on radar-on") == issued("comparison")
+    expect run_command("compare --off radar-off --on wake --on repeat").stdout
       .ends_with("One card will do for both.\n")
   })
 }
 
 test "there's no comparison unless both swings earn a card" with scenarios {
-  with_tool(() => {
-    for runs in ["--off wake --on on", "--off off --on wake"] {
+  with_logs(["radar-off", "radar-on", "wake"], () => {
+    for runs in ["--off wake --on radar-on", "--off radar-off --on wake"] {
       reason = refusal("compare {runs}")
       expect reason.contains("\n  195-254\n") and not reason.contains("Correction")
       expect reason.ends_with("NO COMPARISON: both swings need a card.\n")
     }
 
-    expect run_command("compare --off off").exit_code == 2
+    expect run_command("compare --off radar-off").exit_code == 2
   })
 }
 
 test "an offset that's given turns the card" with scenarios {
-  with_tool(() => {
-    write_file("askew", askew_on)
-    expect run_command("card askew --min-samples 1 --offset -4.1")
-      == CommandResult { stdout: offset_text.utf8_lossy() }
-    expect run_command("card off --offset 0").stdout
-      == card_text.utf8_lossy()
+  with_logs(["askew-on", "radar-off", "wake"], () => {
+    expect run_command("card askew-on --min-samples 1 --offset -4.1") == issued("offset")
+    expect run_command("card radar-off --offset 0").stdout
+      == report_named("card")
         .replace("scatter\n", "scatter\nOffset: 0.0, as given\n")
         .cut_text("Circling").0
     expect run_command("card wake --offset -4.1") == run_command("card wake")
@@ -519,43 +453,40 @@ test "an offset that's given turns the card" with scenarios {
 }
 
 test "a variation adds a table of true headings, and leaves the card as it is" with scenarios {
-  with_tool(() => {
-    write_file("askew", askew_on)
-    expect run_command("card askew --min-samples 1 --variation 7e --offset -4.1")
-      == CommandResult { stdout: "{offset_text.utf8_lossy()}\n{true_east_text.utf8_lossy()}" }
-    expect run_command("card off --variation 0w").stdout
-      .starts_with("{card_text.utf8_lossy()}\nTRUE HEADINGS (only where the variation is 0.0W)\n")
-    for command in ["card wake", "compare --off off --on on"] {
+  with_logs(["askew-on", "radar-off", "radar-on", "wake"], () => {
+    expect run_command("card askew-on --min-samples 1 --variation 7e --offset -4.1")
+      == CommandResult { stdout: "{report_named("offset")}\n{report_named("true-east")}" }
+    expect run_command("card radar-off --variation 0w").stdout
+      .starts_with("{report_named("card")}\nTRUE HEADINGS (only where the variation is 0.0W)\n")
+    for command in ["card wake", "compare --off radar-off --on radar-on"] {
       expect run_command("{command} --variation 26.5W") == run_command(command)
     }
   })
 }
 
+// These bearings are for the logs named "askew", whose sensor is about 4° askew.
 const agreeing =
   "--min-samples 1 --bearing 047=057M --bearing 200.5=209.2M --bearing 283=249.8T --variation 26.5W"
 
 test "magnetic and true bearings align the card" with scenarios {
-  with_tool(() => {
-    write_file("askew", askew)
-    expect run_command("card askew {agreeing}")
-      == CommandResult { stdout: aligned_text.utf8_lossy() }
+  with_logs(["askew"], () => {
+    expect run_command("card askew {agreeing}") == issued("aligned")
   })
 }
 
 test "a single bearing gets a reminder, and its offset goes under the warning" with scenarios {
-  with_tool(() => {
-    write_file("heeled", askew_heeled)
+  with_logs(["askew-heeled"], () => {
     for bearing in [
       "360=000.5m",
       "0=7.5T --variation 7E --max-spread 0",
       "0=359.5T --variation 1W",
     ] {
-      expect run_command("card heeled --min-samples 1 --bearing {bearing}").stdout
-        .starts_with(one_bearing_text.utf8_lossy())
+      expect run_command("card askew-heeled --min-samples 1 --bearing {bearing}").stdout
+        .starts_with(report_named("one-bearing"))
     }
 
-    expect run_command("card heeled --min-samples 1 --bearing 360=000.5m")
-      == CommandResult { stdout: one_bearing_text.utf8_lossy() }
+    expect run_command("card askew-heeled --min-samples 1 --bearing 360=000.5m")
+      == issued("one-bearing")
   })
 }
 
@@ -563,35 +494,27 @@ const facing_aft = "--min-samples 1 "
   + "--bearing 020=209.4M --bearing 112=281.3M --bearing 187.5=000.7M --bearing 301=131.6M"
 
 test "bearings align a sensor that faces aft" with scenarios {
-  with_tool(() => {
-    write_file("aft", aft)
-    expect run_command("card aft {facing_aft}") == CommandResult { stdout: aft_text.utf8_lossy() }
-  })
+  with_logs(["aft"], () => { expect run_command("card aft {facing_aft}") == issued("aft") })
 }
 
 const disagreeing =
   "--min-samples 1 --bearing 047=057M --bearing 131=116.8T --bearing 283=276.3M --variation 26.5W"
 
 test "bearings that disagree get no card, unless the swing is refused first" with scenarios {
-  with_tool(() => {
-    write_file("askew", askew)
-    expect run_command("card askew {disagreeing}")
-      == CommandResult { exit_code: 1, stdout: disagreeing_text.utf8_lossy() }
+  with_logs(["askew"], () => {
+    expect run_command("card askew {disagreeing}") == withheld("disagreeing")
     write_file(
       "gaps",
-      askew.utf8_lossy().replace("-7.63,3.15,-23.0,0,0\n-6.33,4.86,-23.0,0,0\n", ""),
+      log_named("askew").replace("-7.63,3.15,-23.0,0,0\n-6.33,4.86,-23.0,0,0\n", ""),
     )
-    expect run_command("card gaps {disagreeing}")
-      == CommandResult { exit_code: 1, stdout: askew_gaps_text.utf8_lossy() }
+    expect run_command("card gaps {disagreeing}") == withheld("askew-gaps")
   })
 }
 
 test "a comparison takes its offset from the swing with the equipment off" with scenarios {
-  with_tool(() => {
-    write_file("askew", askew)
-    write_file("askew-on", askew_on)
+  with_logs(["askew", "askew-on"], () => {
     expect run_command("compare --off askew --on askew-on {disagreeing} --max-spread 3.1")
-      == CommandResult { stdout: aligned_comparison_text.utf8_lossy() }
+      == issued("aligned-comparison")
 
     write_file("empty", header)
     outcome = run_command("compare --off askew --on empty {disagreeing} --max-spread 3.1")
@@ -600,11 +523,9 @@ test "a comparison takes its offset from the swing with the equipment off" with 
 }
 
 test "bearings that disagree withhold a comparison, and the first swing's warning" with scenarios {
-  with_tool(() => {
-    write_file("heeled", askew_heeled)
-    write_file("askew-on", askew_on)
+  with_logs(["askew-heeled", "askew-on"], () => {
     bearings = "--bearing 0=0.5M --bearing 0=0.4M --max-spread 0"
-    expect run_command("compare --off heeled --on askew-on --min-samples 1 {bearings}")
+    expect run_command("compare --off askew-heeled --on askew-on --min-samples 1 {bearings}")
       == CommandResult {
         exit_code: 1,
         stdout: "EQUIPMENT OFF\n"
@@ -620,58 +541,48 @@ test "bearings that disagree withhold a comparison, and the first swing's warnin
 }
 
 test "an offset that's given is kept, and the bearings are listed" with scenarios {
-  with_tool(() => {
-    write_file("askew", askew)
-    write_file("askew-on", askew_on)
-    write_file("aft", aft)
+  with_logs(["askew", "askew-on", "aft"], () => {
     for options in ["{agreeing} --offset 4", "--offset 4 {agreeing}"] {
-      expect run_command("card askew {options}")
-        == CommandResult { stdout: checked_text.utf8_lossy() }
+      expect run_command("card askew {options}") == issued("checked")
     }
 
     expect run_command("card askew --min-samples 1 --offset +3.5 --bearing 047=057M")
-      == CommandResult { stdout: checked_once_text.utf8_lossy() }
-    expect run_command("card aft {facing_aft} --offset -180")
-      == CommandResult { stdout: checked_aft_text.utf8_lossy() }
+      == issued("checked-once")
+    expect run_command("card aft {facing_aft} --offset -180") == issued("checked-aft")
     expect run_command(
       "compare --off askew --on askew-on {disagreeing} --offset 5.5 --max-spread 3.1"
-    ) == CommandResult { stdout: checked_comparison_text.utf8_lossy() }
+    ) == issued("checked-comparison")
   })
 }
 
 // An offset of 90 is far from the bearings too.
 test "an offset changes no refusal of the swing, or of bearings that disagree" with scenarios {
-  with_tool(() => {
-    write_file("askew", askew)
+  with_logs(["askew", "radar-on"], () => {
     rows = "-7.63,3.15,-23.0,0,0\n-6.33,4.86,-23.0,0,0\n"
-    write_file("gaps", askew.utf8_lossy().replace(rows, ""))
+    write_file("gaps", log_named("askew").replace(rows, ""))
     for offset in ["4", "5", "90"] {
-      expect run_command("card askew {disagreeing} --offset {offset}")
-        == CommandResult { exit_code: 1, stdout: disagreeing_text.utf8_lossy() }
-      expect run_command("card gaps {agreeing} --offset {offset}")
-        == CommandResult { exit_code: 1, stdout: checked_gaps_text.utf8_lossy() }
-      expect run_command("compare --off askew --on on {disagreeing} --offset {offset}")
-        == run_command("compare --off askew --on on {disagreeing}")
+      expect run_command("card askew {disagreeing} --offset {offset}") == withheld("disagreeing")
+      expect run_command("card gaps {agreeing} --offset {offset}") == withheld("checked-gaps")
+      expect run_command("compare --off askew --on radar-on {disagreeing} --offset {offset}")
+        == run_command("compare --off askew --on radar-on {disagreeing}")
     }
   })
 }
 
 test "an offset that's far from the bearings gets no card or comparison" with scenarios {
-  with_tool(() => {
-    write_file("askew", askew)
-    write_file("askew-on", askew_on)
+  with_logs(["askew", "askew-on"], () => {
     words = "NO CARD: a bearing disagrees with the offset of -4.0 by 8.4 degrees, "
       + "and the limit is 3.0.\nThe bearings give +4.1, +3.8, +4.4. "
       + "Check them and --offset, or leave it out for a new card.\n"
     expect run_command("card askew {agreeing} --offset -4") == CommandResult {
       exit_code: 1,
-      stdout: disagreeing_text.utf8_lossy().cut_text("NO CARD").0 + words,
+      stdout: report_named("disagreeing").cut_text("NO CARD").0 + words,
     }
 
     two = "--min-samples 1 --bearing 047=057M --bearing 200.5=209.2M"
     expect run_command("card askew {two} --offset -4") == CommandResult {
       exit_code: 1,
-      stdout: disagreeing_text.utf8_lossy().cut_text("NO CARD").0
+      stdout: report_named("disagreeing").cut_text("NO CARD").0
         + "NO CARD: a bearing disagrees with the offset of -4.0 by 8.1 degrees, "
         + "and the limit is 3.0.\nThe bearings give +4.1, +3.8. "
         + "Check them and --offset, or leave it out for a new card.\n",
@@ -691,9 +602,7 @@ test "an offset that's far from the bearings gets no card or comparison" with sc
 }
 
 test "a bearing may be `--max-spread` from the offset on either side, and no more" with scenarios {
-  with_tool(() => {
-    write_file("askew", askew)
-    write_file("aft", aft)
+  with_logs(["askew", "aft"], () => {
     for (options, within, beyond, excess) in [
       ("askew {agreeing}", "1.4", "1.3", "3.1"),
       ("askew {agreeing}", "6.8", "6.9", "3.1"),
@@ -717,7 +626,7 @@ fn expect_refused(options: Str, named: Str) {
 }
 
 test "a bad angle exits with 2 before any log is read, and its option is named" with scenarios {
-  with_tool(() => {
+  with_logs([], () => {
     for value in ["180.1", "-4.15", "4W", ""] { expect_refused("--offset {value}", "--offset") }
     for value in ["26.5", "-26.5W", "181E", "26.55W", ""] {
       expect_refused("--variation {value}", "--variation")
@@ -726,7 +635,7 @@ test "a bad angle exits with 2 before any log is read, and its option is named" 
 }
 
 test "a bad bearing or limit, or options that don't go together, exit with 2" with scenarios {
-  with_tool(() => {
+  with_logs([], () => {
     for value in ["047=052", "361=0M", "47=52.25M", ""] {
       expect_refused("--bearing 1=2M --bearing {value}", "--bearing")
     }
@@ -743,7 +652,7 @@ test "a bad bearing or limit, or options that don't go together, exit with 2" wi
 
 test "an option that's given twice exits with 2 before any log is read, and is named"
     with scenarios {
-  with_tool(() => {
+  with_logs(["radar-off"], () => {
     for (option, first, other) in [
       ("--max-tilt", "5", "6"),
       ("--min-samples", "10", "1"),
@@ -757,7 +666,7 @@ test "an option that's given twice exits with 2 before any log is read, and is n
       expect_refused("{option}={first} --bearing 1=2M {option} {other}", named)
 
       // One is before the command, and the other after it.
-      outcome = run_command("{option} {first} card off {option} {first}")
+      outcome = run_command("{option} {first} card radar-off {option} {first}")
       expect outcome.exit_code == 2 and outcome.stdout == "" and outcome.stderr.contains(named)
     }
 
@@ -769,27 +678,27 @@ test "an option that's given twice exits with 2 before any log is read, and is n
 }
 
 test "bearings and a comparison's logs can be repeated" with scenarios {
-  with_tool(() => {
+  with_logs(["radar-off", "wake", "repeat"], () => {
     write_file("empty", header)
     outcome = run_command(
-      "--bearing 042=052M compare --off off --on wake --off empty --on repeat --bearing 042=052M"
+      "--bearing 042=052M compare --off radar-off --on wake --off empty --on repeat --bearing 042=052M"
     )
     expect outcome.exit_code == 0 and outcome.stdout.contains("bearings that give +4.5, +4.5\n")
   })
 }
 
 test "bad input exits with 2, and prints no report" with scenarios {
-  with_tool(() => {
-    expect run_command("card off x")
+  with_logs(["radar-off"], () => {
+    expect run_command("card radar-off x")
       == CommandResult { exit_code: 2, stderr: "swing: \"x\": no such file or folder\n" }
     write_file("cut", "{header}1,2,3,4,5\n1,2")
-    expect run_command("card off cut") == CommandResult {
+    expect run_command("card radar-off cut") == CommandResult {
       exit_code: 2,
       stderr: "swing: cut, line 3: expected 5 cells, but found 2\n",
     }
 
     for options in ["--max-tilt=-1", "--max-tilt 91", "--min-samples 0", "--max-scatter 0"] {
-      expect run_command("card off {options}").exit_code == 2
+      expect run_command("card radar-off {options}").exit_code == 2
     }
 
     expect run_command("card").exit_code == 2
@@ -798,26 +707,27 @@ test "bad input exits with 2, and prints no report" with scenarios {
 
 test "whenever a log is cut, the run says so, or reads all that it had or all that it has"
     with scenarios {
-  with_tool(() => {
-    command = each("card wake off", "compare --off off --on on")
-    kept = radar_off[..each(0, 10, 5000)]
-    write_file("off", kept)
+  with_logs(["radar-off", "radar-on", "wake"], () => {
+    command = each("card wake radar-off", "compare --off radar-off --on radar-on")
+    whole = log_named("radar-off")
+    kept = whole[..each(0, 10, 5000)]
+    write_file("radar-off", kept)
     if_before = run_command(command)
-    write_file("off", radar_off)
+    write_file("radar-off", whole)
     if_after = run_command(command)
     if_during = CommandResult {
       exit_code: 2,
-      stderr: "swing: off: the log was cut short while it was being read\n",
+      stderr: "swing: radar-off: the log was cut short while it was being read\n",
     }
 
     var outcomes = List<CommandResult>()
     loop {
-      write_file("off", radar_off)
+      write_file("radar-off", whole)
       (outcome, cut) = sim.pause_at_file_operation(
         outcomes.size + 1,
         1m,
         () => run_command(command),
-        _ => write_file("off", kept),
+        _ => write_file("radar-off", kept),
       )
 
       outcomes.push(outcome)
@@ -830,16 +740,16 @@ test "whenever a log is cut, the run says so, or reads all that it had or all th
 }
 
 test "a log can't be given twice" with scenarios {
-  with_tool(() => {
-    twice = CommandResult { exit_code: 2, stderr: "swing: ./off: the log is given twice\n" }
-    expect run_command("card off wake ./off") == twice
-    expect run_command("compare --off off --on ./off") == twice
+  with_logs(["radar-off", "wake"], () => {
+    twice = CommandResult { exit_code: 2, stderr: "swing: ./radar-off: the log is given twice\n" }
+    expect run_command("card radar-off wake ./radar-off") == twice
+    expect run_command("compare --off radar-off --on ./radar-off") == twice
     expect run_command("card - -").stderr == "swing: standard input: the log is given twice\n"
   })
 }
 
 test "the help says that - is standard input, and never that it's output" with scenarios {
-  with_tool(() => {
+  with_logs([], () => {
     for arguments in ["compare --help", "compare -h", "help compare", "card --help", "--help"] {
       outcome = run_command(arguments)
       expect outcome.exit_code == 0 and outcome.stderr == ""

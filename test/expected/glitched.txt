@@ -9,5 +9,5 @@ Samples by compass heading (each arc needs 1):
   075-089  5    165-179  5    255-269  5    345-359  5
 
 NO CARD: the field seems too weak on some headings.
-If the strongest reading is a glitch, delete it: swing.csv, line 94
+If the strongest reading is a glitch, delete it: glitched, line 94
 Otherwise, the yacht's iron may cancel the earth's field. Move the sensor, and swing again.
