@@ -1,5 +1,4 @@
 // Helpers for the tests in src/commands/, which run the real main on a simulated machine.
-import sim
 import server/scenarios { CommandResult, run_command, write_file }
 
 const sample_logs = embed "../samples/"

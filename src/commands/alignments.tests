@@ -83,6 +83,14 @@ test "a comparison takes its offset from the swing with the equipment off" with 
   })
 }
 
+test "a comparison that's withheld for a spike still gives the offset, with no reminder"
+    with scenarios {
+  with_logs(["upright", "spiked"], () => {
+    expect run_command("compare --off upright --on spiked --min-samples 1 --bearing 047=057M")
+      == withheld("spiked-comparison")
+  })
+}
+
 test "bearings that disagree withhold a comparison, and the first swing's warning" with scenarios {
   with_logs(["askew-heeled", "askew-on"], () => {
     bearings = "--bearing 0=0.5M --bearing 0=0.4M --max-spread 0"

@@ -57,3 +57,11 @@ test "there's no comparison unless both swings earn a card" with scenarios {
     expect run_command("compare --off radar-off").exit_code == 2
   })
 }
+
+test "a log may have its columns in any order, with notes, blank lines and rows to leave out"
+    with scenarios {
+  with_logs([], () => {
+    expect run_command("card - --min-samples 1 --max-tilt 5", input: log_named("annotated"))
+      == issued("annotated")
+  })
+}

@@ -63,3 +63,44 @@ test "a log can't be given twice" with scenarios {
     expect run_command("card - -").stderr == "swing: standard input: the log is given twice\n"
   })
 }
+
+fn expect_stopped(arguments: Str, message: Str, input: Str = "") {
+  expect run_command(arguments, input: input)
+    == CommandResult { exit_code: 2, stderr: "swing: {message}\n" }
+}
+
+const bad_log = "{header}10,1,-23,0,0\n10,1\n"
+
+test "a log that's given twice is refused before any is read" with scenarios {
+  with_logs(["upright"], () => {
+    write_file("bad", bad_log)
+    expect_stopped(
+      "compare --off bad --off upright --on ./upright",
+      "./upright: the log is given twice",
+    )
+  })
+}
+
+test "a missing log is reported in its turn, even if it's given twice" with scenarios {
+  with_logs(["upright"], () => {
+    write_file("bad", bad_log)
+    expect_stopped("card bad absent", "bad, line 3: expected 5 cells, but found 2")
+    expect_stopped("card upright absent absent", "\"absent\": no such file or folder")
+  })
+}
+
+// A name that's too long can't be looked up, so there's no telling whether it's a repeat.
+test "a path that can't be looked up stops the run once there's another to compare it with"
+    with scenarios {
+  with_logs(["upright"], () => {
+    write_file("bad", bad_log)
+    (a, b) = ("a".repeat(300), "b".repeat(300))
+    for (logs, named) in [(a, a), ("bad {a}", a), ("{a} absent", a), ("{a} {b}", b)] {
+      expect_stopped("card {logs}", "\"{named}\": the path or the operation is invalid")
+    }
+
+    expect_stopped("card upright upright {a}", "upright: the log is given twice")
+    expect_stopped("card {a} - -", "standard input: the log is given twice")
+    expect_stopped("card - {a}", "standard input, line 3: expected 5 cells, but found 2", bad_log)
+  })
+}

@@ -30,6 +30,12 @@ test "a swing with a gap gets arcs to repeat, and a card once they're added" wit
   })
 }
 
+test "each gap has its own arc, which may cross north" with scenarios {
+  with_logs(["three-gaps"], () => {
+    expect run_command("card three-gaps --min-samples 1") == withheld("three-gaps")
+  })
+}
+
 test "gaps are only put down to the iron if a level circle still leaves them" with scenarios {
   with_logs([], () => {
     // Full circles leave gaps in these logs, for a steep heel or for strong iron.
@@ -69,6 +75,18 @@ test "a scattered swing has to be repeated, even if a reading is far out" with s
     expect reason.contains("scatter by 27.6% around the ellipse, and the limit is 10.0%.\n")
     expect reason.contains("Repeat the whole swing")
     expect reason.contains("delete it: outer, line 362\n")
+  })
+}
+
+test "a spike in a scattered swing is named first, and then the scatter" with scenarios {
+  with_logs(["inner-ring", "outer-ring"], () => {
+    expect run_command("card inner-ring outer-ring --min-samples 1") == withheld("rings")
+  })
+}
+
+test "a swing that isn't an ellipse has its strongest reading named" with scenarios {
+  with_logs(["misshapen"], () => {
+    expect run_command("card misshapen --min-samples 1") == withheld("misshapen")
   })
 }
 
