@@ -1,15 +1,6 @@
 import random
-import ./batches { Batch }
 import ./samples { Sample }
-import ./yachts { Iron, Yacht }
-
-const usual = Standard { min_samples: 5, max_scatter: 0.1 }
-
-fn swing_of(drawn: [Sample]) -> Swing {
-  var swing = Swing(10.0)
-  swing.add(Batch.of(drawn, 10.0), index => "sample {index}")
-  swing
-}
+import ./yachts { Iron, Yacht, swing_of, usual, with_noise }
 
 fn card_of(drawn: [Sample]) -> Card { issue(swing_of(drawn), usual) }
 
@@ -19,11 +10,6 @@ fn shown_on(yacht: Yacht, magnetic: F64) -> F64 {
 }
 
 fn degrees_apart(a: F64, b: F64) -> F64 { ((a - b + 180.0).floor_mod(360.0) - 180.0).abs() }
-
-fn with_noise(drawn: [Sample], noise: F64) -> List<Sample> {
-  var rng = random.new(3)
-  drawn.map(s => Sample { ..s, x: s.x + noise * rng.normal(), y: s.y + noise * rng.normal() })
-}
 
 test "steering by the card gives the heading that was wanted" (iron: Iron) {
   yacht = iron.yacht()
@@ -102,10 +88,11 @@ test "a magnet ahead of the sensor makes it read low on easterly headings" {
 }
 
 test "a logger that was left running on one heading doesn't bend the card" {
+  var rng = random.new(3)
   yacht = Yacht { offset_x: 1.3, stretch: 0.06 }
   perfect = card_of(yacht.turn())
   idle = List.filled(30_000, yacht.sample(each(100.0, 180.0)))
-  card = card_of(with_noise(yacht.turn(0, 1080) + idle, 0.3))
+  card = card_of(with_noise(yacht.turn(0, 1080) + idle, 0.3, edit rng))
   for line in 0..directions.count { expect change(perfect, card, heading_of(line)).abs() <= 3 }
 }
 
@@ -121,7 +108,8 @@ test "tilted samples give no coverage" {
 }
 
 test "a yacht that never turned gets no card" {
-  drawn = with_noise(List.filled(2000, Yacht {}.sample(100.0)), 0.3)
+  var rng = random.new(3)
+  drawn = with_noise(List.filled(2000, Yacht {}.sample(100.0)), 0.3, edit rng)
   expect card_of(drawn) fails :lacks_coverage
   expect not seems_overpowered(swing_of(drawn), usual)
 }
@@ -143,12 +131,15 @@ test "a spike of any size withholds the card" {
 }
 
 test "iron that outweighs the earth's field gets no card" {
+  var rng = random.new(3)
   swing = swing_of(Yacht { offset_x: 14.0 }.turn())
   expect issue(swing, usual) fails :lacks_coverage
   expect seems_overpowered(swing, usual)
 
   // Noise can reach the directions that the ellipse itself just misses.
-  expect card_of(with_noise(Yacht { offset_x: 10.2 }.turn(0, 36_000), 0.6)) fails :overpowered(_)
+  expect card_of(
+    with_noise(Yacht { offset_x: 10.2 }.turn(0, 36_000), 0.6, edit rng)
+  ) fails :overpowered(_)
 }
 
 // So a swing that's refused for its weakest field always has a strongest sample to name.
@@ -183,7 +174,8 @@ test "a reading may be five times the scatter limit outside the ellipse, and no 
 }
 
 test "the scatter may be at its limit, and no more" {
-  swing = swing_of(with_noise(Yacht {}.turn(), 0.3))
+  var rng = random.new(3)
+  swing = swing_of(with_noise(Yacht {}.turn(), 0.3, edit rng))
   scatter = issue(swing, usual).fit.scatter
   expect issue(swing, Standard { ..usual, max_scatter: scatter }) succeeds
   expect issue(swing, Standard { ..usual, max_scatter: scatter.nextafter(0.0) }) fails :scattered(_)
@@ -207,8 +199,9 @@ test "of two spikes that are equally far outside, the lower direction's is named
 
 // The glitch is 1.6 radii from the center, where it's far weaker than the readings opposite.
 test "a weaker spike is only reported if nothing else is wrong" {
+  var rng = random.new(3)
   swing = swing_of(
-    with_noise(Yacht { offset_x: 9.5 }.turn(0, 36_000), 0.3)
+    with_noise(Yacht { offset_x: 9.5 }.turn(0, 36_000), 0.3, edit rng)
       + [Sample { x: -6.5, y: 0.1, tilt: 0.0 }]
   )
 

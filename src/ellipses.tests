@@ -1,7 +1,7 @@
 import random
 import ./powers { Adder }
 import ./samples { Sample }
-import ./yachts { Iron, Yacht }
+import ./yachts { Iron, Yacht, with_noise }
 
 fn fit_of(drawn: [Sample]) -> Fit? {
   var adder = Adder()
@@ -41,10 +41,7 @@ test "the field can be in any unit" {
 
 test "the scatter is the noise as a share of the radius" {
   var rng = random.new(7)
-  drawn = Yacht { offset_y: 3.0 }.turn(0, 3600).map(s => {
-    Sample { ..s, x: s.x + 0.3 * rng.normal(), y: s.y + 0.3 * rng.normal() }
-  })
-
+  drawn = with_noise(Yacht { offset_y: 3.0 }.turn(0, 3600), 0.3, edit rng)
   found = fit_of(drawn) else panic("no fit")
   expect found.scatter.is_near(0.03, 0.002)
 }

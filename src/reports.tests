@@ -1,17 +1,8 @@
 import random
-import ./batches { Batch }
 import ./ellipses { Ellipse, Point }
 import ./headings { Turn }
 import ./samples { Sample }
-import ./yachts { Iron, Yacht }
-
-const usual = Standard { min_samples: 5, max_scatter: 0.1 }
-
-fn swing_of(drawn: [Sample]) -> Swing {
-  var swing = Swing(10.0)
-  swing.add(Batch.of(drawn, 10.0), index => "sample {index}")
-  swing
-}
+import ./yachts { Iron, Yacht, swing_of, usual, with_noise }
 
 // A magnet of 0.175 turns a field of 10 by up to 1.003°, and one of 0.192 by 1.100°.
 test "one card will do up to a change of 1.0 degrees, either way" {
@@ -199,10 +190,7 @@ test "a swing is sent around again just if it's too scattered, whatever else is 
   var rng = random.new(seed)
   (noise, glitch) = (3.0 * rng.float(), [0.0, 16.0, 25.0, 60.0][rng.below(4)])
   standard = Standard { min_samples: 1, max_scatter: [0.01, 0.1, 0.2][rng.below(3)] }
-  drawn = Yacht { offset_x: 8.0 * rng.float() }.turn(0, 720).map(s => {
-    Sample { ..s, x: s.x + noise * rng.normal(), y: s.y + noise * rng.normal() }
-  })
-
+  drawn = with_noise(Yacht { offset_x: 8.0 * rng.float() }.turn(0, 720), noise, edit rng)
   swing = swing_of(drawn + [Sample { x: glitch, y: 0.0, tilt: 0.0 }])
   fit = ellipses.fit(swing.powers()) else return
   if swing.counts.has(0) { return }
@@ -303,10 +291,7 @@ test "advice to move the sensor always follows a reading to check or arcs to rep
   var rng = random.new(seed)
   yacht = Yacht { offset_x: [15.0 * rng.float(), 9.0 + rng.float()][rng.below(2)] }
   (noise, unit) = ([0.0, 0.3, 1.0][rng.below(3)], [1.0, 1.0, 1e-78, 1e-170][rng.below(4)])
-  var drawn = yacht.turn(0, [100, 2160, 2160][rng.below(3)]).map(s => {
-    Sample { ..s, x: s.x + noise * rng.normal(), y: s.y + noise * rng.normal() }
-  })
-
+  var drawn = with_noise(yacht.turn(0, [100, 2160, 2160][rng.below(3)]), noise, edit rng)
   for _ in 0..rng.below(5) {
     drawn.push(Sample { x: 2000.0 * rng.normal(), y: 2000.0 * rng.normal(), tilt: 0.0 })
   }
@@ -328,10 +313,7 @@ test "a yacht that's heeled on any arc isn't blamed for its iron, and a level ci
 ) {
   var rng = random.new(seed)
   (yacht, first, size) = (iron.yacht(), rng.below(360), 10 + rng.below(240))
-  level = yacht.turn(first, first + size).map(s => {
-    Sample { ..s, x: s.x + 0.12 * rng.normal(), y: s.y + 0.12 * rng.normal() }
-  })
-
+  level = with_noise(yacht.turn(first, first + size), 0.12, edit rng)
   drawn = level + yacht.turn(first + size, first + 360).map(s => Sample { ..s, tilt: 14.0 })
   swing = swing_of(drawn)
   for report in [card_report(swing, usual), comparison_report(swing, swing, usual)] {
@@ -393,10 +375,7 @@ test "a lean adds warnings to a swing with a card, and changes nothing else" (
 test "a refusal's scatter reads as more than its limit, in the fewest decimals" (seed: u32) {
   var rng = random.new(seed)
   (noise, glitch) = (0.05 + rng.float(), [0.0, 20.0][rng.below(2)])
-  drawn = Yacht {}.turn(0, 720).map(s => {
-    Sample { ..s, x: s.x + noise * rng.normal(), y: s.y + noise * rng.normal() }
-  })
-
+  drawn = with_noise(Yacht {}.turn(0, 720), noise, edit rng)
   swing = swing_of(drawn + [Sample { x: glitch, y: 0.0, tilt: 0.0 }])
   scatter = ellipses.fit(swing.powers())?.scatter else panic("no fit")
   max_scatter = scatter * (1.0 - F64(10).powi(-1 - rng.below(10)))

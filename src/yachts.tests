@@ -1,5 +1,9 @@
-// A simulated yacht, whose iron distorts a field of strength 10 in a known way.
+// A simulated yacht, whose iron distorts a field of strength 10 in a known way, and its swings.
+import random { Rng }
+import ./batches { Batch }
+import ./cards { Standard }
 import ./samples { Sample }
+import ./swings { Swing }
 
 pub data Yacht { offset_x: F64 = 0.0, offset_y: F64 = 0.0, stretch: F64 = 0.0, skew: F64 = 0.0 }
 
@@ -31,3 +35,16 @@ pub fn Yacht.sample(self, magnetic: F64) -> Sample {
 pub fn Yacht.turn(self, from: Int = 0, to: Int = 360) -> List<Sample> {
   List.filled_by(to - from, degree => @sample(F64(from + degree) + 0.5))
 }
+
+// `noise` is the standard deviation that's added to each of x and y.
+pub fn with_noise(drawn: [Sample], noise: F64, edit rng: Rng) -> List<Sample> {
+  drawn.map(s => Sample { ..s, x: s.x + noise * rng.normal(), y: s.y + noise * rng.normal() })
+}
+
+pub fn swing_of(drawn: [Sample]) -> Swing {
+  var swing = Swing(10.0)
+  swing.add(Batch.of(drawn, 10.0), index => "sample {index}")
+  swing
+}
+
+pub const usual = Standard { min_samples: 5, max_scatter: 0.1 }
