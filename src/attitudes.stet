@@ -11,19 +11,19 @@ pub type Axis = Int where 0 <= it < 2
 
 // Each direction's total pitch and roll. The fast path's share is kept in hundredths of a degree,
 // which are quicker to add.
-pub type Totals {
+pub type AngleTotals {
   units: [[i128; 2]; directions.count] = [[0; 2]; directions.count],
   hundredths: [[Int; 2]; directions.count] = [[0; 2]; directions.count],
 }
 
-pub fn Totals.new() -> Totals { Totals {} }
+pub fn AngleTotals.new() -> AngleTotals { AngleTotals {} }
 
 // In units
-pub spec fn Totals.exact(self, direction: Direction, axis: Axis) -> Int {
+pub spec fn AngleTotals.exact(self, direction: Direction, axis: Axis) -> Int {
   @units[direction][axis] + @hundredths[direction][axis] * units_per_hundredth
 }
 
-pub fn Totals.get(self, direction: Direction, axis: Axis) -> i128 {
+pub fn AngleTotals.get(self, direction: Direction, axis: Axis) -> i128 {
   claim result == @exact(direction, axis)
 
   @units[direction][axis] + i128(@hundredths[direction][axis]) * units_per_hundredth
@@ -42,7 +42,7 @@ pub spec fn plain_total(drawn: [Sample], max_tilt: F64, direction: Int, axis: In
 }
 
 // Whether these are the totals of just the usable samples
-pub spec fn Totals.are_of(self, drawn: [Sample], max_tilt: F64) -> Bool {
+pub spec fn AngleTotals.are_of(self, drawn: [Sample], max_tilt: F64) -> Bool {
   every direction in 0..directions.count {
     every axis in 0..2 {
       @exact(direction, axis) == plain_total(drawn, max_tilt, direction, axis)
@@ -54,19 +54,19 @@ fn to_units(degrees: F64) -> Int {
   (degrees * 1e12).round().to_int() else panic("a log's angles are within 180 degrees")
 }
 
-pub fn Totals.add_sample(edit self, direction: Direction, sample: Sample) {
+pub fn AngleTotals.add_sample(edit self, direction: Direction, sample: Sample) {
   @units[direction][0] += to_units(sample.pitch)
   @units[direction][1] += to_units(sample.roll)
 }
 
 // A label that isn't a direction adds nothing.
-pub inline fn Totals.add_hundredths(edit self, label: u8, pitch: Int, roll: Int) {
+pub inline fn AngleTotals.add_hundredths(edit self, label: u8, pitch: Int, roll: Int) {
   if label >= directions.count { return }
   @hundredths[label][0] += pitch
   @hundredths[label][1] += roll
 }
 
-pub fn Totals.add(edit self, more: Totals) {
+pub fn AngleTotals.add(edit self, more: AngleTotals) {
   claim every direction in 0..directions.count {
     every axis in 0..2 {
       @exact(direction, axis) == (old self).exact(direction, axis) + more.exact(direction, axis)
@@ -81,7 +81,13 @@ pub fn Totals.add(edit self, more: Totals) {
 // How many neighboring directions are averaged
 pub type Span = Int where 1 <= it <= directions.count
 
-pub spec fn Totals.sum_of_means(self, counts: Counts, axis: Axis, first: Int, span: Int) -> Int {
+pub spec fn AngleTotals.sum_of_means(
+  self,
+  counts: Counts,
+  axis: Axis,
+  first: Int,
+  span: Int,
+) -> Int {
   require every count in counts { count > 0 }
 
   range_list(0, span).sum(step => {
@@ -92,7 +98,7 @@ pub spec fn Totals.sum_of_means(self, counts: Counts, axis: Axis, first: Int, sp
 
 // Averages the directions' own means, so that lying on one heading doesn't sway it. They run
 // clockwise from `first`, and may cross north. The answer is in tenths of a degree.
-pub fn Totals.mean(
+pub fn AngleTotals.mean(
   self,
   counts: Counts,
   axis: Axis,
@@ -121,7 +127,7 @@ pub fn Totals.mean(
 const run_span = 6
 
 // Returns the lowest and the highest mean of any run of six neighboring directions.
-pub fn Totals.extremes(self, counts: Counts, axis: Axis) -> (Int, Int) {
+pub fn AngleTotals.extremes(self, counts: Counts, axis: Axis) -> (Int, Int) {
   require every count in counts { count > 0 }
   claim every first in 0..24 { result.0 <= @mean(counts, axis, first, 6) <= result.1 }
   claim any first in 0..24 { result.0 == @mean(counts, axis, first, 6) }

@@ -1,5 +1,5 @@
 // Holds level samples in columns, for the vector loops, on their way from a log to a swing.
-import ./attitudes { Totals }
+import ./attitudes { AngleTotals }
 import ./decimals { Places, Stage }
 import ./directions
 import ./peaks { Peaks }
@@ -14,7 +14,7 @@ pub type Batch {
   pub readonly ys: List<F64> = [],
   pub readonly labels: List<u8> = [],
   pub readonly peaks: Peaks = peaks.unset,
-  pub readonly angles: Totals = Totals(),
+  pub readonly angles: AngleTotals = AngleTotals(),
   skipped: List<Skipped> = [],
   pub readonly samples: ProofOnly<List<Sample>> = proof_only([]),  // As they were added
 } where ys.size == xs.size and labels.size == xs.size and size <= xs.size
@@ -57,7 +57,7 @@ pub spec fn Batch.has_gained(self, before: Batch, count: Int) -> Bool {
 pub fn Batch.clear(edit self) {
   claim @samples.size == 0
 
-  (@size, @peaks, @angles, @samples) = (0, peaks.unset, Totals(), proof_only([]))
+  (@size, @peaks, @angles, @samples) = (0, peaks.unset, AngleTotals(), proof_only([]))
   @skipped.clear()
 }
 

@@ -3,7 +3,7 @@
 part proofs/decimals
 
 import masks
-import ./attitudes { Axis, Totals }
+import ./attitudes { AngleTotals, Axis }
 import ./directions
 import ./samples { Reading, Sample, TiltLimit }
 
@@ -33,7 +33,7 @@ inline fn Scale.times(self, whole: F64) -> F64 { whole.mul_add(@high, whole * @l
 // Puts the decimal point in a number. test/decimals.stet compares every case with a division.
 pub fn decimal(whole: i32, places: Places) -> F64 { Scale(places).times(F64(whole)) }
 
-// In hundredths of a degree. A sample that leans this far is over any tilt limit, so a greater
+// In hundredths of a degree. A sample that's tilted this far is over any tilt limit, so a greater
 // angle is taken as this one.
 const max_angle = 9001
 
@@ -52,9 +52,9 @@ pub type Stage {
   fields: [[i32; capacity]; 3] = [[0; capacity]; 3],  // x, y and z, with no decimal points
   angles: [Angle; 2 * capacity] = [0; 2 * capacity],  // Each row's pitch, and then its roll
 
-  // A lean is pitch² + roll², in hundredths. A row is level if its lean is at most `max_lean`.
-  leans: [i32; capacity] = [0; capacity],
-  max_lean: i32 = 0,
+  // Each row's pitch² + roll², in hundredths. It's level if that's at most `max_squared_tilt`.
+  squared_tilts: [i32; capacity] = [0; capacity],
+  max_squared_tilt: i32 = 0,
 }
 
 pub fn Stage.new() -> Stage { Stage {} }
@@ -106,7 +106,8 @@ spec fn Stage.is_transposed(self, at: Int, max_tilt: F64) -> Bool {
   require 0 <= at < capacity
 
   @has_numbers(at)
-    and (@leans[at] <= @max_lean) == is_within(quad(@rows[at], 6), quad(@rows[at], 7), max_tilt)
+    and (@squared_tilts[at] <= @max_squared_tilt)
+      == is_within(quad(@rows[at], 6), quad(@rows[at], 7), max_tilt)
 }
 
 // Fills the other fields from the first `count` rows, and blanks the rest of their last group.
@@ -123,8 +124,11 @@ simd fn Stage.transpose(edit self, count: Size, max_tilt: TiltLimit) {
 
 inline fn Stage.transpose_16(edit self, at: Size) {
   require at + 16 <= capacity
-  claim every row in at..at + 16 { @has_numbers(row) and @leans[row] == @lean(row) }
-  claim every row in 0..at { @leans[row] == (old @leans)[row] }
+  claim every row in at..at + 16 {
+    @has_numbers(row) and @squared_tilts[row] == @squared_tilt(row)
+  }
+
+  claim every row in 0..at { @squared_tilts[row] == (old @squared_tilts)[row] }
   claim every k in 0..2 * at { @angles[k] == (old @angles)[k] }
   claim every axis in 0..3 {
     every row in 0..at { @fields[axis][row] == (old @fields)[axis][row] }
@@ -142,7 +146,7 @@ inline fn Stage.transpose_16(edit self, at: Size) {
   for k in 0..32 { @angles[2 * at + k] = angles[k] + max_angle }
   for k in 0..16 {
     (pitch, roll) = (i32(angles[2 * k]), i32(angles[2 * k + 1]))
-    @leans[at + k] = pitch * pitch + roll * roll
+    @squared_tilts[at + k] = pitch * pitch + roll * roll
   }
 }
 
@@ -190,36 +194,44 @@ inline fn quads_of(rows: [Digits; capacity], at: Size) -> [i16; 32] {
   quads
 }
 
-// A lean that's less than the limit's is within it by far more than rounding could undo, and so is
-// a greater one outside it. Rounding can settle a tie either way, so ask the plain rule.
+// A squared tilt that's less than the limit's is within it by far more than rounding could undo,
+// and so is a greater one outside it. Rounding can settle a tie either way, so ask the plain rule.
 inline fn Stage.set_limit(edit self, count: Size, max_tilt: TiltLimit) {
   require count <= capacity
-  proved require every row in 0..count { @has_numbers(row) and @leans[row] == @lean(row) }
+  proved require every row in 0..count {
+    @has_numbers(row) and @squared_tilts[row] == @squared_tilt(row)
+  }
+
   claim every row in 0..count { @is_transposed(row, max_tilt) }
 
-  @max_lean = lean_of(max_tilt)
+  @max_squared_tilt = square_of(max_tilt)
   for at in 0..count by 16 {
-    invariant every row in 0..min(at, count) { @leans[row] == @settled_lean(row, max_tilt) }
-    invariant every row in at..capacity { @leans[row] == (old @leans)[row] }
+    invariant every row in 0..min(at, count) {
+      @squared_tilts[row] == @settled_square(row, max_tilt)
+    }
 
-    var ties = masks.bitmask_x16(k => @leans[at + k] == @max_lean)
+    invariant every row in at..capacity { @squared_tilts[row] == (old @squared_tilts)[row] }
+
+    var ties = masks.bitmask_x16(k => @squared_tilts[at + k] == @max_squared_tilt)
     spec var from = 0
     while ties != 0 {
       invariant 0 <= from <= 16
       invariant every k in 0..16 {
-        has_bit(ties, k) == (k >= from and (old @leans)[at + k] == @max_lean)
+        has_bit(ties, k) == (k >= from and (old @squared_tilts)[at + k] == @max_squared_tilt)
       }
 
       invariant every row in 0..min(at + from, count) {
-        @leans[row] == @settled_lean(row, max_tilt)
+        @squared_tilts[row] == @settled_square(row, max_tilt)
       }
 
-      invariant every row in at + from..capacity { @leans[row] == (old @leans)[row] }
+      invariant every row in at + from..capacity {
+        @squared_tilts[row] == (old @squared_tilts)[row]
+      }
 
       row = at + ties.trailing_zeros()
       ties &= ties - 1
       if samples.tilt(degrees(@angles[2 * row]), degrees(@angles[2 * row + 1])) > max_tilt {
-        @leans[row] += 1
+        @squared_tilts[row] += 1
       }
 
       spec from = row - at + 1
@@ -227,14 +239,14 @@ inline fn Stage.set_limit(edit self, count: Size, max_tilt: TiltLimit) {
   }
 
   prove every row in 0..count { @is_transposed(row, max_tilt) } by {
-    settled_lean_decides(quad(@rows[row], 6), quad(@rows[row], 7), @max_lean, max_tilt)
+    settled_square_decides(quad(@rows[row], 6), quad(@rows[row], 7), @max_squared_tilt, max_tilt)
   }
 }
 
 fn degrees(angle: Angle) -> F64 { F64(angle - max_angle) / 100.0 }
 
-fn lean_of(tilt: TiltLimit) -> i32 {
-  claim is_lean_of(result, tilt)
+fn square_of(tilt: TiltLimit) -> i32 {
+  claim is_square_of(result, tilt)
 
   i32((10_000.0 * tilt * tilt).round().to_int(0, 9000 * 9000) else panic("a limit is from 0 to 90"))
 }
@@ -262,7 +274,7 @@ pub inline fn Stage.level_rows(
   edit xs: [F64],
   edit ys: [F64],
   edit labels: [u8],
-  edit totals: Totals,
+  edit totals: AngleTotals,
 ) {
   require count <= capacity, labels.size == count.round_up(group_size)
   require xs.size == labels.size, ys.size == labels.size
@@ -308,7 +320,8 @@ simd fn Stage.level(self, places: Places, edit xs: [F64], edit ys: [F64], edit l
   require labels.size <= capacity, labels.size % group_size == 0
   require xs.size == labels.size, ys.size == labels.size
   claim every row in 0..labels.size {
-    labels[row] == directions.plain_label(xs[row], ys[row], @leans[row] <= @max_lean)
+    labels[row]
+      == directions.plain_label(xs[row], ys[row], @squared_tilts[row] <= @max_squared_tilt)
   }
 
   claim every row in 0..labels.size { identical((xs[row], ys[row]), @leveled(row, places)) }
@@ -332,7 +345,7 @@ simd fn Stage.level(self, places: Places, edit xs: [F64], edit ys: [F64], edit l
         rolls[k],
       )
 
-      is_level = Int(@leans[at + k]) <= Int(@max_lean)
+      is_level = Int(@squared_tilts[at + k]) <= Int(@max_squared_tilt)
       found[k] = directions.label(x[k], y[k], is_level)
     }
 
@@ -347,7 +360,7 @@ simd fn Stage.level(self, places: Places, edit xs: [F64], edit ys: [F64], edit l
 const span = 32
 
 // Adds the pitch and roll of each transposed row to its direction's total, unless it's left out.
-simd fn Stage.add_angles(self, labels: [u8], edit totals: Totals) {
+simd fn Stage.add_angles(self, labels: [u8], edit totals: AngleTotals) {
   require labels.size <= capacity
   claim @has_added(totals, old totals, labels, 0, labels.size)
 
@@ -377,7 +390,7 @@ simd fn Stage.add_angles(self, labels: [u8], edit totals: Totals) {
   @add_singly(labels, at, labels.size, edit totals)
 }
 
-inline fn Stage.add_singly(self, labels: [u8], start: Size, end: Size, edit totals: Totals) {
+inline fn Stage.add_singly(self, labels: [u8], start: Size, end: Size, edit totals: AngleTotals) {
   require start <= end <= labels.size <= capacity
   claim @has_added(totals, old totals, labels, start, end)
 

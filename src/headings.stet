@@ -46,3 +46,6 @@ pub fn signed_text(turn: Turn) -> Text {
   sign = if turn > 0 { "+" } else if turn < 0 { "-" } else { "" }
   "{sign}{turn.abs() / 10}.{turn.abs() % 10}"
 }
+
+// Prints an angle that's in tenths of a degree, and isn't negative.
+pub fn unsigned_text(tenths: Int) -> Text { "{tenths / 10}.{tenths % 10}" }

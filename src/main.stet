@@ -3,7 +3,7 @@ import cli
 import io
 import printf
 import system
-import ./angles { Bearing, Offset, SpreadLimit, Variation }
+import ./option_values { Bearing, Offset, SpreadLimit, Variation }
 import ./cards { Alignment, MagneticBearing, Standard }
 import ./logs { BadLog }
 import ./reports { Report }

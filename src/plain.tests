@@ -7,9 +7,9 @@ import ./samples { Reading, Sample }
 import ./swings { Strongest, Swing }
 
 // All that a report can depend on, or the message for the first bad log.
-pub type Outcome = read(Totals) | refused(Text)
+pub type Outcome = read(Summary) | refused(Text)
 
-pub data Totals {
+pub data Summary {
   samples_read: Int = 0,
   counts: Counts = [0; 24],
   strongest: Strongest? = none,
@@ -30,7 +30,7 @@ pub fn outcome_of(swing: Swing) -> Outcome {
     for axis in 0..2 { angles[direction][axis] = swing.angles.get(direction, axis) }
   }
 
-  :read(Totals {
+  :read(Summary {
     samples_read: swing.samples_read,
     counts: swing.counts,
     strongest: swing.strongest(),
@@ -42,32 +42,32 @@ pub fn outcome_of(swing: Swing) -> Outcome {
 
 // Each log has a name and its bytes.
 pub fn read(logs: [(Text, List<u8>)], max_tilt: F64) -> Outcome {
-  var totals = Totals {}
+  var summary = Summary {}
   var sums = [[0.0; 15]; 24], record = 0.0, records = [-1.0; 24]
   for (name, log) in logs {
     rows = rows_of(name, log) catch refusal { return :refused(refusal.message) }
     for batch in rows.chunks(1024) {
       var lanes = [[[0.0; 4]; 15]; 24]
       for index, (sample, line) in batch {
-        totals.samples_read += 1
+        summary.samples_read += 1
         if sample.tilt > max_tilt or (sample.x == 0.0 and sample.y == 0.0) { continue }
         direction = direction_of(sample.x, sample.y)
-        totals.counts[direction] += 1
+        summary.counts[direction] += 1
         for term, product in products(sample.x, sample.y) {
           lanes[direction][term][index % 4] += product
         }
 
         for axis, degrees in [sample.pitch, sample.roll] {
-          totals.angles[direction][axis] += (1e12 * degrees).round().to_int()
+          summary.angles[direction][axis] += (1e12 * degrees).round().to_int()
             else panic("too steep")
         }
 
         strength = sample.x * sample.x + sample.y * sample.y
         if strength > records[direction] {
           point = Point { x: sample.x, y: sample.y }
-          found = Strongest { point, index: totals.samples_read - 1, place: "{name}, line {line}" }
-          if strength > record { (record, totals.strongest) = (strength, found) }
-          (records[direction], totals.strongest_toward[direction]) = (strength, found)
+          found = Strongest { point, index: summary.samples_read - 1, place: "{name}, line {line}" }
+          if strength > record { (record, summary.strongest) = (strength, found) }
+          (records[direction], summary.strongest_toward[direction]) = (strength, found)
         }
       }
 
@@ -77,13 +77,13 @@ pub fn read(logs: [(Text, List<u8>)], max_tilt: F64) -> Outcome {
     }
   }
 
-  totals.sums = List.filled(15, 0.0)
+  summary.sums = List.filled(15, 0.0)
   for group in sums {
     if group[0] == 0.0 { continue }
-    for term in 0..15 { totals.sums[term] += group[term] / group[0] }
+    for term in 0..15 { summary.sums[term] += group[term] / group[0] }
   }
 
-  :read(totals)
+  :read(summary)
 }
 
 fn level(reading: Reading) -> Sample {

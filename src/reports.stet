@@ -1,6 +1,6 @@
 // Words what the crew reads.
 import unicode
-import ./angles { Variation }
+import ./option_values { Variation }
 import ./arcs { Arc }
 import ./attitudes { Axis }
 import ./cards { Alignment, Card, Refusal, Standard }
@@ -324,15 +324,15 @@ fn scatter_text(scatter: F64, standard: Standard) -> Text {
 }
 
 fn disagreement_text(offsets: Offsets, max_spread: Int) -> Text {
-  "the bearings disagree by {angles.unsigned_text(spreads.of(offsets).width)} degrees, "
-    + "and the limit is {angles.unsigned_text(max_spread)}.\n"
+  "the bearings disagree by {headings.unsigned_text(spreads.of(offsets).width)} degrees, "
+    + "and the limit is {headings.unsigned_text(max_spread)}.\n"
     + "They give {offsets_text(offsets)}. Take them again, or repeat the swing.\n"
 }
 
 fn contradiction_text(given: Turn, offsets: Offsets, max_spread: Int) -> Text {
   "a bearing disagrees with the offset of {headings.signed_text(given)} "
-    + "by {angles.unsigned_text(spreads.furthest_from(given, offsets))} degrees, "
-    + "and the limit is {angles.unsigned_text(max_spread)}.\n"
+    + "by {headings.unsigned_text(spreads.furthest_from(given, offsets))} degrees, "
+    + "and the limit is {headings.unsigned_text(max_spread)}.\n"
     + "The bearings give {offsets_text(offsets)}. "
     + "Check them and --offset, or leave it out for a new card.\n"
 }

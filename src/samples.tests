@@ -6,7 +6,7 @@ fn Sample.is_usable(self, max_tilt: F64) -> Bool {
 }
 
 type Degrees = Int where 0 <= it < 360
-type Lean = Int where -45 <= it <= 45
+type Angle = Int where -45 <= it <= 45
 
 // Turns the vector (a, b) as it's seen from axes that have turned by this many degrees.
 fn seen_after_turn(a: F64, b: F64, degrees: Int) -> (F64, F64) {
@@ -16,8 +16,8 @@ fn seen_after_turn(a: F64, b: F64, degrees: Int) -> (F64, F64) {
 
 test "leveling recovers the heading at any pitch and roll" (
   heading: Degrees,
-  pitch: Lean,
-  roll: Lean,
+  pitch: Angle,
+  roll: Angle,
 ) {
   // Cape Town's field is about 10 microtesla northward and 23 upward.
   (ahead, starboard) = seen_after_turn(10.0, 0.0, heading)

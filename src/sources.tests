@@ -112,7 +112,7 @@ test "the parser takes over from the pieces at any row, wherever the pieces are 
     ("b", log_with("\n", 5)),
   ]
   expected = plain.read(logs, 10.0)
-  expect expected is :read(plain.Totals { samples_read: 25, .. })
+  expect expected is :read(plain.Summary { samples_read: 25, .. })
   for piece_size in 1..=40 { expect outcome_of(logs, piece_size) == expected }
 }
 

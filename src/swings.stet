@@ -1,7 +1,7 @@
 // All that's kept of one swing, which may have been recorded in several logs.
 part proofs/swings
 
-import ./attitudes { Axis, Span, Totals }
+import ./attitudes { AngleTotals, Axis, Span }
 import ./batches { Batch }
 import ./directions { Counts, Direction }
 import ./ellipses { Point }
@@ -17,7 +17,7 @@ pub type Swing {
   pub readonly samples_read: Int = 0,
   pub readonly counts: Counts = [0; directions.count],
   pub readonly strongest_toward: [Strongest?; directions.count] = [none; directions.count],
-  pub readonly angles: Totals = Totals(),
+  pub readonly angles: AngleTotals = AngleTotals(),
   sums: Sums,
   pub readonly samples: ProofOnly<List<Sample>> = proof_only([]),  // All that have been added
 }
@@ -120,7 +120,7 @@ pub proof fn tilted_samples_never_move_the_fit(a: Swing, b: Swing) {
 
 // Samples over the tilt limit can be added or removed anywhere, and the means stay the same, as do
 // the lowest and highest of the runs. Those are all that a warning goes by.
-pub proof fn tilted_samples_never_move_the_mean(a: Swing, b: Swing) {
+pub proof fn tilted_samples_never_move_warning_figures(a: Swing, b: Swing) {
   require identical(a.max_tilt, b.max_tilt), every count in a.counts { count > 0 }
   require identical(within(a.samples, a.max_tilt), within(b.samples, b.max_tilt))
   claim if a.mean_attitude() returns first {

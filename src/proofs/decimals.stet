@@ -1,30 +1,31 @@
 // Why the tilt test in whole numbers gives the plain rule's answer, and the table its sines.
 part of decimals
 
-spec fn lean(pitch: Int, roll: Int) -> Int {
+spec fn squared_tilt(pitch: Int, roll: Int) -> Int {
   clamped(pitch) * clamped(pitch) + clamped(roll) * clamped(roll)
 }
 
 // A tie is moved over the limit if the plain rule puts it there.
-spec fn settled_lean(pitch: Int, roll: Int, max_lean: Int, max_tilt: F64) -> Int {
+spec fn settled_square(pitch: Int, roll: Int, max_squared_tilt: Int, max_tilt: F64) -> Int {
   is_over = samples.tilt(F64(clamped(pitch)) / 100.0, F64(clamped(roll)) / 100.0) > max_tilt
-  lean(pitch, roll) + Int(lean(pitch, roll) == max_lean and is_over)
+  squared_tilt(pitch, roll) + Int(squared_tilt(pitch, roll) == max_squared_tilt and is_over)
 }
 
-spec fn Stage.lean(self, at: Int) -> Int {
+spec fn Stage.squared_tilt(self, at: Int) -> Int {
   require 0 <= at < capacity
 
-  lean(quad(@rows[at], 6), quad(@rows[at], 7))
+  squared_tilt(quad(@rows[at], 6), quad(@rows[at], 7))
 }
 
-spec fn Stage.settled_lean(self, at: Int, max_tilt: F64) -> Int {
+spec fn Stage.settled_square(self, at: Int, max_tilt: F64) -> Int {
   require 0 <= at < capacity
 
-  settled_lean(quad(@rows[at], 6), quad(@rows[at], 7), @max_lean, max_tilt)
+  settled_square(quad(@rows[at], 6), quad(@rows[at], 7), @max_squared_tilt, max_tilt)
 }
 
-spec fn is_lean_of(max_lean: Int, max_tilt: F64) -> Bool {
-  0 <= max_lean <= 9000 * 9000 and (F64(max_lean) - 10_000.0 * max_tilt * max_tilt).abs() <= 0.501
+spec fn is_square_of(max_squared_tilt: Int, max_tilt: F64) -> Bool {
+  0 <= max_squared_tilt <= 9000 * 9000
+    and (F64(max_squared_tilt) - 10_000.0 * max_tilt * max_tilt).abs() <= 0.501
 }
 
 proof fn rounding_is_small(pitch: F64, roll: F64, max_tilt: TiltLimit) {
@@ -35,20 +36,24 @@ proof fn rounding_is_small(pitch: F64, roll: F64, max_tilt: TiltLimit) {
   claim if sum >= limit + 0.4 { samples.tilt(pitch / 100.0, roll / 100.0) > max_tilt }
 }
 
-proof fn only_a_tie_is_in_doubt(pitch: Int, roll: Int, max_lean: Int, max_tilt: TiltLimit) {
-  require -32_768 <= pitch <= 32_767, -32_768 <= roll <= 32_767, is_lean_of(max_lean, max_tilt)
-  claim if pitch * pitch + roll * roll < max_lean { is_within(pitch, roll, max_tilt) }
-  claim if pitch * pitch + roll * roll > max_lean { not is_within(pitch, roll, max_tilt) }
+proof fn only_a_tie_is_in_doubt(pitch: Int, roll: Int, max_squared_tilt: Int, max_tilt: TiltLimit) {
+  require -32_768 <= pitch <= 32_767,
+    -32_768 <= roll <= 32_767,
+    is_square_of(max_squared_tilt, max_tilt)
+  claim if pitch * pitch + roll * roll < max_squared_tilt { is_within(pitch, roll, max_tilt) }
+  claim if pitch * pitch + roll * roll > max_squared_tilt { not is_within(pitch, roll, max_tilt) }
 
   rounding_is_small(F64(pitch), F64(roll), max_tilt)
 }
 
-proof fn settled_lean_decides(pitch: Int, roll: Int, max_lean: Int, max_tilt: TiltLimit) {
-  require -32_768 <= pitch <= 32_767, -32_768 <= roll <= 32_767, is_lean_of(max_lean, max_tilt)
-  claim (settled_lean(pitch, roll, max_lean, max_tilt) <= max_lean)
+proof fn settled_square_decides(pitch: Int, roll: Int, max_squared_tilt: Int, max_tilt: TiltLimit) {
+  require -32_768 <= pitch <= 32_767,
+    -32_768 <= roll <= 32_767,
+    is_square_of(max_squared_tilt, max_tilt)
+  claim (settled_square(pitch, roll, max_squared_tilt, max_tilt) <= max_squared_tilt)
     == is_within(pitch, roll, max_tilt)
 
-  only_a_tie_is_in_doubt(pitch, roll, max_lean, max_tilt)
+  only_a_tie_is_in_doubt(pitch, roll, max_squared_tilt, max_tilt)
   cases pitch.abs() <= 9000 and roll.abs() <= 9000
 }
 
@@ -69,7 +74,7 @@ proof fn levels_plainly(stage: Stage, at: Int, places: Places, max_tilt: TiltLim
   require 0 <= at < capacity, stage.is_transposed(at, max_tilt)
 
   spec sample = sample_of(stage.rows[at], places)
-  claim (stage.leans[at] <= stage.max_lean) == (sample.tilt <= max_tilt)
+  claim (stage.squared_tilts[at] <= stage.max_squared_tilt) == (sample.tilt <= max_tilt)
   claim if sample.tilt <= max_tilt { identical(stage.leveled(at, places), (sample.x, sample.y)) }
 
   spec row = stage.rows[at]
@@ -102,8 +107,8 @@ spec fn Stage.angle_sum(self, labels: [u8], size: Int, direction: Int, axis: Axi
 // Whether `totals` is `before` with the angles of the rows from `start` up to `end`
 spec fn Stage.has_added(
   self,
-  totals: Totals,
-  before: Totals,
+  totals: AngleTotals,
+  before: AngleTotals,
   labels: [u8],
   start: Int,
   end: Int,

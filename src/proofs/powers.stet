@@ -2,24 +2,24 @@
 // which changes nothing unless a total is -0.0, and none ever is.
 part of powers
 
-type Totals = [Row; row_count]
+type LaneTotals = [Row; row_count]
 
-spec fn cell(totals: Totals, term: Int, lane: Int) -> F64 {
+spec fn cell(totals: LaneTotals, term: Int, lane: Int) -> F64 {
   require 1 <= term < term_count, 0 <= lane < lanes
 
   home = homes[term - 1]
   totals[home / 2][home % 2 * lanes + lane]
 }
 
-spec fn has_no_minus_zero(totals: Totals) -> Bool {
+spec fn has_no_minus_zero(totals: LaneTotals) -> Bool {
   every term in 1..term_count {
     every lane in 0..lanes { not identical(cell(totals, term, lane), -0.0) }
   }
 }
 
 spec fn has_summed(
-  totals: Totals,
-  start: Totals,
+  totals: LaneTotals,
+  start: LaneTotals,
   points: Points,
   size: Int,
   position: Int,
@@ -43,9 +43,9 @@ proof fn zero_adds_nothing(total: F64, term: Int, other: F64) {
 }
 
 proof fn one_more(
-  totals: Totals,
-  before: Totals,
-  start: Totals,
+  totals: LaneTotals,
+  before: LaneTotals,
+  start: LaneTotals,
   points: Points,
   at: Int,
   position: Int,
@@ -77,7 +77,13 @@ proof fn one_more(
   }
 }
 
-proof fn four_more(totals: Totals, before: Totals, start: Totals, points: Points, at: Int) {
+proof fn four_more(
+  totals: LaneTotals,
+  before: LaneTotals,
+  start: LaneTotals,
+  points: Points,
+  at: Int,
+) {
   require 0 <= at, at + lanes <= points.size, at % lanes == 0
   require has_summed(before, start, points, at, 0), has_no_minus_zero(before)
   require every term in 1..term_count {
@@ -107,8 +113,8 @@ proof fn four_more(totals: Totals, before: Totals, start: Totals, points: Points
 }
 
 proof fn none_more(
-  totals: Totals,
-  start: Totals,
+  totals: LaneTotals,
+  start: LaneTotals,
   points: Points,
   from: Int,
   to: Int,
@@ -176,7 +182,7 @@ pub proof fn runs_join(
   }
 }
 
-const no_totals: Totals = [[0.0; 2 * lanes]; row_count]
+const no_totals: LaneTotals = [[0.0; 2 * lanes]; row_count]
 
 spec fn Adder.open_sum(self, term: Int) -> F64 {
   require 0 <= term < term_count

@@ -10,8 +10,6 @@ fn read_tenths(text: Str, max_degrees: Int) -> Int? {
   if tenths <= 10 * max_degrees { tenths } else { none }
 }
 
-pub fn unsigned_text(tenths: Int) -> Text { "{tenths / 10}.{tenths % 10}" }
-
 pub data Offset { turn: Turn }
 
 pub Offset is Shown {
@@ -41,7 +39,7 @@ pub fn Variation.turn(self) -> Turn {
 
 pub Variation is Shown {
   fn text(self) -> Text {
-    unsigned_text(@tenths) + if @is_west { "W" } else { "E" }
+    headings.unsigned_text(@tenths) + if @is_west { "W" } else { "E" }
   }
 }
 
@@ -61,7 +59,7 @@ pub data Bearing { compass: Int, known: Int, is_true: Bool }
 
 pub Bearing is Shown {
   fn text(self) -> Text {
-    "{unsigned_text(@compass)}={unsigned_text(@known)}{if @is_true { "T" } else { "M" }}"
+    "{headings.unsigned_text(@compass)}={headings.unsigned_text(@known)}{if @is_true { "T" } else { "M" }}"
   }
 }
 
@@ -83,7 +81,7 @@ pub Bearing is FromText {
 pub data SpreadLimit { tenths: Int } where 0 <= tenths <= 450
 
 pub SpreadLimit is Shown {
-  fn text(self) -> Text { unsigned_text(@tenths) }
+  fn text(self) -> Text { headings.unsigned_text(@tenths) }
 }
 
 pub SpreadLimit is FromText {
