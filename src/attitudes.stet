@@ -6,8 +6,8 @@ import ./samples { Sample }
 // A unit is 1e-12 degrees.
 pub const units_per_hundredth = 10_000_000_000
 
-// 0 is the pitch, and 1 is the roll.
-pub type Axis = Int where 0 <= it < 2
+// Wherever the two angles are kept side by side, they're in this order.
+pub type Axis = pitch | roll
 
 // Each direction's total pitch and roll. The fast path's share is kept in hundredths of a degree,
 // which are quicker to add.
@@ -20,22 +20,22 @@ pub fn AngleTotals.new() -> AngleTotals { AngleTotals {} }
 
 // In units
 pub spec fn AngleTotals.exact(self, direction: Direction, axis: Axis) -> Int {
-  @units[direction][axis] + @hundredths[direction][axis] * units_per_hundredth
+  @units[direction][Int(axis)] + @hundredths[direction][Int(axis)] * units_per_hundredth
 }
 
 pub fn AngleTotals.get(self, direction: Direction, axis: Axis) -> i128 {
   claim result == @exact(direction, axis)
 
-  @units[direction][axis] + i128(@hundredths[direction][axis]) * units_per_hundredth
+  @units[direction][Int(axis)] + i128(@hundredths[direction][Int(axis)]) * units_per_hundredth
 }
 
-pub spec fn plain_units(sample: Sample, axis: Int) -> Int {
-  degrees = if axis == 0 { sample.pitch } else { sample.roll }
+pub spec fn plain_units(sample: Sample, axis: Axis) -> Int {
+  degrees = if axis is :pitch { sample.pitch } else { sample.roll }
   (degrees * 1e12).round().to_int() else 0
 }
 
 // The plain total, made one sample at a time
-pub spec fn plain_total(drawn: [Sample], max_tilt: F64, direction: Int, axis: Int) -> Int {
+pub spec fn plain_total(drawn: [Sample], max_tilt: F64, direction: Int, axis: Axis) -> Int {
   drawn.sum(sample => {
     if directions.is_counted(sample, max_tilt, direction) { plain_units(sample, axis) } else { 0 }
   })
@@ -44,7 +44,7 @@ pub spec fn plain_total(drawn: [Sample], max_tilt: F64, direction: Int, axis: In
 // Whether these are the totals of just the usable samples
 pub spec fn AngleTotals.are_of(self, drawn: [Sample], max_tilt: F64) -> Bool {
   every direction in 0..directions.count {
-    every axis in 0..2 {
+    every axis: Axis {
       @exact(direction, axis) == plain_total(drawn, max_tilt, direction, axis)
     }
   }
@@ -68,13 +68,13 @@ pub inline fn AngleTotals.add_hundredths(edit self, label: u8, pitch: Int, roll:
 
 pub fn AngleTotals.add(edit self, more: AngleTotals) {
   claim every direction in 0..directions.count {
-    every axis in 0..2 {
+    every axis: Axis {
       @exact(direction, axis) == (old self).exact(direction, axis) + more.exact(direction, axis)
     }
   }
 
   for direction in 0..directions.count {
-    for axis in 0..2 { @units[direction][axis] += more.get(direction, axis) }
+    for axis in Axis.all { @units[direction][Int(axis)] += more.get(direction, axis) }
   }
 }
 
@@ -98,13 +98,7 @@ pub spec fn AngleTotals.sum_of_means(
 
 // Averages the directions' own means, so that lying on one heading doesn't sway it. They run
 // clockwise from `first`, and may cross north. The answer is in tenths of a degree.
-pub fn AngleTotals.mean(
-  self,
-  counts: Counts,
-  axis: Axis,
-  first: Direction = 0,
-  span: Span = directions.count,
-) -> Int {
+pub fn AngleTotals.mean(self, counts: Counts, axis: Axis, first: Direction, span: Span) -> Int {
   require every count in counts { count > 0 }
 
   // It's within half a tenth of a degree, which is 5e10 units, of the average.
@@ -121,19 +115,4 @@ pub fn AngleTotals.mean(
 
   divisor = span * 10 * units_per_hundredth
   Int((sum + divisor / 2).floor_div(divisor))
-}
-
-// A quarter of a circle is long enough for the waves to average out.
-const run_span = 6
-
-// Returns the lowest and the highest mean of any run of six neighboring directions.
-pub fn AngleTotals.extremes(self, counts: Counts, axis: Axis) -> (Int, Int) {
-  require every count in counts { count > 0 }
-  claim every first in 0..24 { result.0 <= @mean(counts, axis, first, 6) <= result.1 }
-  claim any first in 0..24 { result.0 == @mean(counts, axis, first, 6) }
-  claim any first in 0..24 { result.1 == @mean(counts, axis, first, 6) }
-
-  means = List.filled_by(directions.count, first => @mean(counts, axis, first, run_span))
-  (some(lowest), some(highest)) = (means.min(), means.max()) else panic("there are 24 runs")
-  (lowest, highest)
 }

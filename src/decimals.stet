@@ -290,7 +290,7 @@ pub inline fn Stage.level_rows(
 
   spec added = (old @rows)[..count].map(row => sample_of(row, places))
   claim every direction in 0..directions.count {
-    every axis in 0..2 {
+    every axis: Axis {
       totals.exact(direction, axis) - (old totals).exact(direction, axis)
         == attitudes.plain_total(added, max_tilt, direction, axis)
     }
@@ -306,7 +306,7 @@ pub inline fn Stage.level_rows(
 
   @add_angles(labels[..count], edit totals)
   prove every direction in 0..directions.count {
-    every axis in 0..2 {
+    every axis: Axis {
       @angle_sum(labels[..count], count, direction, axis) * attitudes.units_per_hundredth
         == attitudes.plain_total(added, max_tilt, direction, axis)
     }
@@ -373,7 +373,7 @@ simd fn Stage.add_angles(self, labels: [u8], edit totals: AngleTotals) {
       (pitch, roll) = @span_sums(at)
       totals.add_hundredths(first, pitch, roll)
       prove every direction in 0..directions.count {
-        every axis in 0..2 {
+        every axis: Axis {
           @angle_sum(labels, at + span, direction, axis) - @angle_sum(labels, at, direction, axis)
             == if first == direction { @run_sum(at, span, axis) } else { 0 }
         }
@@ -395,20 +395,20 @@ inline fn Stage.add_singly(self, labels: [u8], start: Size, end: Size, edit tota
   claim @has_added(totals, old totals, labels, start, end)
 
   for row in start..end {
-    totals.add_hundredths(labels[row], @hundredths(row, 0), @hundredths(row, 1))
+    totals.add_hundredths(labels[row], @hundredths(row, :pitch), @hundredths(row, :roll))
   }
 }
 
 inline fn Stage.hundredths(self, row: Size, axis: Axis) -> Int {
   require row < capacity
 
-  Int(@angles[2 * row + axis]) - max_angle
+  Int(@angles[2 * row + Int(axis)]) - max_angle
 }
 
 // Returns the total pitch and roll of the span at this row, in hundredths.
 inline fn Stage.span_sums(self, at: Size) -> (Int, Int) {
   require at + span <= capacity
-  claim result.0 == @run_sum(at, span, 0) and result.1 == @run_sum(at, span, 1)
+  claim result.0 == @run_sum(at, span, :pitch) and result.1 == @run_sum(at, span, :roll)
 
   // The even lanes have pitches, and the odd ones rolls.
   var lanes = [i32(0); 8]

@@ -44,7 +44,7 @@ fn expect_plain_samples(rows: [[Int; 5]], places: Places, max_tilt: F64) {
 
   expect fast.peaks == plain.peaks
   for direction in 0..directions.count {
-    for axis in 0..2 {
+    for axis in Axis.all {
       expect fast.angles.get(direction, axis) == plain.angles.get(direction, axis)
     }
   }

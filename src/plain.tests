@@ -1,6 +1,7 @@
 // Reads logs in the plainest way, a line and a sample at a time, for the fast code to be compared
 // with. It adds floats in the same order as the program, so the two have to agree in every bit.
 import csv
+import ./attitudes { Axis }
 import ./directions { Counts }
 import ./ellipses { Point }
 import ./samples { Reading, Sample }
@@ -27,7 +28,9 @@ pub fn outcome_of(swing: Swing) -> Outcome {
 
   var angles: [[i128; 2]; 24] = [[0; 2]; 24]
   for direction in 0..24 {
-    for axis in 0..2 { angles[direction][axis] = swing.angles.get(direction, axis) }
+    for axis in Axis.all {
+      angles[direction][Int(axis)] = swing.angles.get(direction, axis)
+    }
   }
 
   :read(Summary {

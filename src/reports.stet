@@ -2,12 +2,12 @@
 import unicode
 import ./option_values { Variation }
 import ./arcs { Arc }
-import ./attitudes { Axis }
 import ./cards { Alignment, Card, Refusal, Standard }
 import ./directions
 import ./headings { Turn }
 import ./spreads { Offsets }
 import ./swings { Strongest, Swing }
+import ./warnings
 
 pub data Report { text: Text, is_issued: Bool }
 
@@ -36,10 +36,7 @@ pub fn card_report(
     == (cards.earns_card(swing, standard) and cards.issue(swing, standard).can_align(alignment))
   claim if result.is_issued { cards.is_complete(swing, standard) }
   claim if not result.is_issued {
-    card_text never called
-      and true_text never called
-      and tilt_warning never called
-      and lean_warning never called
+    card_text never called and true_text never called and warnings.of never called
   }
 
   claim before card_text(card) { was_aligned(card, alignment) }
@@ -167,11 +164,7 @@ fn coverage_table(swing: Swing, standard: Standard) -> Text {
 fn arc_text(arc: Arc) -> Text { "{arc.start().figures()}-{arc.end().figures()}" }
 
 fn findings(card: Card, swing: Swing, alignment: Alignment) -> Text {
-  fit_line(card)
-    + tilt_warning(swing)
-    + lean_warning(swing, 0)
-    + lean_warning(swing, 1)
-    + offset_line(card, alignment)
+  fit_line(card) + warnings.of(swing) + offset_line(card, alignment)
 }
 
 fn fit_line(card: Card) -> Text {
@@ -180,40 +173,6 @@ fn fit_line(card: Card) -> Text {
   offset = ellipse.center.x.hypot(ellipse.center.y) / (longest * shortest).sqrt()
   "Ellipse: {percent(offset)} off center, {percent(longest / shortest - 1.0)} out of round, "
     + "{percent(card.fit.scatter)} scatter\n"
-}
-
-// In tenths of a degree
-const negligible_tilt = 20
-
-// Leveling takes the iron's vertical field for the earth's, so a steady tilt bends the card without
-// any scatter. It's no reason to refuse one, since the sensor may be mounted at that tilt.
-fn tilt_warning(swing: Swing) -> Text {
-  claim result.is_empty()
-    == (-20 <= swing.mean_attitude().0 <= 20 and -20 <= swing.mean_attitude().1 <= 20)
-
-  (pitch, roll) = swing.mean_attitude()
-  if max(pitch.abs(), roll.abs()) <= negligible_tilt { return "" }
-  "Warning: mean pitch {headings.signed_text(pitch)}, mean roll {headings.signed_text(roll)}. "
-    + "The card is only for that tilt.\n"
-}
-
-// In tenths of a degree
-const negligible_lean = 40
-
-// A tilt that changes with the heading, as in a breeze, bends the card but can cancel in the mean.
-fn lean_warning(swing: Swing, axis: Axis) -> Text {
-  claim result.is_empty() == every a in 0..24 {
-    every b in 0..24 {
-      swing.angles.mean(swing.counts, axis, a, 6) - swing.angles.mean(swing.counts, axis, b, 6)
-        <= 40
-    }
-  }
-
-  (lowest, highest) = swing.angles.extremes(swing.counts, axis)
-  if highest - lowest <= negligible_lean { return "" }
-  "Warning: {if axis == 0 { "pitch" } else { "roll" }} changes with the heading, "
-    + "from {headings.signed_text(lowest)} to {headings.signed_text(highest)}. "
-    + "That can bend the card.\n"
 }
 
 fn offset_line(card: Card, alignment: Alignment) -> Text {

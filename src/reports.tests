@@ -327,19 +327,6 @@ test "a yacht that's heeled on any arc isn't blamed for its iron, and a level ci
   expect card_report(swing_of(drawn + yacht.turn(0, 720)), usual).is_issued
 }
 
-test "the mean tilt is rounded to a tenth before it's judged" {
-  (pitch, roll, figures) = each(
-    (2.0499999, -2.0499999, ""),
-    (2.0500001, -0.049, "pitch +2.1, mean roll 0.0"),
-    (0.051, -2.0500001, "pitch +0.1, mean roll -2.1"),
-    (-90.0, 0.0, "pitch -90.0, mean roll 0.0"),
-  )
-
-  swing = swing_of(Yacht {}.turn().map(sample => Sample { ..sample, pitch, roll }))
-  warning = "Warning: mean {figures}. The card is only for that tilt.\n"
-  expect tilt_warning(swing) == if figures.is_empty() { "" } else { warning }
-}
-
 test "only a swing that has a card has a warning, even if there's no comparison" {
   drawn = Yacht {}.turn().map(sample => Sample { ..sample, roll: 8.0 })
   refused = swing_of(each(drawn[..300], drawn + [Sample { x: 22.0, y: 0.0, tilt: 0.0 }]))

@@ -123,13 +123,15 @@ pub proof fn tilted_samples_never_move_the_fit(a: Swing, b: Swing) {
 pub proof fn tilted_samples_never_move_warning_figures(a: Swing, b: Swing) {
   require identical(a.max_tilt, b.max_tilt), every count in a.counts { count > 0 }
   require identical(within(a.samples, a.max_tilt), within(b.samples, b.max_tilt))
-  claim if a.mean_attitude() returns first {
-    if b.mean_attitude() returns second { first == second }
+  claim every axis: Axis {
+    if a.mean_angle(axis) returns first {
+      if b.mean_angle(axis) returns second { first == second }
+    }
   }
 
-  claim every axis in 0..2 {
-    if a.angles.extremes(a.counts, axis) returns first {
-      if b.angles.extremes(b.counts, axis) returns second { first == second }
+  claim every axis: Axis {
+    if a.angle_range(axis) returns first {
+      if b.angle_range(axis) returns second { first == second }
     }
   }
 
@@ -137,12 +139,12 @@ pub proof fn tilted_samples_never_move_warning_figures(a: Swing, b: Swing) {
     tilted_samples_add_nothing(b.samples, b.max_tilt, direction)
   }
 
-  run_means_agree(a, b, 0, 0, 24)
-  run_means_agree(a, b, 1, 0, 24)
-  prove every axis in 0..2 {
+  run_means_agree(a, b, :pitch, 0, 24)
+  run_means_agree(a, b, :roll, 0, 24)
+  prove every axis: Axis {
     every first in 0..24 {
-      if a.angles.mean(a.counts, axis, first, 6) returns one {
-        if b.angles.mean(b.counts, axis, first, 6) returns other { one == other }
+      if a.mean_angle(axis, first, 6) returns one {
+        if b.mean_angle(axis, first, 6) returns other { one == other }
       }
     }
   } by {
@@ -175,9 +177,30 @@ pub fn Swing.samples_used(self) -> Int { @counts.sum() }
 // heading would bend the ellipse toward the noise there, by several degrees.
 pub fn Swing.powers(self) -> Powers { Powers.balanced(@sums.adders.map(adder => adder.powers())) }
 
-// Returns the mean pitch and roll, in tenths of a degree. Every direction has to have a sample.
-pub fn Swing.mean_attitude(self) -> (Int, Int) {
-  (@angles.mean(@counts, 0), @angles.mean(@counts, 1))
+// Returns the mean pitch or roll of `span` directions from `first` on, or else of them all, in
+// tenths of a degree. Every direction has to have a sample.
+pub fn Swing.mean_angle(
+  self,
+  axis: Axis,
+  first: Direction = 0,
+  span: Span = directions.count,
+) -> Int {
+  @angles.mean(@counts, axis, first, span)
+}
+
+// A quarter of a circle is long enough for the waves to average out.
+const run_span = 6
+
+// Returns the lowest and the highest mean of any run of six neighboring directions.
+pub fn Swing.angle_range(self, axis: Axis) -> (Int, Int) {
+  require every count in @counts { count > 0 }
+  claim every first in 0..24 { result.0 <= @mean_angle(axis, first, 6) <= result.1 }
+  claim any first in 0..24 { result.0 == @mean_angle(axis, first, 6) }
+  claim any first in 0..24 { result.1 == @mean_angle(axis, first, 6) }
+
+  means = List.filled_by(directions.count, first => @mean_angle(axis, first, run_span))
+  (some(lowest), some(highest)) = (means.min(), means.max()) else panic("there are 24 runs")
+  (lowest, highest)
 }
 
 // `place_of` says where the sample at an index of the batch was logged.

@@ -116,7 +116,7 @@ spec fn Stage.has_added(
   require start <= end <= labels.size <= capacity
 
   every direction in 0..directions.count {
-    every axis in 0..2 {
+    every axis: Axis {
       gain = @angle_sum(labels, end, direction, axis) - @angle_sum(labels, start, direction, axis)
       totals.exact(direction, axis)
         == before.exact(direction, axis) + gain * attitudes.units_per_hundredth
@@ -175,6 +175,6 @@ proof fn angles_add_plainly(
     spec row = stage.rows[size - 1]
     angles_add_plainly(stage, labels, added, size - 1, places, max_tilt, direction, axis)
     steep_is_outside(quad(row, 6), quad(row, 7), max_tilt)
-    hundredths_are_whole_units(quad(row, 6 + axis))
+    hundredths_are_whole_units(quad(row, 6 + Int(axis)))
   }
 }

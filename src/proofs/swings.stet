@@ -131,17 +131,17 @@ proof fn tilted_samples_add_nothing(drawn: [Sample], max_tilt: F64, direction: I
   spec kept = within(drawn, max_tilt)
   claim directions.plain_count(kept, max_tilt, direction)
     == directions.plain_count(drawn, max_tilt, direction)
-  claim attitudes.plain_total(kept, max_tilt, direction, 0)
-    == attitudes.plain_total(drawn, max_tilt, direction, 0)
-  claim attitudes.plain_total(kept, max_tilt, direction, 1)
-    == attitudes.plain_total(drawn, max_tilt, direction, 1)
+  claim attitudes.plain_total(kept, max_tilt, direction, :pitch)
+    == attitudes.plain_total(drawn, max_tilt, direction, :pitch)
+  claim attitudes.plain_total(kept, max_tilt, direction, :roll)
+    == attitudes.plain_total(drawn, max_tilt, direction, :roll)
 }
 
 proof fn run_means_agree(a: Swing, b: Swing, axis: Axis, first: Direction, span: Span) {
   require identical(a.max_tilt, b.max_tilt), every count in a.counts { count > 0 }
   require identical(within(a.samples, a.max_tilt), within(b.samples, b.max_tilt))
-  claim if a.angles.mean(a.counts, axis, first, span) returns one {
-    if b.angles.mean(b.counts, axis, first, span) returns other { one == other }
+  claim if a.mean_angle(axis, first, span) returns one {
+    if b.mean_angle(axis, first, span) returns other { one == other }
   }
 
   prove every direction in 0..directions.count {
