@@ -4,6 +4,7 @@ import ./ellipses { Ellipse, Fit, Point }
 import ./headings { Heading, Turn }
 import ./spreads { Offsets }
 import ./swings { Strongest, Swing }
+import ./comparisons
 
 // `max_scatter` is a share of the ellipse's radius.
 pub data Standard { min_samples: Int, max_scatter: F64 }
@@ -45,9 +46,6 @@ pub type Bearings = List<MagneticBearing> where it.size > 0
 pub type Card { pub readonly fit: Fit, pub readonly offset: Turn = 0 }
   // The compass can show every heading.
   claim @fit.ellipse.radii_to_origin() < 1.0 - 3.0 * @fit.scatter
-
-// In tenths of a degree. Nobody can steer more closely than this.
-const negligible_change = 10
 
 // What every report needs of a swing before it gives any correction.
 pub spec fn is_complete(swing: Swing, standard: Standard) -> Bool {
@@ -294,47 +292,6 @@ const halfway_margin = 1e-9
 // Returns the unrounded compass heading for a magnetic heading that's in tenths of a degree.
 fn Card.course(self, magnetic: Int) -> F64 {
   @fit.ellipse.compass_heading(F64(magnetic - @offset) / 10.0)
-}
-
-// Returns how much the correction for this compass heading changes when the equipment is switched
-// on.
-pub fn change(off: Card, on: Card, compass: Heading) -> Turn {
-  headings.shortest_turn(on.correction(compass) - off.correction(compass))
-}
-
-pub proof fn offset_leaves_the_change(off: Card, on: Card, offset: Turn, compass: Heading) {
-  claim if change(off.with_offset(0), on.with_offset(0), compass) returns plain {
-    if change(off.with_offset(offset), on.with_offset(offset), compass) returns turned {
-      turned == plain
-    }
-  }
-}
-
-// Returns the line whose correction changes most, or the first of them in a tie.
-pub fn most_changed_line(off: Card, on: Card) -> Direction {
-  claim every line in 0..directions.count {
-    change(off, on, heading_of(line)).abs() <= change(off, on, heading_of(result)).abs()
-  }
-
-  var worst: Direction = 0
-  for line in 1..directions.count {
-    invariant every earlier in 0..line {
-      change(off, on, heading_of(earlier)).abs() <= change(off, on, heading_of(worst)).abs()
-    }
-
-    if change(off, on, heading_of(line)).abs() > change(off, on, heading_of(worst)).abs() {
-      worst = line
-    }
-  }
-
-  worst
-}
-
-pub fn one_will_do(off: Card, on: Card) -> Bool {
-  claim result
-    == every line in 0..directions.count { -10 <= change(off, on, heading_of(line)) <= 10 }
-
-  change(off, on, heading_of(most_changed_line(off, on))).abs() <= negligible_change
 }
 
 fn nearest(angle: F64) -> Int {

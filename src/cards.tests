@@ -1,8 +1,7 @@
 import random
 import ./samples { Sample }
-import ./yachts { Iron, Yacht, swing_of, usual, with_noise }
-
-fn card_of(drawn: [Sample]) -> Card { issue(swing_of(drawn), usual) }
+import ./yachts { Iron, Yacht, card_of, swing_of, usual, with_noise }
+import ./comparisons
 
 fn shown_on(yacht: Yacht, magnetic: F64) -> F64 {
   sample = yacht.sample(magnetic)
@@ -93,7 +92,9 @@ test "a logger that was left running on one heading doesn't bend the card" {
   perfect = card_of(yacht.turn())
   idle = List.filled(30_000, yacht.sample(each(100.0, 180.0)))
   card = card_of(with_noise(yacht.turn(0, 1080) + idle, 0.3, edit rng))
-  for line in 0..directions.count { expect change(perfect, card, heading_of(line)).abs() <= 3 }
+  for line in 0..directions.count {
+    expect comparisons.change(perfect, card, heading_of(line)).abs() <= 3
+  }
 }
 
 test "one sample too few in any direction withholds the card" {
@@ -148,14 +149,6 @@ test "readings that are too weak for a float to hold their squares aren't an ell
   swing = swing_of(drawn.map(s => Sample { ..s, x: 1e-170 * s.x, y: 1e-170 * s.y }))
   expect swing.strongest() is none
   expect issue(swing, usual) fails :not_an_ellipse
-}
-
-test "equipment that adds a magnet changes the card most where that's across the field" {
-  off = card_of(Yacht {}.turn())
-  on = card_of(Yacht { offset_y: 1.0 }.turn())
-  expect [0, 90, 180].map(degrees => change(off, on, Heading(degrees))) == [-57, 0, 57]
-  expect most_changed_line(off, on) == 0
-  expect most_changed_line(card_of(Yacht { offset_x: 1.0 }.turn()), off) == 6
 }
 
 // One reading among so many hardly moves the circle, whose radius is 10.

@@ -8,6 +8,7 @@ import ./headings { Turn }
 import ./spreads { Offsets }
 import ./swings { Strongest, Swing }
 import ./warnings
+import ./comparisons
 
 pub data Report { text: Text, is_issued: Bool }
 
@@ -118,13 +119,13 @@ fn comparison_text(off: Card, on: Card) -> Text {
       heading.figures(),
       headings.signed_text(off.correction(heading)),
       headings.signed_text(on.correction(heading)),
-      headings.signed_text(cards.change(off, on, heading)),
+      headings.signed_text(comparisons.change(off, on, heading)),
     ])
   }
 
-  worst = cards.heading_of(cards.most_changed_line(off, on))
-  change = cards.change(off, on, worst)
-  advice = if cards.one_will_do(off, on) {
+  worst = cards.heading_of(comparisons.most_changed_line(off, on))
+  change = comparisons.change(off, on, worst)
+  advice = if comparisons.one_will_do(off, on) {
     "One card will do for both."
   } else {
     "Keep a card for each."

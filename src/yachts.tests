@@ -1,7 +1,7 @@
 // A simulated yacht, whose iron distorts a field of strength 10 in a known way, and its swings.
 import random { Rng }
 import ./batches { Batch }
-import ./cards { Standard }
+import ./cards { Card, Standard }
 import ./samples { Sample }
 import ./swings { Swing }
 
@@ -48,3 +48,5 @@ pub fn swing_of(drawn: [Sample]) -> Swing {
 }
 
 pub const usual = Standard { min_samples: 5, max_scatter: 0.1 }
+
+pub fn card_of(drawn: [Sample]) -> Card { cards.issue(swing_of(drawn), usual) }
