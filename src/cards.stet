@@ -2,7 +2,7 @@
 import ./directions { Direction }
 import ./ellipses { Ellipse, Fit, Point }
 import ./headings { Heading, Turn }
-import ./spreads { Offsets }
+import ./refusals { Refusal }
 import ./swings { Strongest, Swing }
 import ./comparisons
 
@@ -15,32 +15,6 @@ const spike_factor = 5.0
 
 // The weakest field on any heading has to be this many times the scatter.
 const noise_margin = 3.0
-
-// `scattered` and `spike` hold the scatter. A `spike` is the strongest sample of the whole swing,
-// and a `weaker_spike` only of its direction. Glitches can make a swing seem `overpowered`, so that
-// holds its strongest sample, for the crew to check. `offsets` are what each bearing gives.
-pub type Refusal =
-  | lacks_coverage
-  | not_an_ellipse
-  | scattered(F64)
-  | spike(F64)
-  | overpowered(Strongest)
-  | weaker_spike(Strongest)
-  | disagreeing(offsets: Offsets, max_spread: Int)
-  | contradicted(given: Turn, offsets: Offsets, max_spread: Int)
-
-// Circling can't show a sensor that's askew to the keel, so that offset has to come from elsewhere.
-// A `checked` offset is given, and its bearings can withhold the card but never move it.
-pub type Alignment =
-  | unaligned
-  | given(Turn)
-  | measured(bearings: Bearings, max_spread: Int)
-  | checked(offset: Turn, bearings: Bearings, max_spread: Int)
-
-// The uncorrected compass read `compass` with the bow on `magnetic`. These and `max_spread` are in
-// tenths of a degree.
-pub data MagneticBearing { compass: Int, magnetic: Int }
-pub type Bearings = List<MagneticBearing> where it.size > 0
 
 // Only `issue` can make one. The offset is added to every correction.
 pub type Card { pub readonly fit: Fit, pub readonly offset: Turn = 0 }
@@ -143,101 +117,8 @@ pub fn seems_overpowered(swing: Swing, standard: Standard) -> Bool {
 
 pub fn Card.with_offset(self, offset: Turn) -> Card { Card { fit: @fit, offset } }
 
-// Whether some arc of `max_spread` holds what all the bearings give, and none of that is further
-// than `max_spread` from an offset that's given. Only claims call this.
-pub fn Card.can_align(self, alignment: Alignment) -> Bool {
-  claim result == match alignment {
-    :unaligned | :given(_) => true
-    :measured(bearings, max_spread) => spreads.fit_in(max_spread, @offsets_from(bearings))
-    :checked(offset, bearings, max_spread) => spreads.fit_in(max_spread, @offsets_from(bearings))
-      and every found in @offsets_from(bearings) { headings.apart(found, offset) <= max_spread }
-  }
-
-  match alignment {
-    :unaligned | :given(_) => true
-    :measured(bearings, max_spread) => spreads.of(@offsets_from(bearings)).width <= max_spread
-    :checked(offset, bearings, max_spread) => {
-      offsets = @offsets_from(bearings)
-      max(spreads.of(offsets).width, spreads.furthest_from(offset, offsets)) <= max_spread
-    }
-  }
-}
-
-pub fn Card.aligned(self, alignment: Alignment) -> Card {
-  claim succeeds == @can_align(alignment)
-  claim if succeeds { identical(result.fit, @fit) }
-  claim if succeeds {
-    result.offset == match alignment {
-      :unaligned => @offset
-      :given(offset) | :checked(offset, _, _) => offset
-      :measured(bearings, _) => spreads.mean(@offsets_from(bearings))
-    }
-  }
-
-  // Correcting any bearing's reading gives its known heading, to within the limit.
-  claim if succeeds
-      and alignment is :measured(bearings, max_spread) | :checked(_, bearings, max_spread) {
-    every bearing in bearings {
-      headings.apart(result.fitted_heading(bearing.compass) + result.offset, bearing.magnetic)
-        <= max_spread
-    }
-  }
-
-  match alignment {
-    :unaligned => self
-    :given(offset) => @with_offset(offset)
-    :measured(bearings, max_spread) =>
-      @with_offset(spreads.mean(@agreeing_offsets(bearings, max_spread)))
-    :checked(offset, bearings, max_spread) => {
-      offsets = @agreeing_offsets(bearings, max_spread)
-      if spreads.furthest_from(offset, offsets) > max_spread {
-        fail Refusal.contradicted(offset, offsets, max_spread)
-      }
-
-      @with_offset(offset)
-    }
-  }
-}
-
-// Returns the offset that each bearing gives, or fails if they disagree with each other.
-fn Card.agreeing_offsets(self, bearings: Bearings, max_spread: Int) -> Offsets {
-  offsets = @offsets_from(bearings)
-  if spreads.of(offsets).width > max_spread { fail Refusal.disagreeing(offsets, max_spread) }
-  offsets
-}
-
-pub proof fn order_is_ignored(card: Card, a: Bearings, b: Bearings) {
-  require is_permutation(a, b)
-
-  claim if card.offsets_from(a) returns first {
-    if card.offsets_from(b) returns second {
-      spreads.of(first) == spreads.of(second) and spreads.mean(first) == spreads.mean(second)
-    }
-  }
-
-  if card.offsets_from(a) returns first {
-    if card.offsets_from(b) returns second { spreads.order_is_ignored(first, second) }
-  }
-}
-
-// A spec needs a value for every input, so this has a 0 for a fit that panics.
-spec fn Card.offset_given_by(self, bearing: MagneticBearing) -> Int {
-  if not (@fitted_heading(bearing.compass) returns _) { return 0 }
-  (bearing.magnetic - @fitted_heading(bearing.compass) + 1799).floor_mod(3600) - 1799
-}
-
-// Returns the offset that each bearing gives, whatever the card's own is.
-pub fn Card.offsets_from(self, bearings: Bearings) -> Offsets {
-  claim result.size == bearings.size
-  claim every at, bearing in bearings { result[at] == @offset_given_by(bearing) }
-
-  bearings.map(
-    bearing => headings.shortest_turn(bearing.magnetic - @fitted_heading(bearing.compass))
-  )
-}
-
 // Returns the ellipse's magnetic heading for a compass reading. Both are in tenths of a degree.
-fn Card.fitted_heading(self, compass: Int) -> Int {
+pub fn Card.fitted_heading(self, compass: Int) -> Int {
   nearest(10.0 * @fit.ellipse.magnetic_heading(F64(compass) / 10.0))
 }
 

@@ -1,6 +1,7 @@
 import random
 import ./samples { Sample }
 import ./yachts { Iron, Yacht, card_of, swing_of, usual, with_noise }
+import ./alignments { Alignment, align }
 import ./comparisons
 
 fn shown_on(yacht: Yacht, magnetic: F64) -> F64 {
@@ -32,7 +33,7 @@ test "steering by a card with an offset gives the heading that was wanted" (
 ) {
   yacht = iron.yacht()
   plain = card_of(yacht.turn(0, 720))
-  card = plain.aligned(:given(offset))
+  card = align(plain, Alignment { offset })
   for line in 0..directions.count {
     heading = heading_of(line)
     shown = shown_on(yacht, F64(heading.degrees) - F64(offset) / 10.0)

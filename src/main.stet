@@ -3,9 +3,10 @@ import cli
 import io
 import printf
 import system
-import ./option_values { Bearing, Offset, SpreadLimit, Variation }
-import ./cards { Alignment, MagneticBearing, Standard }
+import ./alignments { Alignment, MagneticBearing }
+import ./cards { Standard }
 import ./logs { BadLog }
+import ./option_values { Bearing, Offset, SpreadLimit, Variation }
 import ./reports { Report }
 import ./samples { TiltLimit }
 import ./sources { Source }
@@ -103,32 +104,21 @@ spec fn easterly(variation: Variation?) -> Int {
 }
 
 fn Options.alignment(self) -> Alignment {
-  claim match result {
-    :unaligned => @offset is none and @bearings.is_empty()
-    :given(offset) => @offset?.turn == offset and @bearings.is_empty()
-    :measured(_, _) => @offset is none
-    :checked(offset, _, _) => @offset?.turn == offset
-  }
+  claim result.offset == @offset?.turn and result.max_spread == @max_spread.tenths
 
   // No bearing is left out, and true is magnetic plus easterly variation, or minus westerly.
-  claim if result is :measured(bearings, max_spread) | :checked(_, bearings, max_spread) {
-    max_spread == @max_spread.tenths
-      and bearings.size == @bearings.size
-      and every at, given in @bearings {
-        bearings[at].compass == given.compass
-          and (
-            bearings[at].magnetic + (if given.is_true { easterly(@variation) } else { 0 })
-              - given.known
-          ) % 3600 == 0
-      }
+  claim result.bearings.size == @bearings.size and every at, given in @bearings {
+    result.bearings[at].compass == given.compass
+      and (
+        result.bearings[at].magnetic + (if given.is_true { easterly(@variation) } else { 0 })
+          - given.known
+      ) % 3600 == 0
   }
 
-  magnetic = @bearings.map(bearing => to_magnetic(bearing, @variation))
-  match @offset {
-    none if magnetic.is_empty() => :unaligned
-    none => :measured(magnetic, @max_spread.tenths)
-    some(offset) if magnetic.is_empty() => :given(offset.turn)
-    some(offset) => :checked(offset.turn, magnetic, @max_spread.tenths)
+  Alignment {
+    offset: @offset?.turn,
+    bearings: @bearings.map(bearing => to_magnetic(bearing, @variation)),
+    max_spread: @max_spread.tenths,
   }
 }
 

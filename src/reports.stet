@@ -1,24 +1,26 @@
 // Words what the crew reads.
 import unicode
-import ./option_values { Variation }
+import ./alignments { Alignment, align, can_align }
 import ./arcs { Arc }
-import ./cards { Alignment, Card, Refusal, Standard }
+import ./cards { Card, Standard }
+import ./comparisons
 import ./directions
 import ./headings { Turn }
+import ./option_values { Variation }
+import ./refusals { Refusal }
 import ./spreads { Offsets }
 import ./swings { Strongest, Swing }
 import ./warnings
-import ./comparisons
 
 pub data Report { text: Text, is_issued: Bool }
 
 spec fn was_aligned(card: Card, alignment: Alignment) -> Bool {
-  any Card.aligned(_, given) returned aligned { given == alignment and identical(aligned, card) }
+  any align(_, given) returned aligned { given == alignment and identical(aligned, card) }
 }
 
 // If an offset was given, the card is the swing's own with that offset, whatever the bearings are.
 spec fn keeps_offset(card: Card, swing: Swing, standard: Standard, alignment: Alignment) -> Bool {
-  if alignment is :given(offset) | :checked(offset, _, _) {
+  if alignment.offset is some(offset) {
     cards.issue(swing, standard) returns plain
       and identical(card.fit, plain.fit)
       and card.offset == offset
@@ -30,11 +32,11 @@ spec fn keeps_offset(card: Card, swing: Swing, standard: Standard, alignment: Al
 pub fn card_report(
   swing: Swing,
   standard: Standard,
-  alignment: Alignment = :unaligned,
+  alignment: Alignment = Alignment {},
   variation: Variation? = none,
 ) -> Report {
   claim result.is_issued
-    == (cards.earns_card(swing, standard) and cards.issue(swing, standard).can_align(alignment))
+    == (cards.earns_card(swing, standard) and can_align(cards.issue(swing, standard), alignment))
   claim if result.is_issued { cards.is_complete(swing, standard) }
   claim if not result.is_issued {
     card_text never called and true_text never called and warnings.of never called
@@ -46,7 +48,7 @@ pub fn card_report(
   claim before true_text(card, _) { keeps_offset(card, swing, standard, alignment) }
 
   summary = "{samples_line(swing)}\n{coverage_table(swing, standard)}\n"
-  card = cards.issue(swing, standard).aligned(alignment) catch refusal {
+  card = align(cards.issue(swing, standard), alignment) catch refusal {
     reason = refusal_text(refusal, swing, standard)
     return Report { text: "{summary}NO CARD: {reason}", is_issued: false }
   }
@@ -63,12 +65,12 @@ pub fn comparison_report(
   off: Swing,
   on: Swing,
   standard: Standard,
-  alignment: Alignment = :unaligned,
+  alignment: Alignment = Alignment {},
 ) -> Report {
   claim result.is_issued
     == (cards.earns_card(off, standard)
       and cards.earns_card(on, standard)
-      and cards.issue(off, standard).can_align(alignment))
+      and can_align(cards.issue(off, standard), alignment))
   claim if result.is_issued {
     cards.is_complete(off, standard) and cards.is_complete(on, standard)
   }
@@ -84,7 +86,7 @@ pub fn comparison_report(
 
   var text = ""
   off_card = add_section(edit text, "EQUIPMENT OFF", off, standard, alignment)
-  on_card = add_section(edit text, "EQUIPMENT ON", on, standard, :unaligned)
+  on_card = add_section(edit text, "EQUIPMENT ON", on, standard, Alignment {})
   (some(before), some(after)) = (off_card, on_card)
     else return Report { text: "{text}NO COMPARISON: both swings need a card.\n", is_issued: false }
 
@@ -102,7 +104,7 @@ fn add_section(
   alignment: Alignment,
 ) -> Card? {
   text.add("{title}\n{samples_line(swing)}")
-  card = cards.issue(swing, standard).aligned(alignment) catch refusal {
+  card = align(cards.issue(swing, standard), alignment) catch refusal {
     text.add("NO CARD: {refusal_text(refusal, swing, standard)}\n")
     return none
   }
@@ -177,15 +179,14 @@ fn fit_line(card: Card) -> Text {
 }
 
 fn offset_line(card: Card, alignment: Alignment) -> Text {
-  offset = headings.signed_text(card.offset)
-  match alignment {
-    :unaligned => ""
-    :given(_) => "Offset: {offset}, as given\n"
-    :measured(bearings, _) =>
-      "Offset: {offset}, from bearings that give {offsets_text(card.offsets_from(bearings))}\n"
-    :checked(_, bearings, _) => "Offset: {offset}, as given, "
-      + "with bearings that give {offsets_text(card.offsets_from(bearings))}\n"
+  start = "Offset: {headings.signed_text(card.offset)}"
+  is_given = alignment.offset is not none
+  if alignment.bearings.is_empty() {
+    return if is_given { "{start}, as given\n" } else { "" }
   }
+
+  listed = offsets_text(alignments.offsets_from(card, alignment.bearings))
+  "{start}, {if is_given { "as given, with" } else { "from" }} bearings that give {listed}\n"
 }
 
 fn offsets_text(offsets: Offsets) -> Text {
@@ -216,12 +217,11 @@ fn card_text(card: Card) -> Text {
 }
 
 fn reminder(alignment: Alignment) -> Str {
-  match alignment {
-    :unaligned =>
+  match alignment.bearings.size {
+    0 if alignment.offset is none =>
       "Circling can't show a sensor that's askew to the keel. Check one known bearing.\n"
-    :measured(bearings, _) | :checked(_, bearings, _) if bearings.size == 1 =>
-      "Nothing checks a single bearing. Take another, on a different heading.\n"
-    :measured(_, _) | :checked(_, _, _) | :given(_) => ""
+    1 => "Nothing checks a single bearing. Take another, on a different heading.\n"
+    else => ""
   }
 }
 

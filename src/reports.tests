@@ -1,4 +1,5 @@
 import random
+import ./alignments { MagneticBearing }
 import ./ellipses { Ellipse, Point }
 import ./headings { Turn }
 import ./samples { Sample }
@@ -34,7 +35,7 @@ test "an offset turns both of a comparison's columns, and leaves the changes" (
 ) {
   (before, after) = (swing_of(off.yacht().turn(0, 720)), swing_of(on.yacht().turn(0, 720)))
   plain = comparison_report(before, after, usual)
-  turned = comparison_report(before, after, usual, :given(offset))
+  turned = comparison_report(before, after, usual, Alignment { offset })
   expect turned.text.count("Offset") == 1
   expect turned.text.contains("Offset: {headings.signed_text(offset)}, as given\n\nEQUIPMENT ON")
   expect turned.text.lines().last() == plain.text.lines().last()
@@ -62,16 +63,16 @@ test "a card agrees with every bearing, in any order, or there's none" (
   (max_spread, worst_error) = ([0, 30, 450][rng.below(3)], [0, 40, 500, 3599][rng.below(4)])
   var bearings = List.filled_by(1 + rng.below(4), _ => {
     compass = 150 * rng.below(24)
-    cards.MagneticBearing {
+    MagneticBearing {
       compass,
       magnetic: sensor_heading(yacht, compass) + askew + rng.below(worst_error + 1),
     }
   })
 
-  report = card_report(swing, usual, :measured(bearings, max_spread))
+  report = card_report(swing, usual, Alignment { bearings, max_spread })
   if worst_error <= max_spread { expect report.is_issued }
   rng.shuffle(edit bearings)
-  shuffled = card_report(swing, usual, :measured(bearings, max_spread))
+  shuffled = card_report(swing, usual, Alignment { bearings, max_spread })
   expect shuffled.is_issued == report.is_issued
   if not report.is_issued {
     expect report.text.contains("NO CARD: the bearings disagree")
@@ -103,13 +104,13 @@ test "bearings never move a given offset's figures, and withhold those that they
   errors = List.filled_by(1 + rng.below(4), _ => rng.below(misread + 1))
   bearings = errors.map(error => {
     compass = 150 * rng.below(24)
-    cards.MagneticBearing { compass, magnetic: sensor_heading(yacht, compass) + askew + error }
+    MagneticBearing { compass, magnetic: sensor_heading(yacht, compass) + askew + error }
   })
 
   variation = Variation { tenths: rng.below(1801), is_west: rng.below(2) == 0 }
-  card = card_report(off, usual, :checked(offset, bearings, max_spread), variation)
-  comparison = comparison_report(off, on, usual, :checked(offset, bearings, max_spread))
-  alone = card_report(off, usual, :given(offset), variation)
+  card = card_report(off, usual, Alignment { offset, bearings, max_spread }, variation)
+  comparison = comparison_report(off, on, usual, Alignment { offset, bearings, max_spread })
+  alone = card_report(off, usual, Alignment { offset }, variation)
 
   // What's expected is read from the card that the offset gives alone.
   rows = rows_under("CORRECTION CARD", alone)
@@ -134,7 +135,7 @@ test "bearings never move a given offset's figures, and withhold those that they
     .replace("as given\n", line)
     .replace("westerly.\n", "westerly.\n{if bearings.size == 1 { lone } else { "" }}")
   expect comparison.text
-    == comparison_report(off, on, usual, :given(offset)).text.replace("as given\n", line)
+    == comparison_report(off, on, usual, Alignment { offset }).text.replace("as given\n", line)
 }
 
 // Returns the sensor's magnetic heading when the compass has this reading, both in tenths.
@@ -351,7 +352,7 @@ test "a lean adds warnings to a swing with a card, and changes nothing else" (
   leaning = level.map(s => Sample { ..s, pitch: s.x / 2.0, roll: 4.0 + s.y / 2.0 })
   (a, b) = (swing_of(level), swing_of(leaning))
   for (plain, warned) in [
-    (card_report(a, usual, :given(offset)), card_report(b, usual, :given(offset))),
+    (card_report(a, usual, Alignment { offset }), card_report(b, usual, Alignment { offset })),
     (comparison_report(a, a, usual), comparison_report(a, b, usual)),
   ] {
     expect without_warnings(warned) == plain
