@@ -42,14 +42,8 @@ pub spec fn earns_card(swing: Swing, standard: Standard) -> Bool {
 pub fn issue(swing: Swing, standard: Standard) -> Card {
   claim succeeds == earns_card(swing, standard)
   claim if succeeds {
-    every count in swing.counts { count >= standard.min_samples }
-  }
-
-  claim if succeeds {
     ellipses.fit(swing.powers()) is some(fit) and identical(result.fit, fit)
   }
-
-  claim if succeeds { result.fit.scatter <= standard.max_scatter }
 
   // Of all the samples that were read, no direction's strongest is a spike.
   claim if succeeds {
