@@ -58,22 +58,30 @@ pub fn issue(swing: Swing, standard: Standard) -> Card {
   }
 
   // A tilted sample is never named as a glitch.
-  claim if fails :weaker_spike(named) { swing.has_within_limit(named) }
-  claim if fails :overpowered(named) { swing.has_within_limit(named) }
+  claim if fails :not_an_ellipse(some(named))
+      | :scattered(named, _)
+      | :spike(named, _)
+      | :overpowered(named)
+      | :weaker_spike(named) {
+    swing.has_within_limit(named)
+  }
 
   // Gaps are reported before any other fault, and a swing with none is never sent around again.
   claim (fails :lacks_coverage) == any count in swing.counts { count < standard.min_samples }
 
   if swing.counts.any(count => count < standard.min_samples) { fail Refusal.lacks_coverage }
-  fit = ellipses.fit(swing.powers()) else fail Refusal.not_an_ellipse
+  strongest = swing.strongest()
+  fit = ellipses.fit(swing.powers()) else fail Refusal.not_an_ellipse(strongest)
+  is_scattered = not (fit.scatter <= standard.max_scatter)
   spike_radii = 1.0 + spike_factor * standard.max_scatter
-  if swing.strongest() is some(strongest) and fit.ellipse.radii_to(strongest.point) > spike_radii {
-    fail Refusal.spike(fit.scatter)
+  if strongest is some(reading) and fit.ellipse.radii_to(reading.point) > spike_radii {
+    fail Refusal.spike(reading, if is_scattered { fit.scatter } else { none })
   }
 
-  if not (fit.scatter <= standard.max_scatter) { fail Refusal.scattered(fit.scatter) }
-  if is_overpowered(fit) {
-    fail Refusal.overpowered(swing.strongest() else panic("nothing fits readings with no strength"))
+  if is_scattered or is_overpowered(fit) {
+    reading = strongest else panic("nothing fits readings with no strength")
+    if is_scattered { fail Refusal.scattered(reading, fit.scatter) }
+    fail Refusal.overpowered(reading)
   }
 
   if furthest_beyond(spike_radii, fit.ellipse, swing) is some(furthest) {

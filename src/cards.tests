@@ -122,9 +122,9 @@ test "readings that cover every direction but aren't an ellipse get no card" {
     for y in [-1.0, 1.0] { two_lines.push(Sample { x: F64(x) / 20.0, y, tilt: 0.0 }) }
   }
 
-  expect card_of(two_lines) fails :not_an_ellipse
+  expect card_of(two_lines) fails :not_an_ellipse(some(_))
   rings = Yacht {}.turn() + Yacht {}.turn().map(s => Sample { ..s, x: s.x * 0.7, y: s.y * 0.7 })
-  expect card_of(rings) fails :scattered(_)
+  expect card_of(rings) fails :scattered(_, _)
 }
 
 test "a spike of any size withholds the card" {
@@ -144,12 +144,13 @@ test "iron that outweighs the earth's field gets no card" {
   ) fails :overpowered(_)
 }
 
-// So a swing that's refused for its weakest field always has a strongest sample to name.
+// So a swing that's refused for its scatter or its weakest field always has a strongest sample
+// to name.
 test "readings that are too weak for a float to hold their squares aren't an ellipse" {
   drawn = Yacht { offset_x: 5.0 }.turn()
   swing = swing_of(drawn.map(s => Sample { ..s, x: 1e-170 * s.x, y: 1e-170 * s.y }))
   expect swing.strongest() is none
-  expect issue(swing, usual) fails :not_an_ellipse
+  expect issue(swing, usual) fails :not_an_ellipse(none)
 }
 
 // One reading among so many hardly moves the circle, whose radius is 10.
@@ -164,7 +165,7 @@ test "a reading may be five times the scatter limit outside the ellipse, and no 
   expect issue(
     swing_of(circle + [Sample { x: limit + 0.01, y: 0.0, tilt: 0.0 }]),
     standard,
-  ) fails :spike(_)
+  ) fails :spike(_, none)
 }
 
 test "the scatter may be at its limit, and no more" {
@@ -172,7 +173,9 @@ test "the scatter may be at its limit, and no more" {
   swing = swing_of(with_noise(Yacht {}.turn(), 0.3, edit rng))
   scatter = issue(swing, usual).fit.scatter
   expect issue(swing, Standard { ..usual, max_scatter: scatter }) succeeds
-  expect issue(swing, Standard { ..usual, max_scatter: scatter.nextafter(0.0) }) fails :scattered(_)
+  expect issue(swing, Standard { ..usual, max_scatter: scatter.nextafter(0.0) }) fails :scattered(
+    _, _,
+  )
 }
 
 // A scatter of 2% needs 6% of the earth's field, so the iron may cancel up to 9.4 of its 10.
@@ -200,7 +203,7 @@ test "a weaker spike is only reported if nothing else is wrong" {
   )
 
   expect issue(swing, usual) fails :overpowered(_)
-  expect issue(swing, Standard { ..usual, max_scatter: 0.029 }) fails :scattered(_)
+  expect issue(swing, Standard { ..usual, max_scatter: 0.029 }) fails :scattered(_, _)
 }
 
 // An ellipse with radii of `length` and 1, whose long axis is at the heading `axis`. The origin is

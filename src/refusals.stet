@@ -4,14 +4,14 @@ import ./headings { Turn }
 import ./spreads { Offsets }
 import ./swings { Strongest }
 
-// `scattered` and `spike` hold the scatter. A `spike` is the strongest sample of the whole swing,
-// and a `weaker_spike` only of its direction. Glitches can make a swing seem `overpowered`, so that
-// holds its strongest sample, for the crew to check. `offsets` are what each bearing gives.
+// A `Strongest` is the reading for the crew to check, since a glitch can cause any of these faults.
+// It's the whole swing's strongest, except in a `weaker_spike`, where it's only its direction's. A
+// `scatter` is over its limit. `offsets` are what each bearing gives.
 pub type Refusal =
   | lacks_coverage
-  | not_an_ellipse
-  | scattered(F64)
-  | spike(F64)
+  | not_an_ellipse(Strongest?)  // There's none if every reading is too weak to have a strength.
+  | scattered(Strongest, scatter: F64)
+  | spike(Strongest, scatter: F64?)
   | overpowered(Strongest)
   | weaker_spike(Strongest)
   | disagreeing(offsets: Offsets, max_spread: Int)

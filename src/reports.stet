@@ -173,8 +173,8 @@ fn findings(card: Card, swing: Swing, alignment: Alignment) -> Text {
 fn fit_line(card: Card) -> Text {
   ellipse = card.fit.ellipse
   (longest, shortest) = ellipse.radii()
-  offset = ellipse.center.x.hypot(ellipse.center.y) / (longest * shortest).sqrt()
-  "Ellipse: {percent(offset)} off center, {percent(longest / shortest - 1.0)} out of round, "
+  off_center = ellipse.center.x.hypot(ellipse.center.y) / (longest * shortest).sqrt()
+  "Ellipse: {percent(off_center)} off center, {percent(longest / shortest - 1.0)} out of round, "
     + "{percent(card.fit.scatter)} scatter\n"
 }
 
@@ -248,16 +248,16 @@ fn right_aligned(rows: [List<Text>]) -> Text {
 fn refusal_text(refusal: Refusal, swing: Swing, standard: Standard) -> Text {
   match refusal {
     :lacks_coverage => arcs_text(swing, standard)
-    :not_an_ellipse => "the readings don't lie on an ellipse.\n{repeat_advice}{spike_hint(swing)}"
-    :scattered(scatter) => scatter_text(scatter, standard) + spike_hint(swing)
+    :not_an_ellipse(none) => not_an_ellipse_text
+    :not_an_ellipse(some(strongest)) => not_an_ellipse_text + strongest_hint(strongest)
+    :scattered(strongest, scatter) => scatter_text(scatter, standard) + strongest_hint(strongest)
+    :spike(strongest, none) => spike_text + strongest_hint(strongest)
 
     // One spike can cause the scatter, but a scattered swing has far readings of its own.
-    :spike(scatter) if scatter > standard.max_scatter =>
-      "a reading is far outside the ellipse.\n{spike_hint(swing)}"
-        + "Otherwise, {scatter_text(scatter, standard)}"
-    :spike(_) => "a reading is far outside the ellipse.\n{spike_hint(swing)}"
-    :weaker_spike(furthest) => "a reading is far outside the ellipse.\n"
-      + "If this reading is a glitch, delete it: {furthest.place}\n"
+    :spike(strongest, some(scatter)) =>
+      "{spike_text}{strongest_hint(strongest)}Otherwise, {scatter_text(scatter, standard)}"
+    :weaker_spike(furthest) =>
+      "{spike_text}If this reading is a glitch, delete it: {furthest.place}\n"
     :overpowered(strongest) => "the field seems too weak on some headings.\n"
       + strongest_hint(strongest)
       + "Otherwise, the yacht's iron may cancel the earth's field. "
@@ -269,6 +269,9 @@ fn refusal_text(refusal: Refusal, swing: Swing, standard: Standard) -> Text {
 
 const repeat_advice =
   "Repeat the whole swing in calm water, away from steel, and switch nothing on or off.\n"
+
+const not_an_ellipse_text = "the readings don't lie on an ellipse.\n" + repeat_advice
+const spike_text = "a reading is far outside the ellipse.\n"
 
 const max_places = 6
 
@@ -296,8 +299,6 @@ fn contradiction_text(given: Turn, offsets: Offsets, max_spread: Int) -> Text {
     + "The bearings give {offsets_text(offsets)}. "
     + "Check them and --offset, or leave it out for a new card.\n"
 }
-
-fn spike_hint(swing: Swing) -> Text { strongest_hint(swing.strongest() else return "") }
 
 fn strongest_hint(strongest: Strongest) -> Text {
   "If the strongest reading is a glitch, delete it: {strongest.place}\n"

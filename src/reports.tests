@@ -187,6 +187,14 @@ test "the arcs that are printed hold every thin direction, and no other" (is_thi
   }
 }
 
+test "a swing that has no strongest reading is refused without naming one" {
+  drawn = Yacht {}.turn().map(s => Sample { ..s, x: 1e-170 * s.x, y: 1e-170 * s.y })
+  expect card_report(swing_of(drawn), usual).text.ends_with(
+    "NO CARD: the readings don't lie on an ellipse.\n"
+      + "Repeat the whole swing in calm water, away from steel, and switch nothing on or off.\n"
+  )
+}
+
 test "a swing is sent around again just if it's too scattered, whatever else is wrong" (seed: u32) {
   var rng = random.new(seed)
   (noise, glitch) = (3.0 * rng.float(), [0.0, 16.0, 25.0, 60.0][rng.below(4)])
