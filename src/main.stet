@@ -7,9 +7,10 @@ import ./alignments { Alignment, MagneticBearing }
 import ./cards { Standard }
 import ./logs { BadLog }
 import ./option_values { Bearing, Offset, SpreadLimit, Variation }
+import ./repeats
 import ./reports { Report }
 import ./samples { TiltLimit }
-import ./sources { Source }
+import ./sources { Source, read_swing }
 import ./swings { Swing }
 
 // However long a log's lines are, its reader is never asked for more than 2 MiB at once.
@@ -60,42 +61,19 @@ Options is cli.Cli {
 
 Runs is cli.Cli { off as "--off LOG", on as "--on LOG" }
 
-fn name_of(file: cli.FileOrDash) -> Text {
-  if file.path() is none { "standard input" } else { printf.replace_control_chars(file.text()) }
-}
-
-// Returns the file that standard input comes from, if it's one of the logs.
-fn open_redirected(files: [cli.FileOrDash]) -> io.File? {
-  if files.any(file => file.path() is none) { io.open_stdin() } else { none }
-}
-
-// Any failure is met again when the logs are compared or read.
-fn stat_of(file: cli.FileOrDash, redirected: io.File?) -> io.Stat? {
-  (if file.path() is some(path) { io.stat(path) } else { redirected?.stat() }) catch _ { none }
-}
-
-// A log that's given twice would double its coverage, or be compared with itself.
-fn refuse_repeats(files: [cli.FileOrDash], redirected: io.File?) {
-  stats = files.map(file => stat_of(file, redirected))
-  for at, file in files {
-    for earlier_at, earlier in files[..at] {
-      if (stats[at], stats[earlier_at]) is (some(a), some(b)) and not a.is_same_file(b) { continue }
-      is_same = match (file.path(), earlier.path()) {
-        (some(first), some(second)) => io.is_same_file(first, second)
-        (none, none) => true
-        else => stats[at] is not none and stats[earlier_at] is not none
-      }
-
-      if is_same {
-        fail BadLog { message: "{name_of(file)}: the log is given twice" }
-      }
-    }
+fn Command.logs(self) -> List<cli.FileOrDash> {
+  match self {
+    :card(files) => files
+    :compare(runs) => runs.off + runs.on
   }
 }
 
-fn read_swing(files: [cli.FileOrDash], edit redirected: io.File?, max_tilt: TiltLimit) -> Swing {
-  named = files.map(file => Source { name: name_of(file), path: file.path() })
-  sources.read_swing(named, edit redirected, max_tilt)
+fn sources_of(files: [cli.FileOrDash]) -> List<Source> {
+  files.map(file => Source { name: name_of(file), path: file.path() })
+}
+
+fn name_of(file: cli.FileOrDash) -> Text {
+  if file.path() is none { "standard input" } else { printf.replace_control_chars(file.text()) }
 }
 
 spec fn easterly(variation: Variation?) -> Int {
@@ -136,7 +114,9 @@ spec fn Options.apply_to(self, swing: Swing, standard: Standard) -> Bool {
 }
 
 spec fn was_read(swing: Swing, logs: [cli.FileOrDash]) -> Bool {
-  any read_swing(files, _, _) returned read { identical(files, logs) and identical(read, swing) }
+  any read_swing(given, _, _, _) returned read {
+    identical(given, sources_of(logs)) and identical(read, swing)
+  }
 }
 
 fn run(options: Options) -> Report {
@@ -162,19 +142,21 @@ fn run(options: Options) -> Report {
     options.command is :compare(runs) and was_read(off, runs.off) and was_read(on, runs.on)
   }
 
+  all = sources_of(options.command.logs())
+
+  // This is the file that standard input comes from, if it's one of the logs.
+  var redirected = if all.any(source => source.path is none) { io.open_stdin() } else { none }
+  repeats.refuse(all, redirected)
+
   standard = Standard { min_samples: options.min_samples, max_scatter: options.max_scatter / 100.0 }
   match options.command {
     :card(files) => {
-      var redirected = open_redirected(files)
-      refuse_repeats(files, redirected)
-      swing = read_swing(files, edit redirected, options.max_tilt)
+      swing = read_swing(sources_of(files), edit redirected, options.max_tilt)
       reports.card_report(swing, standard, options.alignment(), options.variation)
     }
     :compare(runs) => {
-      var redirected = open_redirected(runs.off + runs.on)
-      refuse_repeats(runs.off + runs.on, redirected)
-      off = read_swing(runs.off, edit redirected, options.max_tilt)
-      on = read_swing(runs.on, edit redirected, options.max_tilt)
+      off = read_swing(sources_of(runs.off), edit redirected, options.max_tilt)
+      on = read_swing(sources_of(runs.on), edit redirected, options.max_tilt)
       reports.comparison_report(off, on, standard, options.alignment())
     }
   }

@@ -8,6 +8,7 @@ import re
 import subprocess
 import sys
 import tempfile
+import time
 from functools import cache
 from math import atan2, cos, degrees, hypot, radians, sin
 from pathlib import Path
@@ -212,6 +213,14 @@ def test_a_file_cannot_be_both_named_and_redirected():
         for arguments in [["card", first, second], ["compare", "--off", first, "--on", second]]:
             outcome = swing(*arguments, redirected="log.csv")
             check_stopped(outcome, f"{named}: the log is given twice")
+
+
+def test_thousands_of_missing_logs_are_refused_promptly():
+    """This takes under a second. Asking the system about each pair would take minutes."""
+    start = time.monotonic()
+    outcome = swing("card", *(f"{number}.csv" for number in range(20_000)))
+    check_stopped(outcome, '"0.csv": no such file or folder')
+    assert time.monotonic() - start < 30
 
 
 def test_an_empty_file_is_not_passed_over_because_it_is_redirected():
