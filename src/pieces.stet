@@ -240,7 +240,7 @@ fn first_piece(bodies: [Body], log: Size, number: Size, piece_size: PieceSize) -
 
 // Adds as much of the logs to the swing as it can. `files` has the file for each body.
 pub fn read(
-  files: [io.File],
+  files: [read io.File],
   bodies: [Body],
   core_count: Int,
   piece_size: PieceSize,
@@ -285,7 +285,7 @@ fn Worker.new(piece_size: PieceSize) -> Worker {
   Worker { buffer: List.filled(piece_size.ceil_div(reads_per_piece) + overlap, 0) }
 }
 
-fn Worker.run(edit self, take job: Job, files: [io.File], bodies: [Body]) -> Done {
+fn Worker.run(edit self, take job: Job, files: [read io.File], bodies: [Body]) -> Done {
   match take job {
     :scan(piece, batch) => :scanned(@scan(files[piece.log], bodies[piece.log], piece, batch))
     :add(lent, scanned) => {

@@ -17,14 +17,8 @@ fn body_of(name: Str, log: [u8]) -> Body {
 
 fn read_bodies(bodies: [Body], piece_size: PieceSize) -> (Swing, Progress) {
   var swing = Swing(10.0), spares = Spares()
-  progress = read(
-    bodies.map(body => io.open("./{body.name}")),
-    bodies,
-    3,
-    piece_size,
-    edit swing,
-    edit spares,
-  )
+  files = bodies.map(body => io.open("./{body.name}"))
+  progress = read(files.map(file => file), bodies, 3, piece_size, edit swing, edit spares)
   (swing, progress)
 }
 
@@ -58,10 +52,10 @@ test "a file that has shrunk isn't taken to be finished" {
 
 test "whatever order the cores run in and whichever reads fail, the swing has just the lines reported" {
   body = body_of("a", header + rows(40))
-  files: List<io.File> = [io.open("./a")]
+  file = io.open("./a")
   simulate(() => {
     var swing = Swing(10.0), spares = Spares()
-    progress = read(files, [body], 3, 64, edit swing, edit spares)
+    progress = read([file], [body], 3, 64, edit swing, edit spares)
     lines = if progress.log == 1 { 40 } else { progress.lines }
     expect progress.log == 1 or progress.at == header.size + rows(lines).size
     expect plain.outcome_of(swing) == plain.read([("a", concat([header, rows(lines)]))], 10.0)
@@ -72,14 +66,14 @@ test "pieces that finish out of order are added in order, and only so many are d
   log = header + rows(40)
   body = body_of("a", log)
   var jobs = Jobs([body], 64, 2, Swing(10.0), Spares()), worker = Worker(64), held = List<Job>()
-  files: List<io.File> = [io.open("./a")]
+  file = io.open("./a")
 
   // Take every job on offer, and then do the latest.
   var job = jobs.trade(:nothing)
   while job is not :finish or not held.is_empty() {
     if job is :wait | :finish {
       expect 0 < held.size <= 4
-      job = jobs.trade(worker.run(held.pop() else :wait, files, [body]))
+      job = jobs.trade(worker.run(held.pop() else :wait, [file], [body]))
     } else {
       held.push(job)
       job = jobs.trade(:nothing)

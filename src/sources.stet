@@ -21,14 +21,10 @@ const pieces_per_core = 4
 const max_open_files = 16
 
 // Regular files whose headers have been read, and that are waiting for the cores.
-unique type Queue {
-  files: List<io.File> = [],
-  bodies: List<Body> = [],
-  logs: List<Log> = [],
-  spares: Spares = Spares(),
-}
+unique type Queue { logs: List<Log> = [], spares: Spares = Spares() }
 
-unique type Log { parser: Parser, input: io.Reader }
+// The cores read `body` from `file`, and then `parser` reads whatever they leave from `input`.
+unique type Log { file: io.File, body: Body, parser: Parser, input: io.Reader }
   claim @parser.is_between_rows() and @parser.held() == 0 and @input.end == system.no_limit
 
 // `redirected` is the file that standard input comes from, if any. It's taken when its turn comes.
@@ -42,7 +38,7 @@ pub fn read_swing(
 
   var swing = Swing(max_tilt), queue = Queue {}
   for source in sources {
-    if queue.files.size == max_open_files { queue.read(edit swing, piece_size) }
+    if queue.logs.size == max_open_files { queue.read(edit swing, piece_size) }
     if queue.try_to_add(source, max_tilt) { continue }
     queue.read(edit swing, piece_size)
 
@@ -85,15 +81,10 @@ fn Queue.try_to_add(edit self, source: Source, max_tilt: TiltLimit) -> Bool {
 
 fn Queue.add(edit self, name: Str, take file: io.File, max_tilt: TiltLimit) {
   var parser = Parser(name, max_tilt), input = file.reader()
-  layout = parser.read_header(edit input) catch io.Error(e) {
-    refuse_if_cut_short(e, name, file, input)
-    fail e
-  }
-
+  layout = noticing_cuts(name, file, edit input, (edit reader) => parser.read_header(edit reader))
   (start, end) = (input.position(), input.size() else fail file.error(:changed))
-  @bodies.push(Body { name, layout, lines_before: parser.line_count(), start, end })
-  @files.push(file)
-  @logs.push(Log { parser, input })
+  body = Body { name, layout, lines_before: parser.line_count(), start, end }
+  @logs.push(Log { file, body, parser, input })
 }
 
 // Reads the rest of each log, and empties the queue.
@@ -101,35 +92,29 @@ fn Queue.read(edit self, edit swing: Swing, piece_size: PieceSize) {
   claim identical(swing.max_tilt, old swing.max_tilt)
 
   while not @logs.is_empty() {
-    bytes = @bodies.sum(body => body.end - body.start)
+    bodies = @logs.map(log => log.body)
+    bytes = bodies.sum(body => body.end - body.start)
     core_count = min(bytes / (pieces_per_core * piece_size), max_cores)
     progress = if core_count > 0 {
       pieces.read(
-        @files,
-        @bodies,
+        @logs.map(log => log.file),
+        bodies,
         min(core_count, cores.count()),
         piece_size,
         edit swing,
         edit @spares,
       )
     } else {
-      pieces.start_of(@bodies, 0)
+      pieces.start_of(bodies, 0)
     }
 
-    for _ in 0..progress.log { _ = @pop_first() }
-    (log, file) = @pop_first() else break
-    finish(log, file, progress, edit swing)
+    @logs.remove_range(0, progress.log)
+    if not @logs.is_empty() { finish(@logs.remove(0), progress, edit swing) }
   }
 }
 
-fn Queue.pop_first(edit self) -> (Log, io.File)? {
-  if @logs.is_empty() { return none }
-  _ = @bodies.remove(0)
-  (@logs.remove(0), @files.remove(0))
-}
-
 // Adds the rows that the pieces didn't.
-fn finish(take log: Log, file: io.File, progress: Progress, edit swing: Swing) {
+fn finish(take log: Log, progress: Progress, edit swing: Swing) {
   claim never uses files except [files.read]
   claim identical(swing.max_tilt, old swing.max_tilt)
   claim every contents: List<u8> {
@@ -143,16 +128,28 @@ fn finish(take log: Log, file: io.File, progress: Progress, edit swing: Swing) {
 
   var parser = take log.parser, input = take log.input
   parser.skip_lines(progress.lines)
-  if not input.seek(progress.at) { fail file.error(:changed) }
-  parser.read_rows(edit input, edit swing) catch io.Error(e) {
-    refuse_if_cut_short(e, parser.name, file, input)
-    fail e
-  }
+  if not input.seek(progress.at) { fail log.file.error(:changed) }
+  noticing_cuts(
+    log.body.name,
+    log.file,
+    edit input,
+    (edit reader) => parser.read_rows(edit reader, edit swing),
+  )
 }
 
-// A reader fails with `busy` if its file has shrunk, just as if the system had called it busy.
-fn refuse_if_cut_short(failure: io.Error, name: Str, file: io.File, input: io.Reader) {
-  if failure.reason is :busy and input.size() is some(size) and file.size() < size {
-    fail BadLog { message: "{name}: the log was cut short while it was being read" }
+// Runs one step of reading `input`, which reads `file`, and says so if the log was cut short. A
+// reader then fails with `busy`, just as if the system had called the file busy.
+inline fn noticing_cuts<T>(
+  name: Str,
+  file: io.File,
+  edit input: io.Reader,
+  step: fn(edit io.Reader) -> T fails io.Error | BadLog,
+) -> T {
+  step(edit input) catch io.Error(failure) {
+    if failure.reason is :busy and input.size() is some(size) and file.size() < size {
+      fail BadLog { message: "{name}: the log was cut short while it was being read" }
+    }
+
+    fail failure
   }
 }
