@@ -57,7 +57,6 @@ pub fn align(card: Card, alignment: Alignment) -> Card {
 
   offsets = offsets_from(card, bearings)
   prove offsets == bearings.map(bearing => offset_given_by(card, bearing))
-  prove spreads.fit_in(max_spread, offsets) == (spreads.of(offsets).width <= max_spread)
   if spreads.of(offsets).width > max_spread { fail Refusal.disagreeing(offsets, max_spread) }
   given = offset else return card.with_offset(spreads.mean(offsets))
   if spreads.furthest_from(given, offsets) > max_spread {

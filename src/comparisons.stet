@@ -28,6 +28,7 @@ pub fn most_changed_line(off: Card, on: Card) -> Direction {
 
   var worst: Direction = 0
   for line in 1..directions.count {
+    // No line so far changes more than `worst`.
     invariant every earlier in 0..line {
       change(off, on, heading_of(earlier)).abs() <= change(off, on, heading_of(worst)).abs()
     }
