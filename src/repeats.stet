@@ -29,15 +29,15 @@ fn identity_of(source: Source, redirected: io.File?) -> Identity {
   :file(FileId(stat else return :missing))
 }
 
-// A missing log is reported in its turn to be read. This fails if it's given two paths, and can't
-// tell what one of them is.
+// A missing log repeats nothing, and is reported in its turn to be read. Otherwise, this fails if
+// it's given two paths, and can't tell what one of them is.
 fn is_same(later: Identity, earlier: Identity) -> Bool {
   match (later, earlier) {
     (:file(a), :file(b)) => a == b
     (:stdin(_), :stdin(_)) => true
     (:file(a), :stdin(b)) | (:stdin(b), :file(a)) => b == a
-    (:stdin(_), _) | (_, :stdin(_)) => false
+    (:stdin(_) | :missing, _) | (_, :stdin(_)) => false
     (:unknown(failure), _) | (_, :unknown(failure)) => fail failure
-    (:missing, _) | (_, :missing) => false
+    (:file(_), :missing) => false
   }
 }

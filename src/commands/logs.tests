@@ -99,6 +99,7 @@ test "a path that can't be looked up stops the run once there's another to compa
       expect_stopped("card {logs}", "\"{named}\": the path or the operation is invalid")
     }
 
+    expect_stopped("card {a} absent {b}", "\"{b}\": the path or the operation is invalid")
     expect_stopped("card upright upright {a}", "upright: the log is given twice")
     expect_stopped("card {a} - -", "standard input: the log is given twice")
     expect_stopped("card - {a}", "standard input, line 3: expected 5 cells, but found 2", bad_log)
