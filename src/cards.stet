@@ -4,7 +4,6 @@ import ./ellipses { Ellipse, Fit, Point }
 import ./headings { Heading, Turn }
 import ./refusals { Refusal }
 import ./swings { Strongest, Swing }
-import ./comparisons
 
 // `max_scatter` is a share of the ellipse's radius.
 pub data Standard { min_samples: Int, max_scatter: F64 }
